@@ -1,0 +1,3 @@
+# pour
+
+Pours one folder into another without losing any content.

@@ -1,0 +1,36 @@
+// Tells the user what happened to each path, and keeps count.
+import io
+import ./quoting { quote }
+
+pub table Outcome | label: Str  | leaves_work: Bool {
+  moved           | "moved"     | false
+  unsettled       | "unsettled" | true
+}
+
+pub type Report { counts: Map<Outcome, Int> = Map(), errors: Int = 0 }
+
+pub fn Report.new() -> Report { Report {} }
+
+pub fn Report.add(edit self, outcome: Outcome, path: Str, detail: Str = "") {
+  @counts.increment(outcome)
+  line = "{outcome.label.pad_end(9)}  {quote(path)}"
+  Console.print(if detail.is_empty() { line } else { "{line}: {detail}" })
+}
+
+pub fn Report.add_error(edit self, path: Str, cause: io.Error) {
+  @errors += 1
+  io.print_error("pour: couldn't pour {quote(path)}: {cause}")
+}
+
+// Prints the totals, and returns the exit code.
+pub fn Report.finish(self) -> u8 {
+  var totals = List<Text>()
+  for outcome in Outcome.all {
+    if @counts.get(outcome) is some(count) { totals.push("{count} {outcome.label}") }
+  }
+
+  if @errors > 0 { totals.push("{@errors} failed") }
+  Console.print(if totals.is_empty() { "Nothing to do." } else { "Total: {totals.join(", ")}." })
+
+  if @errors > 0 { 3 } else if @counts.any((outcome, _) => outcome.leaves_work) { 1 } else { 0 }
+}
