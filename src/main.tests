@@ -27,6 +27,29 @@ test "a branch that only the source has is moved whole" with scenarios {
   })
 }
 
+const one_of_each: [Str] = [
+  "ann/differs.txt=tea", "bob/differs.txt=coffee",
+  "ann/grew=one", "bob/grew=one two",
+  "ann/kind/inside=x", "bob/kind=y",
+  "ann/same=hello", "bob/same=hello",
+  "ann/shrank=one two", "bob/shrank=one",
+]
+
+test "every clash is sorted" with scenarios {
+  with_trees(one_of_each, () => {
+    stdout = """
+      unsettled  "differs.txt": divergent
+      unsettled  "grew": extended, and the source's is longer
+      unsettled  "kind": a file in the source, a folder in the target
+      unsettled  "same": identical
+      unsettled  "shrank": extended, and the target's is longer
+      Total: 5 unsettled.
+
+      """
+    expect run_command(merge_command) == CommandResult { exit_code: 1, stdout }
+  })
+}
+
 test "a link to a folder is never entered" with scenarios {
   with_trees(["ann/real/", "ann/docs -> real", "bob/docs/b=2"], () => {
     expect run_command(merge_command).exit_code == 1

@@ -1,5 +1,6 @@
 // The first run, which walks the folders that both trees have.
 import ./changes
+import ./clashes
 import ./report { Report }
 import ./trees { Pair }
 
@@ -26,5 +27,6 @@ fn Merge.pour_entry(edit self, pair: Pair, name: Str) {
     return changes.remove_if_empty(incoming)
   }
 
-  @report.add(:unsettled, pair.path_of(name))
+  clash = clashes.examine(incoming, existing)
+  @report.add(:unsettled, pair.path_of(name), clash.describe())
 }

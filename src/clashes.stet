@@ -1,0 +1,59 @@
+// Sorts a clash, which is one name that both trees use for something other than two folders.
+import file_details
+import system { FileKind }
+import ./compare { Relation, compare }
+import ./trees { Place }
+
+pub type Side = source | target
+
+pub type Clash =
+  | identical
+  | extended(longer: Side)
+  | divergent
+  | different_kinds(source: FileKind, target: FileKind)
+
+pub fn examine(incoming: Place, existing: Place) -> Clash {
+  (source, target) = (incoming.existing().kind, existing.existing().kind)
+  if source != target { return :different_kinds(source, target) }
+
+  match relate(incoming, existing, source) {
+    :same => :identical
+    :shorter => :extended(:target)
+    :longer => :extended(:source)
+    :different => :divergent
+  }
+}
+
+// Compares two entries of one kind. A link whose text continues another's leads somewhere else, so
+// it doesn't extend it. Pipes, sockets and devices are never opened, and never count as the same.
+fn relate(first: Place, second: Place, kind: FileKind) -> Relation {
+  match kind {
+    :file => compare(first.folder.open(first.name), second.folder.open(second.name))
+    :link if link_text(first) == link_text(second) => :same
+    else => :different
+  }
+}
+
+pub fn link_text(link: Place) -> List<u8> { file_details.link_target_in(link.folder, link.name) }
+
+pub fn Clash.describe(self) -> Text {
+  match self {
+    :identical => "identical"
+    :extended(longer) => "extended, and the {longer.name}'s is longer"
+    :divergent => "divergent"
+    :different_kinds(source, target) => {
+      "a {noun(source)} in the source, a {noun(target)} in the target"
+    }
+  }
+}
+
+table noun(kind: FileKind) -> Str {
+  :file         => "file"
+  :folder       => "folder"
+  :link         => "link"
+  :pipe         => "named pipe"
+  :socket       => "socket"
+  :char_device  => "character device"
+  :block_device => "block device"
+  :unknown      => "file of an unknown kind"
+}
