@@ -1,10 +1,58 @@
 // Every change that's made to the two trees.
+import ./clashes
+import ./names
 import ./trees { Pair, Place }
 
 // Moves a file, a link or a whole branch to a name that's free. It never replaces anything.
 pub fn move(from: Place, to: Place) {
   from.folder.rename_new(from.name, to.name, durable: false, into: to.folder)
 }
+
+// Removes `spare`, provided that `keeper` has all of its content. `keeper` has to be durable.
+//
+// Linux can't remove a file only if it's unchanged. So the spare copy is first set aside under a
+// name that nobody else uses, and is compared there. An editor that saves it meanwhile makes a new
+// file under the old name, which stays.
+pub fn discard(spare: Place, keeper: Place) {
+  aside_name = names.aside(spare.name)
+  aside = Place { folder: spare.folder, name: aside_name }
+  move(spare, aside)
+  remove_if_covered(aside, keeper) catch e {
+    move(aside, spare)
+    fail spare.folder.error(spare.name, e.reason)
+  }
+}
+
+fn remove_if_covered(spare: Place, keeper: Place) {
+  // Where Linux can't say whether a file has a writer, a write still shows in its size and time.
+  stat_before = spare.existing()
+  refuse_if_being_written(spare)
+  if not clashes.is_covered(spare, keeper) or spare.existing() != stat_before {
+    fail spare.folder.error(spare.name, :changed)
+  }
+
+  spare.folder.remove(spare.name, durable: false)
+}
+
+// What a program goes on to write to a file that has been removed is lost.
+fn refuse_if_being_written(place: Place) {
+  if place.folder.is_open_for_writing(place.name) is some(true) {
+    fail place.folder.error(place.name, :busy)
+  }
+}
+
+// Gives their names back to the spare copies that an interrupted run had set aside.
+pub fn restore_set_aside(pair: Pair) {
+  for name in pair.source.list_names() {
+    original = names.before_aside(name) else continue
+    if pair.target.exists(original) and not pair.source.exists(original) {
+      move(pair.in_source(name), pair.in_source(original))
+    }
+  }
+}
+
+// Makes all that's in the target durable, since a spare copy may be removed on the strength of it.
+pub fn prepare(top: Pair) { top.target.sync_tree() }
 
 // Makes the moves between two folders durable. The target goes first, so that a power failure can't
 // leave a file in neither.

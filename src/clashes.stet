@@ -24,6 +24,11 @@ pub fn examine(incoming: Place, existing: Place) -> Clash {
   }
 }
 
+// Whether `keeper` has all that `spare` has, whole or as its exact beginning.
+pub fn is_covered(spare: Place, keeper: Place) -> Bool {
+  examine(spare, keeper) is :identical | :extended(:target)
+}
+
 // Compares two entries of one kind. A link whose text continues another's leads somewhere else, so
 // it doesn't extend it. Pipes, sockets and devices are never opened, and never count as the same.
 fn relate(first: Place, second: Place, kind: FileKind) -> Relation {

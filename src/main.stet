@@ -4,6 +4,7 @@
 import cli
 import error
 import io
+import ./changes
 import ./merge { Merge }
 import ./trees { Pair }
 
@@ -36,6 +37,7 @@ fn lock(folder: io.Folder) -> io.Lock {
 // Fails only if it can't start, in which case nothing has changed.
 fn run_merge(source: Path, target: Path) -> u8 {
   trees = open_trees(source, target)
+  changes.prepare(trees.top)
   var merge = Merge {}
   merge.pour_folder(trees.top) catch e { merge.report.add_error(".", e) }
   merge.report.finish()

@@ -1,5 +1,6 @@
 // These tests run the real main on a simulated machine.
-import server/scenarios { CommandResult, check_concurrent, main_host, run_command }
+import sim
+import server/scenarios { CommandResult, check_concurrent, main_host, run_command, write_file }
 import ./machine { entries, set_up }
 
 fn with_trees(wanted: [Str], scene: fn()) {
@@ -41,12 +42,42 @@ test "every clash is sorted" with scenarios {
       unsettled  "differs.txt": divergent
       unsettled  "grew": extended, and the source's is longer
       unsettled  "kind": a file in the source, a folder in the target
-      unsettled  "same": identical
-      unsettled  "shrank": extended, and the target's is longer
-      Total: 5 unsettled.
+      identical  "same"
+      extended   "shrank": kept the target's, which is longer
+      Total: 1 identical, 1 extended, 3 unsettled.
 
       """
     expect run_command(merge_command) == CommandResult { exit_code: 1, stdout }
+  })
+}
+
+test "a copy that adds nothing is dropped" with scenarios {
+  files: [Str] = ["ann/d/a=1", "bob/d/a=1", "ann/e=1", "bob/e=", "ann/l -> x", "bob/l -> x"]
+  with_trees(files, () => {
+    expect run_command(merge_command).exit_code == 0
+    expect entries() == ["ann/d/a=1", "ann/e=1", "ann/l -> x"]
+  })
+}
+
+test "a copy that an interrupted run had set aside is picked up again" with scenarios {
+  with_trees(["ann/a=1", "bob/pour-aside~a=1", "bob/pour-aside~b=2"], () => {
+    expect run_command(merge_command).exit_code == 0
+    expect entries() == ["ann/a=1", "ann/pour-aside~b=2"]
+  })
+}
+
+test "a save that comes at any point of the run isn't lost" with scenarios {
+  with_trees(["ann/a=old", "bob/a=old"], () => {
+    operation = each(1..=90)
+    (_, saved) = sim.pause_at_file_operation(
+      operation,
+      1m,
+      () => run_command(merge_command),
+      _ => write_file("bob/a", "new"),
+    )
+
+    if operation == 90 { expect saved is none }  // So no operation was left out.
+    if saved is not none { expect entries().any(entry => entry.ends_with("=new")) }
   })
 }
 

@@ -8,6 +8,7 @@ pub data Merge { report: Report = Report() }
 
 // Pours each entry of the source folder into the target. One that fails doesn't stop the rest.
 pub fn Merge.pour_folder(edit self, pair: Pair) {
+  changes.restore_set_aside(pair)
   for name in pair.source.list_names() {
     @pour_entry(pair, name) catch e { @report.add_error(pair.path_of(name), e) }
   }
@@ -27,6 +28,16 @@ fn Merge.pour_entry(edit self, pair: Pair, name: Str) {
     return changes.remove_if_empty(incoming)
   }
 
-  clash = clashes.examine(incoming, existing)
-  @report.add(:unsettled, pair.path_of(name), clash.describe())
+  path = pair.path_of(name)
+  match clashes.examine(incoming, existing) {
+    :identical => {
+      changes.discard(incoming, keeper: existing)
+      @report.add(:identical, path)
+    }
+    :extended(:target) => {
+      changes.discard(incoming, keeper: existing)
+      @report.add(:extended, path, "kept the target's, which is longer")
+    }
+    clash => @report.add(:unsettled, path, clash.describe())
+  }
 }

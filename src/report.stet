@@ -4,6 +4,8 @@ import ./quoting { quote }
 
 pub table Outcome | label: Str  | leaves_work: Bool {
   moved           | "moved"     | false
+  identical       | "identical" | false
+  extended        | "extended"  | false
   unsettled       | "unsettled" | true
 }
 

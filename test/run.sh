@@ -11,3 +11,15 @@ branch=$(stat -c %i bob/art)
 test "$(cat ann/docs/a ann/docs/b ann/art/c | tr "\n" " ")" = "one two three "
 test "$(stat -c %i ann/art)" = "$branch"
 test -z "$(ls -A bob)"
+
+# A duplicate that a program still has open for writing stays, until it's closed.
+echo log | tee ann/log > bob/log
+exec 3>> bob/log
+code=0
+"$PROGRAM" merge bob ann > out 2> err || code=$?
+test "$code" = 3
+grep -q "couldn't pour \"log\"" err
+test -f bob/log
+exec 3>&-
+"$PROGRAM" merge bob ann > out
+test -z "$(ls -A bob)"
