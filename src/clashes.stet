@@ -2,9 +2,7 @@
 import file_details
 import system { FileKind }
 import ./compare { Relation, compare }
-import ./trees { Place }
-
-pub type Side = source | target
+import ./trees { Place, Side }
 
 pub type Clash =
   | identical

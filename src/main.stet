@@ -6,6 +6,7 @@ import error
 import io
 import ./changes
 import ./merge { Merge }
+import ./names { Labels }
 import ./trees { Pair }
 
 // Pours one folder into another without losing any content.
@@ -23,7 +24,7 @@ fn open_trees(source: Path, target: Path) -> Trees {
     fail error.other("SOURCE and TARGET have to be separate, with neither inside the other")
   }
 
-  top = Pair(from, into)
+  top = Pair(from, into, Labels.of_paths(io.real_path(source), io.real_path(target)))
   locks: List<io.Lock> = [lock(top.source), lock(top.target)]
   Trees { top, locks }
 }

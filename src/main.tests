@@ -39,12 +39,12 @@ const one_of_each: [Str] = [
 test "every clash is sorted" with scenarios {
   with_trees(one_of_each, () => {
     stdout = """
-      unsettled  "differs.txt": divergent
+      divergent  "differs.txt": kept both, and the source's is now "differs (from bob).txt"
       unsettled  "grew": extended, and the source's is longer
       unsettled  "kind": a file in the source, a folder in the target
-      identical  "same"
-      extended   "shrank": kept the target's, which is longer
-      Total: 1 identical, 1 extended, 3 unsettled.
+      identical  "same": kept the target's
+      extended   "shrank": kept the target's
+      Total: 1 identical, 1 extended, 1 divergent, 2 unsettled.
 
       """
     expect run_command(merge_command) == CommandResult { exit_code: 1, stdout }
@@ -78,6 +78,45 @@ test "a save that comes at any point of the run isn't lost" with scenarios {
 
     if operation == 90 { expect saved is none }  // So no operation was left out.
     if saved is not none { expect entries().any(entry => entry.ends_with("=new")) }
+  })
+}
+
+test "an invented name avoids those that exist, have come in or are yet to come" with scenarios {
+  files: [Str] = [
+    "ann/a=ann's",
+    "bob/a=bob's",
+    "ann/a (from bob)=existing",
+    "bob/a (from bob 2)=yet to come",
+    "ann/b.c=ann's",
+    "bob/b.c=bob's",
+    "bob/b (from bob).c=came in",
+  ]
+  with_trees(files, () => {
+    expect run_command(merge_command).exit_code == 0
+    expect entries() == [
+      "ann/a (from bob 2)=yet to come",
+      "ann/a (from bob 3)=bob's",
+      "ann/a (from bob)=existing",
+      "ann/a=ann's",
+      "ann/b (from bob 2).c=bob's",
+      "ann/b (from bob).c=came in",
+      "ann/b.c=ann's",
+    ]
+  })
+}
+
+test "an invented name avoids one in another case, on a disk that ignores case" with scenarios {
+  with_trees(["ann/a=1", "bob/A=2", "bob/a (FROM BOB)=3"], () => {
+    main_host().edit_disk(disk => disk.ignores_case = true)
+    expect run_command(merge_command).exit_code == 0
+    expect entries() == ["ann/A (from bob 2)=2", "ann/a (FROM BOB)=3", "ann/a=1"]
+  })
+}
+
+test "a link doesn't extend another by having a longer text" with scenarios {
+  with_trees(["ann/l -> xy", "bob/l -> x"], () => {
+    expect run_command(merge_command).exit_code == 0
+    expect entries() == ["ann/l (from bob) -> x", "ann/l -> xy"]
   })
 }
 

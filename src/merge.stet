@@ -1,7 +1,8 @@
 // The first run, which walks the folders that both trees have.
 import ./changes
-import ./clashes
-import ./report { Report }
+import ./clashes { Clash }
+import ./report { Outcome, Report }
+import ./settle { Action, settle }
 import ./trees { Pair }
 
 pub data Merge { report: Report = Report() }
@@ -29,15 +30,16 @@ fn Merge.pour_entry(edit self, pair: Pair, name: Str) {
   }
 
   path = pair.path_of(name)
-  match clashes.examine(incoming, existing) {
-    :identical => {
-      changes.discard(incoming, keeper: existing)
-      @report.add(:identical, path)
-    }
-    :extended(:target) => {
-      changes.discard(incoming, keeper: existing)
-      @report.add(:extended, path, "kept the target's, which is longer")
-    }
-    clash => @report.add(:unsettled, path, clash.describe())
-  }
+  clash = clashes.examine(incoming, existing)
+  (outcome, action) =
+    usual_settlement(clash) else return @report.add(:unsettled, path, clash.describe())
+
+  @report.add(outcome, path, settle(pair, name, action))
+}
+
+table usual_settlement(clash: Clash) -> (Outcome, Action)? {
+  :identical         => (:identical, :drop_source)
+  :extended(:target) => (:extended, :drop_source)
+  :divergent         => (:divergent, :rename_source)
+  else               => none
 }

@@ -3,6 +3,47 @@
 // Linux's limit on one name.
 const max_name_bytes = 255
 
+// A longer label is cut, and a longer ending isn't taken for an extension. That leaves room for
+// most of the file's own name.
+const max_label_bytes = 64
+const max_extension_bytes = 16
+
+pub type Label = Text where it.size <= max_label_bytes
+
+// What to call each tree in an invented name.
+pub data Labels { source: Label, target: Label }
+
+// Takes the last names in which two absolute paths differ, so that /home/bob/project and
+// /home/ann/project are called bob and ann.
+pub fn Labels.of_paths(source: Str, target: Str) -> Labels {
+  var source_names = source.split('/').list(), target_names = target.split('/').list()
+  while source_names.pop() is some(one) and target_names.pop() is some(other) {
+    if one != other and not one.is_empty() and not other.is_empty() {
+      return Labels {
+        source: one.first_bytes(max_label_bytes),
+        target: other.first_bytes(max_label_bytes),
+      }
+    }
+  }
+
+  Labels { source: "source", target: "target" }
+}
+
+// Returns "notes (from bob).txt" on the first attempt, then "notes (from bob 2).txt", and so on.
+// A name that would be too long is shortened before the brackets.
+pub fn candidate(name: Str, is_folder: Bool, label: Label, attempt: Int) -> Text {
+  stem = if is_folder { name } else { without_extension(name) }
+  number = if attempt == 1 { "" } else { " {attempt}" }
+  ending = " (from {label}{number}){name[stem.size..]}"
+  "{stem.first_bytes(max_name_bytes - ending.size)}{ending}"
+}
+
+fn without_extension(name: Str) -> Str {
+  (before_dot, some(_)) = name.cut_last('.') else return name
+  stem = before_dot.trim_suffix(".tar")
+  if stem.is_empty() or name.size - stem.size > max_extension_bytes { name } else { stem }
+}
+
 const aside_prefix = "pour-aside~"
 
 // The name that a spare copy has while it's checked for the last time.
@@ -13,7 +54,3 @@ pub fn before_aside(name: Str) -> Str? {
   original = try name.strip_prefix(aside_prefix)
   if original is "" | "." | ".." { none } else { original }
 }
-
-expect before_aside(aside("a.txt")) == "a.txt"
-expect before_aside("a.txt") is none and before_aside(aside("..")) is none
-expect aside("é".repeat(127)).size == 255

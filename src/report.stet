@@ -6,6 +6,7 @@ pub table Outcome | label: Str  | leaves_work: Bool {
   moved           | "moved"     | false
   identical       | "identical" | false
   extended        | "extended"  | false
+  divergent       | "divergent" | false
   unsettled       | "unsettled" | true
 }
 

@@ -1,6 +1,9 @@
 // Positions in the two trees. Everything is reached through an open folder, so no link is followed
 // and a path can be of any length.
 import io
+import ./names { Labels }
+
+pub type Side = source | target
 
 // One name in an open folder.
 pub data Place { folder: read io.Folder, name: Str }
@@ -12,20 +15,30 @@ pub fn Place.stat(self) -> io.Stat? { @folder.stat(@name) }
 pub fn Place.existing(self) -> io.Stat { @stat() else fail @folder.error(@name, :missing) }
 
 // Two folders that have the same path, one in each tree. At the top, `path` is empty.
-pub type Pair { pub readonly source: io.Folder, pub readonly target: io.Folder, path: Text }
+pub type Pair {
+  pub readonly source: io.Folder,
+  pub readonly target: io.Folder,
+  labels: Labels,
+  path: Text,
+}
 
-pub fn Pair.new(take source: io.Folder, take target: io.Folder, path: Str = "") -> Pair {
+pub fn Pair.new(
+  take source: io.Folder,
+  take target: io.Folder,
+  labels: Labels,
+  path: Str = "",
+) -> Pair {
   // A bind mount can show one folder in both trees. Each of its files would look like a duplicate.
   if source.stat() is some(one) and target.stat() is some(other) and one.is_same_file(other) {
     fail source.error("", :invalid)
   }
 
-  Pair { source, target, path }
+  Pair { source, target, labels, path }
 }
 
 // Opens the two folders at `path`, which is relative to these.
 pub fn Pair.below(self, path: Str) -> Pair {
-  Pair(@source.subfolder(path), @target.subfolder(path), @path_of(path))
+  Pair(@source.subfolder(path), @target.subfolder(path), @labels, @path_of(path))
 }
 
 // Returns the path of `name` from the top of either tree.
@@ -35,3 +48,21 @@ pub fn Pair.path_of(self, name: Str) -> Text {
 
 pub fn Pair.in_source(self, name: Str) -> Place { Place { folder: @source, name } }
 pub fn Pair.in_target(self, name: Str) -> Place { Place { folder: @target, name } }
+
+// Invents a name for one side's version of `name`. An incoming name is either still in the source
+// or already in the target, so a name that neither has is safe. Asking the disk, and not a listing,
+// also covers one that ignores case.
+pub fn Pair.invent_name(self, name: Str, side: Side) -> Text {
+  (place, label) = match side {
+    :source => (@in_source(name), @labels.source)
+    :target => (@in_target(name), @labels.target)
+  }
+
+  is_folder = place.existing().kind is :folder
+  var attempt = 1
+  loop {
+    invented = names.candidate(name, is_folder, label, attempt)
+    if not @source.exists(invented) and not @target.exists(invented) { return invented }
+    attempt += 1
+  }
+}

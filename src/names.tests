@@ -1,0 +1,33 @@
+import system
+
+test "each tree is called by the last name that tells it from the other" {
+  expect Labels.of_paths("/work/new", "/work/old") == Labels { source: "new", target: "old" }
+  expect Labels.of_paths("/home/bob/site", "/ann/site") == Labels { source: "bob", target: "ann" }
+  expect Labels.of_paths("/mnt/site", "/site") == Labels { source: "source", target: "target" }
+}
+
+test "an invented name keeps a file's extension" {
+  expect candidate("notes.txt", false, "bob", 1) == "notes (from bob).txt"
+  expect candidate("notes.txt", false, "bob", 2) == "notes (from bob 2).txt"
+  expect candidate("all.tar.gz", false, "bob", 1) == "all (from bob).tar.gz"
+  expect candidate("Makefile", false, "bob", 1) == "Makefile (from bob)"
+  expect candidate(".profile", false, "bob", 1) == ".profile (from bob)"
+  expect candidate("v1.2", true, "bob", 1) == "v1.2 (from bob)"
+}
+
+test "the longest names still fit" {
+  long = "x".repeat(251)
+  expect candidate("{long}.txt", false, "bob", 1) == "{long[..240]} (from bob).txt"
+  expect candidate("a.{long}", false, "bob", 1) == "a.{long[..242]} (from bob)"
+  expect aside("é".repeat(127)).size == 255
+}
+
+test "a name that isn't UTF-8 is still a name once it's cut" (bytes: List<u8>, padding: u8) {
+  name = "x".repeat(padding) + system.decode_file_name(bytes)
+  expect system.encode_file_name(candidate(name, false, "bob", 1)) is some(raw) and raw.size <= 255
+}
+
+test "only a name that was set aside is restored" {
+  expect before_aside(aside("a.txt")) == "a.txt"
+  expect before_aside("a.txt") is none and before_aside(aside("..")) is none
+}
