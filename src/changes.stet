@@ -1,4 +1,6 @@
 // Every change that's made to the two trees.
+import system { raw_name_bytes }
+import unix { FileControl }
 import ./clashes
 import ./names
 import ./trees { Pair, Place }
@@ -6,6 +8,22 @@ import ./trees { Pair, Place }
 // Moves a file, a link or a whole branch to a name that's free. It never replaces anything.
 pub fn move(from: Place, to: Place) {
   from.folder.rename_new(from.name, to.name, durable: false, into: to.folder)
+}
+
+// Makes two files trade places in one durable step, so that the name in the target is never free.
+// Returns false, and changes nothing, if they're on different disks or the disk can't do that.
+pub fn swap(incoming: Place, existing: Place) -> Bool {
+  refuse_if_being_written(existing)
+  incoming.folder.sync(incoming.name)
+  (from, to) = (raw_name_bytes(incoming.name), raw_name_bytes(existing.name))
+  match FileControl.swap_in(incoming.folder.handle, from, existing.folder.handle, to) {
+    :done => {}
+    :unsupported | :failed(:cross_device) => return false
+    :failed(reason) => fail incoming.folder.error(incoming.name, reason)
+  }
+
+  existing.folder.sync()
+  true
 }
 
 // Removes `spare`, provided that `keeper` has all of its content. `keeper` has to be durable.

@@ -40,11 +40,11 @@ test "every clash is sorted" with scenarios {
   with_trees(one_of_each, () => {
     stdout = """
       divergent  "differs.txt": kept both, and the source's is now "differs (from bob).txt"
-      unsettled  "grew": extended, and the source's is longer
+      extended   "grew": kept the source's
       unsettled  "kind": a file in the source, a folder in the target
       identical  "same": kept the target's
       extended   "shrank": kept the target's
-      Total: 1 identical, 1 extended, 1 divergent, 2 unsettled.
+      Total: 1 identical, 2 extended, 1 divergent, 1 unsettled.
 
       """
     expect run_command(merge_command) == CommandResult { exit_code: 1, stdout }
@@ -59,6 +59,15 @@ test "a copy that adds nothing is dropped" with scenarios {
   })
 }
 
+test "a longer incoming file takes the name, whether or not the disk can swap" with scenarios {
+  with_trees(["ann/log=one", "bob/log=one two"], () => {
+    can_swap = each(true, false)
+    main_host().edit_disk(disk => disk.supports_swaps = can_swap)
+    expect run_command(merge_command).exit_code == 0
+    expect entries() == ["ann/log=one two"]
+  })
+}
+
 test "a copy that an interrupted run had set aside is picked up again" with scenarios {
   with_trees(["ann/a=1", "bob/pour-aside~a=1", "bob/pour-aside~b=2"], () => {
     expect run_command(merge_command).exit_code == 0
@@ -67,16 +76,16 @@ test "a copy that an interrupted run had set aside is picked up again" with scen
 }
 
 test "a save that comes at any point of the run isn't lost" with scenarios {
-  with_trees(["ann/a=old", "bob/a=old"], () => {
-    operation = each(1..=90)
+  with_trees(["ann/a=old", each("bob/a=old", "bob/a=older")], () => {
+    (path, operation) = (each("ann/a", "bob/a"), each(1..=110))
     (_, saved) = sim.pause_at_file_operation(
       operation,
       1m,
       () => run_command(merge_command),
-      _ => write_file("bob/a", "new"),
+      _ => write_file(path, "new"),
     )
 
-    if operation == 90 { expect saved is none }  // So no operation was left out.
+    if operation == 110 { expect saved is none }  // So no operation was left out.
     if saved is not none { expect entries().any(entry => entry.ends_with("=new")) }
   })
 }

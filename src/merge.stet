@@ -40,6 +40,7 @@ fn Merge.pour_entry(edit self, pair: Pair, name: Str) {
 table usual_settlement(clash: Clash) -> (Outcome, Action)? {
   :identical         => (:identical, :drop_source)
   :extended(:target) => (:extended, :drop_source)
+  :extended(:source) => (:extended, :drop_target)
   :divergent         => (:divergent, :rename_source)
   else               => none
 }

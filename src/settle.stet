@@ -5,7 +5,9 @@ import ./trees { Pair }
 
 pub type Action =
   | drop_source    // The target's has all that the source's has.
+  | drop_target    // The source's continues the target's.
   | rename_source  // Both are kept, and the target's keeps the name.
+  | rename_target  // Both are kept, and the source's gets the name.
 
 // Carries out the action, and returns what to tell the user.
 pub fn settle(pair: Pair, name: Str, action: Action) -> Text {
@@ -15,10 +17,37 @@ pub fn settle(pair: Pair, name: Str, action: Action) -> Text {
       changes.discard(incoming, keeper: existing)
       "kept the target's"
     }
+    :drop_target => {
+      replace_shorter(pair, name)
+      "kept the source's"
+    }
     :rename_source => {
       invented = pair.invent_name(name, :source)
       changes.move(incoming, pair.in_target(invented))
       "kept both, and the source's is now {quote(invented)}"
     }
+    :rename_target => "kept both, and the target's is now {quote(take_name(pair, name))}"
   }
+}
+
+fn replace_shorter(pair: Pair, name: Str) {
+  (incoming, existing) = (pair.in_source(name), pair.in_target(name))
+  if changes.swap(incoming, existing) { return changes.discard(incoming, keeper: existing) }
+
+  invented = take_name(pair, name)
+  changes.sync(pair)
+  changes.discard(pair.in_target(invented), keeper: existing)
+}
+
+// Gives the name to the source's version, and returns the one that the target's version gets.
+fn take_name(pair: Pair, name: Str) -> Text {
+  invented = pair.invent_name(name, :target)
+  (existing, displaced) = (pair.in_target(name), pair.in_target(invented))
+  changes.move(existing, displaced)
+  changes.move(pair.in_source(name), existing) catch e {
+    if existing.stat() is none { changes.move(displaced, existing) }
+    fail e
+  }
+
+  invented
 }
