@@ -1,27 +1,40 @@
-// pour merge SOURCE TARGET
+// pour merge SOURCE TARGET LIST
 //
 // Reads the command line, and opens and locks the two folders.
 import cli
 import error
 import io
 import ./changes
-import ./merge { Merge }
+import ./decisions
+import ./merge { Ask, Merge }
 import ./names { Labels }
+import ./quoting { quote }
 import ./trees { Pair }
 
 // Pours one folder into another without losing any content.
 type Command =
-  | merge(source: cli.File, target: cli.File)  // move all that's in SOURCE into TARGET
+  // move all that's in SOURCE into TARGET, and write what's left to decide to the new file LIST
+  | merge(source: cli.File, target: cli.File, list: cli.File, MergeOptions)
+
+data MergeOptions {
+  ask: Ask = :kind,  // leave these clashes to you, and those before them in this list
+}
 
 Command is cli.Cli
+MergeOptions is cli.Cli { ask as "--ask" }
 
 // The tops of the two trees, which no other run can use while this one holds them.
 type Trees { top: Pair, locks: List<io.Lock> }
 
-fn open_trees(source: Path, target: Path) -> Trees {
+fn open_trees(source: Path, target: Path, list: Path) -> Trees {
   (from, into) = (io.Folder.open_to_edit(source), io.Folder.open_to_edit(target))
   if io.is_within(source, target) or io.is_within(target, source) {
     fail error.other("SOURCE and TARGET have to be separate, with neither inside the other")
+  }
+
+  // In either tree, the list would be poured, clash or change a fingerprint.
+  if io.is_within(list, source) or io.is_within(list, target) {
+    fail error.other("LIST has to be outside SOURCE and TARGET")
   }
 
   top = Pair(from, into, Labels.of_paths(io.real_path(source), io.real_path(target)))
@@ -36,17 +49,31 @@ fn lock(folder: io.Folder) -> io.Lock {
 }
 
 // Fails only if it can't start, in which case nothing has changed.
-fn run_merge(source: Path, target: Path) -> u8 {
-  trees = open_trees(source, target)
+fn run_merge(source: Path, target: Path, list: Path, options: MergeOptions) -> u8 {
+  trees = open_trees(source, target, list)
+  if io.stat_no_follow(list) is not none {
+    fail error.other("{list.display()} exists: apply it, remove it or name another list")
+  }
+
   changes.prepare(trees.top)
-  var merge = Merge {}
-  merge.pour_folder(trees.top) catch e { merge.report.add_error(".", e) }
+  var merge = Merge { ask: options.ask }
+  merge.pour_folder(trees.top) catch e { merge.report.add_error("pour the top folder", e) }
+  if not merge.listed.is_empty() {
+    save_list(list, merge.listed) catch e { merge.report.add_error("save the list", e) }
+  }
+
   merge.report.finish()
+}
+
+fn save_list(list: Path, lines: Str) {
+  io.save_new(list, decisions.header() + lines)
+  Console.print("Write your decisions in {quote(list.display())}, and then run `pour apply`.")
 }
 
 fn run(command: Command) -> u8 {
   match command {
-    :merge(source, target) => run_merge(source.path(), target.path())
+    :merge(source, target, list, options) =>
+      run_merge(source.path(), target.path(), list.path(), options)
   }
 }
 

@@ -1,6 +1,8 @@
 // These tests run the real main on a simulated machine.
 import sim
-import server/scenarios { CommandResult, check_concurrent, main_host, run_command, write_file }
+import server/scenarios {
+  CommandResult, check_concurrent, main_host, read_file, run_command, write_file,
+}
 import ./machine { entries, set_up }
 
 fn with_trees(wanted: [Str], scene: fn()) {
@@ -10,7 +12,7 @@ fn with_trees(wanted: [Str], scene: fn()) {
   })
 }
 
-const merge_command = "merge bob ann"
+const merge_command = "merge bob ann list"
 
 test "a branch that only the source has is moved whole" with scenarios {
   with_trees(["ann/docs/a=1", "bob/docs/b=2", "bob/art/x/y=3", "bob/art/z=4", "bob/empty/"], () => {
@@ -44,10 +46,47 @@ test "every clash is sorted" with scenarios {
       unsettled  "kind": a file in the source, a folder in the target
       identical  "same": kept the target's
       extended   "shrank": kept the target's
+      Write your decisions in "list", and then run `pour apply`.
       Total: 1 identical, 2 extended, 1 divergent, 1 unsettled.
 
       """
     expect run_command(merge_command) == CommandResult { exit_code: 1, stdout }
+  })
+}
+
+// The fingerprints in this test were worked out with another implementation of SHA-256.
+test "an unsettled clash is left alone, and listed" with scenarios {
+  with_trees(["ann/d/x/", "bob/d/x=y"], () => {
+    expect run_command(merge_command).exit_code == 1
+    expect entries() == ["ann/d/x/", "bob/d/x=y"]
+    line = `later  "d/x"  (a file in the source, a folder in the target)  `
+    prints = "972944f40ee53862032ba55ae0945f8d:4adc89458adf3aacaffa7ed6837ceed7"
+    expect read_file("list") == "{decisions.header()}{line}{prints}\n"
+  })
+}
+
+table Asking | option: Str       | left: List<Text> {
+  nothing    | "--ask nothing"   | []
+  usual      | ""                | ["bob/kind=y"]
+  divergent  | "--ask divergent" | ["bob/differs.txt=coffee", "bob/kind=y"]
+  extended   | "--ask extended"  | ["bob/differs.txt=coffee", "bob/grew=one two", "bob/kind=y", "bob/shrank=one"]
+}
+
+test "--ask chooses what's left to decide" with scenarios {
+  with_trees(one_of_each, () => {
+    asking = each(Asking.all)
+    code = run_command("{merge_command} {asking.option}").exit_code
+    expect entries().filter(entry => entry.starts_with("bob/")) == asking.left
+    expect (code, read_file("list") is none)
+      == if asking is :nothing { (0, true) } else { (1, false) }
+  })
+}
+
+test "the list never replaces a file, or goes in either tree" with scenarios {
+  with_trees(["ann/x/", "bob/x=1", "bob/y=2"], () => {
+    write_file("list", "my decisions")
+    expect run_command("merge bob ann {each("list", "ann/list", "bob/list")}").exit_code == 2
+    expect entries() == ["ann/x/", "bob/x=1", "bob/y=2"] and read_file("list") == "my decisions"
   })
 }
 
@@ -150,14 +189,14 @@ test "an entry that fails is reported, and the rest are poured" with scenarios {
 test "folders that are missing or overlap are refused" with scenarios {
   with_trees(["bob/in/a=1", "bob/link -> in"], () => {
     folders = each("bob bob", "bob bob/in", "bob/in bob", "bob/link bob", "bob x", "bob/in/a ann")
-    expect run_command("merge {folders}").exit_code == 2
+    expect run_command("merge {folders} list").exit_code == 2
     expect entries() == ["bob/in/a=1", "bob/link -> in"]
   })
 }
 
 test "two runs at once act as if one ran after the other" with scenarios {
   with_trees(["ann/a=1", "bob/b=2"], () => {
-    second = each(merge_command, "merge ann bob")
+    second = each(merge_command, "merge ann bob list")
     check_concurrent(merge_command, second, busy: ["another run is using"])
   })
 }

@@ -1,17 +1,36 @@
 // The first run, which walks the folders that both trees have.
 import ./changes
 import ./clashes { Clash }
+import ./decisions { Decision }
+import ./fingerprints { fingerprint }
+import ./quoting { quote }
 import ./report { Outcome, Report }
 import ./settle { Action, settle }
 import ./trees { Pair }
 
-pub data Merge { report: Report = Report() }
+// Which clashes are left for the user to decide. Each case includes those before it.
+pub type Ask = nothing | kind | divergent | extended
+
+// Returns how to settle a clash, or none if it goes in the decision list.
+table settlement(clash: Clash, ask: Ask) -> (Outcome, Action)? {
+  :identical             | _          => (:identical, :drop_source)
+  _                      | :extended  => none
+  :extended(:target)     | _          => (:extended, :drop_source)
+  :extended(:source)     | _          => (:extended, :drop_target)
+  _                      | :divergent => none
+  :divergent             | _          => (:divergent, :rename_source)
+  _                      | :kind      => none
+  :different_kinds(_, _) | _          => (:different_kinds, :rename_source)
+}
+
+// `listed` has a line for each clash that's unsettled.
+pub data Merge { ask: Ask, report: Report = Report(), listed: Text = "" }
 
 // Pours each entry of the source folder into the target. One that fails doesn't stop the rest.
 pub fn Merge.pour_folder(edit self, pair: Pair) {
   changes.restore_set_aside(pair)
   for name in pair.source.list_names() {
-    @pour_entry(pair, name) catch e { @report.add_error(pair.path_of(name), e) }
+    @pour_entry(pair, name) catch e { @report.add_error("pour {quote(pair.path_of(name))}", e) }
   }
 
   changes.sync(pair)
@@ -31,16 +50,17 @@ fn Merge.pour_entry(edit self, pair: Pair, name: Str) {
 
   path = pair.path_of(name)
   clash = clashes.examine(incoming, existing)
-  (outcome, action) =
-    usual_settlement(clash) else return @report.add(:unsettled, path, clash.describe())
+  if settlement(clash, @ask) is some((outcome, action)) {
+    return @report.add(outcome, path, settle(pair, name, action))
+  }
 
-  @report.add(outcome, path, settle(pair, name, action))
-}
+  decision = Decision {
+    choice: :later,
+    path,
+    source: fingerprint(incoming),
+    target: fingerprint(existing),
+  }
 
-table usual_settlement(clash: Clash) -> (Outcome, Action)? {
-  :identical         => (:identical, :drop_source)
-  :extended(:target) => (:extended, :drop_source)
-  :extended(:source) => (:extended, :drop_target)
-  :divergent         => (:divergent, :rename_source)
-  else               => none
+  @listed.add(decision.line(clash.describe()))
+  @report.add(:unsettled, path, clash.describe())
 }

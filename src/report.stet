@@ -7,6 +7,7 @@ pub table Outcome | label: Str  | leaves_work: Bool {
   identical       | "identical" | false
   extended        | "extended"  | false
   divergent       | "divergent" | false
+  different_kinds | "unlike"    | false
   unsettled       | "unsettled" | true
 }
 
@@ -20,9 +21,10 @@ pub fn Report.add(edit self, outcome: Outcome, path: Str, detail: Str = "") {
   Console.print(if detail.is_empty() { line } else { "{line}: {detail}" })
 }
 
-pub fn Report.add_error(edit self, path: Str, cause: io.Error) {
+// `task` says what couldn't be done, as in "save the list".
+pub fn Report.add_error(edit self, task: Str, cause: io.Error) {
   @errors += 1
-  io.print_error("pour: couldn't pour {quote(path)}: {cause}")
+  io.print_error("pour: couldn't {task}: {cause}")
 }
 
 // Prints the totals, and returns the exit code.

@@ -7,7 +7,7 @@ echo one > ann/docs/a
 echo two > bob/docs/b
 echo three > bob/art/c
 branch=$(stat -c %i bob/art)
-"$PROGRAM" merge bob ann > out
+"$PROGRAM" merge bob ann list > out
 test "$(cat ann/docs/a ann/docs/b ann/art/c | tr "\n" " ")" = "one two three "
 test "$(stat -c %i ann/art)" = "$branch"
 test -z "$(ls -A bob)"
@@ -16,10 +16,10 @@ test -z "$(ls -A bob)"
 echo log | tee ann/log > bob/log
 exec 3>> bob/log
 code=0
-"$PROGRAM" merge bob ann > out 2> err || code=$?
+"$PROGRAM" merge bob ann list > out 2> err || code=$?
 test "$code" = 3
 grep -q "couldn't pour \"log\"" err
 test -f bob/log
 exec 3>&-
-"$PROGRAM" merge bob ann > out
+"$PROGRAM" merge bob ann list > out
 test -z "$(ls -A bob)"
