@@ -1,6 +1,6 @@
 // The text of the decision list.
 import ./fingerprints { Fingerprint }
-import ./quoting { quote }
+import ./quoting { quote, unquote }
 
 pub table Choice | word: Str       | meaning: Str {
   later          | "later"         | "leave both where they are for now"
@@ -25,4 +25,57 @@ pub fn header() -> Text {
   }
 
   text + "#\n# Leave the rest of the line as it is. Then run: pour apply SOURCE TARGET LIST\n\n"
+}
+
+pub table Mistake  | message: LogLine {
+  unknown_choice   | "the first word has to be later, rename-source, rename-target or keep-longer"
+  bad_path         | "expected a path below the two folders, in double quotes"
+  bad_fingerprints | "expected two fingerprints at the end of the line"
+  repeated_path    | "an earlier line has the same path"
+}
+
+pub data BadLine { number: Int, mistake: Mistake }
+
+BadLine is Shown {
+  fn text(self) -> LogLine { "line {@number} of the list: {@mistake.message}" }
+}
+
+// A line as the user left it. A comment or a blank line has no decision.
+pub data Line { text: Text, decision: Decision? }
+
+// Reads a whole list, so that a slip of the keyboard is found before anything is done.
+pub fn parse(list: Str) -> List<Line> {
+  var lines = List<Line>(), paths = Set<Text>()
+  for index, text in list.lines() {
+    decision = parse_line(text.trim()) catch mistake { fail BadLine { number: index + 1, mistake } }
+    if decision is some(found) {
+      if paths.has(found.path) { fail BadLine { number: index + 1, mistake: :repeated_path } }
+      paths.add(found.path)
+    }
+
+    lines.push(Line { text, decision })
+  }
+
+  lines
+}
+
+fn parse_line(line: Str) -> Decision? {
+  word = line.words().first() else return none
+  if word.starts_with("#") { return none }
+
+  choice = Choice.all.first_where(choice => choice.word == word) else fail Mistake.unknown_choice
+  (path, rest) = unquote(line[word.size..].trim_start()) else fail Mistake.bad_path
+  if not is_below(path) { fail Mistake.bad_path }
+
+  (source, target) = parse_fingerprints(rest) else fail Mistake.bad_fingerprints
+  Decision { choice, path, source, target }
+}
+
+fn is_below(path: Str) -> Bool {
+  not path.has(0) and path.split('/').all(name => name is not "" | "." | "..")
+}
+
+fn parse_fingerprints(text: Str) -> (Fingerprint, Fingerprint)? {
+  (source, target) = (try text.words().last()).cut(':')
+  (try Fingerprint.of(source), try Fingerprint.of(try target))
 }
