@@ -2,7 +2,10 @@
 import file_details
 import io
 import system
-import server/scenarios { main_host }
+import server/scenarios { main_host, read_file, write_file }
+
+pub const merge_command = "merge bob ann list"
+pub const apply_command = "apply bob ann list"
 
 // Makes both folders and the entries, which are written as `entries` gives them.
 pub fn set_up(wanted: [Str]) {
@@ -10,6 +13,13 @@ pub fn set_up(wanted: [Str]) {
     for top in ["ann", "bob"] { io.make_folders("./{top}") }
     for entry in wanted { make(entry) }
   })
+}
+
+pub fn read_list() -> Text { read_file("list") else panic("there's no list") }
+
+// Writes the same decision on every line of the list.
+pub fn decide(word: Str) {
+  write_file("list", read_list().replace("\nlater", "\n{word}"))
 }
 
 fn make(entry: Str) {

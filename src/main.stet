@@ -1,20 +1,26 @@
 // pour merge SOURCE TARGET LIST
+// pour apply SOURCE TARGET LIST
 //
 // Reads the command line, and opens and locks the two folders.
 import cli
 import error
+import file_changes
 import io
+import ./apply
 import ./changes
-import ./decisions
+import ./decisions { Line }
 import ./merge { Ask, Merge }
 import ./names { Labels }
 import ./quoting { quote }
+import ./report { Report }
 import ./trees { Pair }
 
 // Pours one folder into another without losing any content.
 type Command =
   // move all that's in SOURCE into TARGET, and write what's left to decide to the new file LIST
   | merge(source: cli.File, target: cli.File, list: cli.File, MergeOptions)
+  // carry out the decisions that you wrote in LIST
+  | apply(source: cli.File, target: cli.File, list: cli.File)
 
 data MergeOptions {
   ask: Ask = :kind,  // leave these clashes to you, and those before them in this list
@@ -70,10 +76,35 @@ fn save_list(list: Path, lines: Str) {
   Console.print("Write your decisions in {quote(list.display())}, and then run `pour apply`.")
 }
 
+// Fails only if it can't start, in which case nothing has changed.
+fn run_apply(source: Path, target: Path, list: Path) -> u8 {
+  trees = open_trees(source, target, list)
+  snapshot = file_changes.snapshot(list)
+  bytes = snapshot.bytes else fail io.error(list, :missing)
+  lines = decisions.parse(bytes.utf8() else fail io.error(list, :not_utf8))
+
+  changes.prepare(trees.top)
+  var report = Report()
+  left = apply.apply_all(trees.top, lines, edit report)
+  if left.size < lines.size {
+    update_list(list, snapshot, left) catch e { report.add_error("update the list", e) }
+  }
+
+  report.finish()
+}
+
+// Takes the applied decisions out of the list, and removes a list that they've emptied. It fails if
+// the user has saved the list again during the run.
+fn update_list(list: Path, snapshot: file_changes.Snapshot, left: [Line]) {
+  if left.all(line => line.decision is none) { return snapshot.remove_if_unchanged(list) }
+  snapshot.replace_if_unchanged(list, left.map(line => "{line.text}\n").join(""))
+}
+
 fn run(command: Command) -> u8 {
   match command {
     :merge(source, target, list, options) =>
       run_merge(source.path(), target.path(), list.path(), options)
+    :apply(source, target, list) => run_apply(source.path(), target.path(), list.path())
   }
 }
 

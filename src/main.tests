@@ -1,9 +1,9 @@
 // These tests run the real main on a simulated machine.
 import sim
 import server/scenarios {
-  CommandResult, check_concurrent, main_host, read_file, run_command, write_file,
+  CommandResult, check_concurrent, main_host, read_file, remove_file, run_command, write_file,
 }
-import ./machine { entries, set_up }
+import ./machine { apply_command, decide, entries, merge_command, read_list, set_up }
 
 fn with_trees(wanted: [Str], scene: fn()) {
   scenarios.run(main, autostart: false, () => {
@@ -11,8 +11,6 @@ fn with_trees(wanted: [Str], scene: fn()) {
     scene()
   })
 }
-
-const merge_command = "merge bob ann list"
 
 test "a branch that only the source has is moved whole" with scenarios {
   with_trees(["ann/docs/a=1", "bob/docs/b=2", "bob/art/x/y=3", "bob/art/z=4", "bob/empty/"], () => {
@@ -198,5 +196,92 @@ test "two runs at once act as if one ran after the other" with scenarios {
   with_trees(["ann/a=1", "bob/b=2"], () => {
     second = each(merge_command, "merge ann bob list")
     check_concurrent(merge_command, second, busy: ["another run is using"])
+  })
+}
+
+// Runs the first command so that it lists every clash, and writes one decision for them all.
+fn with_decision(wanted: [Str], word: Str, scene: fn()) {
+  with_trees(wanted, () => {
+    expect run_command("{merge_command} --ask extended").exit_code == 1
+    decide(word)
+    scene()
+  })
+}
+
+table Decided   | before: List<Text>                           | word: Str       | after: List<Text> {
+  file_aside    | ["ann/x/a=1", "bob/x=2"]                     | "rename-source" | ["ann/x (from bob)=2", "ann/x/a=1"]
+  folder_aside  | ["ann/x/a=1", "bob/x=2"]                     | "rename-target" | ["ann/x (from ann)/a=1", "ann/x=2"]
+  taken_name    | ["ann/x=1", "bob/x=2", "bob/x (from ann)=3"] | "rename-target" | ["ann/x (from ann 2)=1", "ann/x (from ann)=3", "ann/x=2"]
+  source_longer | ["ann/d/e/x=1", "bob/d/e/x=12"]              | "keep-longer"   | ["ann/d/e/x=12"]
+  target_longer | ["ann/x=12", "bob/x=1"]                      | "keep-longer"   | ["ann/x=12"]
+}
+
+test "each decision is carried out, and then the list and the emptied folders go" with scenarios {
+  decided = each(Decided.all)
+  with_decision(decided.before.map(entry => entry[..]), decided.word, () => {
+    expect run_command(apply_command).exit_code == 0
+    expect entries() == decided.after and read_file("list") is none
+  })
+}
+
+test "a decision is refused if either side has changed" with scenarios {
+  with_decision(["ann/d/x/a=1", "bob/d/x=2"], each("rename-source", "rename-target"), () => {
+    (side, path) = each(("source", "bob/d/x"), ("target", "ann/d/x/a"), ("target", "ann/d/x/new"))
+    if each(true, false) and read_file(path) is not none {
+      remove_file(path)
+    } else {
+      write_file(path, "3")
+    }
+
+    (before, list) = (entries(), read_file("list"))
+    stdout = "refused    \"d/x\": the {side}'s has changed since it was listed\nTotal: 1 refused.\n"
+    expect run_command(apply_command) == CommandResult { exit_code: 1, stdout }
+    expect entries() == before and read_file("list") == list
+  })
+}
+
+test "a decision is refused if the folders are given the other way round" with scenarios {
+  with_decision(["ann/x=1", "bob/x=2"], "rename-source", () => {
+    expect run_command("apply ann bob list").exit_code == 1
+    expect entries() == ["ann/x=1", "bob/x=2"]
+  })
+}
+
+test "a decision is refused if its folder has become a link" with scenarios {
+  with_decision(["ann/d/x=1", "bob/d/x=2"], "rename-source", () => {
+    main_host().run_function(() => io.rename("ann/d", "ann/moved"))
+    set_up(["ann/d -> moved"])
+    expect run_command(apply_command).stdout.contains("its folder has gone")
+    expect entries() == ["ann/d -> moved", "ann/moved/x=1", "bob/d/x=2"]
+  })
+}
+
+test "what's refused or put off stays in the list, and the rest is applied" with scenarios {
+  with_decision(
+    ["ann/a=1", "bob/a=2", "ann/b=1", "bob/b=12", "ann/c/", "bob/c=1"],
+    "keep-longer",
+    () => {
+      list = read_list().replace(`keep-longer  "c"`, `later "c"`) + "# ask Bob\n"
+      write_file("list", list)
+      stdout = """
+        refused    "a": neither continues the other, so both have to be kept
+        applied    "b": kept the source's
+        unsettled  "c"
+        Total: 1 applied, 1 refused, 1 unsettled.
+
+        """
+      expect run_command(apply_command) == CommandResult { exit_code: 1, stdout }
+      expect entries() == ["ann/a=1", "ann/b=12", "ann/c/", "bob/a=2", "bob/c=1"]
+      expect read_list().lines() == list.lines().filter(line => not line.contains(`"b"`))
+    },
+  )
+}
+
+test "a list with a mistake in it isn't applied at all" with scenarios {
+  with_decision(["ann/x=1", "bob/x=2"], "rename-source", () => {
+    write_file("list", read_list() + "later x\n")
+    stderr = "pour: line 11 of the list: expected a path below the two folders, in double quotes\n"
+    expect run_command(apply_command) == CommandResult { exit_code: 2, stderr }
+    expect entries() == ["ann/x=1", "bob/x=2"]
   })
 }

@@ -8,6 +8,8 @@ pub table Outcome | label: Str  | leaves_work: Bool {
   extended        | "extended"  | false
   divergent       | "divergent" | false
   different_kinds | "unlike"    | false
+  applied         | "applied"   | false
+  refused         | "refused"   | true
   unsettled       | "unsettled" | true
 }
 

@@ -1,0 +1,97 @@
+// The second run, which carries out the decisions in a list.
+import io
+import ./changes
+import ./clashes
+import ./decisions { Choice, Decision, Line }
+import ./fingerprints { Fingerprint, fingerprint }
+import ./quoting { quote }
+import ./report { Outcome, Report }
+import ./settle { Action, settle }
+import ./trees { Pair, Place }
+
+// Returns the lines that belong in the list afterward, which are all but the applied decisions.
+pub fn apply_all(top: Pair, lines: [Line], edit report: Report) -> List<Line> {
+  var left = List<Line>()
+  for line in lines {
+    if line.decision is some(decision) and apply_and_report(top, decision, edit report) { continue }
+    left.push(line)
+  }
+
+  left
+}
+
+// Returns whether the decision was applied.
+fn apply_and_report(top: Pair, decision: Decision, edit report: Report) -> Bool {
+  (outcome, detail) = apply(top, decision) catch e {
+    report.add_error("settle {quote(decision.path)}", e)
+    return false
+  }
+
+  report.add(outcome, decision.path, detail)
+  outcome is :applied
+}
+
+fn apply(top: Pair, decision: Decision) -> (Outcome, Text) {
+  if decision.choice is :later { return (:unsettled, "") }
+
+  (parent, name) = split_path(decision.path)
+  if parent.is_empty() { return apply_in(top, name, decision) }
+
+  pair = top.below(parent) catch io.Error { reason: :missing | :not_folder | :link, .. } {
+    return (:refused, "its folder has gone since it was listed")
+  }
+
+  outcome = apply_in(pair, name, decision)
+  if outcome.0 is :applied { remove_emptied_folders(top, parent) }
+  outcome
+}
+
+fn apply_in(pair: Pair, name: Str, decision: Decision) -> (Outcome, Text) {
+  require decision.choice is not :later
+
+  if not is_as_listed(pair.in_source(name), decision.source) {
+    return (:refused, "the source's has changed since it was listed")
+  }
+
+  if not is_as_listed(pair.in_target(name), decision.target) {
+    return (:refused, "the target's has changed since it was listed")
+  }
+
+  action = action_for(decision.choice, pair, name)
+    else return (:refused, "neither continues the other, so both have to be kept")
+
+  detail = settle(pair, name, action)
+  changes.sync(pair)
+  (:applied, detail)
+}
+
+fn is_as_listed(place: Place, listed: Fingerprint) -> Bool {
+  place.stat() is not none and fingerprint(place) == listed
+}
+
+// Returns none if the choice would lose content.
+fn action_for(choice: Choice, pair: Pair, name: Str) -> Action? {
+  require choice is not :later
+
+  if choice is :rename_source { return :rename_source }
+  if choice is :rename_target { return :rename_target }
+  match clashes.examine(pair.in_source(name), pair.in_target(name)) {
+    :identical | :extended(:target) => :drop_source
+    :extended(:source) => :drop_target
+    :divergent | :different_kinds(_, _) => none
+  }
+}
+
+fn remove_emptied_folders(top: Pair, deepest: Str) {
+  var path = deepest
+  while not path.is_empty() {
+    changes.remove_if_empty(top.in_source(path))
+    path = split_path(path).0
+  }
+}
+
+// Returns the folder, which is empty at the top, and the last name.
+fn split_path(path: Str) -> (Str, Str) {
+  (parent, some(name)) = path.cut_last('/') else return ("", path)
+  (parent, name)
+}
