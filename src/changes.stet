@@ -1,13 +1,48 @@
 // Every change that's made to the two trees.
+import io
 import system { raw_name_bytes }
 import unix { FileControl }
 import ./clashes
+import ./copying
 import ./names
 import ./trees { Pair, Place }
 
 // Moves a file, a link or a whole branch to a name that's free. It never replaces anything.
-pub fn move(from: Place, to: Place) {
+pub fn move(from: Place, to: Place) fails io.Error {
+  rename(from, to) catch io.Error { reason: :cross_device, .. } { carry(from, to) }
+}
+
+fn rename(from: Place, to: Place) {
   from.folder.rename_new(from.name, to.name, durable: false, into: to.folder)
+}
+
+// Moves something to another disk. Once it's copied, the original is a spare copy like any other.
+fn carry(from: Place, to: Place) fails io.Error {
+  match from.existing().kind {
+    :folder => return carry_folder(from, to)
+    :file => copying.copy_file(from, to)
+    :link => copying.copy_link(from, to)
+    else => fail from.folder.error(from.name, :not_file)
+  }
+
+  discard(from, keeper: to)
+}
+
+// Carries all that it can, and then fails with the first error, if there was one.
+fn carry_folder(from: Place, to: Place) fails io.Error {
+  modified = from.existing().modified
+  original = from.folder.subfolder(from.name)
+  made = copying.make_folder_like(original, to)
+  var first_error: io.Error? = none
+  for name in original.list_names() {
+    carry(Place { folder: original, name }, Place { folder: made, name }) catch e {
+      if first_error is none { first_error = e }
+    }
+  }
+
+  if first_error is some(e) { fail e }
+  copying.keep_time(made.handle, modified)
+  remove_if_empty(from)
 }
 
 // Makes two files trade places in one durable step, so that the name in the target is never free.
@@ -34,9 +69,9 @@ pub fn swap(incoming: Place, existing: Place) -> Bool {
 pub fn discard(spare: Place, keeper: Place) {
   aside_name = names.aside(spare.name)
   aside = Place { folder: spare.folder, name: aside_name }
-  move(spare, aside)
+  rename(spare, aside)
   remove_if_covered(aside, keeper) catch e {
-    move(aside, spare)
+    rename(aside, spare)
     fail spare.folder.error(spare.name, e.reason)
   }
 }
@@ -64,7 +99,7 @@ pub fn restore_set_aside(pair: Pair) {
   for name in pair.source.list_names() {
     original = names.before_aside(name) else continue
     if pair.target.exists(original) and not pair.source.exists(original) {
-      move(pair.in_source(name), pair.in_source(original))
+      rename(pair.in_source(name), pair.in_source(original))
     }
   }
 }

@@ -285,3 +285,44 @@ test "a list with a mistake in it isn't applied at all" with scenarios {
     expect entries() == ["ann/x=1", "bob/x=2"]
   })
 }
+
+fn put_source_on_another_disk() { main_host().edit_disk(disk => disk.mount("bob")) }
+
+test "a source on another disk is poured in the same way" with scenarios {
+  with_trees(one_of_each + ["bob/art/x/y=3", "bob/art/link -> x", "bob/art/empty/"], () => {
+    if each(false, true) { put_source_on_another_disk() }
+    expect run_command(merge_command).exit_code == 1
+    decide("rename-target")
+    expect run_command(apply_command).exit_code == 0
+    expect entries() == [
+      "ann/art/empty/",
+      "ann/art/link -> x",
+      "ann/art/x/y=3",
+      "ann/differs (from bob).txt=coffee",
+      "ann/differs.txt=tea",
+      "ann/grew=one two",
+      "ann/kind (from ann)/inside=x",
+      "ann/kind=y",
+      "ann/same=hello",
+      "ann/shrank=one two",
+    ]
+  })
+}
+
+test "a target with no modes takes a copy from another disk" with scenarios {
+  with_trees(["bob/art/x=1"], () => {
+    put_source_on_another_disk()
+    main_host().edit_disk(disk => disk.fixed_mode = 0o755)
+    expect run_command(merge_command).exit_code == 0
+    expect entries() == ["ann/art/x=1"]
+  })
+}
+
+test "if the longer file doesn't fit, the shorter keeps its name" with scenarios {
+  with_trees(["ann/log=one", "bob/log=one two"], () => {
+    put_source_on_another_disk()
+    main_host().edit_disk(disk => disk.free_bytes = 2)
+    expect run_command(merge_command).exit_code == 3
+    expect entries() == ["ann/log=one", "bob/log=one two"]
+  })
+}

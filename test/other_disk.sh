@@ -1,0 +1,39 @@
+#!/bin/sh
+# Pours from a second file system, where nothing can be renamed into place.
+set -eu
+
+if [ ! -w /dev/shm ] || [ "$(stat -c %d /dev/shm)" = "$(stat -c %d .)" ]; then
+  echo "there's no second file system" > "$SKIP_FILE"
+  exit 0
+fi
+
+stick=$(mktemp -d /dev/shm/pour.XXXXXX)
+trap 'rm -rf "$stick"' EXIT
+bob=$stick/bob
+mkdir -p ann "$bob/art/private"
+head -c 3000000 /dev/urandom > whole
+head -c 1000000 whole > ann/log
+cp whole "$bob/log"
+echo 'echo hello' > "$bob/art/run"
+ln -s /no/./where "$bob/art/link"
+chmod 775 "$bob/art/run"
+chmod 700 "$bob/art/private"
+touch -d '2001-02-03 04:05:06' "$bob/art/run" "$bob/art"
+
+describe() { (cd "$1" && stat -c '%n %a %Y' art art/run art/private && readlink art/link); }
+describe "$bob" > expected
+"$PROGRAM" merge "$bob" ann list > out
+describe ann | diff expected -
+cmp whole ann/log
+test "$(ls -A ann | tr '\n' ' ')" = "art log "
+test -z "$(ls -A "$bob")"
+
+# A named pipe can't be copied. It stays, and the rest of its branch goes.
+mkdir "$bob/more"
+mkfifo "$bob/more/a"
+echo b > "$bob/more/b"
+code=0
+"$PROGRAM" merge "$bob" ann list > out 2> err || code=$?
+test "$code" = 3
+test -p "$bob/more/a"
+test "$(cat ann/more/b)" = b
