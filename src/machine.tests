@@ -12,6 +12,7 @@ pub fn set_up(wanted: [Str]) {
   main_host().run_function(() => {
     for top in ["ann", "bob"] { io.make_folders("./{top}") }
     for entry in wanted { make(entry) }
+    io.sync_tree(".")
   })
 }
 

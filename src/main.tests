@@ -1,7 +1,8 @@
 // These tests run the real main on a simulated machine.
 import sim
 import server/scenarios {
-  CommandResult, check_concurrent, main_host, read_file, remove_file, run_command, write_file,
+  CommandResult, check_concurrent, main_host, power_loss, read_file, remove_file, run_command,
+  write_file,
 }
 import ./machine { apply_command, decide, entries, merge_command, read_list, set_up }
 
@@ -324,5 +325,67 @@ test "if the longer file doesn't fit, the shorter keeps its name" with scenarios
     main_host().edit_disk(disk => disk.free_bytes = 2)
     expect run_command(merge_command).exit_code == 3
     expect entries() == ["ann/log=one", "bob/log=one two"]
+  })
+}
+
+fn contents_of(files: [Text]) -> List<Text> {
+  files.filter_map(file => file.cut('=').1.map(text => Text(text)))
+}
+
+fn expect_nothing_lost(before: [Text]) {
+  kept = contents_of(entries())
+  for content in contents_of(before) { expect kept.any(whole => whole.starts_with(content)) }
+}
+
+// Each is small, so that the simulation reaches every one of its file operations.
+table Risky     | files: List<Str> {
+  branch        | ["ann/d/", "bob/d/e/x=1", "bob/d/y=2"]
+  identical     | ["ann/d/x=1", "bob/d/x=1"]
+  source_longer | ["ann/x=1", "bob/x=12"]
+  divergent     | ["ann/x=1", "bob/x=2"]
+}
+
+type Layout = one_disk | no_swaps | two_disks
+
+fn arrange(layout: Layout) {
+  match layout {
+    :one_disk => {}
+    :no_swaps => main_host().edit_disk(disk => disk.supports_swaps = false)
+    :two_disks => put_source_on_another_disk()
+  }
+}
+
+test "a kill, a power loss or a failing disk loses nothing, and a second run finishes"
+    with scenarios {
+  with_trees(each(Risky.all).files, () => {
+    arrange(each(Layout.all))
+    before = entries()
+    code = simulate(() => run_command(merge_command).exit_code)
+    expect_nothing_lost(before)
+    if code == 0 { expect entries().all(entry => entry.starts_with("ann/")) }
+
+    expect run_command(merge_command).exit_code == 0
+    power_loss()
+    expect_nothing_lost(before)
+    expect entries().all(entry => entry.starts_with("ann/"))
+  })
+}
+
+test "a decision that's interrupted loses nothing" with scenarios {
+  decided = each(Decided.all)
+  with_decision(decided.before.map(entry => entry[..]), decided.word, () => {
+    arrange(each(Layout.one_disk, Layout.two_disks))
+    before = entries()
+    _ = simulate(() => run_command(apply_command))
+    expect_nothing_lost(before)
+  })
+}
+
+test "a duplicate isn't dropped for a file that hasn't reached the disk" with scenarios {
+  with_trees(["bob/x=precious"], () => {
+    main_host().run_function(() => io.save("ann/x", "precious", durable: false))
+    _ = simulate(() => run_command(merge_command))
+    power_loss()
+    expect_nothing_lost(["x=precious"])
   })
 }
