@@ -5,6 +5,7 @@ import server/scenarios {
   write_file,
 }
 import ./machine { apply_command, decide, entries, merge_command, read_list, set_up }
+import ./model { Tree }
 
 fn with_trees(wanted: [Str], scene: fn()) {
   scenarios.run(main, autostart: false, () => {
@@ -387,5 +388,57 @@ test "a duplicate isn't dropped for a file that hasn't reached the disk" with sc
     _ = simulate(() => run_command(merge_command))
     power_loss()
     expect_nothing_lost(["x=precious"])
+  })
+}
+
+// There are few of these, so that generated trees often clash.
+table SamplePath  | text: Str {
+  a               | "a"
+  a_inside        | "a/a"
+  a_deeper        | "a/a/a"
+  taken           | "a (from bob)"
+  taken_by_folder | "a (from bob 2)/a"
+  taken_inside    | "a/a (from bob)"
+}
+
+table SampleContents | text: Str {
+  empty              | ""
+  short              | "x"
+  long               | "xy"
+  other              | "xz"
+}
+
+fn tree_of(files: [(SamplePath, SampleContents)]) -> Tree {
+  var tree = Tree()
+  for (path, contents) in files {
+    if model.has_room(tree, path.text) { tree[path.text] = contents.text }
+  }
+
+  tree
+}
+
+fn written_out(top: Str, tree: Tree) -> List<Text> {
+  tree.map((path, contents) => "{top}/{path}={contents}").sorted()
+}
+
+test "a merge matches the model, whether it asks first or not" (
+  incoming: List<(SamplePath, SampleContents)>,
+  existing: List<(SamplePath, SampleContents)>,
+  layout: Layout,
+  asks: Bool,
+) with scenarios {
+  (source, target) = (tree_of(incoming), tree_of(existing))
+  files = written_out("bob", source) + written_out("ann", target)
+  with_trees(files.map(file => file[..]), () => {
+    arrange(layout)
+    var code =
+      run_command("{merge_command} --ask {if asks { "divergent" } else { "nothing" }}").exit_code
+    if asks and code == 1 {
+      decide("rename-source")
+      code = run_command(apply_command).exit_code
+    }
+
+    expect code == 0 and entries() == written_out("ann", model.merged(source, target))
+    expect_nothing_lost(files)
   })
 }
