@@ -1,0 +1,135 @@
+#!/usr/bin/env python3
+"""Runs the built program, $PROGRAM, on what a simulated disk can't show."""
+import os
+import resource
+import subprocess
+import time
+
+PROGRAM = os.environ["PROGRAM"]
+
+
+def pour(command, *options):
+    return subprocess.run([PROGRAM, command, "bob", "ann", "list", *options], capture_output=True)
+
+
+def write(path, contents):
+    os.makedirs(os.path.dirname(path), exist_ok=True)
+    with open(path, "wb") as file:
+        file.write(contents)
+
+
+def read(path):
+    with open(path, "rb") as file:
+        return file.read()
+
+
+def files(top):
+    paths = (os.path.join(folder, name) for folder, _, names in os.walk(top) for name in names)
+    return {os.path.relpath(path, top): read(path) for path in paths}
+
+
+def odd_names_go_through_the_list():
+    names = [b"two\nlines", b"\xff\xfe", b'"\\', b" # ", b"\x1b[2J", b"-n", b"\xf4\x8f\xba\x80"]
+    for name in names + [b"x" * 255]:
+        write(b"ann/" + name, b"ann's")
+        write(b"bob/" + name, b"bob's")
+    write(b"ann/" + b"y" * 255, b"same")
+    write(b"bob/" + b"y" * 255, b"same")
+
+    first = pour("merge", "--ask", "divergent")
+    assert first.returncode == 1 and b"\x1b" not in first.stdout, first
+    write("./list", read("list").replace(b"\nlater", b"\nrename-source"))
+    second = pour("apply")
+    assert second.returncode == 0, second
+
+    expected = {name: b"ann's" for name in names + [b"x" * 255]}
+    expected.update({name + b" (from bob)": b"bob's" for name in names + [b"x" * 244]})
+    expected[b"y" * 255] = b"same"
+    assert files(b"ann") == expected and os.listdir("bob") == []
+
+
+def pipes_are_never_opened_and_hard_links_collapse():
+    write("ann/file", b"one")
+    os.link("ann/file", "bob/file")
+    os.mkfifo("ann/pipe")
+    os.mkfifo("bob/pipe")
+    assert pour("merge").returncode == 0
+    assert sorted(os.listdir("ann")) == ["file", "pipe", "pipe (from bob)"]
+    assert read("ann/file") == b"one"
+
+
+def links_that_lead_out_are_not_followed():
+    write("outside/file", b"private")
+    write("bob/a/file", b"private and more")
+    write("ann/b/file", b"private")
+    os.symlink("../outside", "ann/a")
+    os.symlink("../outside", "bob/b")
+    assert pour("merge", "--ask", "nothing").returncode == 0
+    assert files("outside") == {"file": b"private"}
+    assert read("ann/a (from bob)/file") == b"private and more"
+    assert os.readlink("ann/b (from bob)") == "../outside"
+
+
+def a_path_can_be_longer_than_the_system_allows():
+    for top in ["ann", "bob"]:
+        folder = os.open(top, os.O_RDONLY)
+        for _ in range(300):
+            os.mkdir("d" * 50, dir_fd=folder)
+            above, folder = folder, os.open("d" * 50, os.O_RDONLY, dir_fd=folder)
+            os.close(above)
+        os.symlink(top, "link", dir_fd=folder)
+        os.close(folder)
+
+    assert pour("merge", "--ask", "divergent").returncode == 1
+    write("./list", read("list").replace(b"\nlater", b"\nrename-target"))
+    second = pour("apply")
+    assert second.returncode == 0 and os.listdir("bob") == [], second
+
+
+def large_files_are_compared_to_the_last_byte_in_little_memory():
+    size = 1 << 29
+    for path, ending in [("ann/a", b"1"), ("bob/a", b"2"), ("ann/b", b"1"), ("bob/b", b"12")]:
+        with open(path, "wb") as file:
+            file.seek(size)
+            file.write(ending)
+
+    assert pour("merge").returncode == 0
+    sizes = {name: os.path.getsize(f"ann/{name}") - size for name in os.listdir("ann")}
+    assert sizes == {"a": 1, "a (from bob)": 1, "b": 2}
+    assert resource.getrusage(resource.RUSAGE_CHILDREN).ru_maxrss < 200_000  # in kilobytes
+
+
+def a_large_run_that_is_killed_can_be_run_again():
+    expected = {}
+    for number in range(10_000):
+        path, ours = f"{number % 50}/{number}", b"%d" % number
+        theirs = [ours, ours[:-1], b"other", ours + b" more"][0 if number % 21 > 3 else number % 21]
+        write(f"ann/{path}", ours)
+        write(f"bob/{path}", theirs)
+        expected[path] = theirs if theirs.startswith(ours) else ours
+        if theirs == b"other":
+            expected[f"{path} (from bob)"] = theirs
+
+    for _ in range(5):
+        with subprocess.Popen([PROGRAM, "merge", "bob", "ann", "list"], stdout=subprocess.PIPE) as run:
+            run.stdout.readline()
+            time.sleep(0.005)
+            run.kill()
+
+    assert pour("merge").returncode == 0
+    assert files("ann") == expected and os.listdir("bob") == []
+
+
+for case in [
+    odd_names_go_through_the_list,
+    pipes_are_never_opened_and_hard_links_collapse,
+    links_that_lead_out_are_not_followed,
+    a_path_can_be_longer_than_the_system_allows,
+    large_files_are_compared_to_the_last_byte_in_little_memory,
+    a_large_run_that_is_killed_can_be_run_again,
+]:
+    for top in ["ann", "bob"]:
+        os.makedirs(f"{case.__name__}/{top}")
+    os.chdir(case.__name__)
+    case()
+    os.chdir("..")
