@@ -11,6 +11,8 @@ import ./trees { Pair, Place }
 
 // Returns the lines that belong in the list afterward, which are all but the applied decisions.
 pub fn apply_all(top: Pair, lines: [Line], edit report: Report) -> List<Line> {
+  claim never uses settle except [apply_in]
+
   var left = List<Line>()
   for line in lines {
     if line.decision is some(decision) and apply_and_report(top, decision, edit report) { continue }
@@ -46,8 +48,23 @@ fn apply(top: Pair, decision: Decision) -> (Outcome, Text) {
   outcome
 }
 
+spec fn has_fingerprint(folder: Str, name: Str, listed: Str) -> Bool {
+  any fingerprint(place) returned found {
+    place.folder.name == folder and place.name == name and found == listed
+  }
+}
+
 fn apply_in(pair: Pair, name: Str, decision: Decision) -> (Outcome, Text) {
   require decision.choice is not :later
+
+  // Nothing is settled until both sides have been found to have the listed fingerprints.
+  claim before settle(settled_in, settled) {
+    settled == name
+      and settled_in.source.name == pair.source.name
+      and settled_in.target.name == pair.target.name
+      and has_fingerprint(pair.source.name, name, decision.source)
+      and has_fingerprint(pair.target.name, name, decision.target)
+  }
 
   if not is_as_listed(pair.in_source(name), decision.source) {
     return (:refused, "the source's has changed since it was listed")

@@ -77,6 +77,19 @@ pub fn discard(spare: Place, keeper: Place) {
 }
 
 fn remove_if_covered(spare: Place, keeper: Place) {
+  claim never uses files except [files.read, io.Folder.remove]
+
+  // It removes only `spare`, and only if the latest comparison found all of it in `keeper`.
+  claim before io.Folder.remove(folder, name) {
+    folder.name == spare.folder.name
+      and name == spare.name
+      and last clashes.is_covered(one, other) returned true
+      and one.name == spare.name
+      and one.folder.name == spare.folder.name
+      and other.name == keeper.name
+      and other.folder.name == keeper.folder.name
+  }
+
   // Where Linux can't say whether a file has a writer, a write still shows in its size and time.
   stat_before = spare.existing()
   refuse_if_being_written(spare)

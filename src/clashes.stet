@@ -1,5 +1,6 @@
 // Sorts a clash, which is one name that both trees use for something other than two folders.
 import file_details
+import io
 import system { FileKind }
 import ./compare { Relation, compare }
 import ./trees { Place, Side }
@@ -24,6 +25,20 @@ pub fn examine(incoming: Place, existing: Place) -> Clash {
 
 // Whether `keeper` has all that `spare` has, whole or as its exact beginning.
 pub fn is_covered(spare: Place, keeper: Place) -> Bool {
+  // If either is a file, then the one really begins with the other.
+  claim never uses files except [files.read]
+  claim every a: List<u8> {
+    every b: List<u8> {
+      if succeeds
+          and result
+          and (any Place.existing(_) returned stat { stat.kind is :file })
+          and io.holds(spare.folder.name_of(spare.name), a)
+          and io.holds(keeper.folder.name_of(keeper.name), b) {
+        b.starts_with(a)
+      }
+    }
+  }
+
   examine(spare, keeper) is :identical | :extended(:target)
 }
 

@@ -9,6 +9,19 @@ import ./trees { Place }
 
 // The copy only gets its name once it's whole.
 pub fn copy_file(from: Place, to: Place) {
+  // It writes only to its own new file, which can't take a name that's in use.
+  claim never uses files except [
+    files.read,
+    file_changes.with_uncommitted_file_in,
+    file_changes.PendingFile.commit,
+    OpenFile.write_at,
+    keep_permissions,
+    keep_time,
+  ]
+  claim before file_changes.with_uncommitted_file_in(_, _, options, _) {
+    options.overwrite is :nothing
+  }
+
   original = from.folder.open(from.name)
   metadata = file_details.metadata_of(original)
   options = SaveOptions { mode: (metadata.mode & 0o777) | 0o600, overwrite: :nothing }

@@ -5,15 +5,39 @@
 import cli
 import error
 import file_changes
+import file_details
 import io
+import unix { FileControl }
 import ./apply
 import ./changes
+import ./copying
 import ./decisions { Line }
 import ./merge { Ask, Merge }
 import ./names { Labels }
 import ./quoting { quote }
 import ./report { Report }
 import ./trees { Pair }
+
+// None of these library calls can take content away or replace it. Of our own three functions, the
+// first two have claims about what they do, and `update_list` is only given the list.
+claim never uses files except [
+  files.read,
+  io.Folder.open_to_edit,
+  io.Folder.lock,
+  io.Folder.sync,
+  io.Folder.sync_tree,
+  io.Folder.make_folders,
+  io.Folder.rename_new,
+  io.Folder.remove_folder_if_empty,
+  io.save_new,
+  FileControl.swap_in,
+  FileControl.any_link_in,
+  file_details.copy_permissions,
+  file_details.set_metadata,
+  changes.remove_if_covered,
+  copying.copy_file,
+  update_list,
+]
 
 // Pours one folder into another without losing any content.
 type Command =

@@ -11,6 +11,13 @@ pub type Action =
 
 // Carries out the action, and returns what to tell the user.
 pub fn settle(pair: Pair, name: Str, action: Action) -> Text {
+  // A version that can't keep its name only ever gets one from `invent_name`.
+  claim before changes.move(_, to) {
+    to.folder.name == pair.target.name
+      and (to.name == name
+        or any Pair.invent_name(_, _, _) returned invented { invented == to.name })
+  }
+
   (incoming, existing) = (pair.in_source(name), pair.in_target(name))
   match action {
     :drop_source => {

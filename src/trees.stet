@@ -53,6 +53,17 @@ pub fn Pair.in_target(self, name: Str) -> Place { Place { folder: @target, name 
 // or already in the target, so a name that neither has is safe. Asking the disk, and not a listing,
 // also covers one that ignores case.
 pub fn Pair.invent_name(self, name: Str, side: Side) -> Text {
+  // Both folders have said that they don't have the name.
+  claim never uses files except [files.read]
+  claim if succeeds {
+    (any io.Folder.exists(folder, asked) returned false {
+      folder.name == @source.name and asked == result
+    })
+      and (any io.Folder.exists(folder, asked) returned false {
+        folder.name == @target.name and asked == result
+      })
+  }
+
   (place, label) = match side {
     :source => (@in_source(name), @labels.source)
     :target => (@in_target(name), @labels.target)
