@@ -87,7 +87,7 @@ fn run_merge(source: Path, target: Path, list: Path, options: MergeOptions) -> u
 
   changes.prepare(trees.top)
   var merge = Merge { ask: options.ask }
-  merge.pour_folder(trees.top) catch e { merge.report.add_error("pour the top folder", e) }
+  merge.pour_tree(trees.top) catch e { merge.report.add_error("finish", e) }
   if not merge.listed.is_empty() {
     save_list(list, merge.listed) catch e { merge.report.add_error("save the list", e) }
   }

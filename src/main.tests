@@ -129,6 +129,31 @@ test "a save that comes at any point of the run isn't lost" with scenarios {
   })
 }
 
+test "a file that arrives during the run isn't left behind in silence" with scenarios {
+  with_trees(["bob/a=1"], () => {
+    (run, was_early) = sim.pause_at_file_operation(
+      each(1..=60),
+      1m,
+      () => run_command(merge_command),
+      _ => {
+        write_file("bob/late", "2")
+        read_file("bob/a") is not none
+      },
+    )
+
+    if was_early is some(true) {
+      expect run.exit_code == if read_file("bob/late") is none { 0 } else { 3 }
+    }
+  })
+}
+
+test "a folder that can't be read is no obstacle where nothing overlaps" with scenarios {
+  with_trees(["ann/private/x=1", "bob/a=2"], () => {
+    main_host().run_function(() => file_details.chmod("ann/private", 0))
+    expect run_command(merge_command).exit_code == 0
+  })
+}
+
 test "an invented name avoids those that exist, have come in or are yet to come" with scenarios {
   files: [Str] = [
     "ann/a=ann's",

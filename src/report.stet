@@ -38,6 +38,9 @@ pub fn Report.finish(self) -> u8 {
 
   if @errors > 0 { totals.push("{@errors} failed") }
   Console.print(if totals.is_empty() { "Nothing to do." } else { "Total: {totals.join(", ")}." })
+  @exit_code()
+}
 
+pub fn Report.exit_code(self) -> u8 {
   if @errors > 0 { 3 } else if @counts.any((outcome, _) => outcome.leaves_work) { 1 } else { 0 }
 }
