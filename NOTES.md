@@ -15,3 +15,31 @@
 3. My written decision is refused if either file has changed since it was listed.
 4. Nothing outside the two folders and the decision list is touched, wherever their links lead.
 5. If a merge says that it's finished, the source is empty and everything is in the target.
+
+## Other rules
+- The two folders can't be the same or inside one another, and the list has to be outside both.
+- A second run on either folder is refused while one is going.
+- The source's top folder stays, empty. Those below it go as they're emptied.
+- Of two identical files, or two merged folders, the target's mode, owner and times stay.
+- An empty file is the beginning of every file, so it gives way to any other of its name.
+- Links are never followed. Two with the same text are identical, and otherwise divergent. Two pipes,
+  sockets or devices of one kind are always divergent.
+- No name is special. A `.git` folder is merged file by file, like any other.
+- An invented name says whose version it is, by the last name in which the two folders' real paths
+  differ. If it's taken it gets a number, and it's shortened to fit 255 bytes.
+- A copy that some program has open for writing isn't dropped, and is reported as busy. Linux only
+  tells this to the file's owner or to root. For others, just a write during the last comparison is
+  noticed.
+- A copy is called `pour-aside~NAME` while it's compared for the last time. If a run is interrupted
+  then, the next `merge` gives it its name back, provided that the source lacks NAME and the target
+  has it.
+- Between disks, files and links are copied, checked and then removed one by one. Permissions and the
+  modification times of files and folders are kept where the disk allows. Set-ID and sticky bits,
+  extended attributes, holes and hard links aren't. A pipe, a socket or a device stays, as a failure.
+- Between disks, or on one that can't swap two names, an interruption can leave an extra copy under a
+  new name, or a renamed folder split between two such names.
+- `merge` refuses to start if the list exists, and only writes one if something is unsettled.
+- One mistake in a list, or one path listed twice, stops `apply` before it does anything.
+- `apply` takes the applied lines out of the list, and removes it when it has applied the last.
+- `keep-longer` is refused unless one file is the exact beginning of the other.
+- In the output, a clash of kinds that `--ask nothing` has settled is called `unlike`.
