@@ -383,6 +383,7 @@ fn arrange(layout: Layout) {
 
 test "a kill, a power loss or a failing disk loses nothing, and a second run finishes"
     with scenarios {
+  set_time_limit(120s)
   with_trees(each(Risky.all).files, () => {
     arrange(each(Layout.all))
     before = entries()
@@ -398,6 +399,7 @@ test "a kill, a power loss or a failing disk loses nothing, and a second run fin
 }
 
 test "a decision that's interrupted loses nothing" with scenarios {
+  set_time_limit(120s)
   decided = each(Decided.all)
   with_decision(decided.before.map(entry => entry[..]), decided.word, () => {
     arrange(each(Layout.one_disk, Layout.two_disks))

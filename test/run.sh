@@ -23,3 +23,11 @@ test -f bob/log
 exec 3>&-
 "$PROGRAM" merge bob ann list > out
 test -z "$(ls -A bob)"
+
+# A folder that's locked, as by another run, is left alone.
+echo late > bob/late
+code=0
+flock ann "$PROGRAM" merge bob ann list > out 2> err || code=$?
+test "$code" = 2
+grep -q 'another run is using' err
+test -f bob/late
