@@ -46,16 +46,16 @@ prints
 | 2 | It couldn't start, and changed nothing. |
 | 3 | Some paths failed, and the rest were done. |
 
-After a failure or an interruption, run it again. NOTES.md has the finer rules.
+After a failure or an interruption, remove LIST if you've no more use for it, and run `merge` again. NOTES.md has the finer rules.
 
 ## What's proved, and what's only tested
 
 Proved:
-- Two files are rightly found to be the same, extended or different, whatever they hold, if nobody changes them while they're read.
+- Comparing two files gives the right answer, whatever they hold, if nobody changes them while they're read. Choosing what to do from that answer is only tested.
 - A file in either tree is only removed after a comparison has found all of its bytes at the beginning of another file. No other call that the program makes there can remove or replace one. That the other file is the right one and has reached the disk, and the comparing of links, are only tested.
-- A new name is only used after both folders have said that they don't have it. Its spelling and its length are only tested.
+- A name that's invented for a clash is only used after both folders have said that they don't have it. Its spelling and its length are only tested.
 - A decision is only carried out after both sides have been found to have the fingerprints in it. Making the fingerprints, and writing and reading the list, are only tested.
 
 Tested: whole merges against a plain model; a kill, a power loss or a disk fault at the file operations of a run; a save by an editor during a run; two runs at once; and on real disks, odd names, links, deep paths, large files and a second file system.
 
-Checked at run time: the program can't reach any path but the three on its command line, and what's below them.
+Checked at run time: the program can only change the two folders and the list that its command line names.
