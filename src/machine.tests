@@ -2,7 +2,7 @@
 import file_details
 import io
 import system
-import server/scenarios { main_host, read_file, write_file }
+import server/scenarios { main_host, read_file, run_command, write_file }
 
 pub const merge_command = "merge bob ann list"
 pub const apply_command = "apply bob ann list"
@@ -15,6 +15,28 @@ pub fn set_up(wanted: [Str]) {
     io.sync_tree(".")
   })
 }
+
+// Writes a file as most programs do, with neither its bytes nor its name on the disk yet.
+pub fn write_unsynced(path: Str, contents: Str) {
+  main_host().run_function(() => io.Folder.open_to_edit(".").save(path, contents, durable: false))
+}
+
+// How many ways to lose what wasn't synced are tried at each power cut.
+const ways_to_lose = 32
+
+// Runs a command, and returns what a power cut after its first `changes` changes to the disk could
+// have left: each file's bytes, by its path. If it makes fewer changes, the cut comes at its end.
+pub fn left_by_power_cut(command: Str, changes: Int) -> List<Map<Text, List<u8>>> {
+  main_host().edit_disk(disk => disk.snapshot_at = changes)
+  expect run_command(command).exit_code == 0
+  main_host().edit_disk(disk => List.filled_by(ways_to_lose, seed => {
+    var restarted = disk.at_snapshot()
+    restarted.restart(seed)
+    restarted.files
+  }))
+}
+
+pub fn was_cut_short() -> Bool { main_host().edit_disk(disk => disk.has_snapshot()) }
 
 pub fn read_list() -> Text { read_file("list") else panic("there's no list") }
 

@@ -4,7 +4,10 @@ import server/scenarios {
   CommandResult, check_concurrent, main_host, power_loss, read_file, remove_file, run_command,
   write_file,
 }
-import ./machine { apply_command, decide, entries, merge_command, read_list, set_up }
+import ./machine {
+  apply_command, decide, entries, left_by_power_cut, merge_command, read_list, set_up,
+  was_cut_short, write_unsynced,
+}
 import ./model { Tree }
 
 fn with_trees(wanted: [Str], scene: fn()) {
@@ -415,6 +418,58 @@ test "a duplicate isn't dropped for a file that hasn't reached the disk" with sc
     _ = simulate(() => run_command(merge_command))
     power_loss()
     expect_nothing_lost(["x=precious"])
+  })
+}
+
+// Runs the command, and cuts the power after each of its changes in turn. Of the entries that were
+// `durable` before, the target's contents have to be in the target, and the source's in either
+// tree.
+fn expect_power_cuts_to_spare(durable: [Text], command: Str) {
+  changes = each(0..=40)
+  for files in left_by_power_cut(command, changes) {
+    for entry in durable {
+      (path, some(contents)) = entry.cut('=') else continue
+      tree = if path.starts_with("ann/") { "ann/" } else { "" }
+      expect files.any((kept, bytes) => kept.starts_with(tree) and bytes.starts_with(contents))
+    }
+  }
+
+  if changes == 40 { expect not was_cut_short() }  // So no change was left out.
+}
+
+test "a power cut after any change of a merge loses nothing" with scenarios {
+  with_trees(each(Risky.all).files, () => {
+    arrange(each(Layout.all))
+    expect_power_cuts_to_spare(entries(), merge_command)
+  })
+}
+
+test "a power cut after any change of a decision loses nothing" with scenarios {
+  decided = each(Decided.all)
+  with_decision(decided.before.map(entry => entry[..]), decided.word, () => {
+    arrange(each(Layout.all))
+    expect_power_cuts_to_spare(entries(), apply_command)
+  })
+}
+
+// Returns the command that keeps the longer of two files, by itself or by a written decision.
+fn command_to_keep_longer() -> Text {
+  if each(true, false) { return merge_command }
+  expect run_command("{merge_command} --ask extended").exit_code == 1
+  decide("keep-longer")
+  apply_command
+}
+
+test "a shorter file isn't dropped for a longer that hasn't reached the disk" with scenarios {
+  (shorter, longer) = each(("ann/x", "bob/x"), ("bob/x", "ann/x"))
+  with_trees(["{shorter}=one", "{longer}=one two"], () => {
+    arrange(each(Layout.all))
+    command = command_to_keep_longer()
+
+    // The longer is made anew, so that there's no older version for a power cut to bring back.
+    main_host().run_function(() => io.Folder.open_to_edit(".").remove(longer))
+    write_unsynced(longer, "one two")
+    expect_power_cuts_to_spare(["{shorter}=one"], command)
   })
 }
 
