@@ -118,7 +118,11 @@ pub fn restore_set_aside(pair: Pair) {
 }
 
 // Makes all that's in the target durable, since a spare copy may be removed on the strength of it.
-pub fn prepare(top: Pair) { top.target.sync_tree() }
+// That includes the target's own name, which may only just have been made.
+pub fn prepare(top: Pair, target: Path) {
+  top.target.sync_tree()
+  io.sync_parent(target)
+}
 
 // Makes the moves between two folders durable. The target goes first, so that a power failure can't
 // leave a file in neither.

@@ -26,6 +26,7 @@ claim never uses files except [
   io.Folder.lock,
   io.Folder.sync,
   io.Folder.sync_tree,
+  io.sync_parent,
   io.Folder.make_folders,
   io.Folder.rename_new,
   io.Folder.remove_folder_if_empty,
@@ -85,7 +86,7 @@ fn run_merge(source: Path, target: Path, list: Path, options: MergeOptions) -> u
     fail error.other("{list.display()} exists: apply it, remove it or name another list")
   }
 
-  changes.prepare(trees.top)
+  changes.prepare(trees.top, target)
   var merge = Merge { ask: options.ask }
   merge.pour_tree(trees.top) catch e { merge.report.add_error("finish", e) }
   if not merge.listed.is_empty() {
@@ -107,7 +108,7 @@ fn run_apply(source: Path, target: Path, list: Path) -> u8 {
   bytes = snapshot.bytes else fail io.error(list, :missing)
   lines = decisions.parse(bytes.utf8() else fail io.error(list, :not_utf8))
 
-  changes.prepare(trees.top)
+  changes.prepare(trees.top, target)
   var report = Report()
   left = apply.apply_all(trees.top, lines, edit report)
   if left.size < lines.size {

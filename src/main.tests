@@ -473,6 +473,16 @@ test "a shorter file isn't dropped for a longer that hasn't reached the disk" wi
   })
 }
 
+test "what's poured into a target that has just been made survives a power cut" with scenarios {
+  with_trees(["bob/x=1"], () => {
+    arrange(each(Layout.all))
+    main_host().run_function(() => io.make_folders("new", durable: false))
+    expect run_command("merge bob {each("new", "new/", "new/.")} list").exit_code == 0
+    power_loss()
+    expect read_file("new/x") == "1"
+  })
+}
+
 // There are few of these, so that generated trees often clash.
 table SamplePath  | text: Str {
   a               | "a"
