@@ -1,4 +1,5 @@
 // Every change that's made to the two trees.
+import file_details
 import io
 import system { raw_name_bytes }
 import unix { FileControl }
@@ -122,6 +123,21 @@ pub fn restore_set_aside(pair: Pair) {
 pub fn prepare(top: Pair, target: Path) {
   top.target.sync_tree()
   io.sync_parent(target)
+}
+
+// The coarsest file times are FAT's, so a file can look this much older than it is.
+const file_time_step = 2s
+
+// Makes the target's `name` durable if `prepare` may have missed it, because it has changed since
+// then or is on a disk that's mounted below the target. Syncing every file would be much slower.
+pub fn sync_if_missed(pair: Pair, name: Str) {
+  metadata = file_details.metadata_in(pair.target, name) else fail pair.target.error(name, :missing)
+  is_prepared = metadata.device == pair.start.target_disk
+    and metadata.changed.moment() < pair.start.time - file_time_step
+  if is_prepared { return }
+
+  if metadata.kind is :file { pair.target.sync(name) }
+  pair.target.sync()
 }
 
 // Makes the moves between two folders durable. The target goes first, so that a power failure can't

@@ -16,7 +16,7 @@ import ./merge { Ask, Merge }
 import ./names { Labels }
 import ./quoting { quote }
 import ./report { Report }
-import ./trees { Pair }
+import ./trees { Pair, Start }
 
 // None of these library calls can take content away or replace it. Of our own three functions, the
 // first two have claims about what they do, and `update_list` is only given the list.
@@ -68,7 +68,8 @@ fn open_trees(source: Path, target: Path, list: Path) -> Trees {
     fail error.other("LIST has to be outside SOURCE and TARGET")
   }
 
-  top = Pair(from, into, Labels.of_paths(io.real_path(source), io.real_path(target)))
+  start = Start { time: Clock.now(), target_disk: file_details.metadata_of(into).device }
+  top = Pair(from, into, start, Labels.of_paths(io.real_path(source), io.real_path(target)))
   locks: List<io.Lock> = [lock(top.source), lock(top.target)]
   Trees { top, locks }
 }

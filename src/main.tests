@@ -1,7 +1,7 @@
 // These tests run the real main on a simulated machine.
 import sim
 import server/scenarios {
-  CommandResult, check_concurrent, main_host, power_loss, read_file, remove_file, run_command,
+  CommandResult, check_concurrent, main_host, power_loss, read_file, remove_file, run_command, wait,
   write_file,
 }
 import ./machine {
@@ -469,7 +469,37 @@ test "a shorter file isn't dropped for a longer that hasn't reached the disk" wi
     // The longer is made anew, so that there's no older version for a power cut to bring back.
     main_host().run_function(() => io.Folder.open_to_edit(".").remove(longer))
     write_unsynced(longer, "one two")
+    wait(each(0s, 5s))
     expect_power_cuts_to_spare(["{shorter}=one"], command)
+  })
+}
+
+test "a duplicate isn't dropped for an unsynced file on a disk below the target" with scenarios {
+  // With this many files, only the target's own disk is synced at the start.
+  others = List.filled_by(40, number => "ann/{number}=")
+  with_trees(others.map(entry => entry[..]) + ["ann/d/", "bob/d/x=precious"], () => {
+    main_host().edit_disk(disk => disk.mount("ann/d"))
+    write_unsynced("ann/d/x", "precious")
+    wait(5s)
+    expect run_command(merge_command).exit_code == 0
+    power_loss()
+    expect read_file("ann/d/x") == "precious"
+  })
+}
+
+test "a duplicate isn't dropped for an unsynced file that arrived during the run" with scenarios {
+  with_trees(["bob/x=precious"], () => {
+    operation = each(1..=50)
+    (_, written) = sim.pause_at_file_operation(
+      operation,
+      1m,
+      () => run_command(merge_command),
+      _ => if read_file("ann/x") is none { write_unsynced("ann/x", "precious") },
+    )
+
+    if operation == 50 { expect written is none }  // So no operation was left out.
+    power_loss()
+    expect_nothing_lost(["x=precious"])
   })
 }
 

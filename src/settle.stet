@@ -21,6 +21,7 @@ pub fn settle(pair: Pair, name: Str, action: Action) -> Text {
   (incoming, existing) = (pair.in_source(name), pair.in_target(name))
   match action {
     :drop_source => {
+      changes.sync_if_missed(pair, name)
       changes.discard(incoming, keeper: existing)
       "kept the target's"
     }

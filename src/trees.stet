@@ -14,10 +14,14 @@ pub fn Place.stat(self) -> io.Stat? { @folder.stat(@name) }
 // Like `stat`, for something that has to be there.
 pub fn Place.existing(self) -> io.Stat { @stat() else fail @folder.error(@name, :missing) }
 
+// When the run began, and which disk the top of the target is on.
+pub data Start { time: Moment, target_disk: Int }
+
 // Two folders that have the same path, one in each tree. At the top, `path` is empty.
 pub type Pair {
   pub readonly source: io.Folder,
   pub readonly target: io.Folder,
+  pub readonly start: Start,
   labels: Labels,
   path: Text,
 }
@@ -25,6 +29,7 @@ pub type Pair {
 pub fn Pair.new(
   take source: io.Folder,
   take target: io.Folder,
+  start: Start,
   labels: Labels,
   path: Str = "",
 ) -> Pair {
@@ -33,12 +38,12 @@ pub fn Pair.new(
     fail source.error("", :invalid)
   }
 
-  Pair { source, target, labels, path }
+  Pair { source, target, start, labels, path }
 }
 
 // Opens the two folders at `path`, which is relative to these.
 pub fn Pair.below(self, path: Str) -> Pair {
-  Pair(@source.subfolder(path), @target.subfolder(path), @labels, @path_of(path))
+  Pair(@source.subfolder(path), @target.subfolder(path), @start, @labels, @path_of(path))
 }
 
 // Returns the path of `name` from the top of either tree.
