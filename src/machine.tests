@@ -21,6 +21,16 @@ pub fn write_unsynced(path: Str, contents: Str) {
   main_host().run_function(() => io.Folder.open_to_edit(".").save(path, contents, durable: false))
 }
 
+// Writes over the beginning of a file, if it's there, and returns whether it was.
+pub fn write_in_place(path: Str, contents: Str) -> Bool {
+  main_host().run_function(() => {
+    here = io.Folder.open_to_edit(".")
+    if not here.exists(path) { return false }
+    here.open_to_write(path).write_at(0, contents)
+    true
+  })
+}
+
 // How many ways to lose what wasn't synced are tried at each power cut.
 const ways_to_lose = 32
 

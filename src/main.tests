@@ -6,7 +6,7 @@ import server/scenarios {
 }
 import ./machine {
   apply_command, decide, entries, left_by_power_cut, merge_command, read_list, set_up,
-  was_cut_short, write_unsynced,
+  was_cut_short, write_in_place, write_unsynced,
 }
 import ./model { Tree }
 
@@ -129,6 +129,46 @@ test "a save that comes at any point of the run isn't lost" with scenarios {
 
     if operation == 110 { expect saved is none }  // So no operation was left out.
     if saved is not none { expect entries().any(entry => entry.ends_with("=new")) }
+  })
+}
+
+test "a file that's open for writing stays where it is, and is reported as busy" with scenarios {
+  (existing, incoming, open) =
+    each(("one", "one", "bob/log"), ("one two", "one", "bob/log"), ("one", "one two", "ann/log"))
+  with_trees(["ann/log={existing}", "bob/log={incoming}"], () => {
+    arrange(each(Layout.all))
+    writer = main_host().run_function(() => io.Folder.open_to_edit(".").open_to_write(open))
+    run = run_command(merge_command)
+    expect run.exit_code == 3 and run.stderr.contains("busy")
+    expect entries() == ["ann/log={existing}", "bob/log={incoming}"]
+
+    main_host().run_function(() => writer.add("!"))
+    expect read_file(open) == "one!"
+  })
+}
+
+// The writer has the file open only for a moment, so all that shows is its new size or time.
+test "a write during the last comparison keeps the copy from being dropped" with scenarios {
+  written = each("old and new", "new")
+  with_trees([], () => {
+    var losses = 0, is_past_the_end = false, operation = 0
+    while not is_past_the_end {
+      operation += 1
+      set_up(["ann/a=old", "bob/a=old"])
+      wait(1s)
+      (_, wrote) = sim.pause_at_file_operation(
+        operation,
+        1m,
+        () => run_command(merge_command),
+        _ => write_in_place("bob/pour-aside~a", written),
+      )
+
+      is_past_the_end = wrote is none
+      if wrote is some(true) and read_file("bob/a") != written { losses += 1 }
+    }
+
+    // Nothing can show a write that comes between the last look and the removal.
+    expect losses == 1
   })
 }
 

@@ -24,6 +24,17 @@ exec 3>&-
 "$PROGRAM" merge bob ann list > out
 test -z "$(ls -A bob)"
 
+# So does a shorter file in the target, so that what's written next still goes to that name.
+echo more >> bob/grows
+: > ann/grows
+exec 3>> ann/grows
+code=0
+"$PROGRAM" merge bob ann list > out 2> err || code=$?
+test "$code" = 3
+echo mine >&3
+exec 3>&-
+test "$(cat ann/grows) $(cat bob/grows)" = "mine more"
+
 # A folder that's locked, as by another run, is left alone.
 echo late > bob/late
 code=0
