@@ -326,6 +326,86 @@ test "a decision is refused if its folder has become a link" with scenarios {
   })
 }
 
+table Rewritten  | listed: Str | now: Str {
+  same_size      | "x=1"       | "x=2"
+  grown          | "x=1"       | "x=12"
+  link_text      | "x -> a"    | "x -> b"
+  file_to_link   | "x=a"       | "x -> a"
+  file_to_folder | "x="        | "x/"
+  deep_file      | "x/a/b=1"   | "x/a/b=2"
+  inner_name     | "x/a=1"     | "x/b=1"
+  inner_link     | "x/a -> b"  | "x/a -> c"
+  inner_folder   | "x/"        | "x/a/"
+}
+
+test "every choice is refused after any change of kind or contents, on either side" with scenarios {
+  (changed, other, side) = each(("bob", "ann", "source"), ("ann", "bob", "target"))
+  rewritten = each(Rewritten.all)
+  word = each("rename-source", "rename-target", "keep-longer")
+  with_decision(["{changed}/{rewritten.listed}", "{other}/x=123"], word, () => {
+    main_host().run_function(() => io.Folder.open_to_edit(".").remove_tree("{changed}/x"))
+    set_up(["{changed}/{rewritten.now}"])
+
+    (before, list) = (entries(), read_file("list"))
+    stdout = "refused    \"x\": the {side}'s has changed since it was listed\nTotal: 1 refused.\n"
+    expect run_command(apply_command) == CommandResult { exit_code: 1, stdout }
+    expect entries() == before and read_file("list") == list
+  })
+}
+
+test "a new time or mode doesn't void a decision" with scenarios {
+  with_decision(["ann/x/a=1", "bob/x=2"], "rename-source", () => {
+    wait(1m)
+    set_up(["ann/x/a=1", "bob/x=2"])
+    main_host().run_function(() => file_details.chmod("bob/x", 0o400))
+    expect run_command(apply_command).exit_code == 0
+    expect entries() == ["ann/x (from bob)=2", "ann/x/a=1"]
+  })
+}
+
+test "keep-longer is refused for two of different kinds, or two links" with scenarios {
+  (one, other) = each(
+    ("x=", "x/"),
+    ("x=1", "x/a=12"),
+    ("x=a", "x -> ab"),
+    ("x -> a", "x/a=1"),
+    ("x -> a", "x -> ab"),
+  )
+  (first, second) = each(("ann", "bob"), ("bob", "ann"))
+  with_decision(["{first}/{one}", "{second}/{other}"], "keep-longer", () => {
+    (before, list) = (entries(), read_file("list"))
+    stdout = """
+      refused    "x": neither continues the other, so both have to be kept
+      Total: 1 refused.
+
+      """
+    expect run_command(apply_command) == CommandResult { exit_code: 1, stdout }
+    expect entries() == before and read_file("list") == list
+  })
+}
+
+test "a list that's saved again during the run keeps what was added to it" with scenarios {
+  with_decision(["ann/x=1", "bob/x=2", "ann/y=1", "bob/y=2"], "rename-source", () => {
+    // The run starts with a list that it would either remove, or write again without x.
+    saved = read_list().replace(`rename-source  "y"`, `later "y"`) + "# ask Bob\n"
+    if each(false, true) { write_file("list", saved.replace("# ask Bob\n", "")) }
+
+    operation = each(1..=100)
+    (_, was_early) = sim.pause_at_file_operation(
+      operation,
+      1m,
+      () => run_command(apply_command),
+      _ => {
+        write_file("list", saved)
+        read_file("bob/x") is not none
+      },
+    )
+
+    if operation == 100 { expect was_early is not some(true) }  // So no early point was left out.
+    if was_early is some(true) { expect read_list().ends_with("# ask Bob\n") }
+  })
+}
+
 test "what's refused or put off stays in the list, and the rest is applied" with scenarios {
   with_decision(
     ["ann/a=1", "bob/a=2", "ann/b=1", "bob/b=12", "ann/c/", "bob/c=1"],
