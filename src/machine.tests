@@ -65,13 +65,13 @@ fn make(entry: Str) {
   if contents is some(text) { here.save(path, text) }
 }
 
-// Lists what's in both folders, sorted: a file as `path=contents`, a link as `path -> text` and an
-// empty folder as `path/`.
+// Lists what's in both folders and in one called outside, sorted: a file as `path=contents`, a link
+// as `path -> text` and an empty folder as `path/`.
 pub fn entries() -> List<Text> {
   main_host().run_function(() => {
     here = io.Folder.open_to_read(".")
     var found = List<Text>()
-    for entry in here.walk(enter: path => path is "ann" | "bob" or path.has('/')) {
+    for entry in here.walk(enter: path => path is "ann" | "bob" | "outside" or path.has('/')) {
       path = entry.name
       if not path.has('/') { continue }
       match entry.stat.kind {

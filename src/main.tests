@@ -8,7 +8,7 @@ import ./machine {
   apply_command, decide, entries, left_by_power_cut, merge_command, read_list, set_up,
   was_cut_short, write_in_place, write_unsynced,
 }
-import ./model { Tree }
+import ./model { Answer, Entry, Tree }
 
 fn with_trees(wanted: [Str], scene: fn()) {
   scenarios.run(main, autostart: false, () => {
@@ -641,46 +641,79 @@ table SamplePath  | text: Str {
   taken           | "a (from bob)"
   taken_by_folder | "a (from bob 2)/a"
   taken_inside    | "a/a (from bob)"
+  taken_for_ann   | "a (from ann)"
+  dotted          | "a.txt"
+  dotted_folder   | "a.txt/a"
+  taken_dotted    | "a (from bob).txt"
+  archive         | "a/a.tar.gz"
 }
 
-table SampleContents | text: Str {
-  empty              | ""
-  short              | "x"
-  long               | "xy"
-  other              | "xz"
+table SampleEntry | entry: Entry {
+  empty           | :file("")
+  short           | :file("x")
+  long            | :file("xy")
+  other           | :file("xz")
+  folder          | :folder
+  short_link      | :link("x")
+  long_link       | :link("xy")
+  link_out        | :link("../outside")
 }
 
-fn tree_of(files: [(SamplePath, SampleContents)]) -> Tree {
+// Merges, writes `answer` on every line of the list and applies it. After each command, the disk
+// and the exit code have to be the model's, and what's outside the two folders has to be as it was.
+fn expect_to_match_model(trees: model.Trees, layout: Layout, ask: model.Ask, answer: Answer) {
+  outside: List<Text> = ["outside/a=x"]
+  before = trees.written_out() + outside
+  with_trees(before.map(entry => entry[..]), () => {
+    arrange(layout)
+    merged = trees.poured(ask, :later)
+    code = run_command("{merge_command} --ask {ask.name}").exit_code
+    expect entries() == merged.written_out() + outside
+    expect (code, read_file("list") is none)
+      == if merged.bob.is_empty() { (0, true) } else { (1, false) }
+
+    if code == 1 {
+      decide(answer.word)
+      applied = trees.poured(ask, answer)
+      last_code = run_command(apply_command).exit_code
+      expect entries() == applied.written_out() + outside
+      expect (last_code, read_file("list") is none)
+        == if applied.bob.is_empty() { (0, true) } else { (1, false) }
+    }
+
+    expect_nothing_lost(before)
+  })
+}
+
+fn tree_of(samples: [(SamplePath, SampleEntry)]) -> Tree {
   var tree = Tree()
-  for (path, contents) in files {
-    if model.has_room(tree, path.text) { tree[path.text] = contents.text }
-  }
-
+  for (path, sample) in samples { model.add(edit tree, path.text, sample.entry) }
   tree
 }
 
-fn written_out(top: Str, tree: Tree) -> List<Text> {
-  tree.map((path, contents) => "{top}/{path}={contents}").sorted()
+test "generated trees are poured as the model says" (
+  incoming: List<(SamplePath, SampleEntry)>,
+  existing: List<(SamplePath, SampleEntry)>,
+  layout: Layout,
+  ask: model.Ask,
+  answer: Answer,
+) with scenarios {
+  trees = model.Trees { bob: tree_of(incoming), ann: tree_of(existing) }
+  expect_to_match_model(trees, layout, ask, answer)
 }
 
-test "a merge matches the model, whether it asks first or not" (
-  incoming: List<(SamplePath, SampleContents)>,
-  existing: List<(SamplePath, SampleContents)>,
-  layout: Layout,
-  asks: Bool,
-) with scenarios {
-  (source, target) = (tree_of(incoming), tree_of(existing))
-  files = written_out("bob", source) + written_out("ann", target)
-  with_trees(files.map(file => file[..]), () => {
-    arrange(layout)
-    var code =
-      run_command("{merge_command} --ask {if asks { "divergent" } else { "nothing" }}").exit_code
-    if asks and code == 1 {
-      decide("rename-source")
-      code = run_command(apply_command).exit_code
+test "every sample meets every other, under each option and answer" with scenarios {
+  set_time_limit(120s)
+  var trees = model.Trees { bob: Tree(), ann: Tree() }
+  for one in SampleEntry.all {
+    model.add(edit trees.bob, "only bob/{one.name}", one.entry)
+    model.add(edit trees.bob, "both/{one.name}/alone", one.entry)
+    for other in SampleEntry.all {
+      path = "both/{one.name}/on {other.name}.txt"
+      model.add(edit trees.bob, path, one.entry)
+      model.add(edit trees.ann, path, other.entry)
     }
+  }
 
-    expect code == 0 and entries() == written_out("ann", model.merged(source, target))
-    expect_nothing_lost(files)
-  })
+  expect_to_match_model(trees, each(Layout.all), each(model.Ask.all), each(Answer.all))
 }

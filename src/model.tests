@@ -1,9 +1,34 @@
-// A slow and plain version of a merge that leaves nothing unsettled. It calls none of the program.
+// A slow and plain version of both commands. It calls none of the program.
 
-// Each file's contents, by its path from the top of the tree.
-pub type Tree = Map<Text, Text>
+pub type Entry = file(contents: Text) | link(text: Text) | folder
 
-fn has_folder(tree: Tree, path: Str) -> Bool { tree.any((file, _) => file.starts_with("{path}/")) }
+// Every entry, by its path from the top of the tree. Each folder has an entry of its own.
+pub type Tree = Map<Text, Entry>
+
+pub data Trees { bob: Tree, ann: Tree }
+
+// What follows --ask. A higher rank lists more clashes.
+pub table Ask | rank: Int {
+  nothing     | 0
+  kind        | 1
+  divergent   | 2
+  extended    | 3
+}
+
+// What the user writes on every line of the list.
+pub table Answer | word: Str {
+  later          | "later"
+  rename_source  | "rename-source"
+  rename_target  | "rename-target"
+  keep_longer    | "keep-longer"
+}
+
+table Clash | listed_from: Int {
+  unlike    | 1
+  divergent | 2
+  extended  | 3
+  identical | 4
+}
 
 fn folders_above(path: Str) -> List<Text> {
   var folders = List<Text>()
@@ -14,38 +39,128 @@ fn folders_above(path: Str) -> List<Text> {
   folders
 }
 
-// Whether a file can be put at `path`.
-pub fn has_room(tree: Tree, path: Str) -> Bool {
-  not has_folder(tree, path) and not folders_above(path).any(folder => tree.has(folder))
+// Adds an entry and the folders above it, unless something is in the way.
+pub fn add(edit tree: Tree, path: Str, entry: Entry) {
+  above = folders_above(path)
+  if tree.has(path) or above.any(folder => tree.get(folder) is some(:file(_) | :link(_))) { return }
+  for folder in above { tree[folder] = :folder }
+  tree[path] = entry
 }
 
-// This is only right for names with no extension.
-fn new_name(path: Str, source: Tree, target: Tree) -> Text {
-  var name = "{path} (from bob)", number = 1
-  while source.has(name)
-      or target.has(name)
-      or has_folder(source, name)
-      or has_folder(target, name) {
+fn is_empty_folder(tree: Tree, path: Str) -> Bool {
+  tree.get(path) is some(:folder) and not tree.any((other, _) => other.starts_with("{path}/"))
+}
+
+// Spells both trees as `machine.entries` does.
+pub fn Trees.written_out(self) -> List<Text> {
+  (tree_written_out("ann", @ann) + tree_written_out("bob", @bob)).sorted()
+}
+
+fn tree_written_out(top: Str, tree: Tree) -> List<Text> {
+  var lines = List<Text>()
+  for path, entry in tree {
+    match entry {
+      :file(contents) => lines.push("{top}/{path}={contents}")
+      :link(text) => lines.push("{top}/{path} -> {text}")
+      :folder => if is_empty_folder(tree, path) { lines.push("{top}/{path}/") }
+    }
+  }
+
+  lines
+}
+
+// Takes an entry and all that's below it out of a tree, and gives them a new path.
+fn cut_branch(edit tree: Tree, path: Str, new_path: Str) -> Tree {
+  var branch = Tree()
+  for old_path in tree.keys() {
+    if old_path == path or old_path.starts_with("{path}/") {
+      branch[new_path + old_path[path.size..]] = tree.swap_remove(old_path) else panic("it's a key")
+    }
+  }
+
+  branch
+}
+
+fn Trees.add_to_ann(edit self, branch: Tree) {
+  for path, entry in branch {
+    expect not @ann.has(path)
+    @ann[path] = entry
+  }
+}
+
+// Where an extension begins, in the names that the tests use. None of those is long enough to cut.
+fn extension_of(path: Str) -> Str {
+  if path.ends_with(".tar.gz") { ".tar.gz" } else if path.ends_with(".txt") { ".txt" } else { "" }
+}
+
+fn Trees.new_name(self, path: Str, entry: Entry, owner: Str) -> Text {
+  extension = if entry is :folder { "" } else { extension_of(path) }
+  stem = path[..path.size - extension.size]
+  var name = "{stem} (from {owner}){extension}", number = 1
+  while @bob.has(name) or @ann.has(name) {
     number += 1
-    name = "{path} (from bob {number})"
+    name = "{stem} (from {owner} {number}){extension}"
   }
 
   name
 }
 
-pub fn merged(source: Tree, target: Tree) -> Tree {
-  var result = target
-  for path, contents in source {
-    if folders_above(path).first_where(folder => target.has(folder)) is some(folder) {
-      result[new_name(folder, source, target) + path[folder.size..]] = contents
-    } else if has_folder(target, path) {
-      result[new_name(path, source, target)] = contents
-    } else if target.get(path) is some(existing) and not contents.starts_with(existing) {
-      if not existing.starts_with(contents) { result[new_name(path, source, target)] = contents }
-    } else {
-      result[path] = contents
+fn clash_of(incoming: Entry, existing: Entry) -> Clash {
+  if incoming == existing { return :identical }
+  match (incoming, existing) {
+    (:file(one), :file(other)) if one.starts_with(other) or other.starts_with(one) => :extended
+    (:file(_), :file(_)) | (:link(_), :link(_)) => :divergent
+    else => :unlike
+  }
+}
+
+// Returns the trees after a merge, and after `answer` has been applied to all that it listed.
+pub fn Trees.poured(self, ask: Ask, answer: Answer) -> Trees {
+  var after = copy self
+  for path, incoming in @bob {
+    // Anything else is inside a branch that moves or stays as a whole.
+    if folders_above(path).all(folder => @ann.get(folder) is some(:folder)) {
+      after.pour_entry(path, incoming, self, ask, answer)
     }
   }
 
-  result
+  // A folder that both had goes once it's empty. In reverse order, the inner ones come first.
+  for path in @bob.keys().sorted().reversed() {
+    if @ann.get(path) is some(:folder) and is_empty_folder(after.bob, path) {
+      _ = after.bob.swap_remove(path)
+    }
+  }
+
+  after
+}
+
+fn Trees.pour_entry(
+  edit self,
+  path: Str,
+  incoming: Entry,
+  before: Trees,
+  ask: Ask,
+  answer: Answer,
+) {
+  existing = before.ann.get(path) else return @add_to_ann(cut_branch(edit @bob, path, path))
+  if incoming is :folder and existing is :folder { return }
+
+  clash = clash_of(incoming, existing)
+  is_covered = clash is :identical | :extended
+  usual: Answer = if is_covered { :keep_longer } else { :rename_source }
+  match if ask.rank >= clash.listed_from { answer } else { usual } {
+    :later => {}
+    :rename_source =>
+      @add_to_ann(cut_branch(edit @bob, path, before.new_name(path, incoming, "bob")))
+    :rename_target => {
+      @add_to_ann(cut_branch(edit @ann, path, before.new_name(path, existing, "ann")))
+      @add_to_ann(cut_branch(edit @bob, path, path))
+    }
+    :keep_longer => if is_covered {
+      _ = @bob.swap_remove(path)
+      if (incoming, existing) is (:file(one), :file(other)) and one.size > other.size {
+        @ann[path] = incoming
+      }
+    }
+  }
 }
