@@ -32,7 +32,8 @@
   noticed.
 - A copy is called `pour-aside~NAME` while it's compared for the last time. If a run is interrupted
   then, the next `merge` gives it its name back, provided that the source lacks NAME and the target
-  has it.
+  has it, and that NAME wasn't cut to fit 255 bytes. Otherwise it's poured under the name that it has.
+  If `pour-aside~NAME` is taken, the prefix is repeated.
 - Between disks, files and links are copied, checked and then removed one by one. Permissions and the
   modification times of files and folders are kept where the disk allows. Set-ID and sticky bits,
   extended attributes, holes and hard links aren't. A pipe, a socket or a device stays, as a failure.

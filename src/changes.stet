@@ -68,12 +68,26 @@ pub fn swap(incoming: Place, existing: Place) -> Bool {
 // name that nobody else uses, and is compared there. An editor that saves it meanwhile makes a new
 // file under the old name, which stays.
 pub fn discard(spare: Place, keeper: Place) {
-  aside_name = names.aside(spare.name)
+  aside_name = set_aside(spare)
   aside = Place { folder: spare.folder, name: aside_name }
-  rename(spare, aside)
   remove_if_covered(aside, keeper) catch e {
     rename(aside, spare)
     fail spare.folder.error(spare.name, e.reason)
+  }
+}
+
+// Returns the name that the copy now has. An interrupted run may have left the usual one taken.
+fn set_aside(spare: Place) -> Text {
+  var name = names.aside(spare.name)
+  loop {
+    rename(spare, Place { folder: spare.folder, name }) catch e {
+      next = names.aside(name)
+      if e.reason is not :exists or next == name { fail e }
+      name = next
+      continue
+    }
+
+    return name
   }
 }
 

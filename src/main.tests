@@ -117,6 +117,21 @@ test "a copy that an interrupted run had set aside is picked up again" with scen
   })
 }
 
+test "a copy is dropped even if the name that it would be set aside under is taken" with scenarios {
+  with_trees(["ann/a=1", "bob/a=1", "bob/pour-aside~a=2"], () => {
+    expect run_command(merge_command).exit_code == 0
+    expect entries() == ["ann/a=1", "ann/pour-aside~a=2"]
+  })
+}
+
+test "a copy stays if every name that it could be set aside under is taken" with scenarios {
+  name = "pour-aside~".repeat(24).first_bytes(255)
+  with_trees(["ann/{name}=1", "bob/{name}=1"], () => {
+    expect run_command(merge_command).exit_code == 3
+    expect entries() == ["ann/{name}=1", "bob/{name}=1"]
+  })
+}
+
 test "a save that comes at any point of the run isn't lost" with scenarios {
   with_trees(["ann/a=old", each("bob/a=old", "bob/a=older")], () => {
     (path, operation) = (each("ann/a", "bob/a"), each(1..=110))
@@ -149,6 +164,7 @@ test "a file that's open for writing stays where it is, and is reported as busy"
 
 // The writer has the file open only for a moment, so all that shows is its new size or time.
 test "a write during the last comparison keeps the copy from being dropped" with scenarios {
+  run_as_written()
   written = each("old and new", "new")
   with_trees([], () => {
     var losses = 0, is_past_the_end = false, operation = 0
@@ -494,12 +510,17 @@ table Risky     | files: List<Str> {
   divergent     | ["ann/x=1", "bob/x=2"]
 }
 
-type Layout = one_disk | no_swaps | two_disks
+type Layout = one_disk | no_swaps | network_share | two_disks
 
 fn arrange(layout: Layout) {
   match layout {
     :one_disk => {}
     :no_swaps => main_host().edit_disk(disk => disk.supports_swaps = false)
+    // There a rename that mustn't replace anything takes two steps: a hard link and a removal.
+    :network_share => main_host().edit_disk(disk => {
+      disk.supports_swaps = false
+      disk.supports_new_renames = false
+    })
     :two_disks => put_source_on_another_disk()
   }
 }
