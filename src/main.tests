@@ -562,6 +562,77 @@ test "a duplicate isn't dropped for a file that hasn't reached the disk" with sc
   })
 }
 
+// Runs a merge once for each of its file operations, and calls `meddle` just before that one.
+// Returns what `meddle` did, or none if the merge had ended.
+fn meddle_in_merge<T: Owned>(meddle: concurrent fn() -> T) -> T? {
+  operation = each(1..=200)
+  (_, result) =
+    sim.pause_at_file_operation(operation, 1m, () => run_command(merge_command), _ => meddle())
+  if operation == 200 { expect result is none }  // So no operation was left out.
+  result
+}
+
+test "a name that someone takes during the run is never written over" with scenarios {
+  set_time_limit(120s)
+  (files, name) = each(
+    (Risky.divergent.files, "ann/x (from bob)"),
+    (Risky.source_longer.files, "ann/x (from ann)"),
+    (Risky.source_longer.files, "ann/x"),
+    (Risky.branch.files, "ann/d/y"),
+  )
+  with_trees(files, () => {
+    arrange(each(Layout.one_disk, Layout.two_disks))
+    before = entries()
+    took = meddle_in_merge(() => {
+      is_free = read_file(name) is none
+      if is_free { write_file(name, "mine") }
+      is_free
+    })
+
+    expect_nothing_lost(before)
+    if took is some(true) { expect read_file(name) == "mine" }
+  })
+}
+
+test "a folder that's swapped for a link during the run doesn't lead the run outside"
+    with scenarios {
+  set_time_limit(120s)
+  outside: List<Str> = ["outside/x=1", "outside/y=2"]
+  with_trees(outside + ["ann/d/x=12", "bob/d/x=1", "bob/d/y=3"], () => {
+    arrange(each(Layout.one_disk, Layout.two_disks))
+    top = each("ann", "bob")
+    _ = meddle_in_merge(() => main_host().run_function(() => {
+      here = io.Folder.open_to_edit(".")
+      if here.exists("{top}/d") {
+        here.rename("{top}/d", "{top}/was d")
+        file_details.make_symlink_below(here, "{top}/d", "../outside")
+      }
+    }))
+
+    expect entries().filter(entry => entry.starts_with("outside/"))
+      == outside.map(entry => Text(entry))
+    expect_nothing_lost(["x=12", "y=3"])
+  })
+}
+
+test "a merge that meets a failing call says so, unless it did everything" with scenarios {
+  set_time_limit(120s)
+  with_trees(each(Risky.all).files, () => {
+    arrange(each(Layout.all))
+    before = entries()
+    call = each(0..=200)
+    main_host().edit_disk(disk => disk.failing_calls = [call])
+    code = run_command(merge_command).exit_code
+    was_reached = main_host().edit_disk(disk => replace(edit disk.failing_calls, []).is_empty())
+    if call == 200 { expect not was_reached }  // So no call was left out.
+
+    if code == 2 { expect entries() == before } else { expect code is 0 | 3 }
+    power_loss()
+    expect_nothing_lost(before)
+    if code == 0 { expect entries().all(entry => entry.starts_with("ann/")) }
+  })
+}
+
 // Runs the command, and cuts the power after each of its changes in turn. Of the entries that were
 // `durable` before, the target's contents have to be in the target, and the source's in either
 // tree.
