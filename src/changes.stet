@@ -8,8 +8,32 @@ import ./copying
 import ./names
 import ./trees { Pair, Place }
 
+// Whether the file `name` in `folder` has been synced, or for "", the folder's names.
+pub spec fn has_synced(folder: Str, name: Str) -> Bool {
+  any io.Folder.sync(synced, path) returned _ { synced.name == folder and path == name }
+}
+
+// Whether the latest look for a writer was at this file, and found none.
+spec fn has_no_known_writer(folder: Str, name: Str) -> Bool {
+  last io.Folder.is_open_for_writing(asked, path) returned answer
+    and asked.name == folder
+    and path == name
+    and answer is not some(true)
+}
+
 // Moves a file, a link or a whole branch to a name that's free. It never replaces anything.
 pub fn move(from: Place, to: Place) fails io.Error {
+  // Between disks, an original is only dropped for a copy of it that has been finished.
+  claim before discard(spare, keeper) {
+    (any copying.copy_file(original, made) returned _ {
+      original.is_at(spare.folder.name, spare.name) and made.is_at(keeper.folder.name, keeper.name)
+    })
+      or (any copying.copy_link(original, made) returned _ {
+        original.is_at(spare.folder.name, spare.name)
+          and made.is_at(keeper.folder.name, keeper.name)
+      })
+  }
+
   rename(from, to) catch io.Error { reason: :cross_device, .. } { carry(from, to) }
 }
 
@@ -49,6 +73,22 @@ fn carry_folder(from: Place, to: Place) fails io.Error {
 // Makes two files trade places in one durable step, so that the name in the target is never free.
 // Returns false, and changes nothing, if they're on different disks or the disk can't do that.
 pub fn swap(incoming: Place, existing: Place) -> Bool {
+  // The file that loses the name has no writer, and the one that takes it is on the disk.
+  claim before FileControl.swap_in(_, _, _, _) {
+    has_no_known_writer(existing.folder.name, existing.name)
+      and has_synced(incoming.folder.name, incoming.name)
+  }
+
+  // Where there's no swap, the caller renames the files, and relies on the same two things.
+  claim if succeeds {
+    has_no_known_writer(existing.folder.name, existing.name)
+      and has_synced(incoming.folder.name, incoming.name)
+  }
+
+  claim if succeeds {
+    after FileControl.swap_in(_, _, _, _) returned :done { has_synced(existing.folder.name, "") }
+  }
+
   refuse_if_being_written(existing)
   incoming.folder.sync(incoming.name)
   (from, to) = (raw_name_bytes(incoming.name), raw_name_bytes(existing.name))
@@ -68,6 +108,13 @@ pub fn swap(incoming: Place, existing: Place) -> Bool {
 // name that nobody else uses, and is compared there. An editor that saves it meanwhile makes a new
 // file under the old name, which stays.
 pub fn discard(spare: Place, keeper: Place) {
+  claim before remove_if_covered(removed, kept) {
+    kept.is_at(keeper.folder.name, keeper.name)
+      and last set_aside(place) returned name
+      and place.is_at(spare.folder.name, spare.name)
+      and removed.is_at(spare.folder.name, name)
+  }
+
   aside_name = set_aside(spare)
   aside = Place { folder: spare.folder, name: aside_name }
   remove_if_covered(aside, keeper) catch e {
@@ -105,14 +152,36 @@ fn remove_if_covered(spare: Place, keeper: Place) {
       and other.folder.name == keeper.folder.name
   }
 
+  // It had no known writer, and its details were the same before and after that comparison.
+  claim before details(place) { place.is_at(spare.folder.name, spare.name) }
+  claim before clashes.is_covered(_, _) { details returned _ }
+  claim before io.Folder.remove(_, _) {
+    has_no_known_writer(spare.folder.name, spare.name)
+      and (after clashes.is_covered(_, _) returned _ { details returned _ })
+      and (every details(_) returned one {
+        every details(_) returned other { one == other }
+      })
+  }
+
   // Where Linux can't say whether a file has a writer, a write still shows in its size and time.
-  stat_before = spare.existing()
+  stat_before = details(spare)
   refuse_if_being_written(spare)
-  if not clashes.is_covered(spare, keeper) or spare.existing() != stat_before {
+  if not clashes.is_covered(spare, keeper) or details(spare) != stat_before {
     fail spare.folder.error(spare.name, :changed)
   }
 
   spare.folder.remove(spare.name, durable: false)
+}
+
+// This has its own name so that a claim can tell these looks from those that a comparison makes.
+fn details(place: Place) -> io.Stat {
+  claim if succeeds {
+    last io.Folder.stat(folder, name) returned some(found)
+      and place.is_at(folder.name, name)
+      and found == result
+  }
+
+  place.existing()
 }
 
 // What a program goes on to write to a file that has been removed is lost.
@@ -145,6 +214,16 @@ const file_time_step = 2s
 // Makes the target's `name` durable if `prepare` may have missed it, because it has changed since
 // then or is on a disk that's mounted below the target. Syncing every file would be much slower.
 pub fn sync_if_missed(pair: Pair, name: Str) {
+  // Unless it's older than the run and on the target's own disk, its name and bytes get synced.
+  claim if succeeds {
+    any file_details.metadata_in(folder, path) returned some(found) {
+      is_old = found.changed.moment() < pair.start.time and found.device == pair.start.target_disk
+      is_synced = has_synced(pair.target.name, "")
+        and (found.kind is not :file or has_synced(pair.target.name, name))
+      folder.name == pair.target.name and path == name and (is_old or is_synced)
+    }
+  }
+
   metadata = file_details.metadata_in(pair.target, name) else fail pair.target.error(name, :missing)
   is_prepared = metadata.device == pair.start.target_disk
     and metadata.changed.moment() < pair.start.time - file_time_step
@@ -157,6 +236,14 @@ pub fn sync_if_missed(pair: Pair, name: Str) {
 // Makes the moves between two folders durable. The target goes first, so that a power failure can't
 // leave a file in neither.
 pub fn sync(pair: Pair) {
+  claim before io.Folder.sync(folder, _) {
+    folder.name == pair.target.name or has_synced(pair.target.name, "")
+  }
+
+  claim if succeeds {
+    has_synced(pair.target.name, "") and has_synced(pair.source.name, "")
+  }
+
   pair.target.sync()
   pair.source.sync()
 }

@@ -4,6 +4,7 @@ import file_details
 import io
 import system { OpenFile, raw_name_bytes }
 import unix { FileControl }
+import ./changes
 import ./clashes
 import ./trees { Place }
 
@@ -21,6 +22,8 @@ pub fn copy_file(from: Place, to: Place) {
   claim before file_changes.with_uncommitted_file_in(_, _, options, _) {
     options.overwrite is :nothing
   }
+
+  claim if succeeds { file_changes.PendingFile.commit returned _ }
 
   original = from.folder.open(from.name)
   metadata = file_details.metadata_of(original)
@@ -40,6 +43,13 @@ pub fn copy_file(from: Place, to: Place) {
 
 // The new link has exactly the old one's text, as it would after a rename.
 pub fn copy_link(from: Place, to: Place) {
+  claim if succeeds {
+    FileControl.any_link_in returned :done
+      and (after FileControl.any_link_in(_, _, _) returned _ {
+        changes.has_synced(to.folder.name, "")
+      })
+  }
+
   made = FileControl.any_link_in(clashes.link_text(from), to.folder.handle, raw_name_bytes(to.name))
   if made is :failed(reason) { fail to.folder.error(to.name, reason) }
   to.folder.sync()

@@ -40,6 +40,15 @@ claim never uses files except [
   update_list,
 ]
 
+// Nothing is removed until the whole target has been synced.
+claim before changes.remove_if_covered(_, _) {
+  any open_trees(_, _, _) returned trees {
+    any io.Folder.sync_tree(folder, path) returned _ {
+      folder.name == trees.top.target.name and path == ""
+    }
+  }
+}
+
 // Pours one folder into another without losing any content.
 type Command =
   // move all that's in SOURCE into TARGET, and write what's left to decide to the new file LIST

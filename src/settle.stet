@@ -1,4 +1,5 @@
 // The ways to settle a clash. None of them loses any content.
+import unix { FileControl }
 import ./changes
 import ./quoting { quote }
 import ./trees { Pair }
@@ -16,6 +17,17 @@ pub fn settle(pair: Pair, name: Str, action: Action) -> Text {
     to.folder.name == pair.target.name
       and (to.name == name
         or any Pair.invent_name(_, _, _) returned invented { invented == to.name })
+  }
+
+  // The source's is dropped only for the target's of the same name, once that's known to be synced.
+  claim before changes.discard(spare, keeper) {
+    if action is :drop_source {
+      spare.is_at(pair.source.name, name)
+        and keeper.is_at(pair.target.name, name)
+        and (any changes.sync_if_missed(synced_in, synced) returned _ {
+          synced_in.target.name == pair.target.name and synced == name
+        })
+    }
   }
 
   (incoming, existing) = (pair.in_source(name), pair.in_target(name))
@@ -39,6 +51,15 @@ pub fn settle(pair: Pair, name: Str, action: Action) -> Text {
 }
 
 fn replace_shorter(pair: Pair, name: Str) {
+  // The longer file and its new name are on the disk before the shorter is dropped.
+  claim before changes.discard(_, _) {
+    changes.has_synced(pair.source.name, name)
+      and (after FileControl.swap_in(_, _, _, _) returned :done {
+        changes.has_synced(pair.target.name, "")
+      })
+      and (after take_name(_, _) returned _ { changes.has_synced(pair.target.name, "") })
+  }
+
   (incoming, existing) = (pair.in_source(name), pair.in_target(name))
   if changes.swap(incoming, existing) { return changes.discard(incoming, keeper: existing) }
 

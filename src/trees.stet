@@ -14,6 +14,10 @@ pub fn Place.stat(self) -> io.Stat? { @folder.stat(@name) }
 // Like `stat`, for something that has to be there.
 pub fn Place.existing(self) -> io.Stat { @stat() else fail @folder.error(@name, :missing) }
 
+pub spec fn Place.is_at(self, folder: Str, name: Str) -> Bool {
+  @folder.name == folder and @name == name
+}
+
 // When the run began, and which disk the top of the target is on.
 pub data Start { time: Moment, target_disk: Int }
 
