@@ -6,7 +6,7 @@ import ./decisions { Choice, Decision, Line }
 import ./fingerprints { Fingerprint, fingerprint }
 import ./quoting { quote }
 import ./report { Outcome, Report }
-import ./settle { Action, settle }
+import ./settle { Action, keeps_all, settle }
 import ./trees { Pair, Place }
 
 // Returns the lines that belong in the list afterward, which are all but the applied decisions.
@@ -89,6 +89,21 @@ fn is_as_listed(place: Place, listed: Fingerprint) -> Bool {
 // Returns none if the choice would lose content.
 fn action_for(choice: Choice, pair: Pair, name: Str) -> Action? {
   require choice is not :later
+
+  // The user gets what they chose, and keep-longer is refused unless one side has all of the other.
+  claim if succeeds {
+    match choice {
+      :rename_source => result is some(:rename_source)
+      :rename_target => result is some(:rename_target)
+      :keep_longer | :later => last clashes.examine(incoming, existing) returned clash
+        and incoming.is_at(pair.source.name, name)
+        and existing.is_at(pair.target.name, name)
+        and match result {
+          some(action) => action is :drop_source | :drop_target and keeps_all(action, clash)
+          none => clash is :divergent | :different_kinds(_, _)
+        }
+    }
+  }
 
   if choice is :rename_source { return :rename_source }
   if choice is :rename_target { return :rename_target }

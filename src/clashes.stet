@@ -11,7 +11,55 @@ pub type Clash =
   | divergent
   | different_kinds(source: FileKind, target: FileKind)
 
+// What two files that hold these bytes are, in the words of the spec.
+spec fn is_clash_of(clash: Clash, source: [u8], target: [u8]) -> Bool {
+  match clash {
+    :identical => source == target
+    :extended(:source) => source.size > target.size and source.starts_with(target)
+    :extended(:target) => target.size > source.size and target.starts_with(source)
+    :divergent => not source.starts_with(target) and not target.starts_with(source)
+    :different_kinds(_, _) => false
+  }
+}
+
 pub fn examine(incoming: Place, existing: Place) -> Clash {
+  // Two files are sorted by what they really hold, if nobody changes them meanwhile.
+  claim never uses files except [files.read]
+  claim every a: List<u8> {
+    every b: List<u8> {
+      if succeeds
+          and (every Place.existing(_) returned stat { stat.kind is :file })
+          and io.holds(incoming.folder.name_of(incoming.name), a)
+          and io.holds(existing.folder.name_of(existing.name), b) {
+        is_clash_of(result, a, b)
+      }
+    }
+  }
+
+  // The two differ in kind exactly if the disk said so, and only files can extend each other.
+  claim if succeeds {
+    any Place.existing(one) returned first {
+      any Place.existing(other) returned second {
+        one.is_at(incoming.folder.name, incoming.name)
+          and other.is_at(existing.folder.name, existing.name)
+          and (result is :different_kinds(_, _)) == (first.kind != second.kind)
+          and (result is not :extended(_) or first.kind is :file)
+          and (result is not :identical or first.kind is :file | :link)
+      }
+    }
+  }
+
+  // Two links are identical exactly if they have the same text.
+  claim if succeeds and (every Place.existing(_) returned stat { stat.kind is :link }) {
+    any link_text(one) returned first {
+      any link_text(other) returned second {
+        one.is_at(incoming.folder.name, incoming.name)
+          and other.is_at(existing.folder.name, existing.name)
+          and (result is :identical) == (first == second)
+      }
+    }
+  }
+
   (source, target) = (incoming.existing().kind, existing.existing().kind)
   if source != target { return :different_kinds(source, target) }
 

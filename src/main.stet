@@ -10,12 +10,14 @@ import io
 import unix { FileControl }
 import ./apply
 import ./changes
+import ./clashes
 import ./copying
 import ./decisions { Line }
 import ./merge { Ask, Merge }
 import ./names { Labels }
 import ./quoting { quote }
 import ./report { Report }
+import ./settle
 import ./trees { Pair, Start }
 
 // None of these library calls can take content away or replace it. Of our own three functions, the
@@ -47,6 +49,15 @@ claim before changes.remove_if_covered(_, _) {
       folder.name == trees.top.target.name and path == ""
     }
   }
+}
+
+// A side is only dropped if the latest look at that clash found that the other has all of it.
+claim before settle.settle(pair, name, action) {
+  action is :rename_source | :rename_target
+    or (last clashes.examine(incoming, existing) returned clash
+      and incoming.is_at(pair.source.name, name)
+      and existing.is_at(pair.target.name, name)
+      and settle.keeps_all(action, clash))
 }
 
 // Pours one folder into another without losing any content.
@@ -91,6 +102,14 @@ fn lock(folder: io.Folder) -> io.Lock {
 
 // Fails only if it can't start, in which case nothing has changed.
 fn run_merge(source: Path, target: Path, list: Path, options: MergeOptions) -> u8 {
+  // It only says that it's finished if its last listing of the source was empty.
+  claim if succeeds and result == 0 {
+    last io.Folder.list_names(folder, path) returned left
+      and left.is_empty()
+      and path == ""
+      and (any open_trees(_, _, _) returned trees { folder.name == trees.top.source.name })
+  }
+
   trees = open_trees(source, target, list)
   if io.stat_no_follow(list) is not none {
     fail error.other("{list.display()} exists: apply it, remove it or name another list")

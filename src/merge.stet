@@ -5,7 +5,7 @@ import ./decisions { Decision }
 import ./fingerprints { fingerprint }
 import ./quoting { quote }
 import ./report { Outcome, Report }
-import ./settle { Action, settle }
+import ./settle { Action, keeps_all, settle }
 import ./trees { Pair }
 
 // Which clashes are left for the user to decide. Each case includes those before it.
@@ -21,6 +21,17 @@ table settlement(clash: Clash, ask: Ask) -> (Outcome, Action)? {
   :divergent             | _          => (:divergent, :rename_source)
   _                      | :kind      => none
   :different_kinds(_, _) | _          => (:different_kinds, :rename_source)
+}
+
+// No option drops a side that has something of its own, or keeps two of what's identical.
+claim every clash: Clash {
+  every ask: Ask {
+    match settlement(clash, ask) {
+      some((_, action)) => keeps_all(action, clash)
+        and (clash is :identical | :extended(_)) == (action is :drop_source | :drop_target)
+      none => clash is not :identical and ask is not :nothing
+    }
+  }
 }
 
 // `listed` has a line for each clash that's unsettled.

@@ -32,6 +32,8 @@ pub fn Labels.of_paths(source: Str, target: Str) -> Labels {
 // Returns "notes (from bob).txt" on the first attempt, then "notes (from bob 2).txt", and so on.
 // A name that would be too long is shortened before the brackets.
 pub fn candidate(name: Str, is_folder: Bool, label: Label, attempt: Int) -> Text {
+  claim result.size <= 255
+
   stem = if is_folder { name } else { without_extension(name) }
   number = if attempt == 1 { "" } else { " {attempt}" }
   ending = " (from {label}{number}){name[stem.size..]}"

@@ -13,7 +13,7 @@ pub table Outcome | label: Str  | leaves_work: Bool {
   unsettled       | "unsettled" | true
 }
 
-pub type Report { counts: Map<Outcome, Int> = Map(), errors: Int = 0 }
+pub type Report { counts: Map<Outcome, Int> = Map(), errors: Size = 0 }
 
 pub fn Report.new() -> Report { Report {} }
 
@@ -31,6 +31,8 @@ pub fn Report.add_error(edit self, task: Str, cause: io.Error) {
 
 // Prints the totals, and returns the exit code.
 pub fn Report.finish(self) -> u8 {
+  claim result == @exit_code()
+
   var totals = List<Text>()
   for outcome in Outcome.all {
     if @counts.get(outcome) is some(count) { totals.push("{count} {outcome.label}") }
@@ -42,5 +44,9 @@ pub fn Report.finish(self) -> u8 {
 }
 
 pub fn Report.exit_code(self) -> u8 {
+  // It's finished exactly if nothing failed, was refused or is left to decide.
+  claim (result == 0)
+    == (@errors == 0 and not @counts.has(:refused) and not @counts.has(:unsettled))
+
   if @errors > 0 { 3 } else if @counts.any((outcome, _) => outcome.leaves_work) { 1 } else { 0 }
 }

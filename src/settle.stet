@@ -1,6 +1,7 @@
 // The ways to settle a clash. None of them loses any content.
 import unix { FileControl }
 import ./changes
+import ./clashes { Clash }
 import ./quoting { quote }
 import ./trees { Pair }
 
@@ -9,6 +10,15 @@ pub type Action =
   | drop_target    // The source's continues the target's.
   | rename_source  // Both are kept, and the target's keeps the name.
   | rename_target  // Both are kept, and the source's gets the name.
+
+// A side may only be dropped if the other has all of it.
+pub spec fn keeps_all(action: Action, clash: Clash) -> Bool {
+  match action {
+    :drop_source => clash is :identical | :extended(:target)
+    :drop_target => clash is :extended(:source)
+    :rename_source | :rename_target => true
+  }
+}
 
 // Carries out the action, and returns what to tell the user.
 pub fn settle(pair: Pair, name: Str, action: Action) -> Text {
