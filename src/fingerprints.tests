@@ -12,6 +12,7 @@ test "only entries of the same kind and contents share a fingerprint" {
     ("twin/a", "x"),
     ("one/a", "x"),
     ("renamed/b", "x"),
+    ("capital/A", "x"),
     ("edited/a", "y"),
     ("deeper/a/a", "x"),
     ("two/a", "x"),
@@ -27,4 +28,13 @@ test "only entries of the same kind and contents share a fingerprint" {
   prints = Map.of(folder.list_names(), name => (name, fingerprint(Place { folder, name })))
   expect prints.get("twin") == prints.get("one")
   expect Set.of(prints.values()).size == prints.size - 1
+}
+
+test "the last byte of a file that's read in many pieces counts" {
+  for ending in ["a", "b"] {
+    Fs.files[ending] = concat([List.filled(300_000, u8(0)), ending])
+  }
+
+  folder = io.Folder.open_to_read(".")
+  expect fingerprint(Place { folder, name: "a" }) != fingerprint(Place { folder, name: "b" })
 }

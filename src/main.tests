@@ -1,5 +1,6 @@
 // These tests run the real main on a simulated machine.
 import sim
+import system
 import server/scenarios {
   CommandResult, check_concurrent, main_host, power_loss, read_file, remove_file, run_command, wait,
   write_file,
@@ -90,6 +91,29 @@ test "the list never replaces a file, or goes in either tree" with scenarios {
     write_file("list", "my decisions")
     expect run_command("merge bob ann {each("list", "ann/list", "bob/list")}").exit_code == 2
     expect entries() == ["ann/x/", "bob/x=1", "bob/y=2"] and read_file("list") == "my decisions"
+  })
+}
+
+test "a list isn't written through a link" with scenarios {
+  with_trees(["ann/x/", "bob/x=1", "bob/y=2"], () => {
+    main_host().run_function(() => file_details.make_symlink("ann/new", "list"))
+    expect run_command(merge_command).exit_code == 2
+    expect entries() == ["ann/x/", "bob/x=1", "bob/y=2"]
+  })
+}
+
+test "a list that can't be saved is a failure" with scenarios {
+  with_trees(["ann/x/", "bob/x=1"], () => {
+    run = run_command("merge bob ann missing/list")
+    expect run.exit_code == 3 and run.stderr.starts_with("pour: couldn't save the list")
+  })
+}
+
+test "a tree that's named through a link is called by its real name" with scenarios {
+  with_trees(["ann/x=1", "bob/x=2"], () => {
+    main_host().run_function(() => file_details.make_symlink("bob", "shortcut"))
+    expect run_command("merge shortcut ann list").exit_code == 0
+    expect entries() == ["ann/x (from bob)=2", "ann/x=1"]
   })
 }
 
@@ -307,6 +331,10 @@ test "each decision is carried out, and then the list and the emptied folders go
   with_decision(decided.before.map(entry => entry[..]), decided.word, () => {
     expect run_command(apply_command).exit_code == 0
     expect entries() == decided.after and read_file("list") is none
+
+    // A power cut can't undo what has left the list. It may bring an emptied folder back.
+    power_loss()
+    expect entries().filter(entry => not entry.ends_with("/")) == decided.after
   })
 }
 
@@ -407,7 +435,7 @@ test "a list that's saved again during the run keeps what was added to it" with 
     if each(false, true) { write_file("list", saved.replace("# ask Bob\n", "")) }
 
     operation = each(1..=100)
-    (_, was_early) = sim.pause_at_file_operation(
+    (run, was_early) = sim.pause_at_file_operation(
       operation,
       1m,
       () => run_command(apply_command),
@@ -418,7 +446,11 @@ test "a list that's saved again during the run keeps what was added to it" with 
     )
 
     if operation == 100 { expect was_early is not some(true) }  // So no early point was left out.
-    if was_early is some(true) { expect read_list().ends_with("# ask Bob\n") }
+    if was_early is some(true) {
+      // Either the run read the saved list, and left y for later, or it couldn't update the list.
+      expect read_list().ends_with("# ask Bob\n")
+      expect run.exit_code == if read_list() == saved { 3 } else { 1 }
+    }
   })
 }
 
@@ -481,6 +513,18 @@ test "a target with no modes takes a copy from another disk" with scenarios {
     main_host().edit_disk(disk => disk.fixed_mode = 0o755)
     expect run_command(merge_command).exit_code == 0
     expect entries() == ["ann/art/x=1"]
+  })
+}
+
+test "a decision that's only partly carried out fails, and stays in the list" with scenarios {
+  with_decision(["ann/x=1", "bob/x/large=too much", "bob/x/small="], "rename-source", () => {
+    list = read_list()
+    put_source_on_another_disk()
+    main_host().edit_disk(disk => disk.free_bytes = 2)
+    run = run_command(apply_command)
+    expect (run.exit_code, run.stdout) == (3, "Total: 1 failed.\n")
+    expect entries() == ["ann/x (from bob)/small=", "ann/x=1", "bob/x/large=too much"]
+    expect read_list() == list
   })
 }
 
@@ -706,7 +750,15 @@ test "a duplicate isn't dropped for an unsynced file that arrived during the run
       operation,
       1m,
       () => run_command(merge_command),
-      _ => if read_file("ann/x") is none { write_unsynced("ann/x", "precious") },
+      _ => if read_file("ann/x") is none {
+        write_unsynced("ann/x", "precious")
+
+        // A copy that `cp -p` makes has the original's time.
+        long_ago = system.FileTime.from_seconds(0)
+        main_host().run_function(() => {
+          file_details.set_metadata(io.Folder.open_to_edit("ann"), "x", modified: long_ago)
+        })
+      },
     )
 
     if operation == 50 { expect written is none }  // So no operation was left out.

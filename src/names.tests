@@ -6,6 +6,11 @@ test "each tree is called by the last name that tells it from the other" {
   expect Labels.of_paths("/mnt/site", "/site") == Labels { source: "source", target: "target" }
 }
 
+test "a tree with a long name gets a shorter label" {
+  (one, other) = ("x".repeat(255), "y".repeat(255))
+  expect Labels.of_paths("/{one}", "/{other}") == Labels { source: one[..64], target: other[..64] }
+}
+
 test "an invented name keeps a file's extension" {
   expect candidate("notes.txt", false, "bob", 1) == "notes (from bob).txt"
   expect candidate("notes.txt", false, "bob", 2) == "notes (from bob 2).txt"
