@@ -32,8 +32,8 @@
   noticed.
 - A copy is called `pour-aside~NAME` while it's compared for the last time. If a run is interrupted
   then, the next `merge` gives it its name back, provided that the source lacks NAME and the target
-  has it, and that NAME wasn't cut to fit 255 bytes. Otherwise it's poured under the name that it has.
-  If `pour-aside~NAME` is taken, the prefix is repeated.
+  has it, and that NAME wasn't cut to fit 255 bytes. Otherwise it's poured under the name that it
+  has. If `pour-aside~NAME` is taken, the prefix is repeated.
 - Between disks, files and links are copied, checked and then removed one by one. Permissions and the
   modification times of files and folders are kept where the disk allows. Set-ID and sticky bits,
   extended attributes, holes and hard links aren't. A pipe, a socket or a device stays, as a failure.
@@ -43,5 +43,6 @@
 - One mistake in a list, or one path listed twice, stops `apply` before it does anything.
 - `apply` takes the applied lines out of the list, and removes it when it has applied the last. If
   it's interrupted they stay, and are refused the next time, since the source's side has gone.
+- A power cut just after `apply` can bring back an emptied folder in the source.
 - `keep-longer` is refused unless one file is the exact beginning of the other.
 - In the output, a clash of kinds that `--ask nothing` has settled is called `unlike`.

@@ -50,12 +50,26 @@ After a failure or an interruption, remove LIST if you've no more use for it, an
 
 ## What's proved, and what's only tested
 
-Proved:
-- Comparing two files gives the right answer, whatever they hold, if nobody changes them while they're read. Choosing what to do from that answer is only tested.
-- A file in either tree is only removed after a comparison has found all of its bytes at the beginning of another file. No other call that the program makes there can remove or replace one. That the other file is the right one and has reached the disk, and the comparing of links, are only tested.
-- A name that's invented for a clash is only used after both folders have said that they don't have it. Its spelling and its length are only tested.
-- A decision is only carried out after both sides have been found to have the fingerprints in it. Making the fingerprints, and writing and reading the list, are only tested.
+Proved, for what the program asks of the system and what the system answers:
+- **Sorting.** Two files are called identical, extended or divergent according to what they really hold, if nobody changes them while they're read. Two links are identical exactly if their texts are. That an entry can be examined at all, and reading its kind and a link's text, are only tested.
+- **Choosing.** No option and no decision drops a side unless the clash was found to be identical, or extended by the other side. Otherwise `keep-longer` is refused. Which clashes `--ask` lists, and where a renamed version ends up, are only tested.
+- **Removing.** A file in either tree is only removed after a comparison has found all of its bytes at the beginning of another file. Linux has reported no writer, and the file's size and time were the same before and after that comparison. The program has no other call that removes or replaces a file there. A dropped incoming file is compared with the target's of the same name, and one that moves between disks with its finished copy. That a shorter file in the target is compared with the one that took its name is only tested.
+- **Syncing.** Nothing is removed until the target has been synced. Before an incoming copy is dropped, the target's is synced again, unless it's older than the run and on the target's own disk. Before a shorter file in the target is dropped, the longer has been synced, and so has its new name. That these syncs are enough to survive a power cut is only tested, on a simulated disk.
+- **Swapping.** The target's file doesn't lose its name to a longer one if Linux has just reported a writer.
+- **Names.** A name that's invented for a clash is only used after both folders have said that they don't have it. The names that are tried have at most 255 bytes. Their spelling is only tested.
+- **Decisions.** A decision is only carried out after both sides have been found to have the fingerprints in it. Making the fingerprints, and writing and reading the list, are only tested.
+- **Finishing.** `merge` only exits with 0 if its last listing of the source was empty. That a merge does finish, and that everything is then in the target, are only tested.
 
-Tested: whole merges against a plain model; a kill, a power loss or a disk fault at the file operations of a run; a save by an editor during a run; two runs at once; and on real disks, odd names, links, deep paths, large files and a second file system.
+Tested:
+- Both commands against a plain model, with files, extensions, links and empty folders, under every option and decision.
+- On small trees, a power cut after each change, and a kill or a failing disk at the file operations. That's on one disk, on two, and on one that can't swap names or rename without replacing.
+- Other programs that act during a run: a save, a write in place, a file that's held open, a name that's taken, a folder that's swapped for a link, a list that's saved again, and a second run.
+- On real disks, odd names, links, deep paths, large files, open files, killed runs and a second file system.
 
 Checked at run time: the program can only change the two folders and the list that its command line names.
+
+Neither proved nor prevented:
+- A write to a copy that's set aside, in the instant between the last look at it and its removal, is lost.
+- A side that changes after `apply` has taken its fingerprint doesn't refuse the decision. It's still compared before it's dropped.
+- On a disk such as NFS, where a rename can't refuse to replace, Stet's library renames in two steps, and a save between them can be lost.
+- The folders above TARGET are taken to be on the disk already, and so is its own name if you give it as `.` or through a link. A file that's written during the run is recognized by its time, so the disk's clock mustn't be behind this machine's.
