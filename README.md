@@ -52,10 +52,10 @@ After a failure or an interruption, remove LIST if you've no more use for it, an
 
 Proved, for what the program asks of the system and what the system answers:
 - **Sorting.** Two files are called identical, extended or divergent according to what they really hold, if nobody changes them while they're read. Two links are identical exactly if their texts are. That an entry can be examined at all, and reading its kind and a link's text, are only tested.
-- **Choosing.** No option and no decision drops a side unless the clash was found to be identical, or extended by the other side. Otherwise `keep-longer` is refused. Which clashes `--ask` lists, and where a renamed version ends up, are only tested.
+- **Choosing.** No option and no decision drops a side unless the clash was found to be identical, or extended by the other side. That `keep-longer` is otherwise reported as refused, which clashes `--ask` lists, and where a renamed version ends up, are only tested.
 - **Removing.** A file in either tree is only removed after a comparison has found all of its bytes at the beginning of another file. Linux has reported no writer, and the file's size and time were the same before and after that comparison. The program has no other call that removes or replaces a file there. A dropped incoming file is compared with the target's of the same name, and one that moves between disks with its finished copy. That a shorter file in the target is compared with the one that took its name is only tested.
 - **Syncing.** Nothing is removed until the target has been synced. Before an incoming copy is dropped, the target's is synced again, unless it's older than the run and on the target's own disk. Before a shorter file in the target is dropped, the longer has been synced, and so has its new name. That these syncs are enough to survive a power cut is only tested, on a simulated disk.
-- **Swapping.** The target's file doesn't lose its name to a longer one if Linux has just reported a writer.
+- **Swapping.** The target's file isn't swapped for a longer one if Linux has just reported a writer. The same on a disk that can't swap is only tested.
 - **Names.** A name that's invented for a clash is only used after both folders have said that they don't have it. The names that are tried have at most 255 bytes. Their spelling is only tested.
 - **Decisions.** A decision is only carried out after both sides have been found to have the fingerprints in it. Making the fingerprints, and writing and reading the list, are only tested.
 - **Finishing.** `merge` only exits with 0 if its last listing of the source was empty. That a merge does finish, and that everything is then in the target, are only tested.
