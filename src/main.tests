@@ -537,6 +537,19 @@ test "if the longer file doesn't fit, the shorter keeps its name" with scenarios
   })
 }
 
+test "a busy file on another disk isn't copied" with scenarios {
+  with_trees(["ann/log=one", each("bob/log=two", "bob/log=one two")], () => {
+    put_source_on_another_disk()
+    before = entries()
+    if each(false, true) { main_host().edit_disk(disk => disk.free_bytes = 0) }
+    writer = main_host().run_function(() => io.Folder.open_to_edit(".").open_to_write("bob/log"))
+    run = run_command(merge_command)
+    expect entries() == before
+    expect run.exit_code == 3 and run.stderr.contains("busy")
+    main_host().run_function(() => writer.sync())
+  })
+}
+
 fn contents_of(files: [Text]) -> List<Text> {
   files.filter_map(file => file.cut('=').1.map(text => Text(text)))
 }
