@@ -31,6 +31,11 @@ pub fn write_in_place(path: Str, contents: Str) -> Bool {
   })
 }
 
+// Opens a file for writing, as another program would, until the result is dropped.
+pub fn hold_open(path: Str) -> io.File {
+  main_host().run_function(() => io.Folder.open_to_edit(".").open_to_write(path))
+}
+
 // How many ways to lose what wasn't synced are tried at each power cut.
 const ways_to_lose = 32
 

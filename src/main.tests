@@ -6,7 +6,7 @@ import server/scenarios {
   write_file,
 }
 import ./machine {
-  apply_command, decide, entries, left_by_power_cut, merge_command, read_list, set_up,
+  apply_command, decide, entries, hold_open, left_by_power_cut, merge_command, read_list, set_up,
   was_cut_short, write_in_place, write_unsynced,
 }
 import ./model { Answer, Entry, Tree }
@@ -176,7 +176,7 @@ test "a file that's open for writing stays where it is, and is reported as busy"
     each(("one", "one", "bob/log"), ("one two", "one", "bob/log"), ("one", "one two", "ann/log"))
   with_trees(["ann/log={existing}", "bob/log={incoming}"], () => {
     arrange(each(Layout.all))
-    writer = main_host().run_function(() => io.Folder.open_to_edit(".").open_to_write(open))
+    writer = hold_open(open)
     run = run_command(merge_command)
     expect run.exit_code == 3 and run.stderr.contains("busy")
     expect entries() == ["ann/log={existing}", "bob/log={incoming}"]
@@ -542,7 +542,7 @@ test "a busy file on another disk isn't copied" with scenarios {
     put_source_on_another_disk()
     before = entries()
     if each(false, true) { main_host().edit_disk(disk => disk.free_bytes = 0) }
-    writer = main_host().run_function(() => io.Folder.open_to_edit(".").open_to_write("bob/log"))
+    writer = hold_open("bob/log")
     run = run_command(merge_command)
     expect entries() == before
     expect run.exit_code == 3 and run.stderr.contains("busy")
@@ -873,4 +873,41 @@ test "every sample meets every other, under each option and answer" with scenari
   }
 
   expect_to_match_model(trees, each(Layout.all), each(model.Ask.all), each(Answer.all))
+}
+
+type Obstacle = open_for_writing | read_only_folder
+
+test "a merge that's held up and run again ends as if nothing had held it up" with scenarios {
+  set_time_limit(120s)
+  var trees = model.Trees { bob: Tree(), ann: Tree() }
+  for one in SampleEntry.all {
+    model.add(edit trees.bob, "d/{one.name} alone", one.entry)
+    for other in SampleEntry.all {
+      model.add(edit trees.bob, "d/{one.name} on {other.name}", one.entry)
+      model.add(edit trees.ann, "d/{one.name} on {other.name}", other.entry)
+    }
+  }
+
+  command = "{merge_command} --ask nothing"
+  before = trees.written_out()
+  with_trees(before.map(entry => entry[..]), () => {
+    arrange(each(Layout.all))
+    var writers = List<io.File>()
+    match each(Obstacle.all) {
+      :open_for_writing => for path, entry in trees.bob {
+        if entry is :file(_) { writers.push(hold_open("bob/{path}")) }
+      }
+      :read_only_folder => main_host().run_function(() => file_details.chmod("bob/d", 0o555))
+    }
+
+    expect run_command(command).exit_code == 3
+
+    main_host().run_function(() => {
+      writers.clear()
+      file_details.chmod("bob/d", 0o755)
+    })
+
+    expect run_command(command).exit_code == 0
+    expect entries() == trees.poured(:nothing, :later).written_out()
+  })
 }
