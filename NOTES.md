@@ -37,8 +37,10 @@
 - Between disks, files and links are copied, checked and then removed one by one. Permissions and the
   modification times of files and folders are kept where the disk allows. Set-ID and sticky bits,
   extended attributes, holes and hard links aren't. A pipe, a socket or a device stays, as a failure.
-- Between disks, or on one that can't swap two names, an interruption can leave an extra copy under a
-  new name, or a renamed folder split between two such names.
+- Between disks, a file that can't leave the source isn't left in the target either. So nothing is
+  poured from a read-only disk.
+- Between disks, or on one that can't swap two names, an interruption or a failing disk can leave an
+  extra copy under a new name. A renamed folder that only partly crosses is split between two.
 - `merge` refuses to start if the list exists, and only writes one if something is unsettled.
 - One mistake in a list, or one path listed twice, stops `apply` before it does anything.
 - `apply` takes the applied lines out of the list, and removes it when it has applied the last. If

@@ -21,18 +21,20 @@ spec fn has_no_known_writer(folder: Str, name: Str) -> Bool {
     and answer is not some(true)
 }
 
+// Whether `made` is a finished copy of `original`.
+spec fn is_copy(made: Place, original: Place) -> Bool {
+  (any copying.copy_file(from, to) returned _ {
+    from.is_at(original.folder.name, original.name) and to.is_at(made.folder.name, made.name)
+  })
+    or (any copying.copy_link(from, to) returned _ {
+      from.is_at(original.folder.name, original.name) and to.is_at(made.folder.name, made.name)
+    })
+}
+
 // Moves a file, a link or a whole branch to a name that's free. It never replaces anything.
 pub fn move(from: Place, to: Place) fails io.Error {
-  // Between disks, an original is only dropped for a copy of it that has been finished.
-  claim before discard(spare, keeper) {
-    (any copying.copy_file(original, made) returned _ {
-      original.is_at(spare.folder.name, spare.name) and made.is_at(keeper.folder.name, keeper.name)
-    })
-      or (any copying.copy_link(original, made) returned _ {
-        original.is_at(spare.folder.name, spare.name)
-          and made.is_at(keeper.folder.name, keeper.name)
-      })
-  }
+  // Between disks, an original is only dropped for its finished copy, or that copy for it.
+  claim before discard(spare, keeper) { is_copy(keeper, spare) or is_copy(spare, keeper) }
 
   rename(from, to) catch io.Error { reason: :cross_device, .. } { carry(from, to) }
 }
@@ -42,15 +44,27 @@ fn rename(from: Place, to: Place) {
 }
 
 // Moves something to another disk. Once it's copied, the original is a spare copy like any other.
+//
+// If the original can't go, the copy is taken back, or each new attempt would leave another. One
+// that can't be taken back is only an extra copy, so the first failure is the one to report.
 fn carry(from: Place, to: Place) fails io.Error {
   match from.existing().kind {
-    :folder => return carry_folder(from, to)
-    :file => copying.copy_file(from, to)
+    :folder => return carry_folder(from, to) catch e {
+      (if from.stat() is not none { remove_if_empty(to) }) catch _ {}
+      fail e
+    }
+    :file => {
+      refuse_if_being_written(from)
+      copying.copy_file(from, to)
+    }
     :link => copying.copy_link(from, to)
     else => fail from.folder.error(from.name, :not_file)
   }
 
-  discard(from, keeper: to)
+  discard(from, keeper: to) catch e {
+    discard(to, keeper: from) catch _ {}
+    fail e
+  }
 }
 
 // Carries all that it can, and then fails with the first error, if there was one.
@@ -102,7 +116,8 @@ pub fn swap(incoming: Place, existing: Place) -> Bool {
   true
 }
 
-// Removes `spare`, provided that `keeper` has all of its content. `keeper` has to be durable.
+// Removes `spare`, provided that `keeper` has all of its content. `keeper` has to be durable,
+// unless `spare` is a copy that this run made of it.
 //
 // Linux can't remove a file only if it's unchanged. So the spare copy is first set aside under a
 // name that nobody else uses, and is compared there. An editor that saves it meanwhile makes a new
