@@ -212,6 +212,29 @@ test "a write during the last comparison keeps the copy from being dropped" with
   })
 }
 
+test "a file that's saved while it's compared isn't swapped into the other tree" with scenarios {
+  run_as_written()
+  with_trees([], () => {
+    var mix_ups = 0, is_past_the_end = false, operation = 0
+    while not is_past_the_end {
+      operation += 1
+      set_up(["ann/log=one", "bob/log=one two"])
+      (_, saved) = sim.pause_at_file_operation(
+        operation,
+        1m,
+        () => run_command(merge_command),
+        _ => write_file("ann/log", "one ann"),
+      )
+
+      is_past_the_end = saved is none
+      if read_file("bob/log") == "one ann" { mix_ups += 1 }
+    }
+
+    // Nothing can show a save that comes between the last look and the swap.
+    expect mix_ups == 1
+  })
+}
+
 test "a file that arrives during the run isn't left behind in silence" with scenarios {
   with_trees(["bob/a=1"], () => {
     (run, was_early) = sim.pause_at_file_operation(
