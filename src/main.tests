@@ -212,26 +212,54 @@ test "a write during the last comparison keeps the copy from being dropped" with
   })
 }
 
-test "a file that's saved while it's compared isn't swapped into the other tree" with scenarios {
+// Runs a command once for each of its file operations, and calls `meddle` just before that one.
+// `start` sets the scene and returns the command. Returns after how many runs `is_harmed` held.
+fn count_harms(start: fn() -> Text, meddle: concurrent fn(), is_harmed: fn() -> Bool) -> Int {
+  var harms = 0, operation = 0
+  loop {
+    operation += 1
+    command = start()
+    wait(1s)  // So that a write gives a file a new time.
+    (_, meddled) =
+      sim.pause_at_file_operation(operation, 1m, () => run_command(command), _ => meddle())
+    if meddled is none { return harms }
+    if is_harmed() { harms += 1 }
+  }
+}
+
+type Writing = saved_anew | in_place
+
+fn write_as(writing: Writing, path: Str, contents: Str) {
+  match writing {
+    :saved_anew => write_file(path, contents)
+    :in_place => _ = write_in_place(path, contents)
+  }
+}
+
+test "two files that stop extending each other during a run don't trade places" with scenarios {
   run_as_written()
+  (is_decided, writing) = (each(false, true), each(Writing.all))
+
+  // Nothing can show a write that comes between the last look at that file and the swap.
+  (path, written, traded, unseen) = each(
+    ("ann/log", "one ann", ("one two", "one ann"), 1),
+    ("ann/log", "ann", ("one two", "ann"), 1),
+    ("bob/log", "bob two", ("bob two", "one"), 2),
+  )
+
   with_trees([], () => {
-    var mix_ups = 0, is_past_the_end = false, operation = 0
-    while not is_past_the_end {
-      operation += 1
-      set_up(["ann/log=one", "bob/log=one two"])
-      (_, saved) = sim.pause_at_file_operation(
-        operation,
-        1m,
-        () => run_command(merge_command),
-        _ => write_file("ann/log", "one ann"),
-      )
+    harms = count_harms(
+      () => {
+        set_up(["ann/log=one", "bob/log=one two"])
+        if not is_decided { return merge_command }
+        list_afresh("keep-longer")
+        apply_command
+      },
+      () => write_as(writing, path, written),
+      () => read_file("ann/log") == traded.0 and read_file("bob/log") == traded.1,
+    )
 
-      is_past_the_end = saved is none
-      if read_file("bob/log") == "one ann" { mix_ups += 1 }
-    }
-
-    // Nothing can show a save that comes between the last look and the swap.
-    expect mix_ups == 1
+    expect harms == unseen
   })
 }
 
@@ -333,10 +361,15 @@ test "two runs at once act as if one ran after the other" with scenarios {
 }
 
 // Runs the first command so that it lists every clash, and writes one decision for them all.
+fn list_afresh(word: Str) {
+  if read_file("list") is not none { remove_file("list") }
+  expect run_command("{merge_command} --ask extended").exit_code == 1
+  decide(word)
+}
+
 fn with_decision(wanted: [Str], word: Str, scene: fn()) {
   with_trees(wanted, () => {
-    expect run_command("{merge_command} --ask extended").exit_code == 1
-    decide(word)
+    list_afresh(word)
     scene()
   })
 }
@@ -747,8 +780,7 @@ test "a power cut after any change of a decision loses nothing" with scenarios {
 // Returns the command that keeps the longer of two files, by itself or by a written decision.
 fn command_to_keep_longer() -> Text {
   if each(true, false) { return merge_command }
-  expect run_command("{merge_command} --ask extended").exit_code == 1
-  decide("keep-longer")
+  list_afresh("keep-longer")
   apply_command
 }
 
