@@ -7,7 +7,7 @@ import ./fingerprints { Fingerprint, fingerprint }
 import ./quoting { quote }
 import ./report { Outcome, Report }
 import ./settle { Action, keeps_all, settle }
-import ./trees { Pair, Place }
+import ./trees { Pair, Place, look_at }
 
 // Returns the lines that belong in the list afterward, which are all but the applied decisions.
 pub fn apply_all(top: Pair, lines: [Line], edit report: Report) -> List<Line> {
@@ -66,6 +66,7 @@ fn apply_in(pair: Pair, name: Str, decision: Decision) -> (Outcome, Text) {
       and has_fingerprint(pair.target.name, name, decision.target)
   }
 
+  seen = look_at(pair.in_source(name), pair.in_target(name))
   if not is_as_listed(pair.in_source(name), decision.source) {
     return (:refused, "the source's has changed since it was listed")
   }
@@ -77,7 +78,7 @@ fn apply_in(pair: Pair, name: Str, decision: Decision) -> (Outcome, Text) {
   action = action_for(decision.choice, pair, name)
     else return (:refused, "neither continues the other, so both have to be kept")
 
-  detail = settle(pair, name, action)
+  detail = settle(pair, name, action, seen)
   changes.sync(pair)
   (:applied, detail)
 }

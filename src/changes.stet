@@ -6,7 +6,7 @@ import unix { FileControl }
 import ./clashes
 import ./copying
 import ./names
-import ./trees { Pair, Place }
+import ./trees { Pair, Place, Seen, look_at }
 
 // Whether the file `name` in `folder` has been synced, or for "", the folder's names.
 pub spec fn has_synced(folder: Str, name: Str) -> Bool {
@@ -86,7 +86,15 @@ fn carry_folder(from: Place, to: Place) fails io.Error {
 
 // Makes two files trade places in one durable step, so that the name in the target is never free.
 // Returns false, and changes nothing, if they're on different disks or the disk can't do that.
-pub fn swap(incoming: Place, existing: Place) -> Bool {
+// Fails if either has changed since it was `seen`, before the two were compared.
+pub fn swap(incoming: Place, existing: Place, seen: Seen) -> Bool {
+  claim before FileControl.swap_in(_, _, _, _) {
+    last look_at(one, other) returned now
+      and one.is_at(incoming.folder.name, incoming.name)
+      and other.is_at(existing.folder.name, existing.name)
+      and now == seen
+  }
+
   // The file that loses the name has no writer, and the one that takes it is on the disk.
   claim before FileControl.swap_in(_, _, _, _) {
     has_no_known_writer(existing.folder.name, existing.name)
@@ -105,6 +113,12 @@ pub fn swap(incoming: Place, existing: Place) -> Bool {
 
   refuse_if_being_written(existing)
   incoming.folder.sync(incoming.name)
+
+  // Two that have diverged would each end up in the other's tree, and be called the other's.
+  latest = look_at(incoming, existing)
+  if latest.incoming != seen.incoming { fail incoming.folder.error(incoming.name, :changed) }
+  if latest.existing != seen.existing { fail existing.folder.error(existing.name, :changed) }
+
   (from, to) = (raw_name_bytes(incoming.name), raw_name_bytes(existing.name))
   match FileControl.swap_in(incoming.folder.handle, from, existing.folder.handle, to) {
     :done => {}

@@ -52,7 +52,7 @@ claim before changes.remove_if_covered(_, _) {
 }
 
 // A side is only dropped if the latest look at that clash found that the other has all of it.
-claim before settle.settle(pair, name, action) {
+claim before settle.settle(pair, name, action, _) {
   action is :rename_source | :rename_target
     or (last clashes.examine(incoming, existing) returned clash
       and incoming.is_at(pair.source.name, name)

@@ -6,7 +6,7 @@ import ./fingerprints { fingerprint }
 import ./quoting { quote }
 import ./report { Outcome, Report }
 import ./settle { Action, keeps_all, settle }
-import ./trees { Pair }
+import ./trees { Pair, look_at }
 
 // Which clashes are left for the user to decide. Each case includes those before it.
 pub type Ask = nothing | kind | divergent | extended
@@ -69,9 +69,10 @@ fn Merge.pour_entry(edit self, pair: Pair, name: Str) {
   }
 
   path = pair.path_of(name)
+  seen = look_at(incoming, existing)
   clash = clashes.examine(incoming, existing)
   if settlement(clash, @ask) is some((outcome, action)) {
-    return @report.add(outcome, path, settle(pair, name, action))
+    return @report.add(outcome, path, settle(pair, name, action, seen))
   }
 
   decision = Decision {

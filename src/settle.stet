@@ -3,7 +3,7 @@ import unix { FileControl }
 import ./changes
 import ./clashes { Clash }
 import ./quoting { quote }
-import ./trees { Pair }
+import ./trees { Pair, Seen }
 
 pub type Action =
   | drop_source    // The target's has all that the source's has.
@@ -20,8 +20,8 @@ pub spec fn keeps_all(action: Action, clash: Clash) -> Bool {
   }
 }
 
-// Carries out the action, and returns what to tell the user.
-pub fn settle(pair: Pair, name: Str, action: Action) -> Text {
+// Carries out the action, and returns what to tell the user. `seen` is from before it was chosen.
+pub fn settle(pair: Pair, name: Str, action: Action, seen: Seen) -> Text {
   // A version that can't keep its name only ever gets one from `invent_name`.
   claim before changes.move(_, to) {
     to.folder.name == pair.target.name
@@ -48,7 +48,7 @@ pub fn settle(pair: Pair, name: Str, action: Action) -> Text {
       "kept the target's"
     }
     :drop_target => {
-      replace_shorter(pair, name)
+      replace_shorter(pair, name, seen)
       "kept the source's"
     }
     :rename_source => {
@@ -60,7 +60,7 @@ pub fn settle(pair: Pair, name: Str, action: Action) -> Text {
   }
 }
 
-fn replace_shorter(pair: Pair, name: Str) {
+fn replace_shorter(pair: Pair, name: Str, seen: Seen) {
   // The longer file and its new name are on the disk before the shorter is dropped.
   claim before changes.discard(_, _) {
     changes.has_synced(pair.source.name, name)
@@ -71,7 +71,7 @@ fn replace_shorter(pair: Pair, name: Str) {
   }
 
   (incoming, existing) = (pair.in_source(name), pair.in_target(name))
-  if changes.swap(incoming, existing) { return changes.discard(incoming, keeper: existing) }
+  if changes.swap(incoming, existing, seen) { return changes.discard(incoming, keeper: existing) }
 
   invented = take_name(pair, name)
   changes.sync(pair)

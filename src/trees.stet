@@ -18,6 +18,13 @@ pub spec fn Place.is_at(self, folder: Str, name: Str) -> Bool {
   @folder.name == folder and @name == name
 }
 
+// The two sides of a clash at one moment. It differs once either has been written or replaced.
+pub data Seen { incoming: io.Stat?, existing: io.Stat? }
+
+pub fn look_at(incoming: Place, existing: Place) -> Seen {
+  Seen { incoming: incoming.stat(), existing: existing.stat() }
+}
+
 // When the run began, and which disk the top of the target is on.
 pub data Start { time: Moment, target_disk: Int }
 
