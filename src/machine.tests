@@ -16,6 +16,11 @@ pub fn set_up(wanted: [Str]) {
   })
 }
 
+pub fn empty_both_folders() {
+  main_host().run_function(() => for top in ["ann", "bob"] { io.remove_tree("./{top}") })
+  set_up([])
+}
+
 // Writes a file as most programs do, with neither its bytes nor its name on the disk yet.
 pub fn write_unsynced(path: Str, contents: Str) {
   main_host().run_function(() => io.Folder.open_to_edit(".").save(path, contents, durable: false))

@@ -6,8 +6,8 @@ import server/scenarios {
   write_file,
 }
 import ./machine {
-  apply_command, decide, entries, hold_open, left_by_power_cut, merge_command, read_list, set_up,
-  was_cut_short, write_in_place, write_unsynced,
+  apply_command, decide, empty_both_folders, entries, hold_open, left_by_power_cut, merge_command,
+  read_list, set_up, was_cut_short, write_in_place, write_unsynced,
 }
 import ./model { Answer, Entry, Tree }
 
@@ -450,6 +450,29 @@ test "every choice is refused after any change of kind or contents, on either si
     stdout = "refused    \"x\": the {side}'s has changed since it was listed\nTotal: 1 refused.\n"
     expect run_command(apply_command) == CommandResult { exit_code: 1, stdout }
     expect entries() == before and read_file("list") == list
+  })
+}
+
+// Counts the points of `apply` at which a write to `changed` comes too late to refuse the decision.
+fn count_late_points(files: [Str], word: Str, changed: Str, writing: Writing) -> Int {
+  count_harms(
+    () => {
+      empty_both_folders()
+      set_up(files)
+      list_afresh(word)
+      apply_command
+    },
+    () => write_as(writing, changed, "3"),
+    () => read_file("list") is none,
+  )
+}
+
+test "a decision is refused if the source changes while the target is read" with scenarios {
+  run_as_written()
+  with_trees([], () => {
+    large = "ann/x={"1".repeat(300_000)}"
+    expect count_late_points([large, "bob/x=2"], "rename-source", "bob/x", :saved_anew)
+      == count_late_points(["ann/x=1", "bob/x=2"], "rename-source", "bob/x", :saved_anew)
   })
 }
 
