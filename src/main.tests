@@ -467,12 +467,26 @@ fn count_late_points(files: [Str], word: Str, changed: Str, writing: Writing) ->
   )
 }
 
-test "a decision is refused if the source changes while the target is read" with scenarios {
+// `changed` is written to during the run, and `slow` is read after it.
+table Overtaken | changed: Str | slow: Str | others: List<Str> {
+  source_file   | "bob/x"      | "ann/x"   | []
+  by_a_folder   | "bob/x"      | "ann/x/z" | []
+  in_the_source | "bob/x/a/b"  | "bob/x/z" | ["ann/x=2"]
+  in_the_target | "ann/x/a/b"  | "ann/x/z" | ["bob/x=2"]
+}
+
+test "a longer read gives a change no more time to slip past a decision" with scenarios {
   run_as_written()
+  set_time_limit(120s)
+  (case, writing) = (each(Overtaken.all), each(Writing.all))
+  word = each("rename-source", "rename-target")
   with_trees([], () => {
-    large = "ann/x={"1".repeat(300_000)}"
-    expect count_late_points([large, "bob/x=2"], "rename-source", "bob/x", :saved_anew)
-      == count_late_points(["ann/x=1", "bob/x=2"], "rename-source", "bob/x", :saved_anew)
+    late_points = [1, 200_000].map(size => {
+      files: List<Text> = ["{case.changed}=2", "{case.slow}={"1".repeat(size)}"]
+      count_late_points(files.map(file => file[..]) + case.others, word, case.changed, writing)
+    })
+
+    expect late_points[1] == late_points[0]
   })
 }
 
