@@ -6,7 +6,8 @@
   divergent clashes at once, and list those that differ in kind, since renaming a folder changes
   every path below it. `--ask` moves that line either way.
 - **What counts as "changed" for a written decision?** We take it to mean the kind or the contents,
-  and for a folder anything below it. A new time or mode alone doesn't refuse a decision.
+  and for a folder anything below it. A new time or mode alone doesn't refuse a decision, though a
+  new time does if it comes while `apply` is reading the two sides.
 
 ## Rules that must always hold
 1. Nothing that either of us wrote is lost. Every distinct content survives, whole or as the exact

@@ -7,7 +7,7 @@ import ./fingerprints { Fingerprint, fingerprint }
 import ./quoting { quote }
 import ./report { Outcome, Report }
 import ./settle { Action, keeps_all, settle }
-import ./trees { Pair, Place, look_at }
+import ./trees { Pair, Place, Side, look_at }
 
 // Returns the lines that belong in the list afterward, which are all but the applied decisions.
 pub fn apply_all(top: Pair, lines: [Line], edit report: Report) -> List<Line> {
@@ -66,21 +66,26 @@ fn apply_in(pair: Pair, name: Str, decision: Decision) -> (Outcome, Text) {
       and has_fingerprint(pair.target.name, name, decision.target)
   }
 
-  seen = look_at(pair.in_source(name), pair.in_target(name))
-  if not is_as_listed(pair.in_source(name), decision.source) {
-    return (:refused, "the source's has changed since it was listed")
-  }
-
-  if not is_as_listed(pair.in_target(name), decision.target) {
-    return (:refused, "the target's has changed since it was listed")
-  }
+  (incoming, existing) = (pair.in_source(name), pair.in_target(name))
+  seen = look_at(incoming, existing)
+  (source_stats, target_stats) = (incoming.all_stats(), existing.all_stats())
+  if not is_as_listed(incoming, decision.source) { return refusal(:source) }
+  if not is_as_listed(existing, decision.target) { return refusal(:target) }
 
   action = action_for(decision.choice, pair, name)
     else return (:refused, "neither continues the other, so both have to be kept")
 
+  // All that reading can take minutes, in which a file that was read early may have changed.
+  if incoming.all_stats() != source_stats { return refusal(:source) }
+  if existing.all_stats() != target_stats { return refusal(:target) }
+
   detail = settle(pair, name, action, seen)
   changes.sync(pair)
   (:applied, detail)
+}
+
+fn refusal(changed: Side) -> (Outcome, Text) {
+  (:refused, "the {changed.name}'s has changed since it was listed")
 }
 
 fn is_as_listed(place: Place, listed: Fingerprint) -> Bool {

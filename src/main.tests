@@ -229,7 +229,9 @@ fn count_harms(start: fn() -> Text, meddle: concurrent fn(), is_harmed: fn() -> 
 
 type Writing = saved_anew | in_place
 
+// Changes a file, unless the run has already moved it.
 fn write_as(writing: Writing, path: Str, contents: Str) {
+  if read_file(path) is none { return }
   match writing {
     :saved_anew => write_file(path, contents)
     :in_place => _ = write_in_place(path, contents)

@@ -14,6 +14,18 @@ pub fn Place.stat(self) -> io.Stat? { @folder.stat(@name) }
 // Like `stat`, for something that has to be there.
 pub fn Place.existing(self) -> io.Stat { @stat() else fail @folder.error(@name, :missing) }
 
+// The stats of what has this name and of all that's below it, which are quick to get.
+pub fn Place.all_stats(self) -> List<io.Stat> {
+  stat = @stat() else return []
+  var stats: List<io.Stat> = [stat]
+  if stat.kind is :folder {
+    folder = @folder.subfolder(@name)
+    for name in folder.list_names() { stats.append(Place { folder, name }.all_stats()) }
+  }
+
+  stats
+}
+
 pub spec fn Place.is_at(self, folder: Str, name: Str) -> Bool {
   @folder.name == folder and @name == name
 }
