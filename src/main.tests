@@ -570,6 +570,16 @@ test "what's refused or put off stays in the list, and the rest is applied" with
   )
 }
 
+test "apply doesn't say that it's finished if a file has arrived since the merge" with scenarios {
+  with_decision(["ann/x=1", "bob/x=2"], "rename-source", () => {
+    write_file("bob/late", "3")
+    run = run_command(apply_command)
+    expect entries() == ["ann/x (from bob)=2", "ann/x=1", "bob/late=3"]
+    expect run.exit_code == 3 and run.stderr.starts_with("pour: couldn't finish")
+    expect run_command(merge_command).exit_code == 0
+  })
+}
+
 test "a list with a mistake in it isn't applied at all" with scenarios {
   with_decision(["ann/x=1", "bob/x=2"], "rename-source", () => {
     write_file("list", read_list() + "later x\n")
