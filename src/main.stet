@@ -102,14 +102,6 @@ fn lock(folder: io.Folder) -> io.Lock {
 
 // Fails only if it can't start, in which case nothing has changed.
 fn run_merge(source: Path, target: Path, list: Path, options: MergeOptions) -> u8 {
-  // It only says that it's finished if its last listing of the source was empty.
-  claim if succeeds and result == 0 {
-    last io.Folder.list_names(folder, path) returned left
-      and left.is_empty()
-      and path == ""
-      and (any open_trees(_, _, _) returned trees { folder.name == trees.top.source.name })
-  }
-
   trees = open_trees(source, target, list)
   if io.stat_no_follow(list) is not none {
     fail error.other("{list.display()} exists: apply it, remove it or name another list")
@@ -155,6 +147,14 @@ fn update_list(list: Path, snapshot: file_changes.Snapshot, left: [Line]) {
 }
 
 fn run(command: Command) -> u8 {
+  // A command only says that it's finished if its last listing of the source was empty.
+  claim if succeeds and result == 0 {
+    last io.Folder.list_names(folder, path) returned left
+      and left.is_empty()
+      and path == ""
+      and (any open_trees(_, _, _) returned trees { folder.name == trees.top.source.name })
+  }
+
   match command {
     :merge(source, target, list, options) =>
       run_merge(source.path(), target.path(), list.path(), options)
