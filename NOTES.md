@@ -15,7 +15,7 @@
 2. A name invented for a clash never takes an existing or an incoming name.
 3. My written decision is refused if either file has changed since it was listed.
 4. Nothing outside the two folders and the decision list is touched, wherever their links lead.
-5. If a merge says that it's finished, the source is empty and everything is in the target.
+5. If either command says that it's finished, the source is empty and everything is in the target.
 
 ## Other rules
 - The two folders can't be the same or inside one another, and the list has to be outside both.

@@ -41,10 +41,10 @@ prints
 
 | Exit code | Meaning |
 |-|-|
-| 0 | It's finished. |
+| 0 | It's finished, and SOURCE is empty. |
 | 1 | Some clashes in LIST are undecided, or their decisions were refused. |
 | 2 | It couldn't start, and changed nothing. |
-| 3 | Some paths failed, and the rest were done. |
+| 3 | Some paths failed, and the rest were done. Or all were done, but SOURCE has something else in it. |
 
 After a failure or an interruption, remove LIST if you've no more use for it, and run `merge` again. NOTES.md has the finer rules.
 
@@ -58,7 +58,7 @@ Proved, for what the program asks of the system and what the system answers:
 - **Swapping.** The target's file isn't swapped for a longer one if Linux has just reported a writer. The same on a disk that can't swap is only tested.
 - **Names.** A name that's invented for a clash is only used after both folders have said that they don't have it. The names that are tried have at most 255 bytes. Their spelling is only tested.
 - **Decisions.** A decision is only carried out after both sides have been found to have the fingerprints in it. Making the fingerprints, and writing and reading the list, are only tested.
-- **Finishing.** `merge` only exits with 0 if its last listing of the source was empty. That a merge does finish, and that everything is then in the target, are only tested.
+- **Finishing.** Either command only exits with 0 if its last listing of the source was empty. That a merge does finish, and that everything is then in the target, are only tested.
 
 Tested:
 - Both commands against a plain model, with files, extensions, links and empty folders, under every option and decision.

@@ -109,12 +109,12 @@ fn run_merge(source: Path, target: Path, list: Path, options: MergeOptions) -> u
 
   changes.prepare(trees.top, target)
   var merge = Merge { ask: options.ask }
-  merge.pour_tree(trees.top) catch e { merge.report.add_error("finish", e) }
+  merge.pour_folder(trees.top) catch e { merge.report.add_error("finish", e) }
   if not merge.listed.is_empty() {
     save_list(list, merge.listed) catch e { merge.report.add_error("save the list", e) }
   }
 
-  merge.report.finish()
+  finish(edit merge.report, trees.top.source)
 }
 
 fn save_list(list: Path, lines: Str) {
@@ -136,7 +136,7 @@ fn run_apply(source: Path, target: Path, list: Path) -> u8 {
     update_list(list, snapshot, left) catch e { report.add_error("update the list", e) }
   }
 
-  report.finish()
+  finish(edit report, trees.top.source)
 }
 
 // Takes the applied decisions out of the list, and removes a list that they've emptied. It fails if
@@ -144,6 +144,20 @@ fn run_apply(source: Path, target: Path, list: Path) -> u8 {
 fn update_list(list: Path, snapshot: file_changes.Snapshot, left: [Line]) {
   if left.all(line => line.decision is none) { return snapshot.remove_if_unchanged(list) }
   snapshot.replace_if_unchanged(list, left.map(line => "{line.text}\n").join(""))
+}
+
+// Someone may have added to the source, or a list may leave a clash out. The user mustn't then take
+// the source for empty.
+fn finish(edit report: Report, source: io.Folder) -> u8 {
+  if report.exit_code() == 0 {
+    fail_unless_empty(source) catch e { report.add_error("finish", e) }
+  }
+
+  report.finish()
+}
+
+fn fail_unless_empty(folder: io.Folder) {
+  if not folder.list_names().is_empty() { fail folder.error("", :not_empty) }
 }
 
 fn run(command: Command) -> u8 {

@@ -37,17 +37,8 @@ claim every clash: Clash {
 // `listed` has a line for each clash that's unsettled.
 pub data Merge { ask: Ask, report: Report = Report(), listed: Text = "" }
 
-pub fn Merge.pour_tree(edit self, top: Pair) {
-  @pour_folder(top)
-
-  // Someone may have added to the source during the run. The user mustn't take it for empty.
-  if @report.exit_code() == 0 and not top.source.list_names().is_empty() {
-    fail top.source.error("", :not_empty)
-  }
-}
-
 // Pours each entry of the source folder into the target. One that fails doesn't stop the rest.
-fn Merge.pour_folder(edit self, pair: Pair) {
+pub fn Merge.pour_folder(edit self, pair: Pair) {
   changes.restore_set_aside(pair)
   for name in pair.source.list_names() {
     @pour_entry(pair, name) catch e { @report.add_error("pour {quote(pair.path_of(name))}", e) }
