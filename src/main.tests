@@ -894,6 +894,16 @@ test "what's poured into a target that has just been made survives a power cut" 
   })
 }
 
+test "a target that `mkdir -p` has just made survives a power cut" with scenarios {
+  with_trees(["bob/x=1"], () => {
+    put_source_on_another_disk()
+    main_host().run_function(() => io.make_folders("new/inner", durable: false))
+    expect run_command("merge bob new/inner list").exit_code == 0
+    power_loss()
+    expect read_file("new/inner/x") == "1"
+  })
+}
+
 // There are few of these, so that generated trees often clash.
 table SamplePath  | text: Str {
   a               | "a"
