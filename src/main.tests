@@ -894,11 +894,17 @@ test "what's poured into a target that has just been made survives a power cut" 
   })
 }
 
-test "a target that `mkdir -p` has just made survives a power cut" with scenarios {
+test "the new folders on the way to a target survive a power cut, however it's named"
+    with scenarios {
   with_trees(["bob/x=1"], () => {
-    put_source_on_another_disk()
-    main_host().run_function(() => io.make_folders("new/inner", durable: false))
-    expect run_command("merge bob new/inner list").exit_code == 0
+    arrange(each(Layout.all))
+    main_host().run_function(() => {
+      file_details.make_symlink("new/inner", "shortcut")
+      io.make_folders("new/inner/below", durable: false)
+    })
+
+    target = each("new/inner", "new/inner/.", "new/inner/below/..", "shortcut")
+    expect run_command("merge bob {target} list").exit_code == 0
     power_loss()
     expect read_file("new/inner/x") == "1"
   })
