@@ -72,4 +72,5 @@ Neither proved nor prevented:
 - A write to a copy that's set aside, in the instant between the last look at it and its removal, is lost.
 - `apply` reads both sides, and then looks at their sizes and times once more. A change after that last look doesn't refuse the decision. A file is still compared before it's dropped.
 - On a disk such as NFS, where a rename can't refuse to replace, Stet's library renames in two steps, and a save between them can be lost.
-- The folders above TARGET are taken to be on the disk already, and so is its own name if you give it as `.` or through a link. A file that's written during the run is recognized by its time, so the disk's clock mustn't be behind this machine's.
+- On a disk that can't be synced as a whole, such as FAT or a share, the folders above TARGET are taken to be on the disk already. So is its own name, if you give it as `.` or through a link.
+- A file that's written during the run is recognized by its time, so the disk's clock mustn't be behind this machine's.

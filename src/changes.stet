@@ -231,8 +231,16 @@ pub fn restore_set_aside(pair: Pair) {
 }
 
 // Makes all that's in the target durable, since a spare copy may be removed on the strength of it.
-// That includes the target's own name, which may only just have been made.
+// That includes the way to it, whose folders may only just have been made.
 pub fn prepare(top: Pair, target: Path) {
+  // Those folders are outside the program's limits, so only a sync of the whole disk reaches them.
+  // A disk such as FAT or a share has none, and there just the target's own name is synced.
+  match FileControl.sync_filesystem(top.target.handle) {
+    :done | :failed(:invalid) => {}
+    :failed(reason) => fail top.target.error("", reason)
+    :timed_out | :canceled | :malformed => fail top.target.error("", :other)
+  }
+
   top.target.sync_tree()
   io.sync_parent(target)
 }

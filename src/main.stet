@@ -29,6 +29,7 @@ claim never uses files except [
   io.Folder.sync,
   io.Folder.sync_tree,
   io.sync_parent,
+  FileControl.sync_filesystem,
   io.Folder.make_folders,
   io.Folder.rename_new,
   io.Folder.remove_folder_if_empty,

@@ -717,6 +717,7 @@ test "a decision that's interrupted loses nothing" with scenarios {
 
 test "a duplicate isn't dropped for a file that hasn't reached the disk" with scenarios {
   with_trees(["bob/x=precious"], () => {
+    try_both_ways_to_sync()
     main_host().run_function(() => io.save("ann/x", "precious", durable: false))
     _ = simulate(() => run_command(merge_command))
     power_loss()
@@ -826,6 +827,12 @@ test "a power cut after any change of a decision loses nothing" with scenarios {
   })
 }
 
+// Where the whole disk is synced at the start, that would hide a sync that's missing later.
+fn try_both_ways_to_sync() {
+  fuse = 0x6573_5546
+  if each(false, true) { main_host().edit_disk(disk => disk.file_system = fuse) }
+}
+
 // Returns the command that keeps the longer of two files, by itself or by a written decision.
 fn command_to_keep_longer() -> Text {
   if each(true, false) { return merge_command }
@@ -837,6 +844,7 @@ test "a shorter file isn't dropped for a longer that hasn't reached the disk" wi
   (shorter, longer) = each(("ann/x", "bob/x"), ("bob/x", "ann/x"))
   with_trees(["{shorter}=one", "{longer}=one two"], () => {
     arrange(each(Layout.all))
+    try_both_ways_to_sync()
     command = command_to_keep_longer()
 
     // The longer is made anew, so that there's no older version for a power cut to bring back.
@@ -887,6 +895,7 @@ test "a duplicate isn't dropped for an unsynced file that arrived during the run
 test "what's poured into a target that has just been made survives a power cut" with scenarios {
   with_trees(["bob/x=1"], () => {
     arrange(each(Layout.all))
+    try_both_ways_to_sync()
     main_host().run_function(() => io.make_folders("new", durable: false))
     expect run_command("merge bob {each("new", "new/", "new/.")} list").exit_code == 0
     power_loss()
