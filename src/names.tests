@@ -32,6 +32,12 @@ test "a name that isn't UTF-8 is still a name once it's cut" (bytes: List<u8>, p
   expect system.encode_file_name(candidate(name, false, "bob", 1)) is some(raw) and raw.size <= 255
 }
 
+test "a name in an older encoding isn't cut while it fits" {
+  name = system.decode_file_name(List.filled(90, u8(0xe0)))
+  expect candidate("{name}.doc", false, "bob", 1) == "{name} (from bob).doc"
+  expect before_aside(aside(name)) == name
+}
+
 test "only a name that was set aside is restored" {
   expect before_aside(aside("a.txt")) == "a.txt"
   expect before_aside("a.txt") is none and before_aside(aside("..")) is none
