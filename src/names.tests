@@ -38,6 +38,20 @@ test "a name in an older encoding isn't cut while it fits" {
   expect before_aside(aside(name)) == name
 }
 
+test "a name keeps as much as fits, whatever its bytes" (bytes: List<u8>, padding: u8) {
+  raw = List.filled(padding, each(u8('x'), u8(0xe0))) + bytes
+  name = system.decode_file_name(raw)
+
+  // Each of the two adds 11 bytes. A cut may drop three more, so as not to split a character.
+  invented = system.raw_name_bytes(candidate(name, true, "bob", 1)).strip_suffix(" (from bob)")
+  set_aside = system.raw_name_bytes(aside(name)).strip_prefix("pour-aside~")
+  for kept in [invented, set_aside] {
+    expect kept is some(part)
+      and raw.starts_with(part)
+      and if raw.size <= 244 { part == raw } else { 241 <= part.size <= 244 }
+  }
+}
+
 test "only a name that was set aside is restored" {
   expect before_aside(aside("a.txt")) == "a.txt"
   expect before_aside("a.txt") is none and before_aside(aside("..")) is none
