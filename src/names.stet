@@ -1,4 +1,5 @@
 // The names that this program makes up.
+import system { decode_file_name, raw_name_bytes }
 
 // Linux's limit on one name.
 const max_name_bytes = 255
@@ -32,12 +33,21 @@ pub fn Labels.of_paths(source: Str, target: Str) -> Labels {
 // Returns "notes (from bob).txt" on the first attempt, then "notes (from bob 2).txt", and so on.
 // A name that would be too long is shortened before the brackets.
 pub fn candidate(name: Str, is_folder: Bool, label: Label, attempt: Int) -> Text {
-  claim result.size <= 255
+  claim raw_name_bytes(result).size <= 255
 
   stem = if is_folder { name } else { without_extension(name) }
   number = if attempt == 1 { "" } else { " {attempt}" }
   ending = " (from {label}{number}){name[stem.size..]}"
-  "{stem.first_bytes(max_name_bytes - ending.size)}{ending}"
+  join_to_fit(stem, ending)
+}
+
+// Cuts `start` if the two are too long for a name. It counts the bytes that Linux gets, since one
+// that isn't UTF-8 takes four in a Text.
+fn join_to_fit(start: Str, ending: Str) -> Text {
+  (head, tail) = (raw_name_bytes(start), raw_name_bytes(ending))
+  room = max_name_bytes - tail.size
+  kept = if head.size <= room { head[..] } else { head[..room].trim_partial_char() }
+  decode_file_name(concat([kept, tail]))
 }
 
 fn without_extension(name: Str) -> Str {
@@ -49,7 +59,7 @@ fn without_extension(name: Str) -> Str {
 const aside_prefix = "pour-aside~"
 
 // The name that a spare copy has while it's checked for the last time.
-pub fn aside(name: Str) -> Text { "{aside_prefix}{name}".first_bytes(max_name_bytes) }
+pub fn aside(name: Str) -> Text { join_to_fit("{aside_prefix}{name}", "") }
 
 // Undoes `aside`. Returns none for any other name.
 pub fn before_aside(name: Str) -> Str? {
