@@ -141,6 +141,13 @@ test "a copy that an interrupted run had set aside is picked up again" with scen
   })
 }
 
+test "a folder isn't taken for a copy that was set aside" with scenarios {
+  with_trees(["ann/docs/a=1", "bob/pour-aside~docs/a=12"], () => {
+    expect run_command(merge_command).exit_code == 0
+    expect entries() == ["ann/docs/a=1", "ann/pour-aside~docs/a=12"]
+  })
+}
+
 test "a copy is dropped even if the name that it would be set aside under is taken" with scenarios {
   with_trees(["ann/a=1", "bob/a=1", "bob/pour-aside~a=2"], () => {
     expect run_command(merge_command).exit_code == 0
