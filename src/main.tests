@@ -939,6 +939,8 @@ table SamplePath  | text: Str {
   dotted_folder   | "a.txt/a"
   taken_dotted    | "a (from bob).txt"
   archive         | "a/a.tar.gz"
+  aside_folder    | "pour-aside~a/a"
+  aside_inside    | "a/pour-aside~a/a"
 }
 
 table SampleEntry | entry: Entry {
