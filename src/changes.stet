@@ -220,10 +220,12 @@ fn refuse_if_being_written(place: Place) {
   }
 }
 
-// Gives their names back to the spare copies that an interrupted run had set aside.
+// Gives their names back to the spare copies that an interrupted run had set aside. Only files and
+// links ever are.
 pub fn restore_set_aside(pair: Pair) {
   for name in pair.source.list_names() {
     original = names.before_aside(name) else continue
+    if pair.in_source(name).stat()?.kind is not some(:file | :link) { continue }
     if pair.target.exists(original) and not pair.source.exists(original) {
       rename(pair.in_source(name), pair.in_source(original))
     }
