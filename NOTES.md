@@ -8,6 +8,16 @@
 - **What counts as "changed" for a written decision?** We take it to mean the kind or the contents,
   and for a folder anything below it. A new time or mode alone doesn't refuse a decision, though a
   new time does if it comes while `apply` is reading the two sides.
+- **Should a file be dropped when Linux can't say whether it's being written?** That's so for a
+  colleague's files and on a share. We drop it, so a later write to it is lost. The alternative is to
+  leave it, and then only root could finish such a merge.
+- **Should a `.git` folder be merged?** No name is special, so it's merged file by file. No content
+  is lost, but a branch that diverged becomes `refs/heads/main (from bob)`, and `git gc` and
+  `git log --all` fail until that's renamed. The alternative is to list the folder as one clash.
+- **Is a file called `pour-aside~NAME` always ours?** We take it to be, as described below. So a
+  user's own file of that name is poured as NAME. Telling them apart would take a record of each run.
+- **Should a folder cross disks whole or not at all?** We move what can be moved. So if a renamed
+  folder holds a busy file or a pipe, that stays behind, and later goes to a second new name.
 
 ## Rules that must always hold
 1. Nothing that either of us wrote is lost. Every distinct content survives, whole or as the exact
@@ -25,7 +35,6 @@
 - An empty file is the beginning of every file, so it gives way to any other of its name.
 - Links are never followed. Two with the same text are identical, and otherwise divergent. Two pipes,
   sockets or devices of one kind are always divergent.
-- No name is special. A `.git` folder is merged file by file, like any other.
 - An invented name says whose version it is, by the last name in which the two folders' real paths
   differ. If it's taken it gets a number, and it's shortened to fit 255 bytes.
 - A copy that some program has open for writing isn't dropped, and is reported as busy. Linux only
@@ -39,9 +48,11 @@
   modification times of files and folders are kept where the disk allows. Set-ID and sticky bits,
   extended attributes, holes and hard links aren't. A pipe, a socket or a device stays, as a failure.
 - Between disks, a file that can't leave the source isn't left in the target either. So nothing is
-  poured from a read-only disk.
+  poured from a read-only disk or folder.
 - Between disks, or on one that can't swap two names, an interruption or a failing disk can leave an
-  extra copy under a new name. A renamed folder that only partly crosses is split between two.
+  extra copy under a new name. It can also leave a renamed folder split between two such names.
+- An interrupted copy between disks leaves a hidden file in the target, whose name ends in `.saving~`.
+  Copying to the same name again removes it, or any other file of that exact name.
 - `merge` refuses to start if the list exists, and only writes one if something is unsettled.
 - One mistake in a list, or one path listed twice, stops `apply` before it does anything.
 - `apply` takes the applied lines out of the list, and removes it when it has applied the last. If

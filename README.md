@@ -53,23 +53,26 @@ After a failure or an interruption, remove LIST if you've no more use for it, an
 Proved, for what the program asks of the system and what the system answers:
 - **Sorting.** Two files are called identical, extended or divergent according to what they really hold, if nobody changes them while they're read. Two links are identical exactly if their texts are. That an entry can be examined at all, and reading its kind and a link's text, are only tested.
 - **Choosing.** No option and no decision drops a side unless the clash was found to be identical, or extended by the other side. That `keep-longer` is otherwise reported as refused, which clashes `--ask` lists, and where a renamed version ends up, are only tested.
-- **Removing.** A file in either tree is only removed after a comparison has found all of its bytes at the beginning of another file. Linux has reported no writer, and the file's size and time were the same before and after that comparison. The program has no other call that removes or replaces a file there. A dropped incoming file is compared with the target's of the same name, and one that moves between disks with its finished copy. That a shorter file in the target is compared with the one that took its name is only tested.
+- **Removing.** A file in either tree is only removed after a comparison has found all of its bytes at the beginning of another file. Linux hasn't reported a writer, and the file's size and time were the same before and after that comparison. The program has no other call that removes or replaces a file there, except that a copy between disks clears away its own hidden `.saving~` file. A dropped incoming file is compared with the target's of the same name. Between disks, an original and its finished copy are only dropped for each other. That a shorter file in the target is compared with the one that took its name is only tested.
 - **Syncing.** Nothing is removed until the target has been synced. Before an incoming copy is dropped, the target's is synced again, unless it's older than the run and on the target's own disk. Before a shorter file in the target is dropped, the longer has been synced, and so has its new name. That these syncs are enough to survive a power cut is only tested, on a simulated disk.
-- **Swapping.** The target's file isn't swapped for a longer one if Linux has just reported a writer. The same on a disk that can't swap is only tested.
+- **Swapping.** The target's file isn't swapped for a longer one if Linux has just reported a writer. The same on a disk that can't swap is only tested. So is that neither file has changed between the comparison and the last look before the swap.
 - **Names.** A name that's invented for a clash is only used after both folders have said that they don't have it. The names that are tried have at most 255 bytes. Their spelling is only tested.
-- **Decisions.** A decision is only carried out after both sides have been found to have the fingerprints in it. Making the fingerprints, and writing and reading the list, are only tested.
+- **Decisions.** A decision is only carried out after both sides have been found to have the fingerprints in it. Making the fingerprints, noticing a change while they're made, and writing and reading the list, are only tested.
 - **Finishing.** Either command only exits with 0 if its last listing of the source was empty. That a merge does finish, and that everything is then in the target, are only tested.
 
 Tested:
 - Both commands against a plain model, with files, extensions, links and empty folders, under every option and decision.
 - On small trees, a power cut after each change, and a kill or a failing disk at the file operations. That's on one disk, on two, and on one that can't swap names or rename without replacing.
+- That a merge which a busy file or a read-only folder held up ends as the model says when it's run again.
 - Other programs that act during a run: a save, a write in place, a file that's held open, a name that's taken, a folder that's swapped for a link, a list that's saved again, and a second run.
 - On real disks, odd names, links, deep paths, large files, open files, killed runs and a second file system.
 
 Checked at run time: the program can only change the two folders and the list that its command line names.
 
 Neither proved nor prevented:
-- A write to a copy that's set aside, in the instant between the last look at it and its removal, is lost.
+- Linux only reports a writer on a local disk, and to the file's owner or root. So if you pour a colleague's files while they have one open, it can be dropped, and what they write next is lost.
+- An editor that saves the shorter file after the longer has taken its name writes over the longer. Close your editors first.
+- A write to a copy that's set aside, in the instant between the last look at it and its removal, is lost. One in the instant before a swap leaves each version in the other's folder.
 - `apply` reads both sides, and then looks at their sizes and times once more. A change after that last look doesn't refuse the decision. A file is still compared before it's dropped.
 - On a disk such as NFS, where a rename can't refuse to replace, Stet's library renames in two steps, and a save between them can be lost.
 - On a disk that can't be synced as a whole, such as FAT or a share, the folders above TARGET are taken to be on the disk already. So is its own name, if you give it as `.` or through a link.
