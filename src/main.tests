@@ -587,6 +587,21 @@ test "apply doesn't say that it's finished if a file has arrived since the merge
   })
 }
 
+test "a decision counts as applied even if its emptied folder can't be removed" with scenarios {
+  with_decision(["ann/d/x=1", "bob/d/x=2"], "rename-source", () => {
+    main_host().run_function(() => file_details.chmod("bob", 0o555))
+    stdout = """
+      applied    "d/x": kept both, and the source's is now "x (from bob)"
+      Total: 1 applied, 1 failed.
+
+      """
+    stderr = "pour: couldn't remove an emptied folder: \"bob/d\": access is denied\n"
+    expect run_command(apply_command) == CommandResult { exit_code: 3, stdout, stderr }
+    expect entries() == ["ann/d/x (from bob)=2", "ann/d/x=1", "bob/d/"]
+    expect read_file("list") is none
+  })
+}
+
 test "a list with a mistake in it isn't applied at all" with scenarios {
   with_decision(["ann/x=1", "bob/x=2"], "rename-source", () => {
     write_file("list", read_list() + "later x\n")
