@@ -24,6 +24,9 @@ pub fn apply_all(top: Pair, lines: [Line], edit report: Report) -> List<Line> {
 
 // Returns whether the decision was applied.
 fn apply_and_report(top: Pair, decision: Decision, edit report: Report) -> Bool {
+  // It counts as applied exactly if it was carried out, whatever fails afterward.
+  claim result == (any apply_in(_, _, _) returned settled { settled.0 is :applied })
+
   (outcome, detail) = apply(top, decision) catch e {
     report.add_error("settle {quote(decision.path)}", e)
     return false
