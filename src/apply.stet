@@ -33,7 +33,13 @@ fn apply_and_report(top: Pair, decision: Decision, edit report: Report) -> Bool 
   }
 
   report.add(outcome, decision.path, detail)
-  outcome is :applied
+  if outcome is not :applied { return false }
+
+  remove_emptied_folders(top, split_path(decision.path).0) catch e {
+    report.add_error("remove an emptied folder", e)
+  }
+
+  true
 }
 
 fn apply(top: Pair, decision: Decision) -> (Outcome, Text) {
@@ -46,9 +52,7 @@ fn apply(top: Pair, decision: Decision) -> (Outcome, Text) {
     return (:refused, "its folder has gone since it was listed")
   }
 
-  outcome = apply_in(pair, name, decision)
-  if outcome.0 is :applied { remove_emptied_folders(top, parent) }
-  outcome
+  apply_in(pair, name, decision)
 }
 
 spec fn has_fingerprint(folder: Str, name: Str, listed: Str) -> Bool {
