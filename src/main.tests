@@ -394,12 +394,13 @@ table Decided   | before: List<Text>                           | word: Str      
 test "each decision is carried out, and then the list and the emptied folders go" with scenarios {
   decided = each(Decided.all)
   with_decision(decided.before.map(entry => entry[..]), decided.word, () => {
+    arrange(each(Layout.all))
     expect run_command(apply_command).exit_code == 0
     expect entries() == decided.after and read_file("list") is none
 
-    // A power cut can't undo what has left the list. It may bring an emptied folder back.
+    // A power cut can't undo what has left the list, or make the source look unfinished.
     power_loss()
-    expect entries().filter(entry => not entry.ends_with("/")) == decided.after
+    expect entries() == decided.after
   })
 }
 
