@@ -57,6 +57,5 @@
 - One mistake in a list, or one path listed twice, stops `apply` before it does anything.
 - `apply` takes the applied lines out of the list, and removes it when it has applied the last. If
   it's interrupted they stay, and are refused the next time, since the source's side has gone.
-- A power cut just after `apply` can bring back an emptied folder in the source.
 - `keep-longer` is refused unless one file is the exact beginning of the other.
 - In the output, a clash of kinds that `--ask nothing` has settled is called `unlike`.

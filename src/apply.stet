@@ -130,7 +130,7 @@ fn action_for(choice: Choice, pair: Pair, name: Str) -> Action? {
 fn remove_emptied_folders(top: Pair, deepest: Str) {
   var path = deepest
   while not path.is_empty() {
-    changes.remove_if_empty(top.in_source(path))
+    changes.remove_if_empty(top.in_source(path), durable: true)
     path = split_path(path).0
   }
 }

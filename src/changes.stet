@@ -288,6 +288,6 @@ pub fn sync(pair: Pair) {
 }
 
 // Removes a folder that has been poured out. If anything is still in it, it stays.
-pub fn remove_if_empty(place: Place) {
-  _ = place.folder.remove_folder_if_empty(place.name, durable: false)
+pub fn remove_if_empty(place: Place, durable: Bool = false) {
+  _ = place.folder.remove_folder_if_empty(place.name, durable: durable)
 }
