@@ -500,6 +500,31 @@ test "a longer read gives a change no more time to slip past a decision" with sc
   })
 }
 
+test "a file that's rewritten while it's listed never gets a fingerprint of both versions"
+    with scenarios {
+  run_as_written()
+  (earlier, later) = ("1".repeat(200_000), "2".repeat(200_000))
+  with_trees(["ann/x/"], () => {
+    lists = [earlier, later].map(contents => {
+      write_file("bob/x", contents)
+      list_afresh("later")
+      read_list()
+    })
+
+    harms = count_harms(
+      () => {
+        write_file("bob/x", earlier)
+        if read_file("list") is not none { remove_file("list") }
+        merge_command
+      },
+      () => write_as(:in_place, "bob/x", later),
+      () => read_file("list") is some(list) and not lists.has(list),
+    )
+
+    expect harms == 0
+  })
+}
+
 test "a new time or mode doesn't void a decision" with scenarios {
   with_decision(["ann/x/a=1", "bob/x=2"], "rename-source", () => {
     wait(1m)
@@ -641,6 +666,16 @@ test "a target with no modes takes a copy from another disk" with scenarios {
     main_host().edit_disk(disk => disk.fixed_mode = 0o755)
     expect run_command(merge_command).exit_code == 0
     expect entries() == ["ann/art/x=1"]
+  })
+}
+
+test "a link stays, with the reason, if the target's disk can't hold one" with scenarios {
+  with_trees(["bob/link -> x"], () => {
+    put_source_on_another_disk()
+    main_host().edit_disk(disk => disk.supports_links = false)
+    run = run_command(merge_command)
+    expect run.exit_code == 3 and run.stderr.contains(`"ann/link": the disk or system doesn't`)
+    expect entries() == ["bob/link -> x"]
   })
 }
 
@@ -912,6 +947,22 @@ test "a duplicate isn't dropped for an unsynced file that arrived during the run
     if operation == 50 { expect written is none }  // So no operation was left out.
     power_loss()
     expect_nothing_lost(["x=precious"])
+  })
+}
+
+// FAT keeps times in steps of 2 s, so a file that's written during a run can look older than it.
+test "a file that looks a moment older than the run is synced all the same" with scenarios {
+  with_trees([], () => {
+    write_unsynced("ann/x", "precious")
+    wait(1900ms)
+    main_host().run_function(() => {
+      (source, target) = (io.Folder.open_to_edit("bob"), io.Folder.open_to_edit("ann"))
+      start = Start { time: Clock.now(), target_disk: file_details.metadata_of(target).device }
+      changes.sync_if_missed(Pair(source, target, start, Labels.of_paths("/bob", "/ann")), "x")
+    })
+
+    power_loss()
+    expect read_file("ann/x") == "precious"
   })
 }
 
