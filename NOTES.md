@@ -18,6 +18,15 @@
   user's own file of that name is poured as NAME. Telling them apart would take a record of each run.
 - **Should a folder cross disks whole or not at all?** We move what can be moved. So if a renamed
   folder holds a busy file or a pipe, that stays behind, and later goes to a second new name.
+- **May a copy between disks remove a `.NAME.HASH.saving~` file in the target?** It does, since
+  that's what an interrupted copy of NAME leaves. A user's own file of exactly that name is lost. The
+  alternative is to fail until the user has removed it, after every interruption.
+- **Are holes, hard links and extended attributes content?** We take just the bytes to be. So between
+  disks a sparse file takes its full size, and attributes are dropped. The alternative is to copy
+  them, and fail where the target can't hold them.
+- **Should an invented name avoid incoming names in any case?** We ask each disk whether it has the
+  name. If only the target ignores case, `a (from bob)` can be invented before `a (from Bob)` comes in,
+  which is then a clash of its own. The alternative is to search the source's listing at each clash.
 
 ## Rules that must always hold
 1. Nothing that either of us wrote is lost. Every distinct content survives, whole or as the exact
@@ -29,7 +38,7 @@
 
 ## Other rules
 - The two folders can't be the same or inside one another, and the list has to be outside both.
-- A second run on either folder is refused while one is going.
+- A second run on either folder is refused while one is going. So is any run on a disk without locks.
 - The source's top folder stays, empty. Those below it go as they're emptied.
 - Of two identical files, or two merged folders, the target's mode, owner and times stay.
 - An empty file is the beginning of every file, so it gives way to any other of its name.
@@ -52,10 +61,11 @@
 - Between disks, or on one that can't swap two names, an interruption or a failing disk can leave an
   extra copy under a new name. It can also leave a renamed folder split between two such names.
 - An interrupted copy between disks leaves a hidden file in the target, whose name ends in `.saving~`.
-  Copying to the same name again removes it, or any other file of that exact name.
+  Copying to the same name again removes it.
 - `merge` refuses to start if the list exists, and only writes one if something is unsettled.
 - One mistake in a list, or one path listed twice, stops `apply` before it does anything.
 - `apply` takes the applied lines out of the list, and removes it when it has applied the last. If
   it's interrupted they stay, and are refused the next time, since the source's side has gone.
+- If the list is given through a link or a pipe, `apply` carries it out, but then fails to update it.
 - `keep-longer` is refused unless one file is the exact beginning of the other.
 - In the output, a clash of kinds that `--ask nothing` has settled is called `unlike`.

@@ -45,6 +45,8 @@ prints
 | 1 | Some clashes in LIST are undecided, or their decisions were refused. |
 | 2 | It couldn't start, and changed nothing. |
 | 3 | Some paths failed, and the rest were done. Or all were done, but SOURCE has something else in it. |
+| 101 | It crashed, or all was done but its output couldn't be written. |
+| 141 | Its output was closed, as by `head`, which interrupts it. |
 
 After a failure or an interruption, remove LIST if you've no more use for it, and run `merge` again. NOTES.md has the finer rules.
 
@@ -76,4 +78,5 @@ Neither proved nor prevented:
 - `apply` reads both sides, and then looks at their sizes and times once more. A change after that last look doesn't refuse the decision. A file is still compared before it's dropped.
 - On a disk such as NFS, where a rename can't refuse to replace, Stet's library renames in two steps, and a save between them can be lost.
 - On a disk that can't be synced as a whole, such as FAT or a share, the folders above TARGET are taken to be on the disk already. So is its own name, if you give it as `.` or through a link.
+- If TARGET's disk ignores case and SOURCE's doesn't, an invented name can be an incoming name in another case.
 - A file that's written during the run is recognized by its time, so the disk's clock mustn't be behind this machine's.
