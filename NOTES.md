@@ -1,32 +1,14 @@
 # Notes
 
 ## Open questions about the spec
-- **Which clashes are "unsettled"?** The spec keeps both files when they disagree, and also has a
-  list for unsettled cases, without saying which those are. We settle identical, extended and
-  divergent clashes at once, and list those that differ in kind, since renaming a folder changes
-  every path below it. `--ask` moves that line either way.
-- **What counts as "changed" for a written decision?** We take it to mean the kind or the contents,
-  and for a folder anything below it. A new time or mode alone doesn't refuse a decision, though a
-  new time does if it comes while `apply` is reading the two sides.
 - **Should a file be dropped when Linux can't say whether it's being written?** That's so for a
   colleague's files and on a share. We drop it, so a later write to it is lost. The alternative is to
   leave it, and then only root could finish such a merge.
 - **Should a `.git` folder be merged?** No name is special, so it's merged file by file. No content
   is lost, but a branch that diverged becomes `refs/heads/main (from bob)`, and `git gc` and
   `git log --all` fail until that's renamed. The alternative is to list the folder as one clash.
-- **Is a file called `pour-aside~NAME` always ours?** We take it to be, as described below. So a
-  user's own file of that name is poured as NAME. Telling them apart would take a record of each run.
 - **Should a folder cross disks whole or not at all?** We move what can be moved. So if a renamed
   folder holds a busy file or a pipe, that stays behind, and later goes to a second new name.
-- **May a copy between disks remove a `.NAME.HASH.saving~` file in the target?** It does, since
-  that's what an interrupted copy of NAME leaves. A user's own file of exactly that name is lost. The
-  alternative is to fail until the user has removed it, after every interruption.
-- **Are holes, hard links and extended attributes content?** We take just the bytes to be. So between
-  disks a sparse file takes its full size, and attributes are dropped. The alternative is to copy
-  them, and fail where the target can't hold them.
-- **Should an invented name avoid incoming names in any case?** We ask each disk whether it has the
-  name. If only the target ignores case, `a (from bob)` can be invented before `a (from Bob)` comes in,
-  which is then a clash of its own. The alternative is to search the source's listing at each clash.
 
 ## Rules that must always hold
 1. Nothing that either of us wrote is lost. Every distinct content survives, whole or as the exact
@@ -37,6 +19,14 @@
 5. If either command says that it's finished, the source is empty and everything is in the target.
 
 ## Other rules
+- A clash is "unsettled" if `--ask` says so. Without it, identical, extended and divergent ones are
+  settled at once, and the rest are listed.
+- For a written decision, "changed" means the kind or the contents, and for a folder anything below
+  it. A new time or mode alone doesn't refuse a decision, though a new time does if it comes while
+  `apply` is reading the two sides.
+- `pour-aside~NAME` and `.NAME.HASH.saving~` are reserved names.
+- Content is bytes, so holes, hard links and extended attributes needn't cross disks.
+- Names that differ only in case stay as they are. Each disk is asked whether it has a name.
 - The two folders can't be the same or inside one another, and the list has to be outside both.
 - A second run on either folder is refused while one is going. So is any run on a disk without locks.
 - The source's top folder stays, empty. Those below it go as they're emptied.

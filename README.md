@@ -50,6 +50,11 @@ prints
 
 After a failure or an interruption, remove LIST if you've no more use for it, and run `merge` again. NOTES.md has the finer rules.
 
+## Limits
+
+- **Two kinds of name are reserved.** A file or link of your own called `pour-aside~NAME` can be poured as NAME. A file in TARGET called `.NAME.HASH.saving~` can be taken for an interrupted copy, and removed.
+- **Content is bytes.** Between disks, a sparse file takes its full size, hard links become separate files, and extended attributes are dropped.
+
 ## What's proved, and what's only tested
 
 Proved, for what the program asks of the system and what the system answers:
