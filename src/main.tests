@@ -6,8 +6,9 @@ import server/scenarios {
   write_file,
 }
 import ./machine {
-  apply_command, decide, empty_both_folders, entries, hold_open, left_by_power_cut, merge_command,
-  read_list, set_up, was_cut_short, write_in_place, write_unsynced,
+  apply_command, decide, empty_both_folders, entries, give_to_colleague, hold_open,
+  left_by_power_cut, merge_command, read_list, set_up, was_cut_short, write_in_place,
+  write_unsynced,
 }
 import ./model { Answer, Entry, Tree }
 
@@ -1114,5 +1115,32 @@ test "a merge that's held up and run again ends as if nothing had held it up" wi
 
     expect run_command(command).exit_code == 0
     expect entries() == trees.poured(:nothing, :later).written_out()
+  })
+}
+
+test "a duplicate that may have a writer stays, until --all-closed is given" with scenarios {
+  with_trees(["ann/log=one", "bob/log=one", "bob/new=2"], () => {
+    give_to_colleague(["bob/log", "bob/new"])
+    run = run_command(merge_command)
+    expect entries() == ["ann/log=one", "ann/new=2", "bob/log=one"]
+    expect run.exit_code == 3 and run.stderr.count("--all-closed") == 1
+
+    stdout = "identical  \"log\": kept the target's\nTotal: 1 identical.\n"
+    expect run_command("{merge_command} --all-closed") == CommandResult { stdout }
+    expect entries() == ["ann/log=one", "ann/new=2"]
+  })
+}
+
+test "a decision to drop a file that may have a writer waits for --all-closed" with scenarios {
+  with_decision(["ann/log=one", "bob/log=onetwo"], "keep-longer", () => {
+    arrange(each(Layout.all))
+    give_to_colleague(["ann/log"])
+    list = read_list()
+    run = run_command(apply_command)
+    expect entries() == ["ann/log=one", "bob/log=onetwo"] and read_list() == list
+    expect run.exit_code == 3 and run.stderr.count("--all-closed") == 1
+
+    expect run_command("{apply_command} --all-closed").exit_code == 0
+    expect entries() == ["ann/log=onetwo"] and read_file("list") is none
   })
 }
