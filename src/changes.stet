@@ -21,6 +21,13 @@ spec fn has_no_known_writer(folder: Str, name: Str) -> Bool {
     and answer is not some(true)
 }
 
+// Whether Linux's latest answer about a writer was that this file has none.
+spec fn is_known_to_be_closed(folder: Str, name: Str) -> Bool {
+  last io.Folder.is_open_for_writing(asked, path) returned some(false)
+    and asked.name == folder
+    and path == name
+}
+
 // Whether `made` is a finished copy of `original`.
 spec fn is_copy(made: Place, original: Place) -> Bool {
   (any copying.copy_file(from, to) returned _ {
@@ -179,6 +186,12 @@ fn remove_if_covered(spare: Place, keeper: Place) {
       and one.folder.name == spare.folder.name
       and other.name == keeper.name
       and other.folder.name == keeper.folder.name
+  }
+
+  // A file is only removed after Linux has said that nobody has it open for writing.
+  claim before io.Folder.remove(_, _) {
+    is_known_to_be_closed(spare.folder.name, spare.name)
+      or (any details(_) returned stat { stat.kind is not :file })
   }
 
   // It had no known writer, and its details were the same before and after that comparison.

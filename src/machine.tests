@@ -43,7 +43,7 @@ pub fn hold_open(path: Str) -> io.File {
 
 // Gives files to another user, and runs the program as someone other than root. Linux then can't
 // say whether those files have writers.
-pub fn give_to_colleague(paths: [Str]) {
+pub fn give_to_colleague(paths: [Text]) {
   (me, colleague) = (1000, 1001)
   main_host().run_function(() => {
     here = io.Folder.open_to_edit(".")

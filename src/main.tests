@@ -1081,10 +1081,8 @@ test "every sample meets every other, under each option and answer" with scenari
   expect_to_match_model(trees, each(Layout.all), each(model.Ask.all), each(Answer.all))
 }
 
-type Obstacle = open_for_writing | read_only_folder
-
-test "a merge that's held up and run again ends as if nothing had held it up" with scenarios {
-  set_time_limit(120s)
+// Has each sample alone, and against each other sample, in the folder d.
+fn every_pair_of_samples() -> model.Trees {
   var trees = model.Trees { bob: Tree(), ann: Tree() }
   for one in SampleEntry.all {
     model.add(edit trees.bob, "d/{one.name} alone", one.entry)
@@ -1094,26 +1092,44 @@ test "a merge that's held up and run again ends as if nothing had held it up" wi
     }
   }
 
+  trees
+}
+
+fn files_in(top: Str) -> List<Text> {
+  files = entries().filter(entry => entry.starts_with("{top}/") and entry.has('='))
+  files.map(file => Text(file.cut('=').0))
+}
+
+type Obstacle = open_for_writing | read_only_folder | colleagues_files
+
+test "a merge that's held up and run again ends as if nothing had held it up" with scenarios {
+  set_time_limit(120s)
+  trees = every_pair_of_samples()
   command = "{merge_command} --ask nothing"
   before = trees.written_out()
   with_trees(before.map(entry => entry[..]), () => {
     arrange(each(Layout.all))
     var writers = List<io.File>()
-    match each(Obstacle.all) {
+    obstacle = each(Obstacle.all)
+    match obstacle {
       :open_for_writing => for path, entry in trees.bob {
         if entry is :file(_) { writers.push(hold_open("bob/{path}")) }
       }
       :read_only_folder => main_host().run_function(() => file_details.chmod("bob/d", 0o555))
+      :colleagues_files => give_to_colleague(files_in(each("ann", "bob")))
     }
 
-    expect run_command(command).exit_code == 3
+    run = run_command(command)
+    needs_option = obstacle is :colleagues_files
+    expect run.exit_code == 3
+    expect run.stderr.count("--all-closed") == if needs_option { 1 } else { 0 }
 
     main_host().run_function(() => {
       writers.clear()
       file_details.chmod("bob/d", 0o755)
     })
 
-    expect run_command(command).exit_code == 0
+    expect run_command(if needs_option { "{command} --all-closed" } else { command }).exit_code == 0
     expect entries() == trees.poured(:nothing, :later).written_out()
   })
 }
@@ -1142,5 +1158,26 @@ test "a decision to drop a file that may have a writer waits for --all-closed" w
 
     expect run_command("{apply_command} --all-closed").exit_code == 0
     expect entries() == ["ann/log=onetwo"] and read_file("list") is none
+  })
+}
+
+test "whatever a colleague has open, what they write after the run is kept" with scenarios {
+  run_as_written()
+  before = every_pair_of_samples().written_out()
+  with_trees(before.map(entry => entry[..]), () => {
+    arrange(each(Layout.all))
+    paths = files_in(each("ann", "bob"))
+    writers = paths.map(path => hold_open(path))
+    give_to_colleague(paths)
+    if each(false, true) {
+      _ = run_command("{merge_command} --ask extended")
+      decide(each("rename-source", "rename-target", "keep-longer"))
+      _ = run_command(apply_command)
+    } else {
+      _ = run_command("{merge_command} --ask nothing")
+    }
+
+    main_host().run_function(() => for writer in writers { writer.add("!") })
+    expect entries().count(entry => entry.ends_with("!")) == paths.size
   })
 }
