@@ -1,9 +1,6 @@
 # Notes
 
 ## Open questions about the spec
-- **Should a file be dropped when Linux can't say whether it's being written?** That's so for a
-  colleague's files and on a share. We drop it, so a later write to it is lost. The alternative is to
-  leave it, and then only root could finish such a merge.
 - **Should a `.git` folder be merged?** No name is special, so it's merged file by file. No content
   is lost, but a branch that diverged becomes `refs/heads/main (from bob)`, and `git gc` and
   `git log --all` fail until that's renamed. The alternative is to list the folder as one clash.
@@ -17,6 +14,8 @@
 3. My written decision is refused if either file has changed since it was listed.
 4. Nothing outside the two folders and the decision list is touched, wherever their links lead.
 5. If either command says that it's finished, the source is empty and everything is in the target.
+6. Unless I give `--all-closed`, a file of ours is only removed after Linux has said that nobody has
+   it open for writing.
 
 ## Other rules
 - A clash is "unsettled" if `--ask` says so. Without it, identical, extended and divergent ones are
@@ -36,9 +35,8 @@
   sockets or devices of one kind are always divergent.
 - An invented name says whose version it is, by the last name in which the two folders' real paths
   differ. If it's taken it gets a number, and it's shortened to fit 255 bytes.
-- A copy that some program has open for writing isn't dropped, and is reported as busy. Linux only
-  tells this to the file's owner or to root. For others, just a write during the last comparison is
-  noticed.
+- A file for which Linux reports a writer isn't dropped, even with `--all-closed`, and is reported as
+  busy. A link has no writers, so it never needs that option.
 - A copy is called `pour-aside~NAME` while it's compared for the last time. If a run is interrupted
   then, the next `merge` gives it its name back, provided that the source lacks NAME and the target
   has it, and that NAME wasn't cut to fit 255 bytes. Otherwise it's poured under the name that it
@@ -47,7 +45,8 @@
   modification times of files and folders are kept where the disk allows. Set-ID and sticky bits,
   extended attributes, holes and hard links aren't. A pipe, a socket or a device stays, as a failure.
 - Between disks, a file that can't leave the source isn't left in the target either. So nothing is
-  poured from a read-only disk or folder.
+  poured from a read-only disk or folder. That copy is the program's own, so taking it back doesn't
+  need `--all-closed`.
 - Between disks, or on one that can't swap two names, an interruption or a failing disk can leave an
   extra copy under a new name. It can also leave a renamed folder split between two such names.
 - An interrupted copy between disks leaves a hidden file in the target, whose name ends in `.saving~`.

@@ -2,8 +2,8 @@
 
 Pours one folder into another without losing any content. It's for Linux. Build it with `stet release -o out/pour`.
 
-    pour merge SOURCE TARGET LIST [--ask nothing|kind|divergent|extended]
-    pour apply SOURCE TARGET LIST
+    pour merge SOURCE TARGET LIST [--ask nothing|kind|divergent|extended] [--all-closed]
+    pour apply SOURCE TARGET LIST [--all-closed]
 
 `merge` **moves** all that's in SOURCE into TARGET, and leaves SOURCE empty. A branch that only SOURCE has goes whole. Where both use one name for anything but two folders, that's a clash:
 
@@ -50,6 +50,10 @@ prints
 
 After a failure or an interruption, remove LIST if you've no more use for it, and run `merge` again. NOTES.md has the finer rules.
 
+## Open files
+
+A file isn't dropped if Linux reports that it's open for writing. But Linux only reports that on a local disk, and to the file's owner or root. Where it can't say, a file that would be removed stays, and its path fails. That's an identical copy, a shorter one, or an original between disks. Have everyone close their files, and run the command again with `--all-closed`. Moves and renames on one disk don't need it.
+
 ## Limits
 
 - **Two kinds of name are reserved.** A file or link of your own called `pour-aside~NAME` can be poured as NAME. A file in TARGET called `.NAME.HASH.saving~` can be taken for an interrupted copy, and removed.
@@ -61,6 +65,7 @@ Proved, for what the program asks of the system and what the system answers:
 - **Sorting.** Two files are called identical, extended or divergent according to what they really hold, if nobody changes them while they're read. Two links are identical exactly if their texts are. That an entry can be examined at all, and reading its kind and a link's text, are only tested.
 - **Choosing.** No option and no decision drops a side unless the clash was found to be identical, or extended by the other side. That `keep-longer` is otherwise reported as refused, which clashes `--ask` lists, and where a renamed version ends up, are only tested.
 - **Removing.** A file in either tree is only removed after a comparison has found all of its bytes at the beginning of another file. Linux hasn't reported a writer, and the file's size and time were the same before and after that comparison. The program has no other call that removes or replaces a file there, except that a copy between disks clears away its own hidden `.saving~` file. A dropped incoming file is compared with the target's of the same name. Between disks, an original and its finished copy are only dropped for each other. That a shorter file in the target is compared with the one that took its name is only tested.
+- **Writers.** Without `--all-closed`, a file is only removed after Linux has said that it has no writer, unless it's a copy that the run itself made. That both sides otherwise stay as they were, and that the option then lets the run finish, are only tested.
 - **Syncing.** Nothing is removed until the target has been synced. Before an incoming copy is dropped, the target's is synced again, unless it's older than the run and on the target's own disk. Before a shorter file in the target is dropped, the longer has been synced, and so has its new name. That these syncs are enough to survive a power cut is only tested, on a simulated disk.
 - **Swapping.** The target's file isn't swapped for a longer one if Linux has just reported a writer. The same on a disk that can't swap is only tested. So is that neither file has changed between the comparison and the last look before the swap.
 - **Names.** A name that's invented for a clash is only used after both folders have said that they don't have it. The names that are tried have at most 255 bytes. Their spelling is only tested.
@@ -70,14 +75,14 @@ Proved, for what the program asks of the system and what the system answers:
 Tested:
 - Both commands against a plain model, with files, extensions, links and empty folders, under every option and decision.
 - On small trees, a power cut after each change, and a kill or a failing disk at the file operations. That's on one disk, on two, and on one that can't swap names or rename without replacing.
-- That a merge which a busy file or a read-only folder held up ends as the model says when it's run again.
+- That a merge which a busy file, a colleague's files or a read-only folder held up ends as the model says when it's run again.
 - Other programs that act during a run: a save, a write in place, a file that's held open, a name that's taken, a folder that's swapped for a link, a list that's saved again, and a second run.
 - On real disks, odd names, links, deep paths, large files, open files, killed runs and a second file system.
 
 Checked at run time: the program can only change the two folders and the list that its command line names.
 
 Neither proved nor prevented:
-- Linux only reports a writer on a local disk, and to the file's owner or root. So if you pour a colleague's files while they have one open, it can be dropped, and what they write next is lost.
+- `--all-closed` takes your word. If a colleague does have a file open, it can be dropped, and what they write next is lost.
 - An editor that saves the shorter file after the longer has taken its name writes over the longer. Close your editors first.
 - A write to a copy that's set aside, in the instant between the last look at it and its removal, is lost. One in the instant before a swap leaves each version in the other's folder.
 - `apply` reads both sides, and then looks at their sizes and times once more. A change after that last look doesn't refuse the decision. A file is still compared before it's dropped.

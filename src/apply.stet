@@ -3,6 +3,7 @@ import io
 import ./changes
 import ./clashes
 import ./decisions { Choice, Decision, Line }
+import ./failures { Failure }
 import ./fingerprints { Fingerprint, fingerprint }
 import ./quoting { quote }
 import ./report { Outcome, Report }
@@ -28,7 +29,7 @@ fn apply_and_report(top: Pair, decision: Decision, edit report: Report) -> Bool 
   claim result == (any apply_in(_, _, _) returned settled { settled.0 is :applied })
 
   (outcome, detail) = apply(top, decision) catch e {
-    report.add_error("settle {quote(decision.path)}", e)
+    report.add_failure("settle {quote(decision.path)}", Failure.from(() => fail e))
     return false
   }
 

@@ -1,11 +1,14 @@
-// Every change that's made to the two trees.
+// Every change that's made to the two trees. Where Linux can't say whether a file has a writer,
+// `all_closed` is whether to take it that there's none.
 import file_details
 import io
 import system { raw_name_bytes }
 import unix { FileControl }
 import ./clashes
 import ./copying
+import ./failures { Failure }
 import ./names
+import ./quoting { quote }
 import ./trees { Pair, Place, Seen, look_at }
 
 // Whether the file `name` in `folder` has been synced, or for "", the folder's names.
@@ -39,11 +42,12 @@ spec fn is_copy(made: Place, original: Place) -> Bool {
 }
 
 // Moves a file, a link or a whole branch to a name that's free. It never replaces anything.
-pub fn move(from: Place, to: Place) fails io.Error {
+pub fn move(from: Place, to: Place, all_closed: Bool) {
   // Between disks, an original is only dropped for its finished copy, or that copy for it.
-  claim before discard(spare, keeper) { is_copy(keeper, spare) or is_copy(spare, keeper) }
+  claim before discard(spare, keeper, closed) { is_copy(keeper, spare) and closed == all_closed }
+  claim before take_back(made, original) { is_copy(made, original) }
 
-  rename(from, to) catch io.Error { reason: :cross_device, .. } { carry(from, to) }
+  rename(from, to) catch io.Error { reason: :cross_device, .. } { carry(from, to, all_closed) }
 }
 
 fn rename(from: Place, to: Place) {
@@ -54,39 +58,45 @@ fn rename(from: Place, to: Place) {
 //
 // If the original can't go, the copy is taken back, or each new attempt would leave another. One
 // that can't be taken back is only an extra copy, so the first failure is the one to report.
-fn carry(from: Place, to: Place) fails io.Error {
+fn carry(from: Place, to: Place, all_closed: Bool) fails io.Error | Failure {
   match from.existing().kind {
-    :folder => return carry_folder(from, to) catch e {
+    :folder => return carry_folder(from, to, all_closed) catch e {
       (if from.stat() is not none { remove_if_empty(to) }) catch _ {}
       fail e
     }
     :file => {
-      refuse_if_being_written(from)
+      refuse_if_being_written(from, all_closed)
       copying.copy_file(from, to)
     }
     :link => copying.copy_link(from, to)
     else => fail from.folder.error(from.name, :not_file)
   }
 
-  discard(from, keeper: to) catch e {
-    discard(to, keeper: from) catch _ {}
+  discard(from, keeper: to, all_closed: all_closed) catch e {
+    take_back(to, original: from) catch _ {}
     fail e
   }
 }
 
+// The copy is this run's own, so it's taken back even from a disk that can't report writers.
+fn take_back(made: Place, original: Place) { remove_spare(made, original, all_closed: true) }
+
 // Carries all that it can, and then fails with the first error, if there was one.
-fn carry_folder(from: Place, to: Place) fails io.Error {
+fn carry_folder(from: Place, to: Place, all_closed: Bool) fails io.Error | Failure {
   modified = from.existing().modified
   original = from.folder.subfolder(from.name)
   made = copying.make_folder_like(original, to)
-  var first_error: io.Error? = none
+  var failures = List<Failure>()
   for name in original.list_names() {
-    carry(Place { folder: original, name }, Place { folder: made, name }) catch e {
-      if first_error is none { first_error = e }
+    carry(Place { folder: original, name }, Place { folder: made, name }, all_closed) catch e {
+      failures.push(Failure.from(() => fail e))
     }
   }
 
-  if first_error is some(e) { fail e }
+  if failures.first() is some(first) {
+    fail Failure { ..first, needs_all_closed: failures.any(failure => failure.needs_all_closed) }
+  }
+
   copying.keep_time(made.handle, modified)
   remove_if_empty(from)
 }
@@ -94,7 +104,7 @@ fn carry_folder(from: Place, to: Place) fails io.Error {
 // Makes two files trade places in one durable step, so that the name in the target is never free.
 // Returns false, and changes nothing, if they're on different disks or the disk can't do that.
 // Fails if either has changed since it was `seen`, before the two were compared.
-pub fn swap(incoming: Place, existing: Place, seen: Seen) -> Bool {
+pub fn swap(incoming: Place, existing: Place, seen: Seen, all_closed: Bool) -> Bool {
   claim before FileControl.swap_in(_, _, _, _) {
     last look_at(one, other) returned now
       and one.is_at(incoming.folder.name, incoming.name)
@@ -118,7 +128,7 @@ pub fn swap(incoming: Place, existing: Place, seen: Seen) -> Bool {
     after FileControl.swap_in(_, _, _, _) returned :done { has_synced(existing.folder.name, "") }
   }
 
-  refuse_if_being_written(existing)
+  refuse_if_being_written(existing, all_closed)
   incoming.folder.sync(incoming.name)
 
   // Two that have diverged would each end up in the other's tree, and be called the other's.
@@ -137,15 +147,26 @@ pub fn swap(incoming: Place, existing: Place, seen: Seen) -> Bool {
   true
 }
 
-// Removes `spare`, provided that `keeper` has all of its content. `keeper` has to be durable,
-// unless `spare` is a copy that this run made of it.
-//
+// Removes `spare`, provided that `keeper` has all of its content. `keeper` has to be durable.
+pub fn discard(spare: Place, keeper: Place, all_closed: Bool) {
+  claim before remove_spare(removed, kept, closed) {
+    removed.is_at(spare.folder.name, spare.name)
+      and kept.is_at(keeper.folder.name, keeper.name)
+      and closed == all_closed
+  }
+
+  // A file that has to stay shouldn't lose its name, even for a moment.
+  refuse_if_being_written(spare, all_closed)
+  remove_spare(spare, keeper, all_closed)
+}
+
 // Linux can't remove a file only if it's unchanged. So the spare copy is first set aside under a
 // name that nobody else uses, and is compared there. An editor that saves it meanwhile makes a new
 // file under the old name, which stays.
-pub fn discard(spare: Place, keeper: Place) {
-  claim before remove_if_covered(removed, kept) {
-    kept.is_at(keeper.folder.name, keeper.name)
+fn remove_spare(spare: Place, keeper: Place, all_closed: Bool) {
+  claim before remove_if_covered(removed, kept, closed) {
+    closed == all_closed
+      and kept.is_at(keeper.folder.name, keeper.name)
       and last set_aside(place) returned name
       and place.is_at(spare.folder.name, spare.name)
       and removed.is_at(spare.folder.name, name)
@@ -153,9 +174,12 @@ pub fn discard(spare: Place, keeper: Place) {
 
   aside_name = set_aside(spare)
   aside = Place { folder: spare.folder, name: aside_name }
-  remove_if_covered(aside, keeper) catch e {
+  remove_if_covered(aside, keeper, all_closed) catch e {
     rename(aside, spare)
-    fail spare.folder.error(spare.name, e.reason)
+    match e {
+      io.Error(error) => fail spare.folder.error(spare.name, error.reason)
+      Failure(_) => fail unknown_writer(spare)
+    }
   }
 }
 
@@ -174,7 +198,7 @@ fn set_aside(spare: Place) -> Text {
   }
 }
 
-fn remove_if_covered(spare: Place, keeper: Place) {
+fn remove_if_covered(spare: Place, keeper: Place, all_closed: Bool) {
   claim never uses files except [files.read, io.Folder.remove]
 
   // It removes only `spare`, and only if the latest comparison found all of it in `keeper`.
@@ -188,10 +212,13 @@ fn remove_if_covered(spare: Place, keeper: Place) {
       and other.folder.name == keeper.folder.name
   }
 
-  // A file is only removed after Linux has said that nobody has it open for writing.
+  // Without `all_closed`, a file is only removed after Linux has said that it has no writer.
   claim before io.Folder.remove(_, _) {
-    is_known_to_be_closed(spare.folder.name, spare.name)
-      or (any details(_) returned stat { stat.kind is not :file })
+    all_closed
+      or is_known_to_be_closed(spare.folder.name, spare.name)
+      or (any io.Folder.stat(folder, name) returned some(stat) {
+        spare.is_at(folder.name, name) and stat.kind is not :file
+      })
   }
 
   // It had no known writer, and its details were the same before and after that comparison.
@@ -207,7 +234,7 @@ fn remove_if_covered(spare: Place, keeper: Place) {
 
   // Where Linux can't say whether a file has a writer, a write still shows in its size and time.
   stat_before = details(spare)
-  refuse_if_being_written(spare)
+  refuse_if_being_written(spare, all_closed)
   if not clashes.is_covered(spare, keeper) or details(spare) != stat_before {
     fail spare.folder.error(spare.name, :changed)
   }
@@ -227,10 +254,18 @@ fn details(place: Place) -> io.Stat {
 }
 
 // What a program goes on to write to a file that has been removed is lost.
-fn refuse_if_being_written(place: Place) {
-  if place.folder.is_open_for_writing(place.name) is some(true) {
-    fail place.folder.error(place.name, :busy)
+fn refuse_if_being_written(place: Place, all_closed: Bool) {
+  match place.folder.is_open_for_writing(place.name) {
+    some(true) => fail place.folder.error(place.name, :busy)
+    some(false) => {}
+    // Linux has no answer for a link either, but nobody can write to one.
+    none => if not all_closed and place.existing().kind is :file { fail unknown_writer(place) }
   }
+}
+
+fn unknown_writer(file: Place) -> Failure {
+  path = quote(file.folder.name_of(file.name))
+  Failure { message: "{path}: Linux can't say whether it's being written", needs_all_closed: true }
 }
 
 // Gives their names back to the spare copies that an interrupted run had set aside. Only files and

@@ -52,6 +52,13 @@ claim before changes.remove_if_covered(_, _) {
   }
 }
 
+// A file is only taken to be closed if the user said so, or if it's a copy that this run made.
+claim never uses changes.remove_if_covered except [changes.discard, changes.take_back]
+
+claim before changes.discard(_, _, all_closed) {
+  any cli.read<Command>(_, _, _, _, _) returned command { all_closed == has_all_closed(command) }
+}
+
 // A side is only dropped if the latest look at that clash found that the other has all of it.
 claim before settle.settle(pair, name, action, _) {
   action is :rename_source | :rename_target
@@ -66,19 +73,32 @@ type Command =
   // move all that's in SOURCE into TARGET, and write what's left to decide to the new file LIST
   | merge(source: cli.File, target: cli.File, list: cli.File, MergeOptions)
   // carry out the decisions that you wrote in LIST
-  | apply(source: cli.File, target: cli.File, list: cli.File)
+  | apply(source: cli.File, target: cli.File, list: cli.File, ApplyOptions)
 
 data MergeOptions {
   ask: Ask = :kind,  // leave these clashes to you, and those before them in this list
+  all_closed: Bool,  // drop a file even if Linux can't say whether it's being written
+}
+
+data ApplyOptions {
+  all_closed: Bool,  // drop a file even if Linux can't say whether it's being written
 }
 
 Command is cli.Cli
 MergeOptions is cli.Cli { ask as "--ask" }
+ApplyOptions is cli.Cli
+
+spec fn has_all_closed(command: Command) -> Bool {
+  match command {
+    :merge(_, _, _, options) => options.all_closed
+    :apply(_, _, _, options) => options.all_closed
+  }
+}
 
 // The tops of the two trees, which no other run can use while this one holds them.
 type Trees { top: Pair, locks: List<io.Lock> }
 
-fn open_trees(source: Path, target: Path, list: Path) -> Trees {
+fn open_trees(source: Path, target: Path, list: Path, all_closed: Bool) -> Trees {
   (from, into) = (io.Folder.open_to_edit(source), io.Folder.open_to_edit(target))
   if io.is_within(source, target) or io.is_within(target, source) {
     fail error.other("SOURCE and TARGET have to be separate, with neither inside the other")
@@ -89,7 +109,12 @@ fn open_trees(source: Path, target: Path, list: Path) -> Trees {
     fail error.other("LIST has to be outside SOURCE and TARGET")
   }
 
-  start = Start { time: Clock.now(), target_disk: file_details.metadata_of(into).device }
+  start = Start {
+    time: Clock.now(),
+    target_disk: file_details.metadata_of(into).device,
+    all_closed,
+  }
+
   top = Pair(from, into, start, Labels.of_paths(io.real_path(source), io.real_path(target)))
   locks: List<io.Lock> = [lock(top.source), lock(top.target)]
   Trees { top, locks }
@@ -103,7 +128,7 @@ fn lock(folder: io.Folder) -> io.Lock {
 
 // Fails only if it can't start, in which case nothing has changed.
 fn run_merge(source: Path, target: Path, list: Path, options: MergeOptions) -> u8 {
-  trees = open_trees(source, target, list)
+  trees = open_trees(source, target, list, options.all_closed)
   if io.stat_no_follow(list) is not none {
     fail error.other("{list.display()} exists: apply it, remove it or name another list")
   }
@@ -124,8 +149,8 @@ fn save_list(list: Path, lines: Str) {
 }
 
 // Fails only if it can't start, in which case nothing has changed.
-fn run_apply(source: Path, target: Path, list: Path) -> u8 {
-  trees = open_trees(source, target, list)
+fn run_apply(source: Path, target: Path, list: Path, options: ApplyOptions) -> u8 {
+  trees = open_trees(source, target, list, options.all_closed)
   snapshot = file_changes.snapshot(list)
   bytes = snapshot.bytes else fail io.error(list, :missing)
   lines = decisions.parse(bytes.utf8() else fail io.error(list, :not_utf8))
@@ -173,7 +198,8 @@ fn run(command: Command) -> u8 {
   match command {
     :merge(source, target, list, options) =>
       run_merge(source.path(), target.path(), list.path(), options)
-    :apply(source, target, list) => run_apply(source.path(), target.path(), list.path())
+    :apply(source, target, list, options) =>
+      run_apply(source.path(), target.path(), list.path(), options)
   }
 }
 

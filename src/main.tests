@@ -185,7 +185,7 @@ test "a file that's open for writing stays where it is, and is reported as busy"
   with_trees(["ann/log={existing}", "bob/log={incoming}"], () => {
     arrange(each(Layout.all))
     writer = hold_open(open)
-    run = run_command(merge_command)
+    run = run_command(each(merge_command, "{merge_command} --all-closed"))
     expect run.exit_code == 3 and run.stderr.contains("busy")
     expect entries() == ["ann/log={existing}", "bob/log={incoming}"]
 
@@ -1179,5 +1179,18 @@ test "whatever a colleague has open, what they write after the run is kept" with
 
     main_host().run_function(() => for writer in writers { writer.add("!") })
     expect entries().count(entry => entry.ends_with("!")) == paths.size
+  })
+}
+
+test "--all-closed is suggested even if a branch first fails for another reason" with scenarios {
+  with_trees(["bob/d/a=1", "bob/d/b=2", "bob/d/c=3", "bob/d/link -> a"], () => {
+    put_source_on_another_disk()
+    give_to_colleague(["bob/d/b", "bob/d/link"])
+    writer = hold_open("bob/d/a")
+    run = run_command(merge_command)
+    expect entries() == ["ann/d/c=3", "ann/d/link -> a", "bob/d/a=1", "bob/d/b=2"]
+    expect run.exit_code == 3 and run.stderr.contains("busy")
+    expect run.stderr.count("--all-closed") == 1
+    main_host().run_function(() => writer.sync())
   })
 }

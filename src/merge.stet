@@ -2,6 +2,7 @@
 import ./changes
 import ./clashes { Clash }
 import ./decisions { Decision }
+import ./failures { Failure }
 import ./fingerprints { fingerprint }
 import ./quoting { quote }
 import ./report { Outcome, Report }
@@ -39,9 +40,13 @@ pub data Merge { ask: Ask, report: Report = Report(), listed: Text = "" }
 
 // Pours each entry of the source folder into the target. One that fails doesn't stop the rest.
 pub fn Merge.pour_folder(edit self, pair: Pair) {
+  claim before changes.discard(_, _, all_closed) { all_closed == pair.start.all_closed }
+
   changes.restore_set_aside(pair)
   for name in pair.source.list_names() {
-    @pour_entry(pair, name) catch e { @report.add_error("pour {quote(pair.path_of(name))}", e) }
+    @pour_entry(pair, name) catch e {
+      @report.add_failure("pour {quote(pair.path_of(name))}", Failure.from(() => fail e))
+    }
   }
 
   changes.sync(pair)
@@ -50,7 +55,7 @@ pub fn Merge.pour_folder(edit self, pair: Pair) {
 fn Merge.pour_entry(edit self, pair: Pair, name: Str) {
   (incoming, existing) = (pair.in_source(name), pair.in_target(name))
   in_the_way = existing.stat() else {
-    changes.move(incoming, existing)
+    changes.move(incoming, existing, pair.start.all_closed)
     return @report.add(:moved, pair.path_of(name))
   }
 

@@ -1,5 +1,6 @@
 // Tells the user what happened to each path, and keeps count.
 import io
+import ./failures { Failure }
 import ./quoting { quote }
 
 pub table Outcome | label: Str  | leaves_work: Bool {
@@ -13,7 +14,11 @@ pub table Outcome | label: Str  | leaves_work: Bool {
   unsettled       | "unsettled" | true
 }
 
-pub type Report { counts: Map<Outcome, Int> = Map(), errors: Size = 0 }
+pub type Report {
+  counts: Map<Outcome, Int> = Map(),
+  errors: Size = 0,
+  needs_all_closed: Bool = false,
+}
 
 pub fn Report.new() -> Report { Report {} }
 
@@ -25,13 +30,22 @@ pub fn Report.add(edit self, outcome: Outcome, path: Str, detail: Str = "") {
 
 // `task` says what couldn't be done, as in "save the list".
 pub fn Report.add_error(edit self, task: Str, cause: io.Error) {
+  @add_failure(task, Failure { message: "{cause}" })
+}
+
+pub fn Report.add_failure(edit self, task: Str, failure: Failure) {
   @errors += 1
-  io.print_error("pour: couldn't {task}: {cause}")
+  if failure.needs_all_closed { @needs_all_closed = true }
+  io.print_error("pour: couldn't {task}: {failure.message}")
 }
 
 // Prints the totals, and returns the exit code.
 pub fn Report.finish(self) -> u8 {
   claim result == @exit_code()
+
+  if @needs_all_closed {
+    io.print_error("pour: have everyone close their files, and then run again with --all-closed")
+  }
 
   var totals = List<Text>()
   for outcome in Outcome.all {

@@ -29,6 +29,8 @@ pub fn settle(pair: Pair, name: Str, action: Action, seen: Seen) -> Text {
         or any Pair.invent_name(_, _, _) returned invented { invented == to.name })
   }
 
+  claim before changes.discard(_, _, all_closed) { all_closed == pair.start.all_closed }
+
   // The source's is dropped only for the target's of the same name, once that's known to be synced.
   claim before changes.discard(spare, keeper) {
     if action is :drop_source {
@@ -44,7 +46,7 @@ pub fn settle(pair: Pair, name: Str, action: Action, seen: Seen) -> Text {
   match action {
     :drop_source => {
       changes.sync_if_missed(pair, name)
-      changes.discard(incoming, keeper: existing)
+      changes.discard(incoming, keeper: existing, all_closed: pair.start.all_closed)
       "kept the target's"
     }
     :drop_target => {
@@ -53,7 +55,7 @@ pub fn settle(pair: Pair, name: Str, action: Action, seen: Seen) -> Text {
     }
     :rename_source => {
       invented = pair.invent_name(name, :source)
-      changes.move(incoming, pair.in_target(invented))
+      changes.move(incoming, pair.in_target(invented), pair.start.all_closed)
       "kept both, and the source's is now {quote(invented)}"
     }
     :rename_target => "kept both, and the target's is now {quote(take_name(pair, name))}"
@@ -61,6 +63,8 @@ pub fn settle(pair: Pair, name: Str, action: Action, seen: Seen) -> Text {
 }
 
 fn replace_shorter(pair: Pair, name: Str, seen: Seen) {
+  claim before changes.discard(_, _, all_closed) { all_closed == pair.start.all_closed }
+
   // The longer file and its new name are on the disk before the shorter is dropped.
   claim before changes.discard(_, _) {
     changes.has_synced(pair.source.name, name)
@@ -71,20 +75,24 @@ fn replace_shorter(pair: Pair, name: Str, seen: Seen) {
   }
 
   (incoming, existing) = (pair.in_source(name), pair.in_target(name))
-  if changes.swap(incoming, existing, seen) { return changes.discard(incoming, keeper: existing) }
+  all_closed = pair.start.all_closed
+  if changes.swap(incoming, existing, seen, all_closed) {
+    return changes.discard(incoming, keeper: existing, all_closed: all_closed)
+  }
 
   invented = take_name(pair, name)
   changes.sync(pair)
-  changes.discard(pair.in_target(invented), keeper: existing)
+  changes.discard(pair.in_target(invented), keeper: existing, all_closed: all_closed)
 }
 
 // Gives the name to the source's version, and returns the one that the target's version gets.
 fn take_name(pair: Pair, name: Str) -> Text {
   invented = pair.invent_name(name, :target)
   (existing, displaced) = (pair.in_target(name), pair.in_target(invented))
-  changes.move(existing, displaced)
-  changes.move(pair.in_source(name), existing) catch e {
-    if existing.stat() is none { changes.move(displaced, existing) }
+  all_closed = pair.start.all_closed
+  changes.move(existing, displaced, all_closed)
+  changes.move(pair.in_source(name), existing, all_closed) catch e {
+    if existing.stat() is none { changes.move(displaced, existing, all_closed) }
     fail e
   }
 

@@ -37,8 +37,8 @@ pub fn look_at(incoming: Place, existing: Place) -> Seen {
   Seen { incoming: incoming.stat(), existing: existing.stat() }
 }
 
-// When the run began, and which disk the top of the target is on.
-pub data Start { time: Moment, target_disk: Int }
+// When the run began, which disk the top of the target is on, and whether it has --all-closed.
+pub data Start { time: Moment, target_disk: Int, all_closed: Bool = false }
 
 // Two folders that have the same path, one in each tree. At the top, `path` is empty.
 pub type Pair {
