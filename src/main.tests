@@ -1194,3 +1194,33 @@ test "--all-closed is suggested even if a branch first fails for another reason"
     main_host().run_function(() => writer.sync())
   })
 }
+
+const folder_on_file: List<Text> = ["ann/art=1", "bob/art/a=2", "bob/art/b=3"]
+
+test "a renamed folder with a busy file waits, and then crosses disks whole" with scenarios {
+  with_trees(folder_on_file.map(entry => entry[..]), () => {
+    put_source_on_another_disk()
+    var writers: List<io.File> = [hold_open("bob/art/b")]
+    run = run_command("{merge_command} --ask nothing")
+    expect entries() == folder_on_file
+    expect run.exit_code == 3 and run.stderr.contains(`"bob/art/b"`)
+
+    main_host().run_function(() => writers.clear())
+    expect run_command("{merge_command} --ask nothing").exit_code == 0
+    expect entries() == ["ann/art (from bob)/a=2", "ann/art (from bob)/b=3", "ann/art=1"]
+  })
+}
+
+test "a decision about a folder with a busy file is still good once that's closed" with scenarios {
+  with_decision(folder_on_file.map(entry => entry[..]), "rename-target", () => {
+    put_source_on_another_disk()
+    list = read_list()
+    var writers: List<io.File> = [hold_open("bob/art/b")]
+    expect run_command(apply_command).exit_code == 3
+    expect entries() == folder_on_file and read_list() == list
+
+    main_host().run_function(() => writers.clear())
+    expect run_command(apply_command).exit_code == 0
+    expect entries() == ["ann/art (from ann)=1", "ann/art/a=2", "ann/art/b=3"]
+  })
+}
