@@ -97,7 +97,7 @@ fn make(entry: Str) {
 }
 
 // Lists what's in both folders and in one called outside, sorted: a file as `path=contents`, a link
-// as `path -> text` and an empty folder as `path/`.
+// as `path -> text`, a pipe as `path|` and an empty folder as `path/`.
 pub fn entries() -> List<Text> {
   main_host().run_function(() => {
     here = io.Folder.open_to_read(".")
@@ -111,6 +111,7 @@ pub fn entries() -> List<Text> {
           text = system.decode_file_name(file_details.link_target_in(here, path))
           found.push("{path} -> {text}")
         }
+        :pipe => found.push("{path}|")
         else => found.push("{path}={here.read_text(path)}")
       }
     }

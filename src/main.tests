@@ -1224,3 +1224,75 @@ test "a decision about a folder with a busy file is still good once that's close
     expect entries() == ["ann/art (from ann)=1", "ann/art/a=2", "ann/art/b=3"]
   })
 }
+
+// Returns the command that keeps both sides of a clash, by itself or by either written decision.
+fn command_to_keep_both() -> Text {
+  if each(true, false) { return "{merge_command} --ask nothing" }
+  list_afresh(each("rename-source", "rename-target"))
+  apply_command
+}
+
+type Blocker = busy_file | colleagues_file | pipe
+
+// Makes an entry that can't cross disks. Returns its writer, if it has one.
+fn block(blocker: Blocker, path: Str) -> List<io.File> {
+  if blocker is :pipe {
+    main_host().run_function(() => file_details.make_pipe(system.any_path(path), 0o600))
+    return []
+  }
+
+  write_file(path, "stuck")
+  if blocker is :busy_file { return [hold_open(path)] }
+  give_to_colleague([path])
+  []
+}
+
+test "whatever can't go, and wherever it is, a clashing folder stays whole" with scenarios {
+  run_as_written()
+  files: List<Str> = ["bob/x/b=2", "bob/x/d/e/f=3", "bob/x/empty/", "bob/x/link -> b"]
+  with_trees(files + [each("ann/x=1", "ann/x -> y")], () => {
+    put_source_on_another_disk()
+    (blocker, path) = (each(Blocker.all), each("bob/x/a", "bob/x/d/e/z", "bob/x/z"))
+    var writers = block(blocker, path)
+    command = command_to_keep_both()
+    (before, list) = (entries(), read_file("list"))
+    target_before = main_host().run_function(() => io.stat("ann"))
+    wait(1s)
+
+    run = run_command(command)
+    expect entries() == before and read_file("list") == list
+    expect run.exit_code == 3 and run.stderr.contains("\"{path}\"")
+    expect run.stderr.contains("--all-closed") == (blocker is :colleagues_file)
+
+    // The target's side hasn't been renamed even for a moment, in which a kill would void the list.
+    expect main_host().run_function(() => io.stat("ann")) == target_before
+
+    main_host().run_function(() => writers.clear())
+    expect run_command("{command} --all-closed").exit_code == if blocker is :pipe { 3 } else { 0 }
+  })
+}
+
+test "whichever call fails as a clashing folder crosses disks, the user is told what moved where"
+    with scenarios {
+  run_as_written()
+  set_time_limit(120s)
+  with_trees(["ann/x=1", "bob/x/a=2", "bob/x/b=3"], () => {
+    put_source_on_another_disk()
+    command = command_to_keep_both()
+    call = each(0..=350)
+    main_host().edit_disk(disk => disk.failing_calls = [call])
+    run = run_command(command)
+    was_reached = main_host().edit_disk(disk => replace(edit disk.failing_calls, []).is_empty())
+    if call == 350 { expect not was_reached }  // So no call was left out.
+
+    said = run.stdout + run.stderr
+    for name in ["x (from bob)", "x (from ann)"] {
+      if entries().any(entry => entry.starts_with("ann/{name}")) {
+        expect said.contains("is now \"{name}\"") or said.contains("is in \"ann/{name}\"")
+      }
+    }
+
+    is_under_own_name = entries().any(entry => entry.starts_with("ann/x/"))
+    if not said.contains("kept both") { expect said.contains(`is in "ann/x"`) == is_under_own_name }
+  })
+}
