@@ -4,8 +4,6 @@
 - **Should a `.git` folder be merged?** No name is special, so it's merged file by file. No content
   is lost, but a branch that diverged becomes `refs/heads/main (from bob)`, and `git gc` and
   `git log --all` fail until that's renamed. The alternative is to list the folder as one clash.
-- **Should a folder cross disks whole or not at all?** We move what can be moved. So if a renamed
-  folder holds a busy file or a pipe, that stays behind, and later goes to a second new name.
 
 ## Rules that must always hold
 1. Nothing that either of us wrote is lost. Every distinct content survives, whole or as the exact
@@ -48,7 +46,7 @@
   poured from a read-only disk or folder. That copy is the program's own, so taking it back doesn't
   need `--all-closed`.
 - Between disks, or on one that can't swap two names, an interruption or a failing disk can leave an
-  extra copy under a new name. It can also leave a renamed folder split between two such names.
+  extra copy under a new name.
 - An interrupted copy between disks leaves a hidden file in the target, whose name ends in `.saving~`.
   Copying to the same name again removes it.
 - `merge` refuses to start if the list exists, and only writes one if something is unsettled.

@@ -57,6 +57,7 @@ A file isn't dropped if Linux reports that it's open for writing. But Linux only
 ## Limits
 
 - **Two kinds of name are reserved.** A file or link of your own called `pour-aside~NAME` can be poured as NAME. A file in TARGET called `.NAME.HASH.saving~` can be taken for an interrupted copy, and removed.
+- **A clashing folder can be split between disks, if it fails partway.** It's looked through first. If it holds a busy file, one that needs `--all-closed`, a pipe, a socket or a device, neither side changes, and any decision stays good. But a failure such as a full disk only shows partway, and then the message says where the moved part is. An interruption splits it in the same way, with no message. To join the two parts, pour the rest into the moved part before you run anything else, as in `pour merge bob/art "ann/art (from bob)" LIST2`, and then remove the empty `bob/art`.
 - **Content is bytes.** Between disks, a sparse file takes its full size, hard links become separate files, and extended attributes are dropped.
 
 ## What's proved, and what's only tested
@@ -76,6 +77,7 @@ Tested:
 - Both commands against a plain model, with files, extensions, links and empty folders, under every option and decision.
 - On small trees, a power cut after each change, and a kill or a failing disk at the file operations. That's on one disk, on two, and on one that can't swap names or rename without replacing.
 - That a merge which a busy file, a colleague's files or a read-only folder held up ends as the model says when it's run again.
+- That a clashing folder doesn't start to cross disks with a busy file, a colleague's file or a pipe in it, and that a later failure says where its moved part is.
 - Other programs that act during a run: a save, a write in place, a file that's held open, a name that's taken, a folder that's swapped for a link, a list that's saved again, and a second run.
 - On real disks, odd names, links, deep paths, large files, open files, killed runs and a second file system.
 

@@ -88,7 +88,7 @@ fn apply_in(pair: Pair, name: Str, decision: Decision) -> (Outcome, Text) {
   if existing.all_stats() != target_stats { return refusal(:target) }
 
   detail = settle(pair, name, action, seen)
-  changes.sync(pair)
+  changes.sync(pair) catch e { fail Failure.from(() => fail e).noting(detail) }
   (:applied, detail)
 }
 

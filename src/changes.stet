@@ -6,9 +6,8 @@ import system { raw_name_bytes }
 import unix { FileControl }
 import ./clashes
 import ./copying
-import ./failures { Failure }
+import ./failures { Failure, fail_with_first }
 import ./names
-import ./quoting { quote }
 import ./trees { Pair, Place, Seen, look_at }
 
 // Whether the file `name` in `folder` has been synced, or for "", the folder's names.
@@ -42,12 +41,15 @@ spec fn is_copy(made: Place, original: Place) -> Bool {
 }
 
 // Moves a file, a link or a whole branch to a name that's free. It never replaces anything.
-pub fn move(from: Place, to: Place, all_closed: Bool) {
+// `whole` is for a folder whose parts a later run wouldn't bring together again.
+pub fn move(from: Place, to: Place, all_closed: Bool, whole: Bool = false) {
   // Between disks, an original is only dropped for its finished copy, or that copy for it.
   claim before discard(spare, keeper, closed) { is_copy(keeper, spare) and closed == all_closed }
   claim before take_back(made, original) { is_copy(made, original) }
 
-  rename(from, to) catch io.Error { reason: :cross_device, .. } { carry(from, to, all_closed) }
+  rename(from, to) catch io.Error { reason: :cross_device, .. } {
+    carry(from, to, all_closed, whole)
+  }
 }
 
 fn rename(from: Place, to: Place) {
@@ -58,11 +60,17 @@ fn rename(from: Place, to: Place) {
 //
 // If the original can't go, the copy is taken back, or each new attempt would leave another. One
 // that can't be taken back is only an extra copy, so the first failure is the one to report.
-fn carry(from: Place, to: Place, all_closed: Bool) fails io.Error | Failure {
+fn carry(from: Place, to: Place, all_closed: Bool, whole: Bool = false) fails io.Error | Failure {
+  claim before discard(spare, keeper, closed) { is_copy(keeper, spare) and closed == all_closed }
+
   match from.existing().kind {
-    :folder => return carry_folder(from, to, all_closed) catch e {
-      (if from.stat() is not none { remove_if_empty(to) }) catch _ {}
-      fail e
+    :folder => {
+      if whole { refuse_if_stuck(from, all_closed) }
+      return carry_folder(from, to, all_closed) catch e {
+        (if from.stat() is not none { remove_if_empty(to) }) catch _ {}
+        if whole { fail noting_moved_part(Failure.from(() => fail e), to) }
+        fail e
+      }
     }
     :file => {
       refuse_if_being_written(from, all_closed)
@@ -81,8 +89,42 @@ fn carry(from: Place, to: Place, all_closed: Bool) fails io.Error | Failure {
 // The copy is this run's own, so it's taken back even from a disk that can't report writers.
 fn take_back(made: Place, original: Place) { remove_spare(made, original, all_closed: true) }
 
+// If the disk can't say whether anything has moved, the user is still told where to look.
+fn noting_moved_part(failure: Failure, to: Place) -> Failure {
+  has_moved = to.folder.exists(to.name) catch _ { true }
+  if has_moved {
+    failure.noting("the part that has moved is in {to.quoted()}")
+  } else {
+    failure
+  }
+}
+
+// Fails if this, or anything below it, is known to be unable to cross to another disk.
+pub fn refuse_if_stuck(place: Place, all_closed: Bool) fails io.Error | Failure {
+  claim never uses files except [files.read]
+
+  match place.existing().kind {
+    :folder => {
+      folder = place.folder.subfolder(place.name)
+      var failures = List<Failure>()
+      for name in folder.list_names() {
+        refuse_if_stuck(Place { folder, name }, all_closed) catch e {
+          failures.push(Failure.from(() => fail e))
+        }
+      }
+
+      fail_with_first(failures)
+    }
+    :file => refuse_if_being_written(place, all_closed)
+    :link => {}
+    else => fail place.folder.error(place.name, :not_file)
+  }
+}
+
 // Carries all that it can, and then fails with the first error, if there was one.
 fn carry_folder(from: Place, to: Place, all_closed: Bool) fails io.Error | Failure {
+  claim before discard(spare, keeper, closed) { is_copy(keeper, spare) and closed == all_closed }
+
   modified = from.existing().modified
   original = from.folder.subfolder(from.name)
   made = copying.make_folder_like(original, to)
@@ -93,10 +135,7 @@ fn carry_folder(from: Place, to: Place, all_closed: Bool) fails io.Error | Failu
     }
   }
 
-  if failures.first() is some(first) {
-    fail Failure { ..first, needs_all_closed: failures.any(failure => failure.needs_all_closed) }
-  }
-
+  fail_with_first(failures)
   copying.keep_time(made.handle, modified)
   remove_if_empty(from)
 }
@@ -264,8 +303,8 @@ fn refuse_if_being_written(place: Place, all_closed: Bool) {
 }
 
 fn unknown_writer(file: Place) -> Failure {
-  path = quote(file.folder.name_of(file.name))
-  Failure { message: "{path}: Linux can't say whether it's being written", needs_all_closed: true }
+  message = "{file.quoted()}: Linux can't say whether it's being written"
+  Failure { message, needs_all_closed: true }
 }
 
 // Gives their names back to the spare copies that an interrupted run had set aside. Only files and

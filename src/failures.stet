@@ -13,3 +13,14 @@ pub fn Failure.from(caught: fn() -> Failure fails io.Error | Failure) -> Failure
     }
   }
 }
+
+// Adds something that was done before the failure, and that the user has to know.
+pub fn Failure.noting(self, done: Str) -> Failure {
+  Failure { ..self, message: "{@message}; {done}" }
+}
+
+// One failure stands for all of those in a folder.
+pub fn fail_with_first(failures: [Failure]) {
+  first = failures.first() else return
+  fail Failure { ..first, needs_all_closed: failures.any(failure => failure.needs_all_closed) }
+}

@@ -2,6 +2,7 @@
 import unix { FileControl }
 import ./changes
 import ./clashes { Clash }
+import ./failures { Failure }
 import ./quoting { quote }
 import ./trees { Pair, Seen }
 
@@ -55,7 +56,7 @@ pub fn settle(pair: Pair, name: Str, action: Action, seen: Seen) -> Text {
     }
     :rename_source => {
       invented = pair.invent_name(name, :source)
-      changes.move(incoming, pair.in_target(invented), pair.start.all_closed)
+      changes.move(incoming, pair.in_target(invented), pair.start.all_closed, whole: true)
       "kept both, and the source's is now {quote(invented)}"
     }
     :rename_target => "kept both, and the target's is now {quote(take_name(pair, name))}"
@@ -87,12 +88,19 @@ fn replace_shorter(pair: Pair, name: Str, seen: Seen) {
 
 // Gives the name to the source's version, and returns the one that the target's version gets.
 fn take_name(pair: Pair, name: Str) -> Text {
+  // The move would find this too, but only after the target's version had lost its name.
+  all_closed = pair.start.all_closed
+  if pair.is_on_two_disks() { changes.refuse_if_stuck(pair.in_source(name), all_closed) }
+
   invented = pair.invent_name(name, :target)
   (existing, displaced) = (pair.in_target(name), pair.in_target(invented))
-  all_closed = pair.start.all_closed
-  changes.move(existing, displaced, all_closed)
-  changes.move(pair.in_source(name), existing, all_closed) catch e {
-    if existing.stat() is none { changes.move(displaced, existing, all_closed) }
+  changes.move(existing, displaced, all_closed, whole: true)
+  changes.move(pair.in_source(name), existing, all_closed, whole: true) catch e {
+    // The name can't be given back if a part of the source's folder has it.
+    changes.move(displaced, existing, all_closed) catch _ {
+      fail Failure.from(() => fail e).noting("the target's is now {quote(invented)}")
+    }
+
     fail e
   }
 

@@ -2,6 +2,7 @@
 // and a path can be of any length.
 import io
 import ./names { Labels }
+import ./quoting { quote }
 
 pub type Side = source | target
 
@@ -13,6 +14,9 @@ pub fn Place.stat(self) -> io.Stat? { @folder.stat(@name) }
 
 // Like `stat`, for something that has to be there.
 pub fn Place.existing(self) -> io.Stat { @stat() else fail @folder.error(@name, :missing) }
+
+// The whole path, for a message.
+pub fn Place.quoted(self) -> Text { quote(@folder.name_of(@name)) }
 
 // The stats of what has this name and of all that's below it, which are quick to get.
 pub fn Place.all_stats(self) -> List<io.Stat> {
@@ -68,6 +72,9 @@ pub fn Pair.new(
 pub fn Pair.below(self, path: Str) -> Pair {
   Pair(@source.subfolder(path), @target.subfolder(path), @start, @labels, @path_of(path))
 }
+
+// It's false for two mounts of one disk, though nothing can be renamed between those either.
+pub fn Pair.is_on_two_disks(self) -> Bool { @source.stat()?.device != @target.stat()?.device }
 
 // Returns the path of `name` from the top of either tree.
 pub fn Pair.path_of(self, name: Str) -> Text {

@@ -37,3 +37,21 @@ code=0
 test "$code" = 3
 test -p "$bob/more/a"
 test "$(cat ann/more/b)" = b
+
+# In a folder that clashes, a pipe or a socket keeps all of it back.
+mv "$bob/more" "$bob/log"
+echo b > "$bob/log/b"
+expect_to_stay() {
+  code=0
+  "$PROGRAM" merge "$bob" ann list --ask nothing > out 2> err || code=$?
+  test "$code" = 3
+  grep -q "log/$1\"" err
+  test "$(ls -A ann | tr '\n' ' ')" = "art log more "
+  test "$(cat "$bob/log/b")" = b
+  rm "$bob/log/$1"
+}
+expect_to_stay a
+(cd "$bob/log" && python3 -c 'import socket; socket.socket(socket.AF_UNIX).bind("c")')
+expect_to_stay c
+"$PROGRAM" merge "$bob" ann list --ask nothing > out
+test "$(cat "ann/log (from bob)/b")" = b
