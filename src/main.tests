@@ -1296,3 +1296,45 @@ test "whichever call fails as a clashing folder crosses disks, the user is told 
     if not said.contains("kept both") { expect said.contains(`is in "ann/x"`) == is_under_own_name }
   })
 }
+
+const anns_repository: List<Text> = ["ann/p/.git/HEAD=main", "ann/p/.git/logs/HEAD=a"]
+
+const bobs_repository: List<Text> = [
+  "bob/p/.git/HEAD=main", "bob/p/.git/logs/HEAD=ab", "bob/p/.git/objects/x=1",
+]
+
+test "two repositories are one clash, and a decision keeps both whole" with scenarios {
+  files = anns_repository + bobs_repository
+  with_trees(files.map(entry => entry[..]) + ["bob/p/readme=2"], () => {
+    arrange(each(Layout.all))
+    stdout = """
+      unsettled  "p/.git": two repositories
+      moved      "p/readme"
+      Write your decisions in "list", and then run `pour apply`.
+      Total: 1 moved, 1 unsettled.
+
+      """
+    expect run_command(merge_command) == CommandResult { exit_code: 1, stdout }
+    expect entries() == anns_repository + ["ann/p/readme=2"] + bobs_repository
+    list = read_list()
+    expect list.count("\nlater") == 1 and list.contains(`later  "p/.git"  (two repositories)`)
+
+    decide("keep-longer")
+    refused = run_command(apply_command)
+    expect refused.exit_code == 1 and refused.stdout.starts_with("refused")
+
+    write_file("list", list)
+    decide("rename-source")
+    expect run_command(apply_command).exit_code == 0
+    renamed = bobs_repository.map(entry => entry.replace("bob/p/.git", "ann/p/.git (from bob)"))
+    expect entries() == renamed + anns_repository + ["ann/p/readme=2"]
+  })
+}
+
+test "a repository that adds nothing collapses" with scenarios {
+  with_trees(["ann/.git/HEAD=main", "ann/.git/config=1", "bob/.git/HEAD=main"], () => {
+    stdout = "identical  \".git/HEAD\": kept the target's\nTotal: 1 identical.\n"
+    expect run_command(merge_command) == CommandResult { stdout }
+    expect entries() == ["ann/.git/HEAD=main", "ann/.git/config=1"] and read_file("list") is none
+  })
+}
