@@ -1009,6 +1009,9 @@ table SamplePath  | text: Str {
   archive         | "a/a.tar.gz"
   aside_folder    | "pour-aside~a/a"
   aside_inside    | "a/pour-aside~a/a"
+  git             | ".git"
+  in_git          | ".git/a"
+  deep_in_git     | "a/.git/a/a"
 }
 
 table SampleEntry | entry: Entry {
@@ -1336,5 +1339,93 @@ test "a repository that adds nothing collapses" with scenarios {
     stdout = "identical  \".git/HEAD\": kept the target's\nTotal: 1 identical.\n"
     expect run_command(merge_command) == CommandResult { stdout }
     expect entries() == ["ann/.git/HEAD=main", "ann/.git/config=1"] and read_file("list") is none
+  })
+}
+
+test "repositories of every two samples are poured as the model says" with scenarios {
+  run_as_written()
+  set_time_limit(120s)
+  var trees = model.Trees { bob: Tree(), ann: Tree() }
+  for one in SampleEntry.all {
+    for name in ["only bob", "only ann"] {
+      model.add(edit trees.bob, "{name}/{one.name}/.git/refs", :folder)
+      model.add(edit trees.ann, "{name}/{one.name}/.git/refs", :folder)
+    }
+
+    model.add(edit trees.bob, "only bob/{one.name}/.git/x", one.entry)
+    model.add(edit trees.ann, "only ann/{one.name}/.git/x", one.entry)
+    for other in SampleEntry.all {
+      model.add(edit trees.bob, "{one.name} on {other.name}/.git/refs/x", one.entry)
+      model.add(edit trees.ann, "{one.name} on {other.name}/.git/refs/x", other.entry)
+    }
+  }
+
+  for name in [".git", ".GIT", ".github", "bare.git"] {
+    model.add(edit trees.bob, "{name}/x", :file("1"))
+    model.add(edit trees.ann, "{name}/x", :file("2"))
+  }
+
+  layout = each(Layout.one_disk, Layout.two_disks)
+  expect_to_match_model(trees, layout, each(model.Ask.all), each(Answer.all))
+}
+
+test "nothing that's saved during a collapse reaches the target's repository" with scenarios {
+  run_as_written()
+  (path, written) = (each("bob/.git/refs/a", "bob/.git/refs/new"), each("12", "2"))
+  with_trees([], () => {
+    harms = count_harms(
+      () => {
+        empty_both_folders()
+        set_up(["ann/.git/refs/a=1", "bob/.git/refs/a=1"])
+        "{merge_command} --ask nothing"
+      },
+      () => if read_file("bob/.git/refs/a") is not none { write_file(path, written) },
+      () => entries().filter(entry => entry.starts_with("ann/.git/")) != ["ann/.git/refs/a=1"],
+    )
+
+    expect harms == 0
+  })
+}
+
+// Earlier versions listed the clashes inside two repositories one by one.
+test "a decision about something inside a repository is refused" with scenarios {
+  (path, word) = (each("x", "refs/x"), each("rename-source", "rename-target", "keep-longer"))
+  with_decision(["ann/p/git/{path}=1", "bob/p/git/{path}=12"], word, () => {
+    empty_both_folders()
+    set_up(["ann/p/.git/{path}=1", "bob/p/.git/{path}=12"])
+    (before, list) = (entries(), read_list().replace("p/git", "p/.git"))
+    write_file("list", list)
+    run = run_command(apply_command)
+    expect entries() == before and read_list() == list
+    expect run.exit_code == 1 and run.stdout.starts_with("refused")
+  })
+}
+
+test "a repository isn't entered by another spelling, on a disk that ignores case" with scenarios {
+  with_trees(["ann/.git/a=1", "bob/.GIT/b=2"], () => {
+    main_host().edit_disk(disk => disk.ignores_case = true)
+    expect run_command(merge_command).exit_code == 1
+    expect entries() == ["ann/.git/a=1", "bob/.GIT/b=2"]
+  })
+}
+
+test "a repository's collapse that's interrupted is finished by the next run" with scenarios {
+  set_time_limit(120s)
+  with_trees(["ann/.git/refs/a=1", "bob/.git/refs/a=1"], () => {
+    _ = simulate(() => run_command(merge_command))
+    expect run_command(merge_command).exit_code == 0
+    expect entries() == ["ann/.git/refs/a=1"]
+  })
+}
+
+// The next run would take the two parts for two repositories.
+test "a repository that only the source has isn't split between disks" with scenarios {
+  with_trees(["bob/p/.git/HEAD=main", "bob/p/.git/refs/", "bob/p/readme=1"], () => {
+    put_source_on_another_disk()
+    var writers = block(each(Blocker.all), "bob/p/.git/index")
+    repository = entries().filter(entry => entry.contains(".git"))
+    expect run_command(merge_command).exit_code == 3
+    expect entries() == [Text("ann/p/readme=1")] + repository
+    main_host().run_function(() => writers.clear())
   })
 }

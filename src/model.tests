@@ -106,6 +106,7 @@ fn Trees.new_name(self, path: Str, entry: Entry, owner: Str) -> Text {
 }
 
 fn clash_of(incoming: Entry, existing: Entry) -> Clash {
+  if incoming is :folder { return :unlike }  // Two repositories are like a clash of kinds.
   if incoming == existing { return :identical }
   match (incoming, existing) {
     (:file(one), :file(other)) if one.starts_with(other) or other.starts_with(one) => :extended
@@ -114,21 +115,26 @@ fn clash_of(incoming: Entry, existing: Entry) -> Clash {
   }
 }
 
+// Whether both have a folder at `path`, and those are poured together. Two called .git only are if
+// bob's has nothing of its own.
+fn Trees.are_merged(self, path: Str) -> Bool {
+  if @bob.get(path) is not some(:folder) or @ann.get(path) is not some(:folder) { return false }
+  if not "/{path}".ends_with("/.git") { return true }
+  @bob.all((below, entry) => not below.starts_with("{path}/") or @ann.get(below) == entry)
+}
+
 // Returns the trees after a merge, and after `answer` has been applied to all that it listed.
 pub fn Trees.poured(self, ask: Ask, answer: Answer) -> Trees {
   var after = copy self
-  for path, incoming in @bob {
-    // Anything else is inside a branch that moves or stays as a whole.
-    if folders_above(path).all(folder => @ann.get(folder) is some(:folder)) {
-      after.pour_entry(path, incoming, self, ask, answer)
-    }
-  }
+
+  // Anything else is inside a branch that moves or stays as a whole.
+  var reached = copy @bob
+  reached.retain((path, _) => folders_above(path).all(folder => @are_merged(folder)))
+  for path, incoming in reached { after.pour_entry(path, incoming, self, ask, answer) }
 
   // A folder that both had goes once it's empty. In reverse order, the inner ones come first.
-  for path in @bob.keys().sorted().reversed() {
-    if @ann.get(path) is some(:folder) and is_empty_folder(after.bob, path) {
-      _ = after.bob.swap_remove(path)
-    }
+  for path in reached.keys().sorted().reversed() {
+    if @are_merged(path) and is_empty_folder(after.bob, path) { _ = after.bob.swap_remove(path) }
   }
 
   after
@@ -143,7 +149,7 @@ fn Trees.pour_entry(
   answer: Answer,
 ) {
   existing = before.ann.get(path) else return @add_to_ann(cut_branch(edit @bob, path, path))
-  if incoming is :folder and existing is :folder { return }
+  if before.are_merged(path) { return }
 
   clash = clash_of(incoming, existing)
   is_covered = clash is :identical | :extended
