@@ -1,9 +1,9 @@
 # Notes
 
 ## Open questions about the spec
-- **Should a `.git` folder be merged?** No name is special, so it's merged file by file. No content
-  is lost, but a branch that diverged becomes `refs/heads/main (from bob)`, and `git gc` and
-  `git log --all` fail until that's renamed. The alternative is to list the folder as one clash.
+- **May a run finish a `.git` that an earlier run left half carried between disks?** By then the
+  moved part is a `.git` that's already below TARGET, so we keep rule 7, and the two parts clash.
+  README.md says how to join them. The alternative is to copy under a third reserved name first.
 
 ## Rules that must always hold
 1. Nothing that either of us wrote is lost. Every distinct content survives, whole or as the exact
@@ -14,6 +14,8 @@
 5. If either command says that it's finished, the source is empty and everything is in the target.
 6. Unless I give `--all-closed`, a file of ours is only removed after Linux has said that nobody has
    it open for writing.
+7. No `.git` folder that was already below TARGET ever gains, loses or changes an entry, though a
+   decision may rename it whole.
 
 ## Other rules
 - A clash is "unsettled" if `--ask` says so. Without it, identical, extended and divergent ones are
@@ -55,4 +57,11 @@
   it's interrupted they stay, and are refused the next time, since the source's side has gone.
 - If the list is given through a link or a pipe, `apply` carries it out, but then fails to update it.
 - `keep-longer` is refused unless one file is the exact beginning of the other.
-- In the output, a clash of kinds that `--ask nothing` has settled is called `unlike`.
+- In the output, a clash of kinds or of repositories that `--ask nothing` has settled is `unlike`.
+- In the source's `.git`, an empty folder that the target's lacks makes the two a clash. So does any
+  pipe, socket or device.
+- A decision about a path inside a `.git` folder, which an older list may have, is refused.
+- If the target's disk ignores case, an incoming `.GIT` is treated as `.git` where the target has one.
+- A `.git` that only the source has is looked through before it crosses disks, like a clashing folder.
+- Where a disk won't rename a folder in place, as an overlay may not, `rename-target` fails for one
+  that is or holds a `.git`.

@@ -5,7 +5,7 @@ Pours one folder into another without losing any content. It's for Linux. Build 
     pour merge SOURCE TARGET LIST [--ask nothing|kind|divergent|extended] [--all-closed]
     pour apply SOURCE TARGET LIST [--all-closed]
 
-`merge` **moves** all that's in SOURCE into TARGET, and leaves SOURCE empty. A branch that only SOURCE has goes whole. Where both use one name for anything but two folders, that's a clash:
+`merge` **moves** all that's in SOURCE into TARGET, and leaves SOURCE empty. A branch that only SOURCE has goes whole. Where both use one name for anything but two ordinary folders, that's a clash:
 
 | The two are | What happens |
 |-|-|
@@ -13,6 +13,7 @@ Pours one folder into another without losing any content. It's for Linux. Build 
 | extended: one is the exact beginning of the other | The longer stays, under the name. |
 | divergent | Both stay. The incoming one gets a name such as `notes (from bob).txt`. |
 | different in kind, such as a file and a folder | Neither moves, and the clash is written to the new file LIST. |
+| two repositories: `.git` folders, where SOURCE's has something of its own | The same as for two that differ in kind. |
 
 `--ask divergent` lists divergent files too, and `--ask extended` lists all but identical ones. `--ask nothing` lists none, and keeps both of two that differ in kind.
 
@@ -50,6 +51,15 @@ prints
 
 After a failure or an interruption, remove LIST if you've no more use for it, and run `merge` again. NOTES.md has the finer rules.
 
+## Two repositories
+
+Two folders named `.git` are never mixed. If all that's in SOURCE's is also in TARGET's, identical and at the same path, SOURCE's collapses. Otherwise they're one clash. `rename-source`, `rename-target` and `--ask nothing` keep both whole, and `keep-longer` is refused. To get Bob's commits afterward, run this in the folder that has both:
+
+    git fetch "./.git (from bob)" "refs/heads/*:refs/remotes/bob/*"
+    git log --all
+
+His branches are now `bob/main` and so on. Git takes `.git (from bob)` for untracked files, so move it elsewhere before you `git add`.
+
 ## Open files
 
 A file isn't dropped if Linux reports that it's open for writing. But Linux only reports that on a local disk, and to the file's owner or root. Where it can't say, a file that would be removed stays, and its path fails. That's an identical copy, a shorter one, or an original between disks. Have everyone close their files, and run the command again with `--all-closed`. Moves and renames on one disk don't need it.
@@ -58,6 +68,7 @@ A file isn't dropped if Linux reports that it's open for writing. But Linux only
 
 - **Two kinds of name are reserved.** A file or link of your own called `pour-aside~NAME` can be poured as NAME. A file in TARGET called `.NAME.HASH.saving~` can be taken for an interrupted copy, and removed.
 - **A clashing folder can be split between disks, if it fails partway.** It's looked through first. If it holds a busy file, one that needs `--all-closed`, a pipe, a socket or a device, neither side changes, and any decision stays good. But a failure such as a full disk only shows partway, and then the message says where the moved part is. An interruption splits it in the same way, with no message. To join the two parts, pour the rest into the moved part before you run anything else, as in `pour merge bob/art "ann/art (from bob)" LIST2`, and then remove the empty `bob/art`.
+- **So can a `.git` that only SOURCE has.** It's looked through in the same way. If it's split all the same, the next run takes the parts for two repositories. Join them with `pour merge bob/.git ann/.git LIST2`, which works because SOURCE and TARGET themselves are never taken for repositories.
 - **Content is bytes.** Between disks, a sparse file takes its full size, hard links become separate files, and extended attributes are dropped.
 
 ## What's proved, and what's only tested
@@ -70,16 +81,17 @@ Proved, for what the program asks of the system and what the system answers:
 - **Syncing.** Nothing is removed until the target has been synced. Before an incoming copy is dropped, the target's is synced again, unless it's older than the run and on the target's own disk. Before a shorter file in the target is dropped, the longer has been synced, and so has its new name. That these syncs are enough to survive a power cut is only tested, on a simulated disk.
 - **Swapping.** The target's file isn't swapped for a longer one if Linux has just reported a writer. The same on a disk that can't swap is only tested. So is that neither file has changed between the comparison and the last look before the swap.
 - **Names.** A name that's invented for a clash is only used after both folders have said that they don't have it. The names that are tried have at most 255 bytes. Their spelling is only tested.
+- **Repositories.** Inside two folders that have been recognized as repositories, nothing is moved or swapped into the target's, and a clash is only settled by dropping the source's side. Recognizing them, and choosing whether they collapse or clash, are only tested.
 - **Decisions.** A decision is only carried out after both sides have been found to have the fingerprints in it. Making the fingerprints, noticing a change while they're made, and writing and reading the list, are only tested.
 - **Finishing.** Either command only exits with 0 if its last listing of the source was empty. That a merge does finish, and that everything is then in the target, are only tested.
 
 Tested:
-- Both commands against a plain model, with files, extensions, links and empty folders, under every option and decision.
+- Both commands against a plain model, with files, extensions, links, empty folders and repositories, under every option and decision.
 - On small trees, a power cut after each change, and a kill or a failing disk at the file operations. That's on one disk, on two, and on one that can't swap names or rename without replacing.
 - That a merge which a busy file, a colleague's files or a read-only folder held up ends as the model says when it's run again.
 - That a clashing folder doesn't start to cross disks with a busy file, a colleague's file or a pipe in it, and that a later failure says where its moved part is.
 - Other programs that act during a run: a save, a write in place, a file that's held open, a name that's taken, a folder that's swapped for a link, a list that's saved again, and a second run.
-- On real disks, odd names, links, deep paths, large files, open files, killed runs and a second file system.
+- On real disks, odd names, links, deep paths, large files, open files, killed runs, two git clones and a second file system.
 
 Checked at run time: the program can only change the two folders and the list that its command line names.
 

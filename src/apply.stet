@@ -8,7 +8,7 @@ import ./fingerprints { Fingerprint, fingerprint }
 import ./quoting { quote }
 import ./report { Outcome, Report }
 import ./settle { Action, keeps_all, settle }
-import ./trees { Pair, Place, Side, look_at }
+import ./trees { Pair, Place, Side, look_at, split_path }
 
 // Returns the lines that belong in the list afterward, which are all but the applied decisions.
 pub fn apply_all(top: Pair, lines: [Line], edit report: Report) -> List<Line> {
@@ -74,6 +74,11 @@ fn apply_in(pair: Pair, name: Str, decision: Decision) -> (Outcome, Text) {
       and has_fingerprint(pair.target.name, name, decision.target)
   }
 
+  // An earlier version may have listed such a path.
+  if pair.is_in_repository {
+    return (:refused, "it's inside a repository, which can't be mixed")
+  }
+
   (incoming, existing) = (pair.in_source(name), pair.in_target(name))
   seen = look_at(incoming, existing)
   (source_stats, target_stats) = (incoming.all_stats(), existing.all_stats())
@@ -124,7 +129,7 @@ fn action_for(choice: Choice, pair: Pair, name: Str) -> Action? {
   match clashes.examine(pair.in_source(name), pair.in_target(name)) {
     :identical | :extended(:target) => :drop_source
     :extended(:source) => :drop_target
-    :divergent | :different_kinds(_, _) => none
+    :divergent | :different_kinds(_, _) | :repositories => none
   }
 }
 
@@ -134,10 +139,4 @@ fn remove_emptied_folders(top: Pair, deepest: Str) {
     changes.remove_if_empty(top.in_source(path), durable: true)
     path = split_path(path).0
   }
-}
-
-// Returns the folder, which is empty at the top, and the last name.
-fn split_path(path: Str) -> (Str, Str) {
-  (parent, some(name)) = path.cut_last('/') else return ("", path)
-  (parent, name)
 }

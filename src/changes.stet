@@ -8,6 +8,7 @@ import ./clashes
 import ./copying
 import ./failures { Failure, fail_with_first }
 import ./names
+import ./repositories
 import ./trees { Pair, Place, Seen, look_at }
 
 // Whether the file `name` in `folder` has been synced, or for "", the folder's names.
@@ -48,6 +49,12 @@ pub fn move(from: Place, to: Place, all_closed: Bool, whole: Bool = false) {
   claim before take_back(made, original) { is_copy(made, original) }
 
   rename(from, to) catch io.Error { reason: :cross_device, .. } {
+    // An overlay may refuse even to rename a folder in place. Carrying one of the target's would
+    // empty its repositories entry by entry.
+    if from.folder.name == to.folder.name and repositories.has_any(from) {
+      fail from.folder.error(from.name, :unsupported)
+    }
+
     carry(from, to, all_closed, whole)
   }
 }
@@ -65,10 +72,12 @@ fn carry(from: Place, to: Place, all_closed: Bool, whole: Bool = false) fails io
 
   match from.existing().kind {
     :folder => {
-      if whole { refuse_if_stuck(from, all_closed) }
+      // The two parts of a repository would clash in the next run.
+      stays_whole = whole or from.name == names.git
+      if stays_whole { refuse_if_stuck(from, all_closed) }
       return carry_folder(from, to, all_closed) catch e {
         (if from.stat() is not none { remove_if_empty(to) }) catch _ {}
-        if whole { fail noting_moved_part(Failure.from(() => fail e), to) }
+        if stays_whole { fail noting_moved_part(Failure.from(() => fail e), to) }
         fail e
       }
     }
@@ -307,16 +316,19 @@ fn unknown_writer(file: Place) -> Failure {
   Failure { message, needs_all_closed: true }
 }
 
-// Gives their names back to the spare copies that an interrupted run had set aside. Only files and
-// links ever are.
+// Gives their names back to the spare copies that an interrupted run had set aside.
 pub fn restore_set_aside(pair: Pair) {
   for name in pair.source.list_names() {
-    original = names.before_aside(name) else continue
-    if pair.in_source(name).stat()?.kind is not some(:file | :link) { continue }
-    if pair.target.exists(original) and not pair.source.exists(original) {
-      rename(pair.in_source(name), pair.in_source(original))
-    }
+    original = name_to_restore(pair, name) else continue
+    rename(pair.in_source(name), pair.in_source(original))
   }
+}
+
+// Returns the name that the source's entry had, if it was set aside. Only files and links ever are.
+pub fn name_to_restore(pair: Pair, name: Str) -> Str? {
+  original = try names.before_aside(name)
+  if pair.in_source(name).stat()?.kind is not some(:file | :link) { return none }
+  if pair.target.exists(original) and not pair.source.exists(original) { original } else { none }
 }
 
 // Makes all that's in the target durable, since a spare copy may be removed on the strength of it.

@@ -1,4 +1,4 @@
-// Sorts a clash, which is one name that both trees use for something other than two folders.
+// Sorts a clash, which is one name that both trees use for anything but two folders to merge.
 import file_details
 import io
 import system { FileKind }
@@ -10,6 +10,7 @@ pub type Clash =
   | extended(longer: Side)
   | divergent
   | different_kinds(source: FileKind, target: FileKind)
+  | repositories  // Two .git folders, of which the source's has something of its own.
 
 // What two files that hold these bytes are, in the words of the spec.
 spec fn is_clash_of(clash: Clash, source: [u8], target: [u8]) -> Bool {
@@ -18,7 +19,7 @@ spec fn is_clash_of(clash: Clash, source: [u8], target: [u8]) -> Bool {
     :extended(:source) => source.size > target.size and source.starts_with(target)
     :extended(:target) => target.size > source.size and target.starts_with(source)
     :divergent => not source.starts_with(target) and not target.starts_with(source)
-    :different_kinds(_, _) => false
+    :different_kinds(_, _) | :repositories => false
   }
 }
 
@@ -110,6 +111,7 @@ pub fn Clash.describe(self) -> Text {
     :different_kinds(source, target) => {
       "a {noun(source)} in the source, a {noun(target)} in the target"
     }
+    :repositories => "two repositories"
   }
 }
 

@@ -68,6 +68,14 @@ claim before settle.settle(pair, name, action, _) {
       and settle.keeps_all(action, clash))
 }
 
+// Inside two repositories, nothing is moved, and a clash is only settled by dropping the source's.
+claim never uses changes.move except [merge.move_in, settle.settle]
+claim never uses changes.swap except [settle.settle]
+
+claim before settle.settle(pair, _, action, _) {
+  not pair.is_in_repository or action is :drop_source
+}
+
 // Pours one folder into another without losing any content.
 type Command =
   // move all that's in SOURCE into TARGET, and write what's left to decide to the new file LIST

@@ -6,6 +6,7 @@ import ./failures { Failure }
 import ./fingerprints { fingerprint }
 import ./quoting { quote }
 import ./report { Outcome, Report }
+import ./repositories
 import ./settle { Action, keeps_all, settle }
 import ./trees { Pair, look_at }
 
@@ -22,6 +23,7 @@ table settlement(clash: Clash, ask: Ask) -> (Outcome, Action)? {
   :divergent             | _          => (:divergent, :rename_source)
   _                      | :kind      => none
   :different_kinds(_, _) | _          => (:different_kinds, :rename_source)
+  :repositories          | _          => (:different_kinds, :rename_source)
 }
 
 // No option drops a side that has something of its own, or keeps two of what's identical.
@@ -55,18 +57,24 @@ pub fn Merge.pour_folder(edit self, pair: Pair) {
 fn Merge.pour_entry(edit self, pair: Pair, name: Str) {
   (incoming, existing) = (pair.in_source(name), pair.in_target(name))
   in_the_way = existing.stat() else {
-    changes.move(incoming, existing, pair.start.all_closed)
+    move_in(pair, name)
     return @report.add(:moved, pair.path_of(name))
   }
 
-  if in_the_way.kind is :folder and incoming.existing().kind is :folder {
-    @pour_folder(pair.below(name))
-    return changes.remove_if_empty(incoming)
+  are_folders = in_the_way.kind is :folder and incoming.existing().kind is :folder
+  if are_folders {
+    below = pair.below(name)
+    are_repositories = below.is_in_repository and not pair.is_in_repository
+    if not are_repositories or repositories.adds_nothing(below) {
+      @pour_folder(below)
+      return changes.remove_if_empty(incoming)
+    }
   }
 
   path = pair.path_of(name)
   seen = look_at(incoming, existing)
-  clash = clashes.examine(incoming, existing)
+  clash: Clash = if are_folders { :repositories } else { clashes.examine(incoming, existing) }
+  if clash is not :identical { refuse_in_repository(pair, name) }
   if settlement(clash, @ask) is some((outcome, action)) {
     return @report.add(outcome, path, settle(pair, name, action, seen))
   }
@@ -80,4 +88,19 @@ fn Merge.pour_entry(edit self, pair: Pair, name: Str) {
 
   @listed.add(decision.line(clash.describe()))
   @report.add(:unsettled, path, clash.describe())
+}
+
+// Moves an entry that only the source has.
+fn move_in(pair: Pair, name: Str) {
+  claim before changes.move(_, to) {
+    to.is_at(pair.target.name, name) and not pair.is_in_repository
+  }
+
+  refuse_in_repository(pair, name)
+  changes.move(pair.in_source(name), pair.in_target(name), pair.start.all_closed)
+}
+
+// A repository is only entered if all of it is identical, so anything else has changed since then.
+fn refuse_in_repository(pair: Pair, name: Str) {
+  if pair.is_in_repository { fail pair.source.error(name, :changed) }
 }

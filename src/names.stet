@@ -1,5 +1,8 @@
-// The names that this program makes up.
+// The names that this program makes up, or gives a meaning to.
 import system { decode_file_name, raw_name_bytes }
+
+// The folder that holds a repository.
+pub const git = ".git"
 
 // Linux's limit on one name.
 const max_name_bytes = 255

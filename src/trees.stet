@@ -45,10 +45,12 @@ pub fn look_at(incoming: Place, existing: Place) -> Seen {
 pub data Start { time: Moment, target_disk: Int, all_closed: Bool = false }
 
 // Two folders that have the same path, one in each tree. At the top, `path` is empty.
+// `is_in_repository` is whether the target's is a .git folder below the top, or is inside one.
 pub type Pair {
   pub readonly source: io.Folder,
   pub readonly target: io.Folder,
   pub readonly start: Start,
+  pub readonly is_in_repository: Bool,
   labels: Labels,
   path: Text,
 }
@@ -59,18 +61,45 @@ pub fn Pair.new(
   start: Start,
   labels: Labels,
   path: Str = "",
+  is_in_repository: Bool = false,
 ) -> Pair {
   // A bind mount can show one folder in both trees. Each of its files would look like a duplicate.
   if source.stat() is some(one) and target.stat() is some(other) and one.is_same_file(other) {
     fail source.error("", :invalid)
   }
 
-  Pair { source, target, start, labels, path }
+  Pair { source, target, start, is_in_repository, labels, path }
 }
 
 // Opens the two folders at `path`, which is relative to these.
 pub fn Pair.below(self, path: Str) -> Pair {
-  Pair(@source.subfolder(path), @target.subfolder(path), @start, @labels, @path_of(path))
+  (source, target) = (@source.subfolder(path), @target.subfolder(path))
+  is_in_repository = @is_in_repository or enters_repository(@target, path)
+  Pair(source, target, @start, @labels, @path_of(path), is_in_repository)
+}
+
+fn enters_repository(top: io.Folder, path: Str) -> Bool {
+  var rest = path
+  while not rest.is_empty() {
+    (parent, name) = split_path(rest)
+    if name == names.git { return true }
+
+    // On a disk that ignores case, another spelling leads there too.
+    if name.equals_no_case_ascii(names.git) {
+      listed = top.list_names(parent)
+      if listed.has(names.git) and not listed.has(name) { return true }
+    }
+
+    rest = parent
+  }
+
+  false
+}
+
+// Returns the folder, which is empty at the top, and the last name.
+pub fn split_path(path: Str) -> (Str, Str) {
+  (parent, some(name)) = path.cut_last('/') else return ("", path)
+  (parent, name)
 }
 
 // It's false for two mounts of one disk, though nothing can be renamed between those either.
