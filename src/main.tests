@@ -1429,3 +1429,13 @@ test "a repository that only the source has isn't split between disks" with scen
     main_host().run_function(() => writers.clear())
   })
 }
+
+test "apply refuses a list that's given through a link" with scenarios {
+  with_decision(["ann/x=1", "bob/x=2"], "rename-source", () => {
+    main_host().run_function(() => file_details.make_symlink("list", "shortcut"))
+    list = read_list()
+    expect run_command("apply bob ann shortcut").exit_code == 2
+    expect entries() == ["ann/x=1", "bob/x=2"] and read_list() == list
+    expect run_command(apply_command).exit_code == 0
+  })
+}
