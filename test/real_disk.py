@@ -2,6 +2,7 @@
 """Runs the built program, $PROGRAM, on what a simulated disk can't show."""
 import os
 import resource
+import socket
 import subprocess
 import time
 
@@ -70,6 +71,32 @@ def links_that_lead_out_are_not_followed():
     assert os.readlink("ann/b (from bob)") == "../outside"
 
 
+def apply_only_starts_on_a_list_that_it_can_update():
+    write("ann/x", b"1")
+    write("bob/x", b"2")
+    assert pour("merge", "--ask", "divergent").returncode == 1
+    decided = read("list").replace(b"\nlater", b"\nrename-source")
+    write("folder/list", decided)
+    os.symlink("folder/list", "link")
+    os.symlink("nowhere", "broken link")
+    os.symlink("folder", "folder link")
+    os.mkfifo("pipe")
+    with socket.socket(socket.AF_UNIX) as listener:
+        listener.bind("socket")
+
+    def apply(name):
+        command = [PROGRAM, "apply", "bob", "ann", name]
+        return subprocess.run(command, input=decided, capture_output=True, timeout=30)
+
+    for name in ["link", "broken link", "folder", "pipe", "socket", "/dev/null", "/dev/stdin"]:
+        run = apply(name)
+        assert run.returncode == 2, run
+        assert files("bob") == {"x": b"2"} and files("ann") == {"x": b"1"}
+        assert read("folder/list") == decided
+
+    assert apply("folder link/list").returncode == 0 and os.listdir("folder") == []
+
+
 def a_path_can_be_longer_than_the_system_allows():
     for top in ["ann", "bob"]:
         folder = os.open(top, os.O_RDONLY)
@@ -124,6 +151,7 @@ for case in [
     odd_names_go_through_the_list,
     pipes_are_never_opened_and_hard_links_collapse,
     links_that_lead_out_are_not_followed,
+    apply_only_starts_on_a_list_that_it_can_update,
     a_path_can_be_longer_than_the_system_allows,
     large_files_are_compared_to_the_last_byte_in_little_memory,
     a_large_run_that_is_killed_can_be_run_again,
