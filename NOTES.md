@@ -55,7 +55,6 @@
 - One mistake in a list, or one path listed twice, stops `apply` before it does anything.
 - `apply` takes the applied lines out of the list, and removes it when it has applied the last. If
   it's interrupted they stay, and are refused the next time, since the source's side has gone.
-- If the list is given through a link or a pipe, `apply` carries it out, but then fails to update it.
 - `keep-longer` is refused unless one file is the exact beginning of the other.
 - In the output, a clash of kinds or of repositories that `--ask nothing` has settled is `unlike`.
 - In the source's `.git`, an empty folder that the target's lacks makes the two a clash. So does any

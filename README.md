@@ -17,7 +17,7 @@ Pours one folder into another without losing any content. It's for Linux. Build 
 
 `--ask divergent` lists divergent files too, and `--ask extended` lists all but identical ones. `--ask nothing` lists none, and keeps both of two that differ in kind.
 
-In LIST, change each line's first word from `later` to `rename-source`, `rename-target` or `keep-longer`, and run `apply`. No choice throws content away. A decision is refused if either side has changed since it was listed. To list it afresh, remove LIST and run `merge` again.
+In LIST, change each line's first word from `later` to `rename-source`, `rename-target` or `keep-longer`, and run `apply`. No choice throws content away. A decision is refused if either side has changed since it was listed. To list it afresh, remove LIST and run `merge` again. `apply` refuses to start if LIST is a link, or anything but a plain file.
 
 ## An example
 

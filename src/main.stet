@@ -159,6 +159,10 @@ fn save_list(list: Path, lines: Str) {
 // Fails only if it can't start, in which case nothing has changed.
 fn run_apply(source: Path, target: Path, list: Path, options: ApplyOptions) -> u8 {
   trees = open_trees(source, target, list, options.all_closed)
+  if io.stat_no_follow(list) is some(stat) and stat.kind is not :file {
+    fail error.other("LIST has to be a plain file, and not a link, so that it can be updated")
+  }
+
   snapshot = file_changes.snapshot(list)
   bytes = snapshot.bytes else fail io.error(list, :missing)
   lines = decisions.parse(bytes.utf8() else fail io.error(list, :not_utf8))
