@@ -54,6 +54,7 @@ claim before changes.remove_if_covered(_, _) {
 
 // A file is only taken to be closed if the user said so, or if it's a copy that this run made.
 claim never uses changes.remove_if_covered except [changes.discard, changes.take_back]
+claim never uses changes.take_back except [changes.move]
 
 claim before changes.discard(_, _, all_closed) {
   any cli.read<Command>(_, _, _, _, _) returned command { all_closed == has_all_closed(command) }

@@ -32,6 +32,9 @@ pub fn settle(pair: Pair, name: Str, action: Action, seen: Seen) -> Text {
 
   claim before changes.discard(_, _, all_closed) { all_closed == pair.start.all_closed }
 
+  // Dropping the source's brings nothing into the target.
+  claim if action is :drop_source { changes.move never called and changes.swap never called }
+
   // The source's is dropped only for the target's of the same name, once that's known to be synced.
   claim before changes.discard(spare, keeper) {
     if action is :drop_source {
