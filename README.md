@@ -49,7 +49,7 @@ prints
 | 101 | It crashed, or all was done but its output couldn't be written. |
 | 141 | Its output was closed, as by `head`, which interrupts it. |
 
-After a failure or an interruption, remove LIST if you've no more use for it, and run `merge` again. NOTES.md has the finer rules.
+After a failure or an interruption, remove LIST if you've no more use for it, and run `merge` again. If a folder was crossing disks, read "Limits" first. NOTES.md has the finer rules.
 
 ## Two repositories
 
@@ -77,7 +77,7 @@ Proved, for what the program asks of the system and what the system answers:
 - **Sorting.** Two files are called identical, extended or divergent according to what they really hold, if nobody changes them while they're read. Two links are identical exactly if their texts are. That an entry can be examined at all, and reading its kind and a link's text, are only tested.
 - **Choosing.** No option and no decision drops a side unless the clash was found to be identical, or extended by the other side. That `keep-longer` is otherwise reported as refused, which clashes `--ask` lists, and where a renamed version ends up, are only tested.
 - **Removing.** A file in either tree is only removed after a comparison has found all of its bytes at the beginning of another file. Linux hasn't reported a writer, and the file's size and time were the same before and after that comparison. The program has no other call that removes or replaces a file there, except that a copy between disks clears away its own hidden `.saving~` file. A dropped incoming file is compared with the target's of the same name. Between disks, an original and its finished copy are only dropped for each other. That a shorter file in the target is compared with the one that took its name is only tested.
-- **Writers.** Without `--all-closed`, a file is only removed after Linux has said that it has no writer, unless it's a copy that the run itself made. That both sides otherwise stay as they were, and that the option then lets the run finish, are only tested.
+- **Writers.** Without `--all-closed`, a file is only removed after Linux has said that it has no writer, unless it's a copy that the run itself made, or a `.saving~` file. That both sides otherwise stay as they were, and that the option then lets the run finish, are only tested.
 - **Syncing.** Nothing is removed until the target has been synced. Before an incoming copy is dropped, the target's is synced again, unless it's older than the run and on the target's own disk. Before a shorter file in the target is dropped, the longer has been synced, and so has its new name. That these syncs are enough to survive a power cut is only tested, on a simulated disk.
 - **Swapping.** The target's file isn't swapped for a longer one if Linux has just reported a writer. The same on a disk that can't swap is only tested. So is that neither file has changed between the comparison and the last look before the swap.
 - **Names.** A name that's invented for a clash is only used after both folders have said that they don't have it. The names that are tried have at most 255 bytes. Their spelling is only tested.
