@@ -1,9 +1,12 @@
 # Notes
 
 ## Open questions about the spec
-- **May a run finish a `.git` that an earlier run left half carried between disks?** By then the
-  moved part is a `.git` that's already below TARGET, so we keep rule 7, and the two parts clash.
-  README.md says how to join them. The alternative is to copy under a third reserved name first.
+- **May `merge --decided` finish a `keep-longer` that was interrupted just after its swap?** The
+  longer file is then in the target and the shorter in the source, so both sides have changed. We
+  keep rule 3: the decision is refused and listed afresh, and has to be written once more.
+- **Should the comment at the top of a list mention `merge --decided`?** `plan` writes the same list
+  as `merge`, which is unchanged, so it still says to run `pour apply`. After a plan, that carries
+  out the decisions but pours nothing else.
 
 ## Rules that must always hold
 1. Nothing that either of us wrote is lost. Every distinct content survives, whole or as the exact
@@ -11,11 +14,15 @@
 2. A name invented for a clash never takes an existing or an incoming name.
 3. My written decision is refused if either file has changed since it was listed.
 4. Nothing outside the two folders and the decision list is touched, wherever their links lead.
-5. If either command says that it's finished, the source is empty and everything is in the target.
+5. If `merge` or `apply` says that it's finished, the source is empty and everything is in the target.
 6. Unless I give `--all-closed`, a file of ours is only removed after Linux has said that nobody has
    it open for writing.
 7. No `.git` folder that was already below TARGET ever gains, loses or changes an entry, though a
    decision may rename it whole.
+8. `plan` never changes anything in either folder, even if it's killed.
+9. If nothing changes meanwhile, and nothing fails unforeseen, `merge` does exactly what `plan`
+   printed.
+10. All that must hold for `merge` and `apply` holds for `merge --decided`.
 
 ## Other rules
 - A clash is "unsettled" if `--ask` says so. Without it, identical, extended and divergent ones are
@@ -28,6 +35,7 @@
 - Names that differ only in case stay as they are. Each disk is asked whether it has a name.
 - The two folders can't be the same or inside one another, and the list has to be outside both.
 - A second run on either folder is refused while one is going. So is any run on a disk without locks.
+  A plan counts as a run.
 - The source's top folder stays, empty. Those below it go as they're emptied.
 - Of two identical files, or two merged folders, the target's mode, owner and times stay.
 - An empty file is the beginning of every file, so it gives way to any other of its name.
@@ -51,16 +59,26 @@
   extra copy under a new name.
 - An interrupted copy between disks leaves a hidden file in the target, whose name ends in `.saving~`.
   Copying to the same name again removes it.
-- `merge` refuses to start if the list exists, and only writes one if something is unsettled.
-- One mistake in a list, or one path listed twice, stops `apply` before it does anything.
+- Without `--decided`, `merge` and `plan` refuse to start if the list exists, and only write one if
+  something is unsettled.
+- In a list's remark, only plain files count toward a folder's size and time. A size is always in
+  "bytes", even if it's 1, and a time is cut to the minute.
+- One mistake in a list, or one path listed twice, stops `apply` or `--decided` before it does
+  anything.
 - `apply` takes the applied lines out of the list, and removes it when it has applied the last. If
   it's interrupted they stay, and are refused the next time, since the source's side has gone.
+- With `--decided`, a line that's written afresh keeps its place. A line stays as it is if its own
+  path fails, even one that no longer clashes, or if a branch above it fails to move or be read.
+- `merge --decided` changes the list once, after all the pouring. So if an interrupted run leaves no
+  list, it had carried out every decision. A save that changes no byte of the list isn't noticed.
 - `keep-longer` is refused unless one file is the exact beginning of the other.
 - In the output, a clash of kinds or of repositories that `--ask nothing` has settled is `unlike`.
 - In the source's `.git`, an empty folder that the target's lacks makes the two a clash. So does any
   pipe, socket or device.
-- A decision about a path inside a `.git` folder, which an older list may have, is refused.
+- A decision about a path inside a `.git` folder, which an older list may have, is refused by
+  `apply`. With `--decided` it's obsolete, like any line about a path below a clash.
 - If the target's disk ignores case, an incoming `.GIT` is treated as `.git` where the target has one.
 - A `.git` that only the source has is looked through before it crosses disks, like a clashing folder.
+- A `.git` that's left half carried between disks stays a clash: its parts are two repositories.
 - Where a disk won't rename a folder in place, as an overlay may not, `rename-target` fails for one
   that is or holds a `.git`.
