@@ -64,7 +64,8 @@ test "an unsettled clash is left alone, and listed" with scenarios {
   with_trees(["ann/d/x/", "bob/d/x=y"], () => {
     expect run_command(merge_command).exit_code == 1
     expect entries() == ["ann/d/x/", "bob/d/x=y"]
-    line = `later  "d/x"  (a file in the source, a folder in the target)  `
+    sides = "source 1 bytes, 2027-03-01 09:00 UTC; target 0 bytes, 2027-03-01 09:00 UTC"
+    line = "later  \"d/x\"  (a file in the source, a folder in the target; {sides})  "
     prints = "972944f40ee53862032ba55ae0945f8d:4adc89458adf3aacaffa7ed6837ceed7"
     expect read_file("list") == "{decisions.header()}{line}{prints}\n"
   })
@@ -501,6 +502,11 @@ test "a longer read gives a change no more time to slip past a decision" with sc
   })
 }
 
+fn without_dates(list: Str) -> Text {
+  parts = list.split_text(" UTC").list()
+  parts[..parts.size - 1].map(part => part.cut_last(',').0).join("") + parts[parts.size - 1]
+}
+
 test "a file that's rewritten while it's listed never gets a fingerprint of both versions"
     with scenarios {
   run_as_written()
@@ -509,7 +515,7 @@ test "a file that's rewritten while it's listed never gets a fingerprint of both
     lists = [earlier, later].map(contents => {
       write_file("bob/x", contents)
       list_afresh("later")
-      read_list()
+      without_dates(read_list())
     })
 
     harms = count_harms(
@@ -519,7 +525,7 @@ test "a file that's rewritten while it's listed never gets a fingerprint of both
         merge_command
       },
       () => write_as(:in_place, "bob/x", later),
-      () => read_file("list") is some(list) and not lists.has(list),
+      () => read_file("list") is some(list) and not lists.has(without_dates(list)),
     )
 
     expect harms == 0
@@ -1320,7 +1326,8 @@ test "two repositories are one clash, and a decision keeps both whole" with scen
     expect run_command(merge_command) == CommandResult { exit_code: 1, stdout }
     expect entries() == anns_repository + ["ann/p/readme=2"] + bobs_repository
     list = read_list()
-    expect list.count("\nlater") == 1 and list.contains(`later  "p/.git"  (two repositories)`)
+    expect list.count("\nlater") == 1
+      and list.contains(`later  "p/.git"  (two repositories; source 7 bytes, `)
 
     decide("keep-longer")
     refused = run_command(apply_command)

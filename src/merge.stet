@@ -5,6 +5,7 @@ import ./decisions { Decision }
 import ./failures { Failure }
 import ./fingerprints { fingerprint }
 import ./quoting { quote }
+import ./remarks { remark }
 import ./report { Outcome, Report }
 import ./repositories
 import ./settle { Action, keeps_all, settle }
@@ -86,7 +87,7 @@ fn Merge.pour_entry(edit self, pair: Pair, name: Str) {
     target: fingerprint(existing),
   }
 
-  @listed.add(decision.line(clash.describe()))
+  @listed.add(decision.line(remark(clash, incoming, existing)))
   @report.add(:unsettled, path, clash.describe())
 }
 
