@@ -302,7 +302,7 @@ fn details(place: Place) -> io.Stat {
 }
 
 // What a program goes on to write to a file that has been removed is lost.
-fn refuse_if_being_written(place: Place, all_closed: Bool) {
+pub fn refuse_if_being_written(place: Place, all_closed: Bool) {
   match place.folder.is_open_for_writing(place.name) {
     some(true) => fail place.folder.error(place.name, :busy)
     some(false) => {}

@@ -2,8 +2,10 @@
 import file_details
 import io
 import system
+import unix
 import server/scenarios { main_host, read_file, run_command, write_file }
 
+pub const plan_command = "plan bob ann list"
 pub const merge_command = "merge bob ann list"
 pub const apply_command = "apply bob ann list"
 
@@ -117,5 +119,17 @@ pub fn entries() -> List<Text> {
     }
 
     found.sorted()
+  })
+}
+
+// All that the disk knows of both folders and what's in them, but for when each was last read.
+pub fn all_metadata() -> List<(Text, unix.Metadata)> {
+  main_host().run_function(() => {
+    here = io.Folder.open_to_read(".")
+    paths = here.walk(enter: _ => true, on_failure: (_, _) => {}).map(entry => entry.name)
+    paths.filter(path => path.cut('/').0 is "ann" | "bob").map(path => {
+      metadata = file_details.metadata_in(here, path) else panic("it was just listed")
+      (path, unix.Metadata { ..metadata, accessed: system.FileTime.from_seconds(0) })
+    })
   })
 }

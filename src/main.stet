@@ -1,3 +1,4 @@
+// pour plan SOURCE TARGET LIST
 // pour merge SOURCE TARGET LIST
 // pour apply SOURCE TARGET LIST
 //
@@ -15,6 +16,7 @@ import ./copying
 import ./decisions { Line }
 import ./merge { Ask, Merge }
 import ./names { Labels }
+import ./plan { Plan }
 import ./quoting { quote }
 import ./report { Report }
 import ./settle
@@ -79,6 +81,8 @@ claim before settle.settle(pair, _, action, _) {
 
 // Pours one folder into another without losing any content.
 type Command =
+  // show what merge would do, and write the same LIST, but change neither folder
+  | plan(source: cli.File, target: cli.File, list: cli.File, MergeOptions)
   // move all that's in SOURCE into TARGET, and write what's left to decide to the new file LIST
   | merge(source: cli.File, target: cli.File, list: cli.File, MergeOptions)
   // carry out the decisions that you wrote in LIST
@@ -99,7 +103,7 @@ ApplyOptions is cli.Cli
 
 spec fn has_all_closed(command: Command) -> Bool {
   match command {
-    :merge(_, _, _, options) => options.all_closed
+    :plan(_, _, _, options) | :merge(_, _, _, options) => options.all_closed
     :apply(_, _, _, options) => options.all_closed
   }
 }
@@ -136,25 +140,35 @@ fn lock(folder: io.Folder) -> io.Lock {
 }
 
 // Fails only if it can't start, in which case nothing has changed.
-fn run_merge(source: Path, target: Path, list: Path, options: MergeOptions) -> u8 {
-  trees = open_trees(source, target, list, options.all_closed)
+fn run_merge(source: Path, target: Path, list: Path, options: MergeOptions, is_plan: Bool) -> u8 {
+  var trees = open_trees(source, target, list, options.all_closed)
   if io.stat_no_follow(list) is not none {
     fail error.other("{list.display()} exists: apply it, remove it or name another list")
   }
 
+  // This only syncs. A plan does it too, since a target that can't be synced stops a merge.
   changes.prepare(trees.top, target)
-  var merge = Merge { ask: options.ask }
+  if is_plan { trees.top = trees.top.only_to_read(source, target) }
+
+  var merge = Merge { ask: options.ask, plan: if is_plan { Plan() } else { none } }
   merge.pour_folder(trees.top) catch e { merge.report.add_error("finish", e) }
   if not merge.listed.is_empty() {
-    save_list(list, merge.listed) catch e { merge.report.add_error("save the list", e) }
+    save_list(list, merge.listed, is_plan) catch e { merge.report.add_error("save the list", e) }
   }
 
-  finish(edit merge.report, trees.top.source)
+  if is_plan { finish_plan(merge.report) } else { finish(edit merge.report, trees.top.source) }
 }
 
-fn save_list(list: Path, lines: Str) {
+fn save_list(list: Path, lines: Str, is_plan: Bool) {
   io.save_new(list, decisions.header() + lines)
-  Console.print("Write your decisions in {quote(list.display())}, and then run `pour apply`.")
+  next = if is_plan { "merge --decided" } else { "apply" }
+  Console.print("Write your decisions in {quote(list.display())}, and then run `pour {next}`.")
+}
+
+fn finish_plan(report: Report) -> u8 {
+  exit_code = report.finish()
+  Console.print("This is only a plan: neither folder has changed.")
+  exit_code
 }
 
 // Fails only if it can't start, in which case nothing has changed.
@@ -200,8 +214,9 @@ fn fail_unless_empty(folder: io.Folder) {
 }
 
 fn run(command: Command) -> u8 {
-  // A command only says that it's finished if its last listing of the source was empty.
-  claim if succeeds and result == 0 {
+  // A command only says that it's finished if its last listing of the source was empty. A plan
+  // only says that the merge would finish.
+  claim if succeeds and result == 0 and command is not :plan(_, _, _, _) {
     last io.Folder.list_names(folder, path) returned left
       and left.is_empty()
       and path == ""
@@ -209,8 +224,10 @@ fn run(command: Command) -> u8 {
   }
 
   match command {
+    :plan(source, target, list, options) =>
+      run_merge(source.path(), target.path(), list.path(), options, is_plan: true)
     :merge(source, target, list, options) =>
-      run_merge(source.path(), target.path(), list.path(), options)
+      run_merge(source.path(), target.path(), list.path(), options, is_plan: false)
     :apply(source, target, list, options) =>
       run_apply(source.path(), target.path(), list.path(), options)
   }

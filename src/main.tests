@@ -6,8 +6,8 @@ import server/scenarios {
   write_file,
 }
 import ./machine {
-  apply_command, decide, empty_both_folders, entries, give_to_colleague, hold_open,
-  left_by_power_cut, merge_command, read_list, set_up, was_cut_short, write_in_place,
+  all_metadata, plan_command, apply_command, decide, empty_both_folders, entries, give_to_colleague,
+  hold_open, left_by_power_cut, merge_command, read_list, set_up, was_cut_short, write_in_place,
   write_unsynced,
 }
 import ./model { Answer, Entry, Tree }
@@ -1039,7 +1039,7 @@ fn expect_to_match_model(trees: model.Trees, layout: Layout, ask: model.Ask, ans
   with_trees(before.map(entry => entry[..]), () => {
     arrange(layout)
     merged = trees.poured(ask, :later)
-    code = run_command("{merge_command} --ask {ask.name}").exit_code
+    code = merge_as_planned("--ask {ask.name}").exit_code
     expect entries() == merged.written_out() + outside
     expect (code, read_file("list") is none)
       == if merged.bob.is_empty() { (0, true) } else { (1, false) }
@@ -1444,5 +1444,102 @@ test "apply refuses a list that's given through a link" with scenarios {
     expect run_command("apply bob ann shortcut").exit_code == 2
     expect entries() == ["ann/x=1", "bob/x=2"] and read_list() == list
     expect run_command(apply_command).exit_code == 0
+  })
+}
+
+const only_a_plan = "This is only a plan: neither folder has changed.\n"
+
+// Plans and then merges, and returns the merge's result. The plan has to change nothing, and to
+// give the merge's output, list and exit code.
+fn merge_as_planned(options: Str = "") -> CommandResult {
+  before = all_metadata()
+  wait(1s)  // So that any change would show in a time.
+  planned = run_command("{plan_command} {options}")
+  expect all_metadata() == before
+  list = read_file("list")
+  if list is not none { remove_file("list") }
+
+  run = run_command("{merge_command} {options}")
+  stdout = run.stdout.replace("`pour apply`", "`pour merge --decided`") + only_a_plan
+  expect planned == CommandResult { ..run, stdout }
+  expect read_file("list") == list
+  run
+}
+
+const two_projects: [Str] = [
+  "ann/art/a=a\n",
+  "bob/art=sketch\n",
+  "bob/docs/d=d\n",
+  "ann/log=one\n",
+  "bob/log=one\ntwo\n",
+  "ann/notes.txt=tea\n",
+  "bob/notes.txt=coffee\n",
+  "bob/notes (from bob).txt=old\n",
+  "ann/same=s\n",
+  "bob/same=s\n",
+]
+
+test "a plan shows what a merge would do" with scenarios {
+  with_trees(two_projects, () => {
+    before = entries()
+    stdout = """
+      unsettled  "art": a file in the source, a folder in the target
+      moved      "docs"
+      extended   "log": kept the source's
+      moved      "notes (from bob).txt"
+      divergent  "notes.txt": kept both, and the source's is now "notes (from bob 2).txt"
+      identical  "same": kept the target's
+      Write your decisions in "list", and then run `pour merge --decided`.
+      Total: 2 moved, 1 identical, 1 extended, 1 divergent, 1 unsettled.
+
+      """
+    expect run_command(plan_command) == CommandResult { exit_code: 1, stdout: stdout + only_a_plan }
+    expect entries() == before
+  })
+}
+
+test "a plan doesn't invent one name twice in a folder" with scenarios {
+  x = "x".repeat(250)
+  files: List<Text> = ["ann/{x}a.txt=1", "bob/{x}a.txt=2", "ann/{x}b.txt=3", "bob/{x}b.txt=4"]
+  with_trees(files.map(file => file[..]), () => {
+    stdout = """
+      divergent  "{x}a.txt": kept both, and the source's is now "{x[..240]} (from bob).txt"
+      divergent  "{x}b.txt": kept both, and the source's is now "{x[..238]} (from bob 2).txt"
+      Total: 2 divergent.
+
+      """
+    expect merge_as_planned() == CommandResult { stdout }
+  })
+}
+
+test "a plan refuses to start where a merge would" with scenarios {
+  with_trees(["bob/in/a=1", "outside/taken=mine"], () => {
+    operands = each(
+      "bob bob list",
+      "bob bob/in list",
+      "bob x list",
+      "bob ann ann/list",
+      "bob ann bob/list",
+      "bob ann outside/taken",
+    )
+    planned = run_command("plan {operands}")
+    expect planned.exit_code == 2 and planned == run_command("merge {operands}")
+    expect entries() == ["bob/in/a=1", "outside/taken=mine"]
+  })
+}
+
+test "a plan and a merge at once act as if one ran after the other" with scenarios {
+  with_trees(["ann/a=1", "bob/a=1", "bob/b=2"], () => {
+    check_concurrent(plan_command, merge_command, busy: ["another run is using"])
+  })
+}
+
+test "a plan that's killed, or meets a failing disk, changes nothing" with scenarios {
+  set_time_limit(120s)
+  with_trees(one_of_each + ["bob/new=1", "ann/x=1", "bob/pour-aside~x=1"], () => {
+    arrange(each(Layout.one_disk, Layout.two_disks))
+    before = entries()
+    _ = simulate(() => run_command(plan_command))
+    expect entries() == before
   })
 }

@@ -1,9 +1,10 @@
-// The first run, which walks the folders that both trees have.
+// Walks the folders that both trees have, to merge them or to plan that.
 import ./changes
 import ./clashes { Clash }
 import ./decisions { Decision }
 import ./failures { Failure }
 import ./fingerprints { fingerprint }
+import ./plan { Plan }
 import ./quoting { quote }
 import ./remarks { remark }
 import ./report { Outcome, Report }
@@ -38,27 +39,28 @@ claim every clash: Clash {
   }
 }
 
-// `listed` has a line for each clash that's unsettled.
-pub data Merge { ask: Ask, report: Report = Report(), listed: Text = "" }
+// `listed` has a line for each clash that's unsettled. If there's a `plan`, it takes the place of
+// every change.
+pub data Merge { ask: Ask, plan: Plan?, report: Report = Report(), listed: Text = "" }
 
 // Pours each entry of the source folder into the target. One that fails doesn't stop the rest.
 pub fn Merge.pour_folder(edit self, pair: Pair) {
   claim before changes.discard(_, _, all_closed) { all_closed == pair.start.all_closed }
 
-  changes.restore_set_aside(pair)
+  if @plan is none { changes.restore_set_aside(pair) }
   for name in pair.source.list_names() {
     @pour_entry(pair, name) catch e {
       @report.add_failure("pour {quote(pair.path_of(name))}", Failure.from(() => fail e))
     }
   }
 
-  changes.sync(pair)
+  if @plan is none { changes.sync(pair) }
 }
 
 fn Merge.pour_entry(edit self, pair: Pair, name: Str) {
   (incoming, existing) = (pair.in_source(name), pair.in_target(name))
   in_the_way = existing.stat() else {
-    move_in(pair, name)
+    if @plan is none { move_in(pair, name) }
     return @report.add(:moved, pair.path_of(name))
   }
 
@@ -68,7 +70,8 @@ fn Merge.pour_entry(edit self, pair: Pair, name: Str) {
     are_repositories = below.is_in_repository and not pair.is_in_repository
     if not are_repositories or repositories.adds_nothing(below) {
       @pour_folder(below)
-      return changes.remove_if_empty(incoming)
+      if @plan is none { changes.remove_if_empty(incoming) }
+      return
     }
   }
 
@@ -77,7 +80,13 @@ fn Merge.pour_entry(edit self, pair: Pair, name: Str) {
   clash: Clash = if are_folders { :repositories } else { clashes.examine(incoming, existing) }
   if clash is not :identical { refuse_in_repository(pair, name) }
   if settlement(clash, @ask) is some((outcome, action)) {
-    return @report.add(outcome, path, settle(pair, name, action, seen))
+    detail = if edit @plan is some(plan) {
+      plan.settle(pair, name, action)
+    } else {
+      settle(pair, name, action, seen)
+    }
+
+    return @report.add(outcome, path, detail)
   }
 
   decision = Decision {

@@ -4,7 +4,7 @@ import ./changes
 import ./clashes { Clash }
 import ./failures { Failure }
 import ./quoting { quote }
-import ./trees { Pair, Seen }
+import ./trees { Pair, Seen, Side }
 
 pub type Action =
   | drop_source    // The target's has all that the source's has.
@@ -51,19 +51,25 @@ pub fn settle(pair: Pair, name: Str, action: Action, seen: Seen) -> Text {
     :drop_source => {
       changes.sync_if_missed(pair, name)
       changes.discard(incoming, keeper: existing, all_closed: pair.start.all_closed)
-      "kept the target's"
+      kept_one(:target)
     }
     :drop_target => {
       replace_shorter(pair, name, seen)
-      "kept the source's"
+      kept_one(:source)
     }
     :rename_source => {
       invented = pair.invent_name(name, :source)
       changes.move(incoming, pair.in_target(invented), pair.start.all_closed, whole: true)
-      "kept both, and the source's is now {quote(invented)}"
+      kept_both(:source, invented)
     }
-    :rename_target => "kept both, and the target's is now {quote(take_name(pair, name))}"
+    :rename_target => kept_both(:target, take_name(pair, name))
   }
+}
+
+pub fn kept_one(kept: Side) -> Text { "kept the {kept.name}'s" }
+
+pub fn kept_both(renamed: Side, invented: Str) -> Text {
+  "kept both, and the {renamed.name}'s is now {quote(invented)}"
 }
 
 fn replace_shorter(pair: Pair, name: Str, seen: Seen) {

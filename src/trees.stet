@@ -71,6 +71,11 @@ pub fn Pair.new(
   Pair { source, target, start, is_in_repository, labels, path }
 }
 
+// Opens the two tops again, so that the runtime denies any change below them.
+pub fn Pair.only_to_read(self, source: Path, target: Path) -> Pair {
+  Pair(io.Folder.open_to_read(source), io.Folder.open_to_read(target), @start, @labels)
+}
+
 // Opens the two folders at `path`, which is relative to these.
 pub fn Pair.below(self, path: Str) -> Pair {
   (source, target) = (@source.subfolder(path), @target.subfolder(path))
@@ -128,16 +133,17 @@ pub fn Pair.invent_name(self, name: Str, side: Side) -> Text {
       })
   }
 
-  (place, label) = match side {
-    :source => (@in_source(name), @labels.source)
-    :target => (@in_target(name), @labels.target)
-  }
-
+  place = if side is :source { @in_source(name) } else { @in_target(name) }
   is_folder = place.existing().kind is :folder
   var attempt = 1
   loop {
-    invented = names.candidate(name, is_folder, label, attempt)
+    invented = @candidate(name, is_folder, side, attempt)
     if not @source.exists(invented) and not @target.exists(invented) { return invented }
     attempt += 1
   }
+}
+
+pub fn Pair.candidate(self, name: Str, is_folder: Bool, side: Side, attempt: Int) -> Text {
+  label = if side is :source { @labels.source } else { @labels.target }
+  names.candidate(name, is_folder, label, attempt)
 }
