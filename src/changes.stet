@@ -77,8 +77,8 @@ fn carry(from: Place, to: Place, all_closed: Bool, whole: Bool = false) fails io
       if stays_whole { refuse_if_stuck(from, all_closed) }
       return carry_folder(from, to, all_closed) catch e {
         (if from.stat() is not none { remove_if_empty(to) }) catch _ {}
-        if stays_whole { fail noting_moved_part(Failure.from(() => fail e), to) }
-        fail e
+        if not stays_whole or not may_exist(to) { fail e }
+        fail noting_moved_part(Failure.from(() => fail e), to)
       }
     }
     :file => {
@@ -99,13 +99,12 @@ fn carry(from: Place, to: Place, all_closed: Bool, whole: Bool = false) fails io
 fn take_back(made: Place, original: Place) { remove_spare(made, original, all_closed: true) }
 
 // If the disk can't say whether anything has moved, the user is still told where to look.
-fn noting_moved_part(failure: Failure, to: Place) -> Failure {
-  has_moved = to.folder.exists(to.name) catch _ { true }
-  if has_moved {
-    failure.noting("the part that has moved is in {to.quoted()}")
-  } else {
-    failure
-  }
+fn may_exist(place: Place) -> Bool {
+  place.folder.exists(place.name) catch _ { true }
+}
+
+pub fn noting_moved_part(failure: Failure, to: Place) -> Failure {
+  failure.noting("the part that has moved is in {to.quoted()}")
 }
 
 // Fails if this, or anything below it, is known to be unable to cross to another disk.

@@ -1543,3 +1543,63 @@ test "a plan that's killed, or meets a failing disk, changes nothing" with scena
     expect entries() == before
   })
 }
+
+type Visible = busy_file | colleagues_file | pipe | unreadable_file | unreadable_folder
+
+// Makes an entry that a plan can see trouble in. Returns its writer, if it has one.
+fn obstruct(obstacle: Visible, path: Str) -> List<io.File> {
+  match obstacle {
+    :busy_file => return block(:busy_file, path)
+    :colleagues_file => return block(:colleagues_file, path)
+    :pipe => return block(:pipe, path)
+    :unreadable_file => set_up(["{path}=stuck"])
+    :unreadable_folder => set_up(["{path}/"])
+  }
+
+  // It stays writable, since a plan can't foresee that a folder is read-only.
+  main_host().run_function(() => file_details.chmod(system.any_path(path), 0o300))
+  []
+}
+
+// Where an obstacle is. If it's a file, it holds "stuck".
+table Spot        | path: Str        | others: List<Str> {
+  alone           | "bob/x"          | []
+  identical       | "bob/x"          | ["ann/x=stuck"]
+  shorter         | "bob/x"          | ["ann/x=stuck fast"]
+  longer          | "bob/x"          | ["ann/x=s"]
+  divergent       | "bob/x"          | ["ann/x=free"]
+  target_same     | "ann/x"          | ["bob/x=stuck"]
+  target_shorter  | "ann/x"          | ["bob/x=stuck fast"]
+  target_folder   | "ann/x/m"        | ["ann/x/", "bob/x=1"]
+  in_a_branch     | "bob/x/m"        | ["bob/x/a=1", "bob/x/z=2"]
+  all_of_a_clash  | "bob/x/d/m"      | ["bob/x/d/", "ann/x=1"]
+  part_of_a_clash | "bob/x/d/m"      | ["bob/x/d/z/", "ann/x=1"]
+  all_of_a_git    | "bob/x/p/.git/m" | ["bob/x/a=1", "bob/x/p/.git/"]
+  part_of_a_git   | "bob/x/p/.git/m" | ["bob/x/p/.git/z -> m"]
+  collapsing_git  | "bob/.git/m"     | ["bob/.git/", "ann/.git/m=stuck"]
+}
+
+test "a plan reports each failure that can be seen, wherever it is" with scenarios {
+  run_as_written()
+  set_time_limit(120s)
+  spot = each(Spot.all)
+  with_trees(spot.others, () => {
+    arrange(each(Layout.one_disk, Layout.network_share, Layout.two_disks))
+    var writers = obstruct(each(Visible.all), spot.path)
+    _ = merge_as_planned("--ask {each("nothing", "kind")} {each("", "--all-closed")}")
+    main_host().run_function(() => writers.clear())
+  })
+}
+
+test "a plan knows whether a move that fails would use up its invented name" with scenarios {
+  x = "x".repeat(250)
+  has_a_part_that_moves = each(false, true)
+  files: List<Text> = ["ann/{x}a=1", "bob/{x}a/", "ann/{x}b=2", "bob/{x}b=3"]
+  with_trees(files.map(file => file[..]), () => {
+    put_source_on_another_disk()
+    if has_a_part_that_moves { write_file("bob/{x}a/z", "4") }
+    _ = obstruct(:unreadable_file, "bob/{x}a/m")
+    run = merge_as_planned("--ask nothing --all-closed")
+    expect run.exit_code == 3 and run.stdout.contains("(from bob 2)") == has_a_part_that_moves
+  })
+}

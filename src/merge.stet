@@ -60,7 +60,7 @@ pub fn Merge.pour_folder(edit self, pair: Pair) {
 fn Merge.pour_entry(edit self, pair: Pair, name: Str) {
   (incoming, existing) = (pair.in_source(name), pair.in_target(name))
   in_the_way = existing.stat() else {
-    if @plan is none { move_in(pair, name) }
+    if @plan is none { move_in(pair, name) } else { plan.move_in(pair, name) }
     return @report.add(:moved, pair.path_of(name))
   }
 
@@ -80,8 +80,8 @@ fn Merge.pour_entry(edit self, pair: Pair, name: Str) {
   clash: Clash = if are_folders { :repositories } else { clashes.examine(incoming, existing) }
   if clash is not :identical { refuse_in_repository(pair, name) }
   if settlement(clash, @ask) is some((outcome, action)) {
-    detail = if edit @plan is some(plan) {
-      plan.settle(pair, name, action)
+    detail = if edit @plan is some(planned) {
+      planned.settle(pair, name, action)
     } else {
       settle(pair, name, action, seen)
     }

@@ -107,11 +107,15 @@ fn take_name(pair: Pair, name: Str) -> Text {
   changes.move(pair.in_source(name), existing, all_closed, whole: true) catch e {
     // The name can't be given back if a part of the source's folder has it.
     changes.move(displaced, existing, all_closed) catch _ {
-      fail Failure.from(() => fail e).noting("the target's is now {quote(invented)}")
+      fail noting_new_name(Failure.from(() => fail e), invented)
     }
 
     fail e
   }
 
   invented
+}
+
+pub fn noting_new_name(failure: Failure, invented: Str) -> Failure {
+  failure.noting("the target's is now {quote(invented)}")
 }

@@ -1,6 +1,7 @@
 // Positions in the two trees. Everything is reached through an open folder, so no link is followed
 // and a path can be of any length.
 import io
+import unix { FileInfo }
 import ./names { Labels }
 import ./quoting { quote }
 
@@ -107,8 +108,19 @@ pub fn split_path(path: Str) -> (Str, Str) {
   (parent, name)
 }
 
-// It's false for two mounts of one disk, though nothing can be renamed between those either.
-pub fn Pair.is_on_two_disks(self) -> Bool { @source.stat()?.device != @target.stat()?.device }
+// Two mounts of one disk count as two, since nothing can be renamed between those either.
+pub fn Pair.is_on_two_disks(self) -> Bool {
+  @source.stat()?.device != @target.stat()?.device or mount_of(@source) != mount_of(@target)
+}
+
+// Linux only says which it is from version 5.8.
+fn mount_of(folder: io.Folder) -> Int? {
+  match FileInfo.id_of(folder.handle) {
+    :ok(identity) => identity.mount
+    :unsupported => none
+    :failed(reason) => fail folder.error("", reason)
+  }
+}
 
 // Returns the path of `name` from the top of either tree.
 pub fn Pair.path_of(self, name: Str) -> Text {
