@@ -323,11 +323,17 @@ pub fn restore_set_aside(pair: Pair) {
   }
 }
 
-// Returns the name that the source's entry had, if it was set aside. Only files and links ever are.
+// Returns the name that the source's entry had, if it was set aside.
 pub fn name_to_restore(pair: Pair, name: Str) -> Str? {
+  original = try name_before_aside(pair, name)
+  if pair.source.exists(original) { none } else { original }
+}
+
+// The same, whether or not that name is free in the source. Only files and links are set aside.
+pub fn name_before_aside(pair: Pair, name: Str) -> Str? {
   original = try names.before_aside(name)
   if pair.in_source(name).stat()?.kind is not some(:file | :link) { return none }
-  if pair.target.exists(original) and not pair.source.exists(original) { original } else { none }
+  if pair.target.exists(original) { original } else { none }
 }
 
 // Makes all that's in the target durable, since a spare copy may be removed on the strength of it.

@@ -1603,3 +1603,32 @@ test "a plan knows whether a move that fails would use up its invented name" wit
     expect run.exit_code == 3 and run.stdout.contains("(from bob 2)") == has_a_part_that_moves
   })
 }
+
+test "a plan takes a copy that was set aside by the name that it would get back" with scenarios {
+  run_as_written()
+  set_time_limit(120s)
+  name = each("a", "z")  // One sorts before the prefix, and one after it.
+  var files: List<Text> = ["bob/m=1", "bob/q=1", "bob/pour-aside~{name}={each("1", "12", "2")}"]
+  for file in [
+    "ann/{name}=1",
+    "bob/{name}=3",
+    "ann/pour-aside~{name}=4",
+    "bob/pour-aside~pour-aside~{name}=5",
+  ] {
+    if each(false, true) { files.push(file) }
+  }
+
+  // Restoring this one frees a name that may then be invented.
+  files.append(["ann/{name} (from bob)=6", "bob/pour-aside~{name} (from bob)=6"])
+  with_trees(files.map(file => file[..]), () => {
+    _ = merge_as_planned("--ask {each("nothing", "extended")}")
+  })
+}
+
+test "a plan reports a busy copy that was set aside as a merge does" with scenarios {
+  with_trees(["ann/a=stuck"], () => {
+    var writers = obstruct(each(Visible.all), "bob/pour-aside~a")
+    _ = merge_as_planned()
+    main_host().run_function(() => writers.clear())
+  })
+}

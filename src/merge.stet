@@ -47,18 +47,27 @@ pub data Merge { ask: Ask, plan: Plan?, report: Report = Report(), listed: Text 
 pub fn Merge.pour_folder(edit self, pair: Pair) {
   claim before changes.discard(_, _, all_closed) { all_closed == pair.start.all_closed }
 
-  if @plan is none { changes.restore_set_aside(pair) }
-  for name in pair.source.list_names() {
-    @pour_entry(pair, name) catch e {
-      @report.add_failure("pour {quote(pair.path_of(name))}", Failure.from(() => fail e))
-    }
+  for name in @names_to_pour(pair) {
+    @pour_entry(pair, name) catch e { @add_failure("pour", pair, name, Failure.from(() => fail e)) }
   }
 
   if @plan is none { changes.sync(pair) }
 }
 
+fn Merge.add_failure(edit self, verb: Str, pair: Pair, name: Str, take failure: Failure) {
+  if @plan is some(planned) { failure = planned.reword(failure, pair, name) }
+  @report.add_failure("{verb} {quote(pair.path_of(name))}", failure)
+}
+
+fn Merge.names_to_pour(edit self, pair: Pair) -> List<Text> {
+  if edit @plan is some(planned) { return planned.restore_set_aside(pair) }
+  changes.restore_set_aside(pair)
+  pair.source.list_names()
+}
+
 fn Merge.pour_entry(edit self, pair: Pair, name: Str) {
-  (incoming, existing) = (pair.in_source(name), pair.in_target(name))
+  on_disk: Text = if @plan is some(planned) { planned.name_on_disk(pair, name) } else { name }
+  (incoming, existing) = (pair.in_source(on_disk), pair.in_target(name))
   in_the_way = existing.stat() else {
     if @plan is none { move_in(pair, name) } else { plan.move_in(pair, name) }
     return @report.add(:moved, pair.path_of(name))

@@ -8,9 +8,49 @@ import ./settle { Action }
 import ./trees { Pair, Place, Side }
 
 // What the merge would have done by now, as far as it bears on the paths that are still to come.
-pub type Plan { invented: Set<Text> = Set() }
+pub type Plan {
+  invented: Set<Text> = Set(),        // the paths that it would have invented
+  restored: Map<Text, Text> = Map(),  // each path that a copy would get back, and its name for now
+  vacated: Set<Text> = Set(),         // the paths that those copies would have left
+}
 
 pub fn Plan.new() -> Plan { Plan {} }
+
+// Follows `changes.restore_set_aside`, and returns the names that the source folder would then
+// have.
+pub fn Plan.restore_set_aside(edit self, pair: Pair) -> List<Text> {
+  var listing = List<Text>()
+  for name in pair.source.list_names() {
+    if changes.name_before_aside(pair, name) is some(original)
+        and not @is_in_source(pair, original) {
+      @restored[pair.path_of(original)] = name
+      @vacated.add(pair.path_of(name))
+      listing.push(original)
+    } else {
+      listing.push(name)
+    }
+  }
+
+  listing.sort()
+  listing
+}
+
+fn Plan.is_in_source(self, pair: Pair, name: Str) -> Bool {
+  path = pair.path_of(name)
+  @restored.has(path) or (not @vacated.has(path) and pair.source.exists(name))
+}
+
+// Returns where the source has the entry that a merge would find at `name`.
+pub fn Plan.name_on_disk(self, pair: Pair, name: Str) -> Text {
+  @restored.get(pair.path_of(name)) else name
+}
+
+// Has a failure of the entry at `name` call it by that name, as the merge's would.
+pub fn Plan.reword(self, failure: Failure, pair: Pair, name: Str) -> Failure {
+  on_disk = @name_on_disk(pair, name)
+  message = failure.message.replace(pair.in_source(on_disk).quoted(), pair.in_source(name).quoted())
+  Failure { ..failure, message }
+}
 
 // Follows `merge.move_in`.
 pub fn move_in(pair: Pair, name: Str) {
@@ -20,7 +60,8 @@ pub fn move_in(pair: Pair, name: Str) {
 
 // Follows `settle.settle`.
 pub fn Plan.settle(edit self, pair: Pair, name: Str, action: Action) -> Text {
-  (incoming, existing) = (pair.in_source(name), pair.in_target(name))
+  on_disk = @name_on_disk(pair, name)
+  (incoming, existing) = (pair.in_source(on_disk), pair.in_target(name))
   all_closed = pair.start.all_closed
   match action {
     :drop_source => {
@@ -33,7 +74,7 @@ pub fn Plan.settle(edit self, pair: Pair, name: Str, action: Action) -> Text {
       settle.kept_one(:source)
     }
     :rename_source => {
-      invented = @invent_name(pair, name, :source)
+      invented = @invent_name(pair, name, :source, incoming)
       var trial = Trial { all_closed }
       trial.move(pair, incoming, invented, whole: true) catch e {
         if trial.arrivals > 0 { @invented.add(pair.path_of(invented)) }
@@ -45,7 +86,7 @@ pub fn Plan.settle(edit self, pair: Pair, name: Str, action: Action) -> Text {
     }
     :rename_target => {
       if pair.is_on_two_disks() { changes.refuse_if_stuck(incoming, all_closed) }
-      invented = @invent_name(pair, name, :target)
+      invented = @invent_name(pair, name, :target, existing)
       var trial = Trial { all_closed }
       trial.move(pair, incoming, name, whole: true) catch e {
         if trial.arrivals == 0 { fail e }
@@ -60,13 +101,12 @@ pub fn Plan.settle(edit self, pair: Pair, name: Str, action: Action) -> Text {
 }
 
 // Follows `Pair.invent_name`. Two long names can be cut to the same one.
-fn Plan.invent_name(self, pair: Pair, name: Str, side: Side) -> Text {
-  place = if side is :source { pair.in_source(name) } else { pair.in_target(name) }
-  is_folder = place.existing().kind is :folder
+fn Plan.invent_name(self, pair: Pair, name: Str, side: Side, version: Place) -> Text {
+  is_folder = version.existing().kind is :folder
   var attempt = 1
   loop {
     invented = pair.candidate(name, is_folder, side, attempt)
-    is_taken = pair.source.exists(invented)
+    is_taken = @is_in_source(pair, invented)
       or pair.target.exists(invented)
       or @invented.has(pair.path_of(invented))
     if not is_taken { return invented }

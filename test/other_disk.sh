@@ -20,9 +20,17 @@ chmod 775 "$bob/art/run"
 chmod 700 "$bob/art/private"
 touch -d '2001-02-03 04:05:06' "$bob/art/run" "$bob/art"
 
+merge_as_planned() {
+  planned=0 merged=0
+  "$PROGRAM" plan "$bob" ann list "$@" > plan.out 2> plan.err || planned=$?
+  "$PROGRAM" merge "$bob" ann list "$@" > out 2> err || merged=$?
+  test "$planned" = "$merged" && sed '$d' plan.out | diff - out && diff plan.err err || exit 1
+  return "$merged"
+}
+
 describe() { (cd "$1" && stat -c '%n %a %Y' art art/run art/private && readlink art/link); }
 describe "$bob" > expected
-"$PROGRAM" merge "$bob" ann list > out
+merge_as_planned
 describe ann | diff expected -
 cmp whole ann/log
 test "$(ls -A ann | tr '\n' ' ')" = "art log "
@@ -33,7 +41,7 @@ mkdir "$bob/more"
 mkfifo "$bob/more/a"
 echo b > "$bob/more/b"
 code=0
-"$PROGRAM" merge "$bob" ann list > out 2> err || code=$?
+merge_as_planned || code=$?
 test "$code" = 3
 test -p "$bob/more/a"
 test "$(cat ann/more/b)" = b
@@ -43,7 +51,7 @@ mv "$bob/more" "$bob/log"
 echo b > "$bob/log/b"
 expect_to_stay() {
   code=0
-  "$PROGRAM" merge "$bob" ann list --ask nothing > out 2> err || code=$?
+  merge_as_planned --ask nothing || code=$?
   test "$code" = 3
   grep -q "log/$1\"" err
   test "$(ls -A ann | tr '\n' ' ')" = "art log more "
@@ -53,5 +61,5 @@ expect_to_stay() {
 expect_to_stay a
 (cd "$bob/log" && python3 -c 'import socket; socket.socket(socket.AF_UNIX).bind("c")')
 expect_to_stay c
-"$PROGRAM" merge "$bob" ann list --ask nothing > out
+merge_as_planned --ask nothing
 test "$(cat "ann/log (from bob)/b")" = b

@@ -29,6 +29,41 @@ def files(top):
     return {os.path.relpath(path, top): read(path) for path in paths}
 
 
+def all_metadata():
+    found = {}
+    for top in [b"ann", b"bob"]:
+        for folder, _, names in os.walk(top):
+            for path in [folder] + [os.path.join(folder, name) for name in names]:
+                stat = os.lstat(path)
+                found[path] = (stat.st_ino, stat.st_size, stat.st_mtime_ns, stat.st_ctime_ns)
+    return found
+
+
+def merge_as_planned(*options):
+    before = all_metadata()
+    plan = pour("plan", *options)
+    assert all_metadata() == before
+    planned_list = read("list")
+    os.remove("list")
+
+    run = pour("merge", *options)
+    expected = run.stdout.replace(b"`pour apply`", b"`pour merge --decided`")
+    expected += b"This is only a plan: neither folder has changed.\n"
+    assert (plan.returncode, plan.stdout, plan.stderr) == (run.returncode, expected, run.stderr), plan
+    assert read("list") == planned_list
+    return run
+
+
+def a_plan_puts_copies_that_were_set_aside_in_the_merges_order():
+    for name in [b"\x80", b"\xff", "é".encode(), b"Z", b"q"]:
+        write(b"ann/" + name, b"1")
+        write(b"bob/pour-aside~" + name, b"2")
+        write(b"bob/" + name + b" too", b"3")
+    write("ann/busy", b"")
+    with open("bob/busy", "wb"):
+        assert merge_as_planned("--ask", "divergent").returncode == 3
+
+
 def odd_names_go_through_the_list():
     names = [b"two\nlines", b"\xff\xfe", b'"\\', b" # ", b"\x1b[2J", b"-n", b"\xf4\x8f\xba\x80"]
     for name in names + [b"x" * 255]:
@@ -37,7 +72,7 @@ def odd_names_go_through_the_list():
     write(b"ann/" + b"y" * 255, b"same")
     write(b"bob/" + b"y" * 255, b"same")
 
-    first = pour("merge", "--ask", "divergent")
+    first = merge_as_planned("--ask", "divergent")
     assert first.returncode == 1 and b"\x1b" not in first.stdout, first
     write("./list", read("list").replace(b"\nlater", b"\nrename-source"))
     second = pour("apply")
@@ -148,6 +183,7 @@ def a_large_run_that_is_killed_can_be_run_again():
 
 
 for case in [
+    a_plan_puts_copies_that_were_set_aside_in_the_merges_order,
     odd_names_go_through_the_list,
     pipes_are_never_opened_and_hard_links_collapse,
     links_that_lead_out_are_not_followed,
