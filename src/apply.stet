@@ -6,9 +6,21 @@ import ./decisions { Choice, Decision, Line }
 import ./failures { Failure }
 import ./fingerprints { Fingerprint, fingerprint }
 import ./quoting { quote }
-import ./report { Outcome, Report }
+import ./report { Report }
 import ./settle { Action, keeps_all, settle }
 import ./trees { Pair, Place, Side, look_at, split_path }
+
+// Why a decision isn't carried out.
+pub type Refusal = changed(Side) | loses_content | folder_gone | in_repository
+
+pub fn Refusal.reason(self) -> Text {
+  match self {
+    :changed(side) => "the {side.name}'s has changed since it was listed"
+    :loses_content => "neither continues the other, so both have to be kept"
+    :folder_gone => "its folder has gone since it was listed"
+    :in_repository => "it's inside a repository, which can't be mixed"
+  }
+}
 
 // Returns the lines that belong in the list afterward, which are all but the applied decisions.
 pub fn apply_all(top: Pair, lines: [Line], edit report: Report) -> List<Line> {
@@ -26,16 +38,25 @@ pub fn apply_all(top: Pair, lines: [Line], edit report: Report) -> List<Line> {
 // Returns whether the decision was applied.
 fn apply_and_report(top: Pair, decision: Decision, edit report: Report) -> Bool {
   // It counts as applied exactly if it was carried out, whatever fails afterward.
-  claim result == (any apply_in(_, _, _) returned settled { settled.0 is :applied })
+  claim result == (apply_in returned _)
 
-  (outcome, detail) = apply(top, decision) catch e {
-    report.add_failure("settle {quote(decision.path)}", Failure.from(() => fail e))
+  if decision.choice is :later {
+    report.add(:unsettled, decision.path)
     return false
   }
 
-  report.add(outcome, decision.path, detail)
-  if outcome is not :applied { return false }
+  detail = apply(top, decision) catch e {
+    task = "settle {quote(decision.path)}"
+    match e {
+      Refusal(refusal) => report.add(:refused, decision.path, refusal.reason())
+      io.Error(error) => report.add_error(task, error)
+      Failure(failure) => report.add_failure(task, failure)
+    }
 
+    return false
+  }
+
+  report.add(:applied, decision.path, detail)
   remove_emptied_folders(top, split_path(decision.path).0) catch e {
     report.add_error("remove an emptied folder", e)
   }
@@ -43,14 +64,12 @@ fn apply_and_report(top: Pair, decision: Decision, edit report: Report) -> Bool 
   true
 }
 
-fn apply(top: Pair, decision: Decision) -> (Outcome, Text) {
-  if decision.choice is :later { return (:unsettled, "") }
-
+fn apply(top: Pair, decision: Decision) -> Text {
   (parent, name) = split_path(decision.path)
   if parent.is_empty() { return apply_in(top, name, decision) }
 
   pair = top.below(parent) catch io.Error { reason: :missing | :not_folder | :link, .. } {
-    return (:refused, "its folder has gone since it was listed")
+    fail Refusal.folder_gone
   }
 
   apply_in(pair, name, decision)
@@ -62,7 +81,8 @@ spec fn has_fingerprint(folder: Str, name: Str, listed: Str) -> Bool {
   }
 }
 
-fn apply_in(pair: Pair, name: Str, decision: Decision) -> (Outcome, Text) {
+// Carries out a decision about `name`, and returns what to tell the user.
+pub fn apply_in(pair: Pair, name: Str, decision: Decision) -> Text {
   require decision.choice is not :later
 
   // Nothing is settled until both sides have been found to have the listed fingerprints.
@@ -75,30 +95,30 @@ fn apply_in(pair: Pair, name: Str, decision: Decision) -> (Outcome, Text) {
   }
 
   // An earlier version may have listed such a path.
-  if pair.is_in_repository {
-    return (:refused, "it's inside a repository, which can't be mixed")
-  }
+  if pair.is_in_repository { fail Refusal.in_repository }
 
   (incoming, existing) = (pair.in_source(name), pair.in_target(name))
   seen = look_at(incoming, existing)
-  (source_stats, target_stats) = (incoming.all_stats(), existing.all_stats())
-  if not is_as_listed(incoming, decision.source) { return refusal(:source) }
-  if not is_as_listed(existing, decision.target) { return refusal(:target) }
-
-  action = action_for(decision.choice, pair, name)
-    else return (:refused, "neither continues the other, so both have to be kept")
-
-  // All that reading can take minutes, in which a file that was read early may have changed.
-  if incoming.all_stats() != source_stats { return refusal(:source) }
-  if existing.all_stats() != target_stats { return refusal(:target) }
-
-  detail = settle(pair, name, action, seen)
+  detail = settle(pair, name, judge(decision, incoming, existing), seen)
   changes.sync(pair) catch e { fail Failure.from(() => fail e).noting(detail) }
-  (:applied, detail)
+  detail
 }
 
-fn refusal(changed: Side) -> (Outcome, Text) {
-  (:refused, "the {changed.name}'s has changed since it was listed")
+// Returns the action that carries out a decision, unless that's refused. It only reads.
+pub fn judge(decision: Decision, incoming: Place, existing: Place) -> Action {
+  require decision.choice is not :later
+
+  (source_stats, target_stats) = (incoming.all_stats(), existing.all_stats())
+  if not is_as_listed(incoming, decision.source) { fail Refusal.changed(:source) }
+  if not is_as_listed(existing, decision.target) { fail Refusal.changed(:target) }
+
+  action = action_for(decision.choice, incoming, existing) else fail Refusal.loses_content
+
+  // All that reading can take minutes, in which a file that was read early may have changed.
+  if incoming.all_stats() != source_stats { fail Refusal.changed(:source) }
+  if existing.all_stats() != target_stats { fail Refusal.changed(:target) }
+
+  action
 }
 
 fn is_as_listed(place: Place, listed: Fingerprint) -> Bool {
@@ -106,7 +126,7 @@ fn is_as_listed(place: Place, listed: Fingerprint) -> Bool {
 }
 
 // Returns none if the choice would lose content.
-fn action_for(choice: Choice, pair: Pair, name: Str) -> Action? {
+fn action_for(choice: Choice, incoming: Place, existing: Place) -> Action? {
   require choice is not :later
 
   // The user gets what they chose, and keep-longer is refused unless one side has all of the other.
@@ -114,9 +134,9 @@ fn action_for(choice: Choice, pair: Pair, name: Str) -> Action? {
     match choice {
       :rename_source => result is some(:rename_source)
       :rename_target => result is some(:rename_target)
-      :keep_longer | :later => last clashes.examine(incoming, existing) returned clash
-        and incoming.is_at(pair.source.name, name)
-        and existing.is_at(pair.target.name, name)
+      :keep_longer | :later => last clashes.examine(one, other) returned clash
+        and one.is_at(incoming.folder.name, incoming.name)
+        and other.is_at(existing.folder.name, existing.name)
         and match result {
           some(action) => action is :drop_source | :drop_target and keeps_all(action, clash)
           none => clash is :divergent | :different_kinds(_, _)
@@ -126,7 +146,7 @@ fn action_for(choice: Choice, pair: Pair, name: Str) -> Action? {
 
   if choice is :rename_source { return :rename_source }
   if choice is :rename_target { return :rename_target }
-  match clashes.examine(pair.in_source(name), pair.in_target(name)) {
+  match clashes.examine(incoming, existing) {
     :identical | :extended(:target) => :drop_source
     :extended(:source) => :drop_target
     :divergent | :different_kinds(_, _) | :repositories => none
