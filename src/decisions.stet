@@ -13,8 +13,8 @@ pub table Choice | word: Str       | meaning: Str {
 pub data Decision { choice: Choice, path: Text, source: Fingerprint, target: Fingerprint }
 
 // `remark` is only for the reader.
-pub fn Decision.line(self, remark: Str) -> Text {
-  "{@choice.word}  {quote(@path)}  ({remark})  {@source}:{@target}\n"
+pub fn Decision.line(self, remark: Str) -> Line {
+  Line { text: "{@choice.word}  {quote(@path)}  ({remark})  {@source}:{@target}", decision: self }
 }
 
 // The comment at the top of a list, which says how to fill it in.
@@ -42,6 +42,9 @@ BadLine is Shown {
 
 // A line as the user left it. A comment or a blank line has no decision.
 pub data Line { text: Text, decision: Decision? }
+
+pub fn text_of(lines: [Line]) -> Text { lines.map(line => "{line.text}\n").join("") }
+pub fn has_clashes(lines: [Line]) -> Bool { lines.any(line => line.decision is not none) }
 
 // Reads a whole list, so that a slip of the keyboard is found before anything is done.
 pub fn parse(list: Str) -> List<Line> {

@@ -9,7 +9,7 @@ fn decisions_in(list: Str) -> List<Decision> { parse(list).filter_map(line => li
 test "a decision about any name reads back" (choice: Choice, bytes: List<u8>) {
   name = system.decode_file_name(bytes.filter(byte => byte is not 0 | '/'))
   decision = Decision { choice, path: "docs/a{name}", source: one, target: other }
-  expect decisions_in(header() + decision.line("divergent")) == [decision]
+  expect decisions_in(header() + text_of([decision.line("divergent")])) == [decision]
 }
 
 test "what an editor may add is accepted" {

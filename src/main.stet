@@ -19,6 +19,7 @@ import ./names { Labels }
 import ./plan { Plan }
 import ./quoting { quote }
 import ./report { Report }
+import ./revision { Revision }
 import ./settle
 import ./trees { Pair, Start }
 
@@ -150,17 +151,23 @@ fn run_merge(source: Path, target: Path, list: Path, options: MergeOptions, is_p
   changes.prepare(trees.top, target)
   if is_plan { trees.top = trees.top.only_to_read(source, target) }
 
-  var merge = Merge { ask: options.ask, plan: if is_plan { Plan() } else { none } }
+  var merge = Merge {
+    ask: options.ask,
+    plan: if is_plan { Plan() } else { none },
+    revision: Revision([]),
+  }
+
   merge.pour_folder(trees.top) catch e { merge.report.add_error("finish", e) }
-  if not merge.listed.is_empty() {
-    save_list(list, merge.listed, is_plan) catch e { merge.report.add_error("save the list", e) }
+  left = merge.revision.lines_left()
+  if decisions.has_clashes(left) {
+    save_list(list, left, is_plan) catch e { merge.report.add_error("save the list", e) }
   }
 
   if is_plan { finish_plan(merge.report) } else { finish(edit merge.report, trees.top.source) }
 }
 
-fn save_list(list: Path, lines: Str, is_plan: Bool) {
-  io.save_new(list, decisions.header() + lines)
+fn save_list(list: Path, lines: [Line], is_plan: Bool) {
+  io.save_new(list, decisions.header() + decisions.text_of(lines))
   next = if is_plan { "merge --decided" } else { "apply" }
   Console.print("Write your decisions in {quote(list.display())}, and then run `pour {next}`.")
 }
@@ -195,8 +202,8 @@ fn run_apply(source: Path, target: Path, list: Path, options: ApplyOptions) -> u
 // Takes the applied decisions out of the list, and removes a list that they've emptied. It fails if
 // the user has saved the list again during the run.
 fn update_list(list: Path, snapshot: file_changes.Snapshot, left: [Line]) {
-  if left.all(line => line.decision is none) { return snapshot.remove_if_unchanged(list) }
-  snapshot.replace_if_unchanged(list, left.map(line => "{line.text}\n").join(""))
+  if not decisions.has_clashes(left) { return snapshot.remove_if_unchanged(list) }
+  snapshot.replace_if_unchanged(list, decisions.text_of(left))
 }
 
 // Someone may have added to the source, or a list may leave a clash out. The user mustn't then take

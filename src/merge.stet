@@ -9,6 +9,7 @@ import ./quoting { quote }
 import ./remarks { remark }
 import ./report { Outcome, Report }
 import ./repositories
+import ./revision { Revision }
 import ./settle { Action, keeps_all, settle }
 import ./trees { Pair, look_at }
 
@@ -39,9 +40,8 @@ claim every clash: Clash {
   }
 }
 
-// `listed` has a line for each clash that's unsettled. If there's a `plan`, it takes the place of
-// every change.
-pub data Merge { ask: Ask, plan: Plan?, report: Report = Report(), listed: Text = "" }
+// If there's a `plan`, it takes the place of every change.
+pub data Merge { ask: Ask, plan: Plan?, revision: Revision, report: Report = Report() }
 
 // Pours each entry of the source folder into the target. One that fails doesn't stop the rest.
 pub fn Merge.pour_folder(edit self, pair: Pair) {
@@ -105,7 +105,7 @@ fn Merge.pour_entry(edit self, pair: Pair, name: Str) {
     target: fingerprint(existing),
   }
 
-  @listed.add(decision.line(remark(clash, incoming, existing)))
+  @revision.list(decision, remark(clash, incoming, existing))
   @report.add(:unsettled, path, clash.describe())
 }
 
