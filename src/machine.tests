@@ -7,6 +7,7 @@ import server/scenarios { main_host, read_file, run_command, write_file }
 
 pub const plan_command = "plan bob ann list"
 pub const merge_command = "merge bob ann list"
+pub const decided_command = "merge bob ann list --decided"
 pub const apply_command = "apply bob ann list"
 
 // Makes both folders and the entries, which are written as `entries` gives them.

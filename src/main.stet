@@ -92,6 +92,7 @@ type Command =
 data MergeOptions {
   ask: Ask = :kind,  // leave these clashes to you, and those before them in this list
   all_closed: Bool,  // drop a file even if Linux can't say whether it's being written
+  decided: Bool,     // follow the decisions in LIST, which has to exist
 }
 
 data ApplyOptions {
@@ -143,7 +144,8 @@ fn lock(folder: io.Folder) -> io.Lock {
 // Fails only if it can't start, in which case nothing has changed.
 fn run_merge(source: Path, target: Path, list: Path, options: MergeOptions, is_plan: Bool) -> u8 {
   var trees = open_trees(source, target, list, options.all_closed)
-  if io.stat_no_follow(list) is not none {
+  earlier = if options.decided { load_list(list) } else { none }
+  if earlier is none and io.stat_no_follow(list) is not none {
     fail error.other("{list.display()} exists: apply it, remove it or name another list")
   }
 
@@ -154,20 +156,25 @@ fn run_merge(source: Path, target: Path, list: Path, options: MergeOptions, is_p
   var merge = Merge {
     ask: options.ask,
     plan: if is_plan { Plan() } else { none },
-    revision: Revision([]),
+    revision: Revision(earlier?.lines else []),
   }
 
-  merge.pour_folder(trees.top) catch e { merge.report.add_error("finish", e) }
-  left = merge.revision.lines_left()
-  if decisions.has_clashes(left) {
-    save_list(list, left, is_plan) catch e { merge.report.add_error("save the list", e) }
+  merge.pour_all(trees.top)
+  save_list(list, earlier, merge.revision.lines_left(), is_plan) catch e {
+    merge.report.add_error(if options.decided { "update the list" } else { "save the list" }, e)
   }
 
   if is_plan { finish_plan(merge.report) } else { finish(edit merge.report, trees.top.source) }
 }
 
-fn save_list(list: Path, lines: [Line], is_plan: Bool) {
-  io.save_new(list, decisions.header() + decisions.text_of(lines))
+// Writes the list that a merge or a plan leaves, and says what to do if it has any clashes.
+fn save_list(list: Path, earlier: EarlierList?, left: [Line], is_plan: Bool) {
+  if earlier is some(found) and not is_plan { update_list(list, found.snapshot, left) }
+  if not decisions.has_clashes(left) { return }
+  if earlier is none {
+    io.save_new(list, decisions.header() + decisions.text_of(left))
+  }
+
   next = if is_plan { "merge --decided" } else { "apply" }
   Console.print("Write your decisions in {quote(list.display())}, and then run `pour {next}`.")
 }
@@ -181,14 +188,7 @@ fn finish_plan(report: Report) -> u8 {
 // Fails only if it can't start, in which case nothing has changed.
 fn run_apply(source: Path, target: Path, list: Path, options: ApplyOptions) -> u8 {
   trees = open_trees(source, target, list, options.all_closed)
-  if io.stat_no_follow(list) is some(stat) and stat.kind is not :file {
-    fail error.other("LIST has to be a plain file, and not a link, so that it can be updated")
-  }
-
-  snapshot = file_changes.snapshot(list)
-  bytes = snapshot.bytes else fail io.error(list, :missing)
-  lines = decisions.parse(bytes.utf8() else fail io.error(list, :not_utf8))
-
+  EarlierList { snapshot, lines } = load_list(list)
   changes.prepare(trees.top, target)
   var report = Report()
   left = apply.apply_all(trees.top, lines, edit report)
@@ -199,8 +199,22 @@ fn run_apply(source: Path, target: Path, list: Path, options: ApplyOptions) -> u
   finish(edit report, trees.top.source)
 }
 
-// Takes the applied decisions out of the list, and removes a list that they've emptied. It fails if
-// the user has saved the list again during the run.
+// The list as it was when the run began.
+type EarlierList { snapshot: file_changes.Snapshot, lines: List<Line> }
+
+fn load_list(list: Path) -> EarlierList {
+  if io.stat_no_follow(list) is some(stat) and stat.kind is not :file {
+    fail error.other("LIST has to be a plain file, and not a link, so that it can be updated")
+  }
+
+  snapshot = file_changes.snapshot(list)
+  bytes = snapshot.bytes else fail io.error(list, :missing)
+  lines = decisions.parse(bytes.utf8() else fail io.error(list, :not_utf8))
+  EarlierList { snapshot, lines }
+}
+
+// Leaves just these lines in the list, or removes it if they have no clash. It fails if the user
+// has saved the list again during the run.
 fn update_list(list: Path, snapshot: file_changes.Snapshot, left: [Line]) {
   if not decisions.has_clashes(left) { return snapshot.remove_if_unchanged(list) }
   snapshot.replace_if_unchanged(list, decisions.text_of(left))

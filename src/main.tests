@@ -6,9 +6,9 @@ import server/scenarios {
   write_file,
 }
 import ./machine {
-  all_metadata, plan_command, apply_command, decide, empty_both_folders, entries, give_to_colleague,
-  hold_open, left_by_power_cut, merge_command, read_list, set_up, was_cut_short, write_in_place,
-  write_unsynced,
+  all_metadata, plan_command, apply_command, decide, decided_command, empty_both_folders, entries,
+  give_to_colleague, hold_open, left_by_power_cut, merge_command, read_list, set_up, was_cut_short,
+  write_in_place, write_unsynced,
 }
 import ./model { Answer, Entry, Tree }
 
@@ -1450,21 +1450,28 @@ test "apply refuses a list that's given through a link" with scenarios {
 const only_a_plan = "This is only a plan: neither folder has changed.\n"
 
 // Plans and then merges, and returns the merge's result. The plan has to change nothing, and to
-// give the merge's output, list and exit code.
+// give the merge's output, list and exit code. With --decided, it has to leave the list untouched.
 fn merge_as_planned(options: Str = "") -> CommandResult {
-  before = all_metadata()
+  (before, list_before) = (all_metadata(), list_stat())
+  is_decided = options.contains("--decided")
   wait(1s)  // So that any change would show in a time.
   planned = run_command("{plan_command} {options}")
   expect all_metadata() == before
   list = read_file("list")
-  if list is not none { remove_file("list") }
+  if is_decided {
+    expect list_stat() == list_before
+  } else if list is not none {
+    remove_file("list")
+  }
 
   run = run_command("{merge_command} {options}")
   stdout = run.stdout.replace("`pour apply`", "`pour merge --decided`") + only_a_plan
   expect planned == CommandResult { ..run, stdout }
-  expect read_file("list") == list
+  if not is_decided { expect read_file("list") == list }
   run
 }
+
+fn list_stat() -> io.Stat? { main_host().run_function(() => io.stat("list")) }
 
 const two_projects: [Str] = [
   "ann/art/a=a\n",
@@ -1630,5 +1637,118 @@ test "a plan reports a busy copy that was set aside as a merge does" with scenar
     var writers = obstruct(each(Visible.all), "bob/pour-aside~a")
     _ = merge_as_planned()
     main_host().run_function(() => writers.clear())
+  })
+}
+
+const advice = "Write your decisions in \"list\", and then run `pour apply`.\n"
+
+// The fingerprints of a source that holds 1, and a target that holds 2.
+const one_and_two = "98ca502505246cd9f24ff3d21b2a7286:b50726ca891c3e79a1f0cee7cf67df76"
+
+// A line as it was written before lists had sizes and dates.
+fn old_line(word: Str, path: Str) -> Text { "{word}  \"{path}\"  (divergent)  {one_and_two}\n" }
+
+test "a line that says later holds, whatever --ask says" with scenarios {
+  with_trees(two_projects, () => {
+    planned = run_command(plan_command)
+    list = read_list()
+    stdout = planned.stdout.replace("merge --decided", "apply").replace(only_a_plan, "")
+    expect merge_as_planned("--decided --ask nothing") == CommandResult { exit_code: 1, stdout }
+    expect read_list() == list and entries().has("bob/art=sketch\n")
+  })
+}
+
+test "--decided carries out each decision as it reaches that path" with scenarios {
+  files: List<Str> = ["ann/log=a", "bob/log=ab", "ann/n.txt=tea", "bob/n.txt=coffee"]
+  with_trees(files + ["ann/p/.git/HEAD=a", "bob/p/.git/HEAD=b", "bob/p/readme=r"], () => {
+    arrange(each(Layout.all))
+    list = """
+      # Agreed on Monday
+      keep-longer  "log"  (extended, and the source's is longer)  e46c8b0110c518916d7bc34bf29390cf:98c64c8ae66ca1f50af31d7dec04a7f3
+      rename-target  "p/.git"  (two repositories)  13340df05e7837cc0b005b27cc0fc5d3:7e5ec67e0bb7505010b84288e52d3d15
+      rename-target  "n.txt"  (divergent)  d3542b25fcf5569cca4d9c0b322c4cc3:34eb8fd4714e1a139b026aff066a11b8
+
+      """
+    write_file("list", list)
+    stdout = """
+      applied    "log": kept the source's
+      applied    "n.txt": kept both, and the target's is now "n (from ann).txt"
+      applied    "p/.git": kept both, and the target's is now ".git (from ann)"
+      moved      "p/readme"
+      Total: 1 moved, 3 applied.
+
+      """
+    expect merge_as_planned("--decided") == CommandResult { stdout }
+
+    power_loss()
+    expect read_file("list") is none
+    expect entries() == [
+      "ann/log=ab",
+      "ann/n (from ann).txt=tea",
+      "ann/n.txt=coffee",
+      "ann/p/.git (from ann)/HEAD=a",
+      "ann/p/.git/HEAD=b",
+      "ann/p/readme=r",
+    ]
+  })
+}
+
+test "--decided refuses to start on a list that apply would refuse" with scenarios {
+  with_trees(["ann/a=a", "bob/b=b", "outside/good=", "outside/link -> good"], () => {
+    write_file("outside/mistake", old_line("later", "a") + "later b\n")
+    write_file("outside/twice", old_line("later", "a").repeat(2))
+    before = entries()
+    list = each("list", "outside", "outside/link", "outside/mistake", "outside/twice", "ann/a")
+    run = run_command("{each("merge", "plan")} bob ann {list} --decided")
+    expect (run.exit_code, run.stdout) == (2, "") and run == run_command("apply bob ann {list}")
+    expect entries() == before
+    if list == "list" { expect run.stderr.contains(`"list"`) }
+  })
+}
+
+test "--decided lists afresh what has changed or is put off, and adds what's new" with scenarios {
+  files: List<Str> = ["bob/a=1", "ann/a=2 more", "bob/b=1", "ann/b=2", "bob/c=12", "ann/c=1"]
+  with_trees(files + ["bob/d=f", "ann/d/x=x", "bob/e=1", "ann/e=2"], () => {
+    expect run_command("{plan_command} --ask extended").exit_code == 1
+    [a, _, c, d, _] = read_list().replace(decisions.header(), "").lines() else panic("five clashes")
+    b = old_line("keep-longer", "b")
+    write_file("list", "{old_line("rename-target", "a")}# mine\n{b}{old_line("later", "c")}\n#")
+    stdout = """
+      refused    "a": the target's has changed since it was listed
+      refused    "b": neither continues the other, so both have to be kept
+      unsettled  "c": extended, and the source's is longer
+      unsettled  "d": a file in the source, a folder in the target
+      divergent  "e": kept both, and the source's is now "e (from bob)"
+      {advice}Total: 1 divergent, 2 refused, 2 unsettled.
+
+      """
+    expect merge_as_planned("--decided") == CommandResult { exit_code: 1, stdout }
+    expect read_list() == "{a}\n# mine\n{b}{c}\n\n#\n{d}\n"
+  })
+}
+
+test "a line whose path no longer clashes is obsolete" with scenarios {
+  with_trees(["bob/d/a=1", "bob/same=2", "ann/same=2", "ann/z=2", "ann/z (from bob)=1"], () => {
+    word = "rename-source"
+    write_file("list", old_line(word, "z") + old_line("later", "same") + old_line(word, "d/a"))
+    stdout = """
+      moved      "d"
+      identical  "same": kept the target's
+      obsolete   "z"
+      obsolete   "same"
+      obsolete   "d/a"
+      Total: 1 moved, 1 identical, 3 obsolete.
+
+      """
+    expect merge_as_planned("--decided") == CommandResult { stdout }
+    expect read_file("list") is none
+  })
+}
+
+test "a list that has only comments is removed" with scenarios {
+  with_trees([], () => {
+    write_file("list", each("", "# mine\n"))
+    expect merge_as_planned("--decided") == CommandResult { stdout: "Nothing to do.\n" }
+    expect read_file("list") is none
   })
 }

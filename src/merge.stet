@@ -1,4 +1,6 @@
 // Walks the folders that both trees have, to merge them or to plan that.
+import io
+import ./apply { Refusal, apply_in }
 import ./changes
 import ./clashes { Clash }
 import ./decisions { Decision }
@@ -43,19 +45,30 @@ claim every clash: Clash {
 // If there's a `plan`, it takes the place of every change.
 pub data Merge { ask: Ask, plan: Plan?, revision: Revision, report: Report = Report() }
 
+pub fn Merge.pour_all(edit self, top: Pair) {
+  @pour_folder(top) catch e {
+    @revision.note_failed("")
+    @report.add_error("finish", e)
+  }
+
+  for path in @revision.obsolete_paths() { @report.add(:obsolete, path) }
+}
+
 // Pours each entry of the source folder into the target. One that fails doesn't stop the rest.
-pub fn Merge.pour_folder(edit self, pair: Pair) {
+fn Merge.pour_folder(edit self, pair: Pair) {
   claim before changes.discard(_, _, all_closed) { all_closed == pair.start.all_closed }
 
   for name in @names_to_pour(pair) {
     @pour_entry(pair, name) catch e { @add_failure("pour", pair, name, Failure.from(() => fail e)) }
   }
 
+  @revision.note_entered(pair.path)
   if @plan is none { changes.sync(pair) }
 }
 
 fn Merge.add_failure(edit self, verb: Str, pair: Pair, name: Str, take failure: Failure) {
   if @plan is some(planned) { failure = planned.reword(failure, pair, name) }
+  @revision.note_failed(pair.path_of(name))
   @report.add_failure("{verb} {quote(pair.path_of(name))}", failure)
 }
 
@@ -65,8 +78,12 @@ fn Merge.names_to_pour(edit self, pair: Pair) -> List<Text> {
   pair.source.list_names()
 }
 
+fn Merge.name_on_disk(self, pair: Pair, name: Str) -> Text {
+  if @plan is some(planned) { planned.name_on_disk(pair, name) } else { name }
+}
+
 fn Merge.pour_entry(edit self, pair: Pair, name: Str) {
-  on_disk: Text = if @plan is some(planned) { planned.name_on_disk(pair, name) } else { name }
+  on_disk = @name_on_disk(pair, name)
   (incoming, existing) = (pair.in_source(on_disk), pair.in_target(name))
   in_the_way = existing.stat() else {
     if @plan is none { move_in(pair, name) } else { plan.move_in(pair, name) }
@@ -87,26 +104,70 @@ fn Merge.pour_entry(edit self, pair: Pair, name: Str) {
   path = pair.path_of(name)
   seen = look_at(incoming, existing)
   clash: Clash = if are_folders { :repositories } else { clashes.examine(incoming, existing) }
-  if clash is not :identical { refuse_in_repository(pair, name) }
-  if settlement(clash, @ask) is some((outcome, action)) {
-    detail = if edit @plan is some(planned) {
-      planned.settle(pair, name, action)
-    } else {
-      settle(pair, name, action, seen)
+  if clash is not :identical {
+    refuse_in_repository(pair, name)
+    if @revision.decision_about(path) is some(decision) {
+      return @follow(decision, pair, name, clash)
     }
-
-    return @report.add(outcome, path, detail)
   }
 
+  (outcome, action) = settlement(clash, @ask) else return @leave_unsettled(pair, name, clash)
+  detail = if edit @plan is some(planned) {
+    planned.settle(pair, name, action)
+  } else {
+    settle(pair, name, action, seen)
+  }
+
+  @report.add(outcome, path, detail)
+}
+
+// Does what the list says about a clash.
+fn Merge.follow(edit self, decision: Decision, pair: Pair, name: Str, clash: Clash) {
+  if decision.choice is :later { return @leave_unsettled(pair, name, clash) }
+
+  detail = @carry_out(decision, pair, name) catch e {
+    return match e {
+      Refusal(refusal) => @refuse(refusal, pair, name, clash)
+      io.Error(error) => @add_failure("settle", pair, name, Failure.from(() => fail error))
+      Failure(failure) => @add_failure("settle", pair, name, failure)
+    }
+  }
+
+  @revision.note_applied(decision.path)
+  @report.add(:applied, decision.path, detail)
+}
+
+fn Merge.carry_out(edit self, decision: Decision, pair: Pair, name: Str) -> Text {
+  if edit @plan is some(planned) { return planned.apply_in(pair, name, decision) }
+  apply_in(pair, name, decision)
+}
+
+fn Merge.refuse(edit self, refusal: Refusal, pair: Pair, name: Str, clash: Clash) {
+  path = pair.path_of(name)
+  @report.add(:refused, path, refusal.reason())
+  if refusal is :changed(_) {
+    @list_afresh(pair, name, clash)
+  } else {
+    @revision.note_refused(path)
+  }
+}
+
+fn Merge.leave_unsettled(edit self, pair: Pair, name: Str, clash: Clash) {
+  @list_afresh(pair, name, clash)
+  @report.add(:unsettled, pair.path_of(name), clash.describe())
+}
+
+fn Merge.list_afresh(edit self, pair: Pair, name: Str, clash: Clash) {
+  on_disk = @name_on_disk(pair, name)
+  (incoming, existing) = (pair.in_source(on_disk), pair.in_target(name))
   decision = Decision {
     choice: :later,
-    path,
+    path: pair.path_of(name),
     source: fingerprint(incoming),
     target: fingerprint(existing),
   }
 
   @revision.list(decision, remark(clash, incoming, existing))
-  @report.add(:unsettled, path, clash.describe())
 }
 
 // Moves an entry that only the source has.

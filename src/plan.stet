@@ -1,7 +1,9 @@
 // Stands in for the changes that a merge makes. By looking alone, each function gives the answer
 // that the change would, or its failure.
 import io
+import ./apply
 import ./changes
+import ./decisions { Decision }
 import ./failures { Failure, fail_with_first }
 import ./names
 import ./settle { Action }
@@ -56,6 +58,12 @@ pub fn Plan.reword(self, failure: Failure, pair: Pair, name: Str) -> Failure {
 pub fn move_in(pair: Pair, name: Str) {
   var trial = Trial { all_closed: pair.start.all_closed }
   trial.move(pair, pair.in_source(name), name)
+}
+
+// Follows `apply.apply_in`, outside a repository.
+pub fn Plan.apply_in(edit self, pair: Pair, name: Str, decision: Decision) -> Text {
+  on_disk = @name_on_disk(pair, name)
+  @settle(pair, name, apply.judge(decision, pair.in_source(on_disk), pair.in_target(name)))
 }
 
 // Follows `settle.settle`.

@@ -12,6 +12,7 @@ pub table Outcome | label: Str  | leaves_work: Bool {
   applied         | "applied"   | false
   refused         | "refused"   | true
   unsettled       | "unsettled" | true
+  obsolete        | "obsolete"  | false
 }
 
 pub type Report {

@@ -52,8 +52,8 @@ pub type Pair {
   pub readonly target: io.Folder,
   pub readonly start: Start,
   pub readonly is_in_repository: Bool,
+  pub readonly path: Text,
   labels: Labels,
-  path: Text,
 }
 
 pub fn Pair.new(
