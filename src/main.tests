@@ -1752,3 +1752,107 @@ test "a list that has only comments is removed" with scenarios {
     expect read_file("list") is none
   })
 }
+
+// Lists every clash of `earlier`, and writes the `answers` on its lines in turn, from the last line
+// to the first. No answer takes that line out. Then the trees become those of `now`.
+fn expect_decided_to_match_model(
+  earlier: model.Trees,
+  answers: [Answer?],
+  now: model.Trees,
+  layout: Layout,
+  ask: model.Ask,
+) {
+  outside: List<Text> = ["outside/a=x"]
+  (first, second) = (earlier.written_out(), now.written_out() + outside)
+  with_trees(first.map(entry => entry[..]), () => {
+    _ = run_command("{plan_command} --ask extended")
+    var listed = model.Listed { answers: Map(), trees: earlier }, list = ""
+    for number, line in clash_lines().reversed() {
+      answer = answers[number % answers.size] else continue
+      listed.answers[path_in(line)] = answer
+      list.add("{answer.word}{line.trim_prefix("later")}\n")
+    }
+
+    write_file("list", list)
+    empty_both_folders()
+    set_up(second.map(entry => entry[..]))
+    arrange(layout)
+
+    run = merge_as_planned("--decided --ask {ask.name}")
+    ending = now.poured_as_decided(ask, listed)
+    expect entries() == ending.trees.written_out() + outside
+    expect clash_lines().map(line => (path_in(line), Text(line.cut(' ').0)))
+      == ending.lines.map(((path, answer)) => (path, Text(answer.word)))
+    expect run.stdout.lines()
+        .filter(line => line.starts_with("obsolete"))
+        .map(line => path_in(line))
+      == ending.obsolete
+    expect (run.exit_code, read_file("list") is none, run.stdout.contains(advice))
+      == if ending.trees.bob.is_empty() { (0, true, false) } else { (1, false, true) }
+
+    // A line that was written afresh is good for the sides as they are now.
+    if run.exit_code == 1 {
+      write_file(
+        "list",
+        clash_lines().map(line => "rename-source {line.cut(' ').1 else ""}\n").join(""),
+      )
+      expect run_command(decided_command).exit_code == 0
+    }
+
+    expect_nothing_lost(second)
+  })
+}
+
+fn clash_lines() -> List<Text> {
+  list = read_file("list") else return []
+  list.lines().filter(line => line.has('"')).map(line => Text(line))
+}
+
+fn path_in(line: Str) -> Text { line.split('"').get(1) else panic("it has a path") }
+
+test "generated trees that change after a plan are poured as the model says" (
+  incoming: List<(SamplePath, SampleEntry)>,
+  existing: List<(SamplePath, SampleEntry)>,
+  answers: [Answer?; 3],
+  edits: List<(Bool, SamplePath, SampleEntry?)>,
+  layout: Layout,
+  ask: model.Ask,
+) with scenarios {
+  earlier = model.Trees { bob: tree_of(incoming), ann: tree_of(existing) }
+  var now = copy earlier
+  for (is_bobs, path, sample) in edits {
+    edit tree = if is_bobs { now.bob } else { now.ann }
+    model.change(edit tree, path.text, sample?.entry)
+  }
+
+  expect_decided_to_match_model(earlier, answers, now, layout, ask)
+}
+
+test "every sample meets every other under --decided, with each option and answer" with scenarios {
+  set_time_limit(120s)
+  trees = every_pair_of_samples()
+  answers: List<Answer?> = [each(Answer.all), none]
+  layout = each(Layout.one_disk, Layout.two_disks)
+  order = if each(false, true) { answers.reversed() } else { answers }
+  expect_decided_to_match_model(
+    trees,
+    order,
+    trees,
+    layout,
+    each(model.Ask.nothing, model.Ask.extended),
+  )
+}
+
+test "either side of every listed clash becomes each sample, or goes" with scenarios {
+  set_time_limit(120s)
+  earlier = every_pair_of_samples()
+  var now = copy earlier
+  edit tree = if each(false, true) { now.bob } else { now.ann }
+  sample = SampleEntry.all.get(each(0..=SampleEntry.all.size))
+  for path in tree.keys() {
+    if path != "d" { model.change(edit tree, path, sample?.entry) }
+  }
+
+  answers = Answer.all.map(answer => some(answer))
+  expect_decided_to_match_model(earlier, answers, now, :one_disk, :nothing)
+}

@@ -1,4 +1,4 @@
-// A slow and plain version of both commands. It calls none of the program.
+// A slow and plain version of the commands. It calls none of the program.
 
 pub type Entry = file(contents: Text) | link(text: Text) | folder
 
@@ -15,7 +15,7 @@ pub table Ask | rank: Int {
   extended    | 3
 }
 
-// What the user writes on every line of the list.
+// What the user writes on a line of the list.
 pub table Answer | word: Str {
   later          | "later"
   rename_source  | "rename-source"
@@ -125,12 +125,38 @@ fn Trees.are_merged(self, path: Str) -> Bool {
 
 // Returns the trees after a merge, and after `answer` has been applied to all that it listed.
 pub fn Trees.poured(self, ask: Ask, answer: Answer) -> Trees {
-  var after = copy self
+  @poured_by((_, clash) => if ask.rank >= clash.listed_from { answer } else { usual(clash) })
+}
 
-  // Anything else is inside a branch that moves or stays as a whole.
+fn usual(clash: Clash) -> Answer {
+  if clash is :identical | :extended { :keep_longer } else { :rename_source }
+}
+
+// Anything else is inside a branch that moves or stays as a whole.
+fn Trees.reached(self) -> Tree {
   var reached = copy @bob
   reached.retain((path, _) => folders_above(path).all(folder => @are_merged(folder)))
-  for path, incoming in reached { after.pour_entry(path, incoming, self, ask, answer) }
+  reached
+}
+
+// Every clash, in the order of a walk that takes each folder's names in order.
+fn Trees.clashes(self) -> Map<Text, Clash> {
+  var clashes = Map<Text, Clash>()
+  reached = @reached()
+  for path in reached.keys().sorted_by(path => path.replace("/", "\u{0}")) {
+    if (reached.get(path), @ann.get(path)) is (some(incoming), some(existing))
+        and not @are_merged(path) {
+      clashes[path] = clash_of(incoming, existing)
+    }
+  }
+
+  clashes
+}
+
+fn Trees.poured_by(self, choose: fn(Str, Clash) -> Answer) -> Trees {
+  var after = copy self
+  reached = @reached()
+  for path, incoming in reached { after.pour_entry(path, incoming, self, choose) }
 
   // A folder that both had goes once it's empty. In reverse order, the inner ones come first.
   for path in reached.keys().sorted().reversed() {
@@ -145,16 +171,14 @@ fn Trees.pour_entry(
   path: Str,
   incoming: Entry,
   before: Trees,
-  ask: Ask,
-  answer: Answer,
+  choose: fn(Str, Clash) -> Answer,
 ) {
   existing = before.ann.get(path) else return @add_to_ann(cut_branch(edit @bob, path, path))
   if before.are_merged(path) { return }
 
   clash = clash_of(incoming, existing)
   is_covered = clash is :identical | :extended
-  usual: Answer = if is_covered { :keep_longer } else { :rename_source }
-  match if ask.rank >= clash.listed_from { answer } else { usual } {
+  match choose(path, clash) {
     :later => {}
     :rename_source =>
       @add_to_ann(cut_branch(edit @bob, path, before.new_name(path, incoming, "bob")))
@@ -169,4 +193,49 @@ fn Trees.pour_entry(
       }
     }
   }
+}
+
+// The answers in a list by their paths, in the list's order, and the trees that it was made from.
+pub data Listed { answers: Map<Text, Answer>, trees: Trees }
+
+// What `merge --decided` leaves, and the paths that it reports as obsolete.
+pub data Ending { trees: Trees, lines: List<(Text, Answer)>, obsolete: List<Text> }
+
+pub fn Trees.poured_as_decided(self, ask: Ask, listed: Listed) -> Ending {
+  var open = @clashes()
+  open.retain((_, clash) => clash is not :identical)
+  var ending = Ending {
+    trees: @poured_by((path, clash) => @answer_to(path, clash, ask, listed)),
+    lines: [],
+    obsolete: listed.answers.keys().filter(path => not open.has(path)),
+  }
+
+  for path in listed.answers.keys() + open.keys().filter(path => not listed.answers.has(path)) {
+    clash = open.get(path) else continue
+    answer = @answer_to(path, clash, ask, listed)
+    if answer is :later or (answer is :keep_longer and clash is not :extended) {
+      ending.lines.push((path, answer))
+    }
+  }
+
+  ending
+}
+
+fn Trees.answer_to(self, path: Str, clash: Clash, ask: Ask, listed: Listed) -> Answer {
+  if clash is not :identical and listed.answers.get(path) is some(written) {
+    return if @branches_at(path) == listed.trees.branches_at(path) { written } else { :later }
+  }
+
+  if ask.rank >= clash.listed_from { :later } else { usual(clash) }
+}
+
+fn Trees.branches_at(self, path: Str) -> Trees {
+  var rest = copy self
+  Trees { bob: cut_branch(edit rest.bob, path, path), ann: cut_branch(edit rest.ann, path, path) }
+}
+
+// Takes away what's at a path, and puts any new entry there.
+pub fn change(edit tree: Tree, path: Str, entry: Entry?) {
+  _ = cut_branch(edit tree, path, path)
+  if entry is some(new) { add(edit tree, path, new) }
 }
