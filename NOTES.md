@@ -56,7 +56,7 @@
   poured from a read-only disk or folder. That copy is the program's own, so taking it back doesn't
   need `--all-closed`.
 - Between disks, or on one that can't swap two names, an interruption or a failing disk can leave an
-  extra copy under a new name.
+  extra copy under a new name. On any disk, so can a power cut after a sync has failed.
 - An interrupted copy between disks leaves a hidden file in the target, whose name ends in `.saving~`.
   Copying to the same name again removes it.
 - Without `--decided`, `merge` and `plan` refuse to start if the list exists, and only write one if
@@ -70,7 +70,8 @@
 - With `--decided`, a line that's written afresh keeps its place. A line stays as it is if its own
   path fails, even one that no longer clashes, or if a branch above it fails to move or be read.
 - `merge --decided` changes the list once, after all the pouring. So if an interrupted run leaves no
-  list, it had carried out every decision. A save that changes no byte of the list isn't noticed.
+  list, it had carried out every decision. A save that changes no byte of the list isn't noticed,
+  and a list in which no line changes isn't written.
 - `keep-longer` is refused unless one file is the exact beginning of the other.
 - In the output, a clash of kinds or of repositories that `--ask nothing` has settled is `unlike`.
 - In the source's `.git`, an empty folder that the target's lacks makes the two a clash. So does any

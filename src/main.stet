@@ -169,7 +169,7 @@ fn run_merge(source: Path, target: Path, list: Path, options: MergeOptions, is_p
 
 // Writes the list that a merge or a plan leaves, and says what to do if it has any clashes.
 fn save_list(list: Path, earlier: EarlierList?, left: [Line], is_plan: Bool) {
-  if earlier is some(found) and not is_plan { update_list(list, found.snapshot, left) }
+  if earlier is some(found) and not is_plan { update_list(list, found, left) }
   if not decisions.has_clashes(left) { return }
   if earlier is none {
     io.save_new(list, decisions.header() + decisions.text_of(left))
@@ -188,12 +188,12 @@ fn finish_plan(report: Report) -> u8 {
 // Fails only if it can't start, in which case nothing has changed.
 fn run_apply(source: Path, target: Path, list: Path, options: ApplyOptions) -> u8 {
   trees = open_trees(source, target, list, options.all_closed)
-  EarlierList { snapshot, lines } = load_list(list)
+  earlier = load_list(list)
   changes.prepare(trees.top, target)
   var report = Report()
-  left = apply.apply_all(trees.top, lines, edit report)
-  if left.size < lines.size {
-    update_list(list, snapshot, left) catch e { report.add_error("update the list", e) }
+  left = apply.apply_all(trees.top, earlier.lines, edit report)
+  if left.size < earlier.lines.size {
+    update_list(list, earlier, left) catch e { report.add_error("update the list", e) }
   }
 
   finish(edit report, trees.top.source)
@@ -215,9 +215,13 @@ fn load_list(list: Path) -> EarlierList {
 
 // Leaves just these lines in the list, or removes it if they have no clash. It fails if the user
 // has saved the list again during the run.
-fn update_list(list: Path, snapshot: file_changes.Snapshot, left: [Line]) {
-  if not decisions.has_clashes(left) { return snapshot.remove_if_unchanged(list) }
-  snapshot.replace_if_unchanged(list, decisions.text_of(left))
+fn update_list(list: Path, earlier: EarlierList, left: [Line]) {
+  if not decisions.has_clashes(left) { return earlier.snapshot.remove_if_unchanged(list) }
+  if left != earlier.lines {
+    return earlier.snapshot.replace_if_unchanged(list, decisions.text_of(left))
+  }
+
+  if file_changes.snapshot(list).bytes != earlier.snapshot.bytes { fail io.error(list, :changed) }
 }
 
 // Someone may have added to the source, or a list may leave a clash out. The user mustn't then take

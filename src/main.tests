@@ -249,7 +249,7 @@ fn write_as(writing: Writing, path: Str, contents: Str) {
 
 test "two files that stop extending each other during a run don't trade places" with scenarios {
   run_as_written()
-  (is_decided, writing) = (each(false, true), each(Writing.all))
+  (command, writing) = (each(merge_command, apply_command, decided_command), each(Writing.all))
 
   // Nothing can show a write that comes between the last look at that file and the swap.
   (path, written, traded, unseen) = each(
@@ -262,9 +262,8 @@ test "two files that stop extending each other during a run don't trade places" 
     harms = count_harms(
       () => {
         set_up(["ann/log=one", "bob/log=one two"])
-        if not is_decided { return merge_command }
-        list_afresh("keep-longer")
-        apply_command
+        if command != merge_command { list_afresh("keep-longer") }
+        command
       },
       () => write_as(writing, path, written),
       () => read_file("ann/log") == traded.0 and read_file("bob/log") == traded.1,
@@ -378,6 +377,9 @@ fn list_afresh(word: Str) {
   decide(word)
 }
 
+// Each of the commands that carry out decisions.
+fn deciding_command() -> Text { each(apply_command, decided_command) }
+
 fn with_decision(wanted: [Str], word: Str, scene: fn()) {
   with_trees(wanted, () => {
     list_afresh(word)
@@ -397,7 +399,7 @@ test "each decision is carried out, and then the list and the emptied folders go
   decided = each(Decided.all)
   with_decision(decided.before.map(entry => entry[..]), decided.word, () => {
     arrange(each(Layout.all))
-    expect run_command(apply_command).exit_code == 0
+    expect run_command(deciding_command()).exit_code == 0
     expect entries() == decided.after and read_file("list") is none
 
     // A power cut can't undo what has left the list, or make the source look unfinished.
@@ -465,14 +467,14 @@ test "every choice is refused after any change of kind or contents, on either si
   })
 }
 
-// Counts the points of `apply` at which a write to `changed` comes too late to refuse the decision.
-fn count_late_points(files: [Str], word: Str, changed: Str, writing: Writing) -> Int {
+// Counts the points of a run at which a write to `changed` comes too late to refuse the decision.
+fn count_late_points(command: Str, files: [Str], word: Str, changed: Str, writing: Writing) -> Int {
   count_harms(
     () => {
       empty_both_folders()
       set_up(files)
       list_afresh(word)
-      apply_command
+      command
     },
     () => write_as(writing, changed, "3"),
     () => read_file("list") is none,
@@ -491,11 +493,22 @@ test "a longer read gives a change no more time to slip past a decision" with sc
   run_as_written()
   set_time_limit(120s)
   (case, writing) = (each(Overtaken.all), each(Writing.all))
-  word = each("rename-source", "rename-target")
+  (command, word) = each(
+    (apply_command, "rename-source"),
+    (apply_command, "rename-target"),
+    (decided_command, "rename-source"),
+  )
+
   with_trees([], () => {
     late_points = [1, 200_000].map(size => {
       files: List<Text> = ["{case.changed}=2", "{case.slow}={"1".repeat(size)}"]
-      count_late_points(files.map(file => file[..]) + case.others, word, case.changed, writing)
+      count_late_points(
+        command,
+        files.map(file => file[..]) + case.others,
+        word,
+        case.changed,
+        writing,
+      )
     })
 
     expect late_points[1] == late_points[0]
@@ -691,8 +704,10 @@ test "a decision that's only partly carried out fails, and stays in the list" wi
     list = read_list()
     put_source_on_another_disk()
     main_host().edit_disk(disk => disk.free_bytes = 2)
-    run = run_command(apply_command)
-    expect (run.exit_code, run.stdout) == (3, "Total: 1 failed.\n")
+    (command, advised) = each((apply_command, ""), (decided_command, advice))
+    run = run_command(command)
+    expect (run.exit_code, run.stdout) == (3, "{advised}Total: 1 failed.\n")
+    expect run.stderr.starts_with(`pour: couldn't settle "x"`)
     expect entries() == ["ann/x (from bob)/small=", "ann/x=1", "bob/x/large=too much"]
     expect read_list() == list
   })
@@ -888,7 +903,7 @@ test "a power cut after any change of a decision loses nothing" with scenarios {
   decided = each(Decided.all)
   with_decision(decided.before.map(entry => entry[..]), decided.word, () => {
     arrange(each(Layout.all))
-    expect_power_cuts_to_spare(entries(), apply_command)
+    expect_power_cuts_to_spare(entries(), deciding_command())
   })
 }
 
@@ -902,7 +917,7 @@ fn try_both_ways_to_sync() {
 fn command_to_keep_longer() -> Text {
   if each(true, false) { return merge_command }
   list_afresh("keep-longer")
-  apply_command
+  deciding_command()
 }
 
 test "a shorter file isn't dropped for a longer that hasn't reached the disk" with scenarios {
@@ -1160,12 +1175,12 @@ test "a decision to drop a file that may have a writer waits for --all-closed" w
   with_decision(["ann/log=one", "bob/log=onetwo"], "keep-longer", () => {
     arrange(each(Layout.all))
     give_to_colleague(["ann/log"])
-    list = read_list()
-    run = run_command(apply_command)
+    (list, command) = (read_list(), deciding_command())
+    run = run_command(command)
     expect entries() == ["ann/log=one", "bob/log=onetwo"] and read_list() == list
     expect run.exit_code == 3 and run.stderr.count("--all-closed") == 1
 
-    expect run_command("{apply_command} --all-closed").exit_code == 0
+    expect run_command("{command} --all-closed").exit_code == 0
     expect entries() == ["ann/log=onetwo"] and read_file("list") is none
   })
 }
@@ -1181,7 +1196,7 @@ test "whatever a colleague has open, what they write after the run is kept" with
     if each(false, true) {
       _ = run_command("{merge_command} --ask extended")
       decide(each("rename-source", "rename-target", "keep-longer"))
-      _ = run_command(apply_command)
+      _ = run_command(deciding_command())
     } else {
       _ = run_command("{merge_command} --ask nothing")
     }
@@ -1238,7 +1253,7 @@ test "a decision about a folder with a busy file is still good once that's close
 fn command_to_keep_both() -> Text {
   if each(true, false) { return "{merge_command} --ask nothing" }
   list_afresh(each("rename-source", "rename-target"))
-  apply_command
+  deciding_command()
 }
 
 type Blocker = busy_file | colleagues_file | pipe
@@ -1855,4 +1870,167 @@ test "either side of every listed clash becomes each sample, or goes" with scena
 
   answers = Answer.all.map(answer => some(answer))
   expect_decided_to_match_model(earlier, answers, now, :one_disk, :nothing)
+}
+
+test "--decided can be given again after a kill, a power loss or a failing disk" with scenarios {
+  set_time_limit(120s)
+  decided = each(Decided.all)
+  with_decision(decided.before.map(entry => entry[..]), decided.word, () => {
+    layout = each(Layout.one_disk, Layout.two_disks)
+    arrange(layout)
+    before = entries()
+    _ = simulate(() => run_command(decided_command))
+    expect_nothing_lost(before)
+
+    // After a swap, each side has the other's contents, so the decision has to be written again.
+    is_swapped = decided is :source_longer
+      and read_file("ann/d/e/x") == "12"
+      and entries().any(entry => entry.starts_with("bob/") and entry.ends_with("x=1"))
+    if is_swapped {
+      expect run_command(decided_command).stdout.starts_with("refused")
+      decide(decided.word)
+    }
+
+    // The list goes with its last clash, even if the disk failed to remove an emptied folder.
+    if read_file("list") is none {
+      expect run_command(merge_command) == CommandResult { stdout: "Nothing to do.\n" }
+    } else {
+      expect run_command(decided_command).exit_code == 0
+    }
+
+    expect read_file("list") is none
+    expect decided.after.all(entry => entries().has(entry))
+
+    // A power cut after a failed sync can bring back the source's name, and so leave an extra copy.
+    if layout is :one_disk {
+      expect entries().filter(entry => entry != "ann/x (from bob 2)=2") == decided.after
+    }
+  })
+}
+
+test "whichever call fails, a decision leaves the list only if it was carried out" with scenarios {
+  run_as_written()
+  set_time_limit(120s)
+  with_decision(["ann/d/x=1", "bob/d/x=2"], "rename-source", () => {
+    list = read_list()
+    call = each(0..=200)
+    main_host().edit_disk(disk => disk.failing_calls = [call])
+    code = run_command(decided_command).exit_code
+    was_reached = main_host().edit_disk(disk => replace(edit disk.failing_calls, []).is_empty())
+    if call == 200 { expect not was_reached }  // So no call was left out.
+
+    power_loss()
+    expect code is 0 | 2 | 3
+    if code == 0 { expect entries() == ["ann/d/x (from bob)=2", "ann/d/x=1"] }
+    expect if read_file("list") is some(left) {
+      left == list and code != 0
+    } else {
+      read_file("ann/d/x (from bob)") == "2"
+    }
+  })
+}
+
+test "lines that a failure kept out of reach stay, and aren't called obsolete" with scenarios {
+  with_trees(["ann/a/x=2", "bob/a/x=1", "ann/ab=2", "bob/ab=1"], () => {
+    kept = "# mine\n" + old_line("rename-source", "a/x") + old_line("later", "a/gone")
+    write_file("list", old_line("rename-source", "ab") + kept + old_line("later", "a b"))
+    main_host().run_function(() => file_details.chmod("bob/a", 0o300))
+    stdout = """
+      applied    "ab": kept both, and the source's is now "ab (from bob)"
+      obsolete   "a b"
+      {advice}Total: 1 applied, 1 obsolete, 1 failed.
+
+      """
+    stderr = "pour: couldn't pour \"a\": \"bob/a\": access is denied\n"
+    expect merge_as_planned("--decided") == CommandResult { exit_code: 3, stdout, stderr }
+    expect read_list() == kept
+  })
+}
+
+test "a folder that can't be removed keeps none of the lines below it" with scenarios {
+  with_trees(["ann/d/x=2", "bob/d/x=1"], () => {
+    write_file("list", old_line("rename-source", "d/x") + old_line("later", "d/gone"))
+    main_host().run_function(() => file_details.chmod("bob", 0o555))
+    run = run_command(decided_command)
+    expect run.stdout.ends_with("Total: 1 applied, 1 obsolete, 1 failed.\n")
+    expect read_file("list") is none
+  })
+}
+
+test "a list that's saved during --decided stays as it was saved, and that's a failure"
+    with scenarios {
+  run_as_written()
+
+  // The run would remove the list, replace it, or have nothing to change in it. Nothing can show a
+  // save that comes in the library's few steps after its last look at the list.
+  (word, unseen) = each(("rename-source", (1, 1)), ("later", (5, 5)), ("keep-longer", (0, 0)))
+  (list, saved) = (old_line(word, "x"), old_line(word, "x") + "# ask Bob\n")
+  with_trees([], () => {
+    var losses = 0, unnoticed = 0, operation = 0
+    loop {
+      operation += 1
+      empty_both_folders()
+      set_up(["ann/x=2", "bob/x=1", "bob/a=3"])
+      write_file("list", list)
+      (run, was_pouring) = sim.pause_at_file_operation(
+        operation,
+        1m,
+        () => run_command(decided_command),
+        _ => {
+          is_pouring = read_file("bob/a") is none and read_file("list") == list
+          write_file("list", saved)
+          is_pouring
+        },
+      )
+
+      if not (was_pouring else break) { continue }
+      is_reported = run.exit_code == 3 and run.stderr.starts_with("pour: couldn't update the list")
+      if read_file("list") != saved { losses += 1 }
+      if not is_reported { unnoticed += 1 }
+    }
+
+    expect (losses, unnoticed) == unseen
+  })
+}
+
+test "--decided and another run at once act as if one ran after the other" with scenarios {
+  with_decision(["ann/x=1", "bob/x=2"], "rename-source", () => {
+    write_file("bob/y", "3")
+    second = each(decided_command, apply_command, "{plan_command} --decided")
+    check_concurrent(decided_command, second, busy: ["another run is using"])
+  })
+}
+
+test "a line about something inside a repository changes nothing there" with scenarios {
+  with_trees(["ann/.git/x=2", "bob/.git/x=1"], () => {
+    write_file("list", old_line(each("rename-source", "rename-target"), ".git/x"))
+    expect merge_as_planned("--decided").stdout.contains(`obsolete   ".git/x"`)
+    expect entries() == ["ann/.git/x=2", "bob/.git/x=1"]
+    expect clash_lines().map(line => path_in(line)) == [".git"]
+  })
+}
+
+test "a plan reports each failure of a decision that can be seen" with scenarios {
+  run_as_written()
+  set_time_limit(120s)
+  spot = each(Spot.all)
+  with_trees(spot.others, () => {
+    arrange(each(Layout.one_disk, Layout.two_disks))
+    var writers = obstruct(each(Visible.all), spot.path)
+
+    // What can't be read can't be listed.
+    _ = run_command("{plan_command} --ask extended")
+    if read_file("list") is none { write_file("list", "\n" + old_line("later", "x")) }
+    decide(each("rename-source", "rename-target", "keep-longer"))
+    _ = merge_as_planned("--decided {each("", "--all-closed")}")
+    main_host().run_function(() => writers.clear())
+  })
+}
+
+test "a decision is about the copy that was set aside, which gets its name back" with scenarios {
+  with_trees(["ann/x=2", "bob/pour-aside~x=1"], () => {
+    write_file("list", old_line("rename-target", "x"))
+    expect merge_as_planned("--decided").exit_code == 0
+    expect entries() == ["ann/x (from ann)=2", "ann/x=1"]
+  })
 }
