@@ -63,3 +63,12 @@ expect_to_stay a
 expect_to_stay c
 merge_as_planned --ask nothing
 test "$(cat "ann/log (from bob)/b")" = b
+
+# A decision that's written after a plan crosses disks too.
+echo other > "$bob/log"
+"$PROGRAM" plan "$bob" ann list --ask divergent > out || test $? = 1
+sed -i 's/^later/rename-target/' list
+merge_as_planned --decided
+cmp whole "ann/log (from ann)"
+test "$(cat ann/log)" = other
+test ! -e list

@@ -43,14 +43,15 @@ def merge_as_planned(*options):
     before = all_metadata()
     plan = pour("plan", *options)
     assert all_metadata() == before
-    planned_list = read("list")
-    os.remove("list")
+    if "--decided" not in options:
+        planned_list = read("list")
+        os.remove("list")
 
     run = pour("merge", *options)
     expected = run.stdout.replace(b"`pour apply`", b"`pour merge --decided`")
     expected += b"This is only a plan: neither folder has changed.\n"
     assert (plan.returncode, plan.stdout, plan.stderr) == (run.returncode, expected, run.stderr), plan
-    assert read("list") == planned_list
+    assert "--decided" in options or read("list") == planned_list
     return run
 
 
@@ -182,6 +183,29 @@ def a_large_run_that_is_killed_can_be_run_again():
     assert files("ann") == expected and os.listdir("bob") == []
 
 
+def a_long_list_is_followed_across_kills():
+    expected = {}
+    for number in range(2_000):
+        path = f"{number % 50}/{number}"
+        write(f"ann/{path}", b"ann's")
+        write(f"bob/{path}", b"bob's")
+        expected.update({path: b"bob's", f"{path} (from ann)": b"ann's"})
+
+    assert pour("plan", "--ask", "divergent").returncode == 1
+    decided = read("list").replace(b"\nlater", b"\nrename-target")
+    write("./list", decided)
+    for _ in range(5):
+        command = [PROGRAM, "merge", "bob", "ann", "list", "--decided"]
+        with subprocess.Popen(command, stdout=subprocess.PIPE) as run:
+            run.stdout.readline()
+            run.kill()
+
+    assert read("list") == decided
+    last = merge_as_planned("--decided")
+    assert last.returncode == 0 and b"\nobsolete " in last.stdout, last
+    assert files("ann") == expected and os.listdir("bob") == [] and not os.path.exists("list")
+
+
 for case in [
     a_plan_puts_copies_that_were_set_aside_in_the_merges_order,
     odd_names_go_through_the_list,
@@ -191,6 +215,7 @@ for case in [
     a_path_can_be_longer_than_the_system_allows,
     large_files_are_compared_to_the_last_byte_in_little_memory,
     a_large_run_that_is_killed_can_be_run_again,
+    a_long_list_is_followed_across_kills,
 ]:
     for top in ["ann", "bob"]:
         os.makedirs(f"{case.__name__}/{top}")
