@@ -143,6 +143,29 @@ fn lock(folder: io.Folder) -> io.Lock {
 
 // Fails only if it can't start, in which case nothing has changed.
 fn run_merge(source: Path, target: Path, list: Path, options: MergeOptions, is_plan: Bool) -> u8 {
+  // A plan only reads, locks and syncs. Without --decided, it may also save a new list.
+  claim never uses files except [
+    files.read,
+    io.Folder.open_to_edit,
+    io.Folder.lock,
+    io.Folder.sync,
+    io.Folder.sync_tree,
+    io.sync_parent,
+    FileControl.sync_filesystem,
+    merge.move_in,
+    settle.settle,
+    changes.restore_set_aside,
+    merge.remove_emptied,
+    update_list,
+    io.save_new,
+  ]
+
+  claim if is_plan {
+    merge.has_changed_nothing()
+      and update_list never called
+      and (not options.decided or io.save_new never called)
+  }
+
   var trees = open_trees(source, target, list, options.all_closed)
   earlier = if options.decided { load_list(list) } else { none }
   if earlier is none and io.stat_no_follow(list) is not none {
@@ -247,6 +270,10 @@ fn run(command: Command) -> u8 {
       and path == ""
       and (any open_trees(_, _, _) returned trees { folder.name == trees.top.source.name })
   }
+
+  // A plan is only ever run as one.
+  claim before run_merge(_, _, _, _, is_plan) { is_plan == (command is :plan(_, _, _, _)) }
+  claim before run_apply(_, _, _, _) { command is :apply(_, _, _, _) }
 
   match command {
     :plan(source, target, list, options) =>

@@ -13,7 +13,7 @@ import ./report { Outcome, Report }
 import ./repositories
 import ./revision { Revision }
 import ./settle { Action, keeps_all, settle }
-import ./trees { Pair, look_at }
+import ./trees { Pair, Place, Seen, look_at }
 
 // Which clashes are left for the user to decide. Each case includes those before it.
 pub type Ask = nothing | kind | divergent | extended
@@ -45,6 +45,15 @@ claim every clash: Clash {
 // If there's a `plan`, it takes the place of every change.
 pub data Merge { ask: Ask, plan: Plan?, revision: Revision, report: Report = Report() }
 
+// Whether none of the functions by which a merge changes a tree has been called.
+pub spec fn has_changed_nothing() -> Bool {
+  move_in never called
+    and settle never called
+    and changes.restore_set_aside never called
+    and remove_emptied never called
+}
+
+// Pours the whole source, and then reports the lines that no longer name a clash.
 pub fn Merge.pour_all(edit self, top: Pair) {
   @pour_folder(top) catch e {
     @revision.note_failed("")
@@ -57,8 +66,11 @@ pub fn Merge.pour_all(edit self, top: Pair) {
 // Pours each entry of the source folder into the target. One that fails doesn't stop the rest.
 fn Merge.pour_folder(edit self, pair: Pair) {
   claim before changes.discard(_, _, all_closed) { all_closed == pair.start.all_closed }
+  claim if old @plan is not none { @plan is not none and has_changed_nothing() }
 
   for name in @names_to_pour(pair) {
+    invariant if old @plan is not none { @plan is not none and has_changed_nothing() }
+
     @pour_entry(pair, name) catch e { @add_failure("pour", pair, name, Failure.from(() => fail e)) }
   }
 
@@ -96,21 +108,39 @@ fn Merge.pour_entry(edit self, pair: Pair, name: Str) {
     are_repositories = below.is_in_repository and not pair.is_in_repository
     if not are_repositories or repositories.adds_nothing(below) {
       @pour_folder(below)
-      if @plan is none { changes.remove_if_empty(incoming) }
+      if @plan is none { remove_emptied(incoming) }
       return
     }
   }
 
-  path = pair.path_of(name)
   seen = look_at(incoming, existing)
   clash: Clash = if are_folders { :repositories } else { clashes.examine(incoming, existing) }
+  @meet_clash(pair, name, clash, seen)
+}
+
+fn Merge.meet_clash(edit self, pair: Pair, name: Str, clash: Clash, seen: Seen) {
+  // Unless its sides are identical, a listed clash is only settled by following its own line.
+  spec listed = (old @revision).decision_about(pair.path_of(name))
+  claim never uses settle except [Merge.follow, Merge.settle_as_asked]
+  claim if clash is not :identical and listed is not none { Merge.settle_as_asked never called }
+  claim before apply_in(applied_in, applied, decision) {
+    listed == decision
+      and applied == name
+      and applied_in.source.name == pair.source.name
+      and applied_in.target.name == pair.target.name
+  }
+
   if clash is not :identical {
     refuse_in_repository(pair, name)
-    if @revision.decision_about(path) is some(decision) {
+    if @revision.decision_about(pair.path_of(name)) is some(decision) {
       return @follow(decision, pair, name, clash)
     }
   }
 
+  @settle_as_asked(pair, name, clash, seen)
+}
+
+fn Merge.settle_as_asked(edit self, pair: Pair, name: Str, clash: Clash, seen: Seen) {
   (outcome, action) = settlement(clash, @ask) else return @leave_unsettled(pair, name, clash)
   detail = if edit @plan is some(planned) {
     planned.settle(pair, name, action)
@@ -118,11 +148,14 @@ fn Merge.pour_entry(edit self, pair: Pair, name: Str) {
     settle(pair, name, action, seen)
   }
 
-  @report.add(outcome, path, detail)
+  @report.add(outcome, pair.path_of(name), detail)
 }
 
 // Does what the list says about a clash.
 fn Merge.follow(edit self, decision: Decision, pair: Pair, name: Str, clash: Clash) {
+  claim never uses settle except [apply_in]
+  claim if decision.choice is :later { settle never called }
+
   if decision.choice is :later { return @leave_unsettled(pair, name, clash) }
 
   detail = @carry_out(decision, pair, name) catch e {
@@ -179,6 +212,9 @@ fn move_in(pair: Pair, name: Str) {
   refuse_in_repository(pair, name)
   changes.move(pair.in_source(name), pair.in_target(name), pair.start.all_closed)
 }
+
+// This has its own name so that a claim can tell these removals from those that a move makes.
+fn remove_emptied(folder: Place) { changes.remove_if_empty(folder) }
 
 // A repository is only entered if all of it is identical, so anything else has changed since then.
 fn refuse_in_repository(pair: Pair, name: Str) {
