@@ -29,7 +29,7 @@
   settled at once, and the rest are listed.
 - For a written decision, "changed" means the kind or the contents, and for a folder anything below
   it. A new time or mode alone doesn't refuse a decision, though a new time does if it comes while
-  `apply` is reading the two sides.
+  the two sides are being read.
 - `pour-aside~NAME` and `.NAME.HASH.saving~` are reserved names.
 - Content is bytes, so holes, hard links and extended attributes needn't cross disks.
 - Names that differ only in case stay as they are. Each disk is asked whether it has a name.

@@ -2,10 +2,11 @@
 
 Pours one folder into another without losing any content. It's for Linux. Build it with `stet release -o out/pour`.
 
-    pour merge SOURCE TARGET LIST [--ask nothing|kind|divergent|extended] [--all-closed]
+    pour plan  SOURCE TARGET LIST [--ask nothing|kind|divergent|extended] [--decided] [--all-closed]
+    pour merge SOURCE TARGET LIST [--ask nothing|kind|divergent|extended] [--decided] [--all-closed]
     pour apply SOURCE TARGET LIST [--all-closed]
 
-`merge` **moves** all that's in SOURCE into TARGET, and leaves SOURCE empty. A branch that only SOURCE has goes whole. Where both use one name for anything but two ordinary folders, that's a clash:
+`merge` **moves** all that's in SOURCE into TARGET, and leaves SOURCE empty. `plan` only shows what it would do. A branch that only SOURCE has goes whole. Where both use one name for anything but two ordinary folders, that's a clash:
 
 | The two are | What happens |
 |-|-|
@@ -17,7 +18,7 @@ Pours one folder into another without losing any content. It's for Linux. Build 
 
 `--ask divergent` lists divergent files too, and `--ask extended` lists all but identical ones. `--ask nothing` lists none, and keeps both of two that differ in kind.
 
-In LIST, change each line's first word from `later` to `rename-source`, `rename-target` or `keep-longer`, and run `apply`. No choice throws content away. A decision is refused if either side has changed since it was listed. To list it afresh, remove LIST and run `merge` again. `apply` refuses to start if LIST is a link, or anything but a plain file.
+Each line of LIST gives the size and the date of both sides. For a folder, those are the total size and the latest time of the files below it. Change each line's first word from `later` to `rename-source`, `rename-target` or `keep-longer`, and run `apply`. No choice throws content away. A decision is refused if either side has changed since it was listed. To list it afresh, run `merge --decided`. That and `apply` refuse to start if LIST is a link, or anything but a plain file.
 
 ## An example
 
@@ -49,7 +50,36 @@ prints
 | 101 | It crashed, or all was done but its output couldn't be written. |
 | 141 | Its output was closed, as by `head`, which interrupts it. |
 
-After a failure or an interruption, remove LIST if you've no more use for it, and run `merge` again. If a folder was crossing disks, read "Limits" first. NOTES.md has the finer rules.
+After a failure or an interruption, run `merge` again, with `--decided` if LIST is there. If a folder was crossing disks, read "Limits" first. NOTES.md has the finer rules.
+
+## Looking and deciding first
+
+    pour plan bob ann decisions.txt --ask divergent
+    $EDITOR decisions.txt
+    pour plan bob ann decisions.txt --decided
+    pour merge bob ann decisions.txt --decided
+
+`plan` prints what `merge` would, writes the same LIST and has the same exit code, but changes neither folder. With `--decided` it leaves LIST untouched too. If a plan lists nothing, there's no LIST, so run `merge` without `--decided`.
+
+`merge --decided` pours everything, and carries out each decision as it reaches that path. A clash that isn't in LIST is settled, or added to its end, as `--ask` says. For one that is, `--ask` doesn't count, and the first of these that fits holds:
+
+| The path | What happens | Its line |
+|-|-|-|
+| no longer clashes, or its sides are identical | It's poured as usual, and reported at the end as `obsolete`. | goes |
+| is marked `later` | Both sides stay. | is written afresh |
+| has a side that has changed since it was listed | The decision is refused, and both sides stay. | is written afresh, as `later` |
+| has any other decision | It's carried out or refused, as by `apply`. | goes if it's applied, and otherwise stays |
+
+Comments stay, and so do lines that a failure kept the run from reaching. LIST is removed once it has no clashes. If you save it during the run, your version stays, and the run fails.
+
+A plan reports a file that's busy, unreadable or needs `--all-closed`, and a pipe, a socket or a device between disks. **It can't foresee:**
+- anything that changes before or during the merge, such as a file that's opened or closed
+- a disk that's full, read-only or failing, or a folder or file that you may not change
+- a target disk that can't hold a link, a name or a file of that size
+- a mount point that would have to move, or an overlay that has a folder copied and won't rename it
+- that a target which ignores case takes two incoming or invented names for one
+- that a copy can't be set aside, because all of its `pour-aside~` names are taken
+- with `--decided`, that LIST can't be updated
 
 ## Two repositories
 
@@ -82,24 +112,29 @@ Proved, for what the program asks of the system and what the system answers:
 - **Swapping.** The target's file isn't swapped for a longer one if Linux has just reported a writer. The same on a disk that can't swap is only tested. So is that neither file has changed between the comparison and the last look before the swap.
 - **Names.** A name that's invented for a clash is only used after both folders have said that they don't have it. The names that are tried have at most 255 bytes. Their spelling is only tested.
 - **Repositories.** Inside two folders that have been recognized as repositories, nothing is moved or swapped into the target's, and a clash is only settled by dropping the source's side. Recognizing them, and choosing whether they collapse or clash, are only tested.
-- **Decisions.** A decision is only carried out after both sides have been found to have the fingerprints in it. Making the fingerprints, noticing a change while they're made, and writing and reading the list, are only tested.
-- **Finishing.** Either command only exits with 0 if its last listing of the source was empty. That a merge does finish, and that everything is then in the target, are only tested.
+- **Decisions.** A decision is only carried out after both sides have been found to have the fingerprints in it. With `--decided`, a clash whose line has been found is only settled by that line's decision, and not at all if it says `later`, unless its sides are identical. Making the fingerprints, noticing a change while they're made, finding a path's line, and reading, writing and revising the list, are only tested.
+- **Planning.** At no point does `plan` make a call that could change a file or a folder, except to save a new list, which it never does with `--decided`. It does read, lock and sync the folders. That the list is outside them, and that `merge` then does what the plan printed, are only tested.
+- **Finishing.** `merge` or `apply` only exits with 0 if its last listing of the source was empty. That a merge does finish, and that everything is then in the target, are only tested.
 
 Tested:
-- Both commands against a plain model, with files, extensions, links, empty folders and repositories, under every option and decision.
+- `merge` and `apply` against a plain model, with files, extensions, links, empty folders and repositories, under every option and decision. So is `merge --decided`, on trees that change after they're listed.
+- That a plan gives the output, list and exit code of the merge that follows it, on those trees and with each failure that it can foresee.
+- That `merge --decided` can be given again after a kill, a power cut or a failing disk.
 - On small trees, a power cut after each change, and a kill or a failing disk at the file operations. That's on one disk, on two, and on one that can't swap names or rename without replacing.
 - That a merge which a busy file, a colleague's files or a read-only folder held up ends as the model says when it's run again.
 - That a clashing folder doesn't start to cross disks with a busy file, a colleague's file or a pipe in it, and that a later failure says where its moved part is.
 - Other programs that act during a run: a save, a write in place, a file that's held open, a name that's taken, a folder that's swapped for a link, a list that's saved again, and a second run.
 - On real disks, odd names, links, deep paths, large files, open files, killed runs, two git clones and a second file system.
 
-Checked at run time: the program can only change the two folders and the list that its command line names.
+Checked at run time: the program can only change the two folders and the list that its command line names. A plan goes through folders that are opened only for reading.
 
 Neither proved nor prevented:
 - `--all-closed` takes your word. If a colleague does have a file open, it can be dropped, and what they write next is lost.
 - An editor that saves the shorter file after the longer has taken its name writes over the longer. Close your editors first.
 - A write to a copy that's set aside, in the instant between the last look at it and its removal, is lost. One in the instant before a swap leaves each version in the other's folder.
-- `apply` reads both sides, and then looks at their sizes and times once more. A change after that last look doesn't refuse the decision. A file is still compared before it's dropped.
+- A save of LIST in the instant between the last look at it and its replacement or removal is lost.
+- Reading a file can change its access time, even in a plan.
+- For a decision, the program reads both sides, and then looks at their sizes and times once more. A change after that last look doesn't refuse the decision. A file is still compared before it's dropped.
 - On a disk such as NFS, where a rename can't refuse to replace, Stet's library renames in two steps, and a save between them can be lost.
 - On a disk that can't be synced as a whole, such as FAT or a share, the folders above TARGET are taken to be on the disk already. So is its own name, if you give it as `.` or through a link.
 - If TARGET's disk ignores case and SOURCE's doesn't, an invented name can be an incoming name in another case.
