@@ -1,12 +1,11 @@
 # Notes
 
 ## Open questions about the spec
-- **May `merge --decided` finish a `keep-longer` that was interrupted just after its swap?** The
-  longer file is then in the target and the shorter in the source, so both sides have changed. We
-  keep rule 3: the decision is refused and listed afresh, and has to be written once more.
-- **Should the comment at the top of a list mention `merge --decided`?** `plan` writes the same list
-  as `merge`, which is unchanged, so it still says to run `pour apply`. After a plan, that carries
-  out the decisions but pours nothing else.
+- **What if the name after `as` is taken?** The ticket doesn't say. Replacing what has the name would
+  break rule 1, and adding a number would break rule 11. So the decision is refused, and its line
+  stays for you to choose again. A name that's still to come from the source counts as taken too.
+- **May `as` give a name of the form `.NAME.HASH.saving~`?** It isn't among the ticket's mistakes, but
+  a later copy between disks could remove such a file. We keep rule 1, and refuse the decision.
 
 ## Rules that must always hold
 1. Nothing that either of us wrote is lost. Every distinct content survives, whole or as the exact
@@ -23,6 +22,8 @@
 9. If nothing changes meanwhile, and nothing fails unforeseen, `merge` does exactly what `plan`
    printed.
 10. All that must hold for `merge` and `apply` holds for `merge --decided`.
+11. If a decision with `as` is reported as applied, the renamed version has exactly the name that I
+    wrote.
 
 ## Other rules
 - A clash is "unsettled" if `--ask` says so. Without it, identical, extended and divergent ones are
@@ -73,6 +74,13 @@
   list, it had carried out every decision. A save that changes no byte of the list isn't noticed,
   and a list in which no line changes isn't written.
 - `keep-longer` is refused unless one file is the exact beginning of the other.
+- A `keep-longer` that's interrupted just after its swap has changed both sides. So it's refused,
+  `--decided` lists it afresh, and it has to be written once more.
+- The comment at the top of a list names both `pour apply` and `pour merge --decided`, and shows `as`.
+- `as` only counts straight after the path. Further along the line, it's part of the remark.
+- The name after `as` is taken if either folder has it when the decision is reached, even for the
+  same contents or as the clash's own name. So of two decisions that would use one name, chosen or
+  invented, the first to be reached gets it. A side that has changed is reported before a taken name.
 - In the output, a clash of kinds or of repositories that `--ask nothing` has settled is `unlike`.
 - In the source's `.git`, an empty folder that the target's lacks makes the two a clash. So does any
   pipe, socket or device.
