@@ -1,5 +1,6 @@
 // The text of the decision list.
 import ./fingerprints { Fingerprint }
+import ./names
 import ./quoting { quote, unquote }
 
 pub table Choice | word: Str       | meaning: Str {
@@ -10,11 +11,19 @@ pub table Choice | word: Str       | meaning: Str {
 }
 
 // What to do about one clash, and what its two sides were when it was listed.
-pub data Decision { choice: Choice, path: Text, source: Fingerprint, target: Fingerprint }
+pub data Decision {
+  choice: Choice,
+  path: Text,
+  new_name: Text? = none,  // what follows `as`
+  source: Fingerprint,
+  target: Fingerprint,
+}
 
 // `remark` is only for the reader.
 pub fn Decision.line(self, remark: Str) -> Line {
-  Line { text: "{@choice.word}  {quote(@path)}  ({remark})  {@source}:{@target}", decision: self }
+  naming = if @new_name is some(name) { " as {quote(name)}" } else { "" }
+  text = "{@choice.word}  {quote(@path)}{naming}  ({remark})  {@source}:{@target}"
+  Line { text, decision: self }
 }
 
 // The comment at the top of a list, which says how to fill it in.
@@ -30,6 +39,9 @@ pub fn header() -> Text {
 pub table Mistake  | message: LogLine {
   unknown_choice   | "the first word has to be later, rename-source, rename-target or keep-longer"
   bad_path         | "expected a path below the two folders, in double quotes"
+  needless_name    | "`as` only goes with rename-source or rename-target"
+  missing_name     | "expected a name in double quotes after `as`"
+  bad_name         | "a name has 1 to 255 bytes, has no slash or zero byte, and isn't . or .."
   bad_fingerprints | "expected two fingerprints at the end of the line"
   repeated_path    | "an earlier line has the same path"
 }
@@ -67,11 +79,27 @@ fn parse_line(line: Str) -> Decision? {
   if word.starts_with("#") { return none }
 
   choice = Choice.all.first_where(choice => choice.word == word) else fail Mistake.unknown_choice
-  (path, rest) = unquote(line[word.size..].trim_start()) else fail Mistake.bad_path
+  (path, after_path) = unquote(line[word.size..].trim_start()) else fail Mistake.bad_path
   if not is_below(path) { fail Mistake.bad_path }
 
+  (new_name, rest) = parse_new_name(choice, after_path)
   (source, target) = parse_fingerprints(rest) else fail Mistake.bad_fingerprints
-  Decision { choice, path, source, target }
+  Decision { choice, path, new_name, source, target }
+}
+
+// Reads the `as "NAME"` that `text` may begin with. Returns the name, and the text that follows.
+fn parse_new_name(choice: Choice, text: Str) -> (Text?, Str) {
+  after_as = text.trim_start().strip_prefix("as") else return (none, text)
+  is_longer_word = after_as.get(0) is some('a'..='z' | 'A'..='Z' | '0'..='9' | '-' | '_')
+  if is_longer_word { return (none, text) }
+  if choice is :later | :keep_longer { fail Mistake.needless_name }
+
+  (name, rest) = unquote(after_as.trim_start()) else fail Mistake.missing_name
+
+  // In "draft".txt or "the "old" one", only a part of the name would have been read.
+  if rest.get(0) is some(next) and not next.is_space() and next != '(' { fail Mistake.missing_name }
+  if not names.is_valid(name) { fail Mistake.bad_name }
+  (name, rest)
 }
 
 fn is_below(path: Str) -> Bool {

@@ -34,8 +34,51 @@ test "a path can't lead out of the folders" {
   expect parse("later {path} {prints}") fails BadLine { number: 1, mistake: :bad_path }
 }
 
+fn new_name_in(between: Str) -> Text? {
+  decisions_in("rename-source \"d/a\"{between}{prints}")[0].new_name
+}
+
+test "any new name reads back" (bytes: List<u8>) {
+  raw = bytes.filter(byte => byte is not 0 | '/')
+  new_name = "a" + system.decode_file_name(raw.first_items(254))
+  choice = each(Choice.rename_source, Choice.rename_target)
+  decision = Decision { choice, path: "docs/a", new_name, source: one, target: other }
+  expect decisions_in(text_of([decision.line("divergent")])) == [decision]
+}
+
+test "a new name can be spaced in any way" {
+  expect new_name_in(each(` as "b" `, `as"b"(divergent) `, "\tas\t\"b\"\t", ` as "\x62" `)) == "b"
+}
+
+test "a remark gives no new name" {
+  remark = each(`(as "b")`, `(divergent) as "b"`, `ask "b"`, "as-is", `"b"`)
+  expect new_name_in(" {remark} ") is none
+}
+
+test "only a choice that renames can have a new name" {
+  line = "{each("later", "keep-longer")} \"a\" as {each(`"b"`, "b")} {prints}"
+  expect parse(line) fails BadLine { number: 1, mistake: :needless_name }
+}
+
+test "all of a new name has to be in quotes" {
+  naming = each("as", "as b", "as'b'", "as “b”", `as "b`, `as "b".txt`, `as "a "b" c"`, `as "\b"`)
+  expect new_name_in(" {naming} (divergent) ") fails BadLine { number: 1, mistake: :missing_name }
+}
+
+test "a new name has to be one name" {
+  name = each("", ".", "..", `\x2e\x2e`, "a/b", "/", "a/", `a\x2fb`, `a\x00`, "a\u{0}")
+  expect new_name_in(" as \"{name}\" ") fails BadLine { number: 1, mistake: :bad_name }
+}
+
+test "a new name can have 255 bytes, however they're written" {
+  longest = each("x".repeat(255), `\xff`.repeat(255), `\"`.repeat(255), "€".repeat(85))
+  expect new_name_in(" as \"{longest}\" ") is not none
+  expect new_name_in(" as \"{longest}x\" ") fails BadLine { number: 1, mistake: :bad_name }
+}
+
 test "a damaged line is read or refused, and never panics" (position: u8, new_byte: u8?) {
-  var line = copy "later \"é\\\"\\x0a\" (divergent) {prints}".bytes
+  start = each(`later "é\"\x0a"`, `rename-source "a" as "é\"\x0a"`)
+  var line = copy "{start} (divergent) {prints}".bytes
   at = Int(position) % line.size
   if new_byte is some(byte) { line[at] = byte } else { line.truncate(at) }
   _ = parse(line.utf8_lossy()) catch e {

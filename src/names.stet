@@ -7,6 +7,14 @@ pub const git = ".git"
 // Linux's limit on one name.
 const max_name_bytes = 255
 
+// Whether one entry of a folder can be called this.
+pub fn is_valid(name: Str) -> Bool {
+  name is not "" | "." | ".."
+    and not name.has('/')
+    and not name.has(0)
+    and raw_name_bytes(name).size <= max_name_bytes
+}
+
 // A longer label is cut, and a longer ending isn't taken for an extension. That leaves room for
 // most of the file's own name.
 const max_label_bytes = 64
