@@ -2,7 +2,7 @@
 import io
 import ./changes
 import ./clashes
-import ./decisions { Choice, Decision, Line }
+import ./decisions { Decision, Line }
 import ./failures { Failure }
 import ./fingerprints { Fingerprint, fingerprint }
 import ./quoting { quote }
@@ -11,7 +11,7 @@ import ./settle { Action, keeps_all, settle }
 import ./trees { Pair, Place, Side, look_at, split_path }
 
 // Why a decision isn't carried out.
-pub type Refusal = changed(Side) | loses_content | folder_gone | in_repository
+pub type Refusal = changed(Side) | loses_content | folder_gone | in_repository | name_taken(Text)
 
 pub fn Refusal.reason(self) -> Text {
   match self {
@@ -19,6 +19,7 @@ pub fn Refusal.reason(self) -> Text {
     :loses_content => "neither continues the other, so both have to be kept"
     :folder_gone => "its folder has gone since it was listed"
     :in_repository => "it's inside a repository, which can't be mixed"
+    :name_taken(name) => "the name {quote(name)} is taken"
   }
 }
 
@@ -99,25 +100,32 @@ pub fn apply_in(pair: Pair, name: Str, decision: Decision) -> Text {
 
   (incoming, existing) = (pair.in_source(name), pair.in_target(name))
   seen = look_at(incoming, existing)
-  detail = settle(pair, name, judge(decision, incoming, existing), seen)
+  action = judge(decision, incoming, existing, new_name => pair.is_taken(new_name))
+  detail = settle(pair, name, action, seen)
   changes.sync(pair) catch e { fail Failure.from(() => fail e).noting(detail) }
   detail
 }
 
 // Returns the action that carries out a decision, unless that's refused. It only reads.
-pub fn judge(decision: Decision, incoming: Place, existing: Place) -> Action {
+pub fn judge(
+  decision: Decision,
+  incoming: Place,
+  existing: Place,
+  is_taken: fn(Str) -> Bool fails io.Error,
+) -> Action {
   require decision.choice is not :later
 
   (source_stats, target_stats) = (incoming.all_stats(), existing.all_stats())
   if not is_as_listed(incoming, decision.source) { fail Refusal.changed(:source) }
   if not is_as_listed(existing, decision.target) { fail Refusal.changed(:target) }
 
-  action = action_for(decision.choice, incoming, existing) else fail Refusal.loses_content
+  action = action_for(decision, incoming, existing) else fail Refusal.loses_content
 
   // All that reading can take minutes, in which a file that was read early may have changed.
   if incoming.all_stats() != source_stats { fail Refusal.changed(:source) }
   if existing.all_stats() != target_stats { fail Refusal.changed(:target) }
 
+  if decision.new_name is some(name) and is_taken(name) { fail Refusal.name_taken(name) }
   action
 }
 
@@ -126,14 +134,14 @@ fn is_as_listed(place: Place, listed: Fingerprint) -> Bool {
 }
 
 // Returns none if the choice would lose content.
-fn action_for(choice: Choice, incoming: Place, existing: Place) -> Action? {
-  require choice is not :later
+fn action_for(decision: Decision, incoming: Place, existing: Place) -> Action? {
+  require decision.choice is not :later
 
   // The user gets what they chose, and keep-longer is refused unless one side has all of the other.
   claim if succeeds {
-    match choice {
-      :rename_source => result is some(:rename_source)
-      :rename_target => result is some(:rename_target)
+    match decision.choice {
+      :rename_source => result is some(:rename_source(chosen)) and chosen == decision.new_name
+      :rename_target => result is some(:rename_target(chosen)) and chosen == decision.new_name
       :keep_longer | :later => last clashes.examine(one, other) returned clash
         and one.is_at(incoming.folder.name, incoming.name)
         and other.is_at(existing.folder.name, existing.name)
@@ -144,8 +152,8 @@ fn action_for(choice: Choice, incoming: Place, existing: Place) -> Action? {
     }
   }
 
-  if choice is :rename_source { return :rename_source }
-  if choice is :rename_target { return :rename_target }
+  if decision.choice is :rename_source { return :rename_source(decision.new_name) }
+  if decision.choice is :rename_target { return :rename_target(decision.new_name) }
   match clashes.examine(incoming, existing) {
     :identical | :extended(:target) => :drop_source
     :extended(:source) => :drop_target

@@ -65,7 +65,7 @@ claim before changes.discard(_, _, all_closed) {
 
 // A side is only dropped if the latest look at that clash found that the other has all of it.
 claim before settle.settle(pair, name, action, _) {
-  action is :rename_source | :rename_target
+  action is :rename_source(_) | :rename_target(_)
     or (last clashes.examine(incoming, existing) returned clash
       and incoming.is_at(pair.source.name, name)
       and existing.is_at(pair.target.name, name)

@@ -25,10 +25,10 @@ table settlement(clash: Clash, ask: Ask) -> (Outcome, Action)? {
   :extended(:target)     | _          => (:extended, :drop_source)
   :extended(:source)     | _          => (:extended, :drop_target)
   _                      | :divergent => none
-  :divergent             | _          => (:divergent, :rename_source)
+  :divergent             | _          => (:divergent, :rename_source(none))
   _                      | :kind      => none
-  :different_kinds(_, _) | _          => (:different_kinds, :rename_source)
-  :repositories          | _          => (:different_kinds, :rename_source)
+  :different_kinds(_, _) | _          => (:different_kinds, :rename_source(none))
+  :repositories          | _          => (:different_kinds, :rename_source(none))
 }
 
 // No option drops a side that has something of its own, or keeps two of what's identical.

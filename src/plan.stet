@@ -11,7 +11,7 @@ import ./trees { Pair, Place, Side }
 
 // What the merge would have done by now, as far as it bears on the paths that are still to come.
 pub type Plan {
-  invented: Set<Text> = Set(),        // the paths that it would have invented
+  given: Set<Text> = Set(),           // the paths that renamed versions would have got
   restored: Map<Text, Text> = Map(),  // each path that a copy would get back, and its name for now
   vacated: Set<Text> = Set(),         // the paths that those copies would have left
 }
@@ -63,7 +63,9 @@ pub fn move_in(pair: Pair, name: Str) {
 // Follows `apply.apply_in`, outside a repository.
 pub fn Plan.apply_in(edit self, pair: Pair, name: Str, decision: Decision) -> Text {
   on_disk = @name_on_disk(pair, name)
-  @settle(pair, name, apply.judge(decision, pair.in_source(on_disk), pair.in_target(name)))
+  (incoming, existing) = (pair.in_source(on_disk), pair.in_target(name))
+  action = apply.judge(decision, incoming, existing, new_name => @is_taken(pair, new_name))
+  @settle(pair, name, action)
 }
 
 // Follows `settle.settle`.
@@ -81,31 +83,36 @@ pub fn Plan.settle(edit self, pair: Pair, name: Str, action: Action) -> Text {
       if pair.is_on_two_disks() { changes.refuse_if_stuck(incoming, all_closed) }
       settle.kept_one(:source)
     }
-    :rename_source => {
-      invented = @invent_name(pair, name, :source, incoming)
+    :rename_source(chosen) => {
+      new_name = chosen else @invent_name(pair, name, :source, incoming)
       var trial = Trial { all_closed }
-      trial.move(pair, incoming, invented, whole: true) catch e {
-        if trial.arrivals > 0 { @invented.add(pair.path_of(invented)) }
+      trial.move(pair, incoming, new_name, whole: true) catch e {
+        if trial.arrivals > 0 { @given.add(pair.path_of(new_name)) }
         fail e
       }
 
-      @invented.add(pair.path_of(invented))
-      settle.kept_both(:source, invented)
+      @given.add(pair.path_of(new_name))
+      settle.kept_both(:source, new_name)
     }
-    :rename_target => {
+    :rename_target(chosen) => {
       if pair.is_on_two_disks() { changes.refuse_if_stuck(incoming, all_closed) }
-      invented = @invent_name(pair, name, :target, existing)
+      new_name = chosen else @invent_name(pair, name, :target, existing)
       var trial = Trial { all_closed }
       trial.move(pair, incoming, name, whole: true) catch e {
         if trial.arrivals == 0 { fail e }
-        @invented.add(pair.path_of(invented))
-        fail settle.noting_new_name(Failure.from(() => fail e), invented)
+        @given.add(pair.path_of(new_name))
+        fail settle.noting_new_name(Failure.from(() => fail e), new_name)
       }
 
-      @invented.add(pair.path_of(invented))
-      settle.kept_both(:target, invented)
+      @given.add(pair.path_of(new_name))
+      settle.kept_both(:target, new_name)
     }
   }
+}
+
+// Follows `Pair.is_taken`.
+fn Plan.is_taken(self, pair: Pair, name: Str) -> Bool {
+  @is_in_source(pair, name) or pair.target.exists(name) or @given.has(pair.path_of(name))
 }
 
 // Follows `Pair.invent_name`. Two long names can be cut to the same one.
@@ -114,10 +121,7 @@ fn Plan.invent_name(self, pair: Pair, name: Str, side: Side, version: Place) -> 
   var attempt = 1
   loop {
     invented = pair.candidate(name, is_folder, side, attempt)
-    is_taken = @is_in_source(pair, invented)
-      or pair.target.exists(invented)
-      or @invented.has(pair.path_of(invented))
-    if not is_taken { return invented }
+    if not @is_taken(pair, invented) { return invented }
     attempt += 1
   }
 }

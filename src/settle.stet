@@ -6,28 +6,38 @@ import ./failures { Failure }
 import ./quoting { quote }
 import ./trees { Pair, Seen, Side }
 
+// A renamed version gets the name that the user has chosen, or else an invented one.
 pub type Action =
-  | drop_source    // The target's has all that the source's has.
-  | drop_target    // The source's continues the target's.
-  | rename_source  // Both are kept, and the target's keeps the name.
-  | rename_target  // Both are kept, and the source's gets the name.
+  | drop_source                   // The target's has all that the source's has.
+  | drop_target                   // The source's continues the target's.
+  | rename_source(chosen: Text?)  // Both are kept, and the target's keeps the name.
+  | rename_target(chosen: Text?)  // Both are kept, and the source's gets the name.
+
+pub spec fn Action.chosen_name(self) -> Text? {
+  match self {
+    :drop_source | :drop_target => none
+    :rename_source(chosen) | :rename_target(chosen) => chosen
+  }
+}
 
 // A side may only be dropped if the other has all of it.
 pub spec fn keeps_all(action: Action, clash: Clash) -> Bool {
   match action {
     :drop_source => clash is :identical | :extended(:target)
     :drop_target => clash is :extended(:source)
-    :rename_source | :rename_target => true
+    :rename_source(_) | :rename_target(_) => true
   }
 }
 
 // Carries out the action, and returns what to tell the user. `seen` is from before it was chosen.
 pub fn settle(pair: Pair, name: Str, action: Action, seen: Seen) -> Text {
-  // A version that can't keep its name only ever gets one from `invent_name`.
+  // A version that can't keep its name gets the chosen one, or else one from `invent_name`.
   claim before changes.move(_, to) {
     to.folder.name == pair.target.name
-      and (to.name == name
-        or any Pair.invent_name(_, _, _) returned invented { invented == to.name })
+      and (to.name == name or match action.chosen_name() {
+        some(chosen) => chosen == to.name
+        none => any Pair.invent_name(_, _, _) returned invented { invented == to.name }
+      })
   }
 
   claim before changes.discard(_, _, all_closed) { all_closed == pair.start.all_closed }
@@ -57,19 +67,19 @@ pub fn settle(pair: Pair, name: Str, action: Action, seen: Seen) -> Text {
       replace_shorter(pair, name, seen)
       kept_one(:source)
     }
-    :rename_source => {
-      invented = pair.invent_name(name, :source)
-      changes.move(incoming, pair.in_target(invented), pair.start.all_closed, whole: true)
-      kept_both(:source, invented)
+    :rename_source(chosen) => {
+      new_name = chosen else pair.invent_name(name, :source)
+      changes.move(incoming, pair.in_target(new_name), pair.start.all_closed, whole: true)
+      kept_both(:source, new_name)
     }
-    :rename_target => kept_both(:target, take_name(pair, name))
+    :rename_target(chosen) => kept_both(:target, take_name(pair, name, chosen))
   }
 }
 
 pub fn kept_one(kept: Side) -> Text { "kept the {kept.name}'s" }
 
-pub fn kept_both(renamed: Side, invented: Str) -> Text {
-  "kept both, and the {renamed.name}'s is now {quote(invented)}"
+pub fn kept_both(renamed: Side, new_name: Str) -> Text {
+  "kept both, and the {renamed.name}'s is now {quote(new_name)}"
 }
 
 fn replace_shorter(pair: Pair, name: Str, seen: Seen) {
@@ -81,7 +91,7 @@ fn replace_shorter(pair: Pair, name: Str, seen: Seen) {
       and (after FileControl.swap_in(_, _, _, _) returned :done {
         changes.has_synced(pair.target.name, "")
       })
-      and (after take_name(_, _) returned _ { changes.has_synced(pair.target.name, "") })
+      and (after take_name(_, _, _) returned _ { changes.has_synced(pair.target.name, "") })
   }
 
   (incoming, existing) = (pair.in_source(name), pair.in_target(name))
@@ -90,32 +100,32 @@ fn replace_shorter(pair: Pair, name: Str, seen: Seen) {
     return changes.discard(incoming, keeper: existing, all_closed: all_closed)
   }
 
-  invented = take_name(pair, name)
+  invented = take_name(pair, name, chosen: none)
   changes.sync(pair)
   changes.discard(pair.in_target(invented), keeper: existing, all_closed: all_closed)
 }
 
 // Gives the name to the source's version, and returns the one that the target's version gets.
-fn take_name(pair: Pair, name: Str) -> Text {
+fn take_name(pair: Pair, name: Str, chosen: Text?) -> Text {
   // The move would find this too, but only after the target's version had lost its name.
   all_closed = pair.start.all_closed
   if pair.is_on_two_disks() { changes.refuse_if_stuck(pair.in_source(name), all_closed) }
 
-  invented = pair.invent_name(name, :target)
-  (existing, displaced) = (pair.in_target(name), pair.in_target(invented))
+  new_name = chosen else pair.invent_name(name, :target)
+  (existing, displaced) = (pair.in_target(name), pair.in_target(new_name))
   changes.move(existing, displaced, all_closed, whole: true)
   changes.move(pair.in_source(name), existing, all_closed, whole: true) catch e {
     // The name can't be given back if a part of the source's folder has it.
     changes.move(displaced, existing, all_closed) catch _ {
-      fail noting_new_name(Failure.from(() => fail e), invented)
+      fail noting_new_name(Failure.from(() => fail e), new_name)
     }
 
     fail e
   }
 
-  invented
+  new_name
 }
 
-pub fn noting_new_name(failure: Failure, invented: Str) -> Failure {
-  failure.noting("the target's is now {quote(invented)}")
+pub fn noting_new_name(failure: Failure, new_name: Str) -> Failure {
+  failure.noting("the target's is now {quote(new_name)}")
 }

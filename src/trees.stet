@@ -130,9 +130,11 @@ pub fn Pair.path_of(self, name: Str) -> Text {
 pub fn Pair.in_source(self, name: Str) -> Place { Place { folder: @source, name } }
 pub fn Pair.in_target(self, name: Str) -> Place { Place { folder: @target, name } }
 
-// Invents a name for one side's version of `name`. An incoming name is either still in the source
-// or already in the target, so a name that neither has is safe. Asking the disk, and not a listing,
-// also covers one that ignores case.
+// An incoming name is either still in the source or already in the target, so a name that neither
+// has is safe to give. Asking the disk, and not a listing, also covers one that ignores case.
+pub fn Pair.is_taken(self, name: Str) -> Bool { @source.exists(name) or @target.exists(name) }
+
+// Invents a name for one side's version of `name`.
 pub fn Pair.invent_name(self, name: Str, side: Side) -> Text {
   // Both folders have said that they don't have the name.
   claim never uses files except [files.read]
@@ -150,7 +152,7 @@ pub fn Pair.invent_name(self, name: Str, side: Side) -> Text {
   var attempt = 1
   loop {
     invented = @candidate(name, is_folder, side, attempt)
-    if not @source.exists(invented) and not @target.exists(invented) { return invented }
+    if not @is_taken(invented) { return invented }
     attempt += 1
   }
 }
