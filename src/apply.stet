@@ -5,13 +5,20 @@ import ./clashes
 import ./decisions { Decision, Line }
 import ./failures { Failure }
 import ./fingerprints { Fingerprint, fingerprint }
+import ./names
 import ./quoting { quote }
 import ./report { Report }
 import ./settle { Action, keeps_all, settle }
 import ./trees { Pair, Place, Side, look_at, split_path }
 
 // Why a decision isn't carried out.
-pub type Refusal = changed(Side) | loses_content | folder_gone | in_repository | name_taken(Text)
+pub type Refusal =
+  | changed(Side)
+  | loses_content
+  | folder_gone
+  | in_repository
+  | name_taken(Text)
+  | name_reserved(Text)
 
 pub fn Refusal.reason(self) -> Text {
   match self {
@@ -20,6 +27,7 @@ pub fn Refusal.reason(self) -> Text {
     :folder_gone => "its folder has gone since it was listed"
     :in_repository => "it's inside a repository, which can't be mixed"
     :name_taken(name) => "the name {quote(name)} is taken"
+    :name_reserved(name) => "the name {quote(name)} is reserved for an unfinished copy"
   }
 }
 
@@ -125,7 +133,11 @@ pub fn judge(
   if incoming.all_stats() != source_stats { fail Refusal.changed(:source) }
   if existing.all_stats() != target_stats { fail Refusal.changed(:target) }
 
-  if decision.new_name is some(name) and is_taken(name) { fail Refusal.name_taken(name) }
+  if decision.new_name is some(name) {
+    if names.is_for_unfinished_copy(name) { fail Refusal.name_reserved(name) }
+    if is_taken(name) { fail Refusal.name_taken(name) }
+  }
+
   action
 }
 

@@ -2177,3 +2177,19 @@ test "of two decisions that would use one name, the first gets it" with scenario
       == ["ann/a=1", "ann/b (from bob 2)=1", "ann/b (from bob)=2", "ann/b=2", "ann/c=2", "bob/c=1"]
   })
 }
+
+// Copying x to another disk clears away what has this name, as the remains of an earlier copy.
+const unfinished_copy_of_x = ".x.af63f54c86021707.saving~"
+
+test "a version isn't given a name that a later copy would clear away" with scenarios {
+  with_trees(["bob/a=1", "ann/a=2", "bob/x=3"], () => {
+    put_source_on_another_disk()
+    line = line_as(each("rename-source", "rename-target"), "a", unfinished_copy_of_x)
+    write_file("list", line)
+    run = follow_list()
+    _ = run_command(decided_command)
+    expect entries() == ["ann/a=2", "ann/x=3", "bob/a=1"] and read_list() == line
+    reason = "the name \"{unfinished_copy_of_x}\" is reserved for an unfinished copy"
+    expect run.exit_code == 1 and run.stdout.starts_with("refused    \"a\": {reason}\n")
+  })
+}

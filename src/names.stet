@@ -1,4 +1,5 @@
 // The names that this program makes up, or gives a meaning to.
+import file_trees
 import system { decode_file_name, raw_name_bytes }
 
 // The folder that holds a repository.
@@ -76,4 +77,9 @@ pub fn aside(name: Str) -> Text { join_to_fit("{aside_prefix}{name}", "") }
 pub fn before_aside(name: Str) -> Str? {
   original = try name.strip_prefix(aside_prefix)
   if original is "" | "." | ".." { none } else { original }
+}
+
+// Whether a copy between disks could take this for one that was interrupted, and remove it.
+pub fn is_for_unfinished_copy(name: Str) -> Bool {
+  name.lower_ascii().ends_with(".saving~") and file_trees.is_unfinished(raw_name_bytes(name))
 }

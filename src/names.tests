@@ -56,3 +56,8 @@ test "only a name that was set aside is restored" {
   expect before_aside(aside("a.txt")) == "a.txt"
   expect before_aside("a.txt") is none and before_aside(aside("..")) is none
 }
+
+test "only the whole form of an unfinished copy's name is reserved" {
+  expect is_for_unfinished_copy(each(".x.af63f54c86021707.saving~", ".X.AF63F54C86021707.SAVING~"))
+  expect not is_for_unfinished_copy(each("x.saving~", ".x.saving~", ".partial-tree-of-site"))
+}
