@@ -33,7 +33,19 @@ pub fn header() -> Text {
     text.add("#   {choice.word.pad_end(13)}  {choice.meaning}\n")
   }
 
-  text + "#\n# Leave the rest of the line as it is. Then run: pour apply SOURCE TARGET LIST\n\n"
+  text + """
+    #
+    # To choose the new name, write it straight after the path:
+    #
+    #   rename-source  "docs/report.txt" as "draft.txt"  (...
+    #
+    # Leave the rest of the line as it is. Then run one of these:
+    #
+    #   pour apply SOURCE TARGET LIST            to carry out just these decisions
+    #   pour merge --decided SOURCE TARGET LIST  to pour everything else too, as after a plan
+
+
+    """
 }
 
 pub table Mistake  | message: LogLine {

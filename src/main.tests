@@ -651,7 +651,7 @@ test "a decision counts as applied even if its emptied folder can't be removed" 
 test "a list with a mistake in it isn't applied at all" with scenarios {
   with_decision(["ann/x=1", "bob/x=2"], "rename-source", () => {
     write_file("list", read_list() + "later x\n")
-    stderr = "pour: line 11 of the list: expected a path below the two folders, in double quotes\n"
+    stderr = "pour: line 18 of the list: expected a path below the two folders, in double quotes\n"
     expect run_command(apply_command) == CommandResult { exit_code: 2, stderr }
     expect entries() == ["ann/x=1", "bob/x=2"]
   })
@@ -1820,7 +1820,7 @@ fn expect_decided_to_match_model(
 
 fn clash_lines() -> List<Text> {
   list = read_file("list") else return []
-  list.lines().filter(line => line.has('"')).map(line => Text(line))
+  list.lines().filter(line => line.has('"') and not line.starts_with("#")).map(line => Text(line))
 }
 
 fn path_in(line: Str) -> Text { line.split('"').get(1) else panic("it has a path") }
@@ -2191,5 +2191,18 @@ test "a version isn't given a name that a later copy would clear away" with scen
     expect entries() == ["ann/a=2", "ann/x=3", "bob/a=1"] and read_list() == line
     reason = "the name \"{unfinished_copy_of_x}\" is reserved for an unfinished copy"
     expect run.exit_code == 1 and run.stdout.starts_with("refused    \"a\": {reason}\n")
+  })
+}
+
+test "the example and both commands in a list's comment work as they're written" with scenarios {
+  with_trees(["bob/docs/report.txt=1", "ann/docs/report.txt=2"], () => {
+    expect run_command("{each(plan_command, merge_command)} --ask divergent").exit_code == 1
+    (list, example) = (read_list(), `rename-source  "docs/report.txt" as "draft.txt"`)
+    command = each("apply", "merge --decided")
+    expect list.contains("#   {example}  (") and list.contains("pour {command} SOURCE TARGET LIST")
+
+    write_file("list", list.replace(`later  "docs/report.txt"`, example))
+    expect run_command("{command} bob ann list").exit_code == 0
+    expect entries() == ["ann/docs/draft.txt=1", "ann/docs/report.txt=2"]
   })
 }
