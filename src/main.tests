@@ -1769,23 +1769,32 @@ test "a list that has only comments is removed" with scenarios {
 }
 
 // Lists every clash of `earlier`, and writes the `answers` on its lines in turn, from the last line
-// to the first. No answer takes that line out. Then the trees become those of `now`.
+// to the first. No answer takes that line out. A line that renames gets one of the `names` in the
+// same way. Then the trees become those of `now`.
 fn expect_decided_to_match_model(
   earlier: model.Trees,
   answers: [Answer?],
   now: model.Trees,
   layout: Layout,
   ask: model.Ask,
+  names: List<Text?> = [none],
 ) {
   outside: List<Text> = ["outside/a=x"]
   (first, second) = (earlier.written_out(), now.written_out() + outside)
   with_trees(first.map(entry => entry[..]), () => {
     _ = run_command("{plan_command} --ask extended")
-    var listed = model.Listed { answers: Map(), trees: earlier }, list = ""
+    var listed = model.Listed { answers: Map(), names: Map(), trees: earlier }, list = ""
     for number, line in clash_lines().reversed() {
       answer = answers[number % answers.size] else continue
-      listed.answers[path_in(line)] = answer
-      list.add("{answer.word}{line.trim_prefix("later")}\n")
+      path = path_in(line)
+      listed.answers[path] = answer
+      var naming = ""
+      if answer is :rename_source | :rename_target and names[number % names.size] is some(name) {
+        listed.names[path] = name
+        naming = " as \"{name}\""
+      }
+
+      list.add("{answer.word}  \"{path}\"{naming}{after_quotes(line)}\n")
     }
 
     write_file("list", list)
@@ -1796,8 +1805,8 @@ fn expect_decided_to_match_model(
     run = merge_as_planned("--decided --ask {ask.name}")
     ending = now.poured_as_decided(ask, listed)
     expect entries() == ending.trees.written_out() + outside
-    expect clash_lines().map(line => (path_in(line), Text(line.cut(' ').0)))
-      == ending.lines.map(((path, answer)) => (path, Text(answer.word)))
+    expect clash_lines().map(line => (path_in(line), Text(line.cut(' ').0), name_in(line)))
+      == ending.lines.map(((path, answer, name)) => (path, Text(answer.word), name))
     expect run.stdout.lines()
         .filter(line => line.starts_with("obsolete"))
         .map(line => path_in(line))
@@ -1809,7 +1818,9 @@ fn expect_decided_to_match_model(
     if run.exit_code == 1 {
       write_file(
         "list",
-        clash_lines().map(line => "rename-source {line.cut(' ').1 else ""}\n").join(""),
+        clash_lines()
+          .map(line => "rename-source \"{path_in(line)}\"{after_quotes(line)}\n")
+          .join(""),
       )
       expect run_command(decided_command).exit_code == 0
     }
@@ -1824,6 +1835,8 @@ fn clash_lines() -> List<Text> {
 }
 
 fn path_in(line: Str) -> Text { line.split('"').get(1) else panic("it has a path") }
+fn name_in(line: Str) -> Text? { try line.split('"').get(3) }
+fn after_quotes(line: Str) -> Text { line.cut_last('"').1 else panic("it has a path") }
 
 test "generated trees that change after a plan are poured as the model says" (
   incoming: List<(SamplePath, SampleEntry)>,
@@ -2205,4 +2218,50 @@ test "the example and both commands in a list's comment work as they're written"
     expect run_command("{command} bob ann list").exit_code == 0
     expect entries() == ["ann/docs/draft.txt=1", "ann/docs/report.txt=2"]
   })
+}
+
+// Most of these may exist, come in or be invented.
+table SampleName | text: Str {
+  free           | "new"
+  plain          | "a"
+  dotted         | "a.txt"
+  for_bob        | "a (from bob)"
+  for_ann        | "a (from ann)"
+  aside          | "pour-aside~a"
+  git            | ".git"
+}
+
+test "generated trees with chosen names are poured as the model says" (
+  clashing: List<(SamplePath, SampleEntry, SampleEntry)>,
+  alone: List<(Bool, SamplePath, SampleEntry)>,
+  renames_source: [Bool; 2],
+  names: [SampleName?; 3],
+  layout: Layout,
+) with scenarios {
+  var trees = model.Trees { bob: Tree(), ann: Tree() }
+  for (path, incoming, existing) in clashing {
+    model.add(edit trees.bob, path.text, incoming.entry)
+    model.add(edit trees.ann, path.text, existing.entry)
+  }
+
+  for (is_bobs, path, sample) in alone {
+    edit tree = if is_bobs { trees.bob } else { trees.ann }
+    model.add(edit tree, path.text, sample.entry)
+  }
+
+  answers = renames_source.map(is_source => {
+    some(if is_source { Answer.rename_source } else { Answer.rename_target })
+  })
+
+  texts = names.map(name => name.map(sample => Text(sample.text)))
+  expect_decided_to_match_model(trees, answers, trees, layout, :nothing, texts)
+}
+
+test "every sample meets every other with a chosen name, and a few names are used twice"
+    with scenarios {
+  set_time_limit(120s)
+  trees = every_pair_of_samples()
+  answers: List<Answer?> = [each(Answer.rename_source, Answer.rename_target)]
+  names = List.filled_by(50, number => some("new {number}"))
+  expect_decided_to_match_model(trees, answers, trees, each(Layout.all), :nothing, names)
 }

@@ -93,16 +93,42 @@ fn extension_of(path: Str) -> Str {
   if path.ends_with(".tar.gz") { ".tar.gz" } else if path.ends_with(".txt") { ".txt" } else { "" }
 }
 
-fn Trees.new_name(self, path: Str, entry: Entry, owner: Str) -> Text {
-  extension = if entry is :folder { "" } else { extension_of(path) }
+// Where each renamed version goes, by the path of its clash.
+type NewPaths = Map<Text, Text>
+
+fn Trees.is_taken(self, path: Str, given: NewPaths) -> Bool {
+  @bob.has(path) or @ann.has(path) or given.any((_, other) => other == path)
+}
+
+fn Trees.new_name(self, path: Str, owner: Str, given: NewPaths) -> Text {
+  entry = if owner == "bob" { @bob.get(path) } else { @ann.get(path) }
+  extension = if entry is some(:folder) { "" } else { extension_of(path) }
   stem = path[..path.size - extension.size]
   var name = "{stem} (from {owner}){extension}", number = 1
-  while @bob.has(name) or @ann.has(name) {
+  while @is_taken(name, given) {
     number += 1
     name = "{stem} (from {owner} {number}){extension}"
   }
 
   name
+}
+
+// `chosen` has the names after `as`. A clash whose chosen name is taken is left out.
+fn Trees.new_paths(self, chosen: Map<Text, Text>, choose: fn(Str, Clash) -> Answer) -> NewPaths {
+  var given = NewPaths()
+  for path, clash in @clashes() {
+    answer = choose(path, clash)
+    if answer is :later | :keep_longer { continue }
+    new_path = if chosen.get(path) is some(name) {
+      if folders_above(path).last() is some(folder) { "{folder}/{name}" } else { name }
+    } else {
+      @new_name(path, if answer is :rename_source { "bob" } else { "ann" }, given)
+    }
+
+    if not @is_taken(new_path, given) { given[path] = new_path }
+  }
+
+  given
 }
 
 fn clash_of(incoming: Entry, existing: Entry) -> Clash {
@@ -125,7 +151,7 @@ fn Trees.are_merged(self, path: Str) -> Bool {
 
 // Returns the trees after a merge, and after `answer` has been applied to all that it listed.
 pub fn Trees.poured(self, ask: Ask, answer: Answer) -> Trees {
-  @poured_by((_, clash) => if ask.rank >= clash.listed_from { answer } else { usual(clash) })
+  @poured_by(Map(), (_, clash) => if ask.rank >= clash.listed_from { answer } else { usual(clash) })
 }
 
 fn usual(clash: Clash) -> Answer {
@@ -153,10 +179,10 @@ fn Trees.clashes(self) -> Map<Text, Clash> {
   clashes
 }
 
-fn Trees.poured_by(self, choose: fn(Str, Clash) -> Answer) -> Trees {
+fn Trees.poured_by(self, chosen: Map<Text, Text>, choose: fn(Str, Clash) -> Answer) -> Trees {
   var after = copy self
-  reached = @reached()
-  for path, incoming in reached { after.pour_entry(path, incoming, self, choose) }
+  (reached, new_paths) = (@reached(), @new_paths(chosen, choose))
+  for path, incoming in reached { after.pour_entry(path, incoming, self, new_paths, choose) }
 
   // A folder that both had goes once it's empty. In reverse order, the inner ones come first.
   for path in reached.keys().sorted().reversed() {
@@ -171,6 +197,7 @@ fn Trees.pour_entry(
   path: Str,
   incoming: Entry,
   before: Trees,
+  new_paths: NewPaths,
   choose: fn(Str, Clash) -> Answer,
 ) {
   existing = before.ann.get(path) else return @add_to_ann(cut_branch(edit @bob, path, path))
@@ -180,10 +207,11 @@ fn Trees.pour_entry(
   is_covered = clash is :identical | :extended
   match choose(path, clash) {
     :later => {}
-    :rename_source =>
-      @add_to_ann(cut_branch(edit @bob, path, before.new_name(path, incoming, "bob")))
-    :rename_target => {
-      @add_to_ann(cut_branch(edit @ann, path, before.new_name(path, existing, "ann")))
+    :rename_source => if new_paths.get(path) is some(new_path) {
+      @add_to_ann(cut_branch(edit @bob, path, new_path))
+    }
+    :rename_target => if new_paths.get(path) is some(new_path) {
+      @add_to_ann(cut_branch(edit @ann, path, new_path))
       @add_to_ann(cut_branch(edit @bob, path, path))
     }
     :keep_longer => if is_covered {
@@ -195,17 +223,21 @@ fn Trees.pour_entry(
   }
 }
 
-// The answers in a list by their paths, in the list's order, and the trees that it was made from.
-pub data Listed { answers: Map<Text, Answer>, trees: Trees }
+pub data Listed {
+  answers: Map<Text, Answer>,  // by their paths, in the list's order
+  names: Map<Text, Text>,      // what follows `as`, for the paths that have one
+  trees: Trees,                // what the list was made from
+}
 
 // What `merge --decided` leaves, and the paths that it reports as obsolete.
-pub data Ending { trees: Trees, lines: List<(Text, Answer)>, obsolete: List<Text> }
+pub data Ending { trees: Trees, lines: List<(Text, Answer, Text?)>, obsolete: List<Text> }
 
 pub fn Trees.poured_as_decided(self, ask: Ask, listed: Listed) -> Ending {
   var open = @clashes()
   open.retain((_, clash) => clash is not :identical)
+  new_paths = @new_paths(listed.names, (path, clash) => @answer_to(path, clash, ask, listed))
   var ending = Ending {
-    trees: @poured_by((path, clash) => @answer_to(path, clash, ask, listed)),
+    trees: @poured_by(listed.names, (path, clash) => @answer_to(path, clash, ask, listed)),
     lines: [],
     obsolete: listed.answers.keys().filter(path => not open.has(path)),
   }
@@ -213,8 +245,12 @@ pub fn Trees.poured_as_decided(self, ask: Ask, listed: Listed) -> Ending {
   for path in listed.answers.keys() + open.keys().filter(path => not listed.answers.has(path)) {
     clash = open.get(path) else continue
     answer = @answer_to(path, clash, ask, listed)
-    if answer is :later or (answer is :keep_longer and clash is not :extended) {
-      ending.lines.push((path, answer))
+    match answer {
+      :later => ending.lines.push((path, answer, none))
+      :keep_longer => if clash is not :extended { ending.lines.push((path, answer, none)) }
+      :rename_source | :rename_target => if not new_paths.has(path) {
+        ending.lines.push((path, answer, listed.names.get(path)))
+      }
     }
   }
 
