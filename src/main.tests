@@ -2265,3 +2265,97 @@ test "every sample meets every other with a chosen name, and a few names are use
   names = List.filled_by(50, number => some("new {number}"))
   expect_decided_to_match_model(trees, answers, trees, each(Layout.all), :nothing, names)
 }
+
+table Named     | before: List<Str>        | word: Str       | after: List<Text> {
+  source_file   | ["ann/x=1", "bob/x=2"]   | "rename-source" | ["ann/new=2", "ann/x=1"]
+  source_folder | ["ann/x=1", "bob/x/a=2"] | "rename-source" | ["ann/new/a=2", "ann/x=1"]
+  target_folder | ["ann/x/a=1", "bob/x=2"] | "rename-target" | ["ann/new/a=1", "ann/x=2"]
+}
+
+fn with_named(named: Named, scene: fn()) {
+  with_decision(named.before, named.word, () => {
+    write_file("list", read_list().replace(`"x"`, `"x" as "new"`))
+    scene()
+  })
+}
+
+test "a power cut after any change of a decision with as loses nothing" with scenarios {
+  with_named(each(Named.all), () => {
+    arrange(each(Layout.all))
+    expect_power_cuts_to_spare(entries(), deciding_command())
+  })
+}
+
+test "an interrupted decision with as is finished or refused, and never gets another name"
+    with scenarios {
+  set_time_limit(120s)
+  named = each(Named.all)
+  with_named(named, () => {
+    arrange(each(Layout.one_disk, Layout.two_disks))
+    before = entries()
+    _ = simulate(() => run_command(decided_command))
+    expect_nothing_lost(before)
+
+    run = run_command(if read_file("list") is none { merge_command } else { decided_command })
+    expect_nothing_lost(before)
+    expect not entries().any(entry => entry.contains("(from"))
+    if run.exit_code == 0 {
+      expect entries().filter(entry => not entry.contains(".saving~")) == named.after
+    } else {
+      expect run.exit_code == 1 and run.stdout.starts_with("refused")
+      expect entries().any(entry => entry.starts_with("ann/new"))
+    }
+  })
+}
+
+test "whichever call fails, a decision with as is only reported as applied with its name"
+    with scenarios {
+  run_as_written()
+  set_time_limit(120s)
+  named = each(Named.all)
+  with_named(named, () => {
+    arrange(each(Layout.one_disk, Layout.two_disks))
+    (before, list) = (entries(), read_list())
+    call = each(0..=250)
+    main_host().edit_disk(disk => disk.failing_calls = [call])
+    run = run_command(apply_command)
+    was_reached = main_host().edit_disk(disk => replace(edit disk.failing_calls, []).is_empty())
+    if call == 250 { expect not was_reached }  // So no call was left out.
+
+    power_loss()
+    expect_nothing_lost(before)
+    expect if run.stdout.starts_with("applied") {
+      entries() == named.after
+    } else {
+      read_list() == list
+    }
+  })
+}
+
+test "a chosen name that someone takes during the run is never written over" with scenarios {
+  run_as_written()
+  set_time_limit(120s)
+  named = each(Named.all)
+  with_named(named, () => {
+    arrange(each(Layout.one_disk, Layout.two_disks))
+    (before, operation) = (entries(), each(1..=250))
+    (run, took) = sim.pause_at_file_operation(
+      operation,
+      1m,
+      () => run_command(apply_command),
+      _ => {
+        is_free = main_host().run_function(() => not io.exists("ann/new"))
+        if is_free { write_file("ann/new", "mine") }
+        is_free
+      },
+    )
+
+    if operation == 250 { expect took is none }  // So no operation was left out.
+    if took is some(true) {
+      expect entries() == (before + [Text("ann/new=mine")]).sorted()
+      expect run.exit_code is 1 | 3 and not run.stdout.contains("applied")
+    } else {
+      expect entries() == named.after
+    }
+  })
+}

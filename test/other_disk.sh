@@ -24,7 +24,8 @@ merge_as_planned() {
   planned=0 merged=0
   "$PROGRAM" plan "$bob" ann list "$@" > plan.out 2> plan.err || planned=$?
   "$PROGRAM" merge "$bob" ann list "$@" > out 2> err || merged=$?
-  test "$planned" = "$merged" && sed '$d' plan.out | diff - out && diff plan.err err || exit 1
+  sed 's/`pour apply`/`pour merge --decided`/' out > advised
+  test "$planned" = "$merged" && sed '$d' plan.out | diff - advised && diff plan.err err || exit 1
   return "$merged"
 }
 
@@ -72,3 +73,17 @@ merge_as_planned --decided
 cmp whole "ann/log (from ann)"
 test "$(cat ann/log)" = other
 test ! -e list
+
+# A folder isn't poured into one that has its chosen name. Under a free name, it crosses whole.
+mkdir "$bob/log"
+echo c > "$bob/log/c"
+"$PROGRAM" plan "$bob" ann list > out || test $? = 1
+sed -i 's/^later  "log"/rename-source  "log" as "more"/' list
+code=0
+merge_as_planned --decided || code=$?
+test "$code" = 1
+test "$(ls -A ann/more)" = b
+longest=$(printf '%0255d' 0)
+sed -i "s/ as \"more\"/ as \"$longest\"/" list
+merge_as_planned --decided
+test "$(cat "ann/$longest/c")" = c

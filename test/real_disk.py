@@ -85,6 +85,26 @@ def odd_names_go_through_the_list():
     assert files(b"ann") == expected and os.listdir("bob") == []
 
 
+def odd_names_can_be_chosen():
+    names = [b"two\nlines", b"\xff" * 255, b'"\\', b" # ", b"...", b"-n", b"\xf4\x8f\xba\x80", b"as"]
+    for number in range(len(names)):
+        write(f"ann/d/{number}", b"ann's")
+        write(f"bob/d/{number}", b"bob's")
+
+    assert pour("plan", "--ask", "divergent").returncode == 1
+    decided, expected = read("list"), {}
+    for number, name in enumerate(names):
+        word, renamed, kept = [(b"source", b"bob's", b"ann's"), (b"target", b"ann's", b"bob's")][number % 2]
+        escaped = b"".join(b"\\x%02x" % byte for byte in name)
+        line = b'rename-%s  "d/%d" as "%s"' % (word, number, escaped)
+        decided = decided.replace(b'later  "d/%d"' % number, line)
+        expected.update({b"d/" + name: renamed, b"d/%d" % number: kept})
+
+    write("./list", decided)
+    assert merge_as_planned("--decided").returncode == 0
+    assert files(b"ann") == expected and os.listdir("bob") == []
+
+
 def pipes_are_never_opened_and_hard_links_collapse():
     write("ann/file", b"one")
     os.link("ann/file", "bob/file")
@@ -209,6 +229,7 @@ def a_long_list_is_followed_across_kills():
 for case in [
     a_plan_puts_copies_that_were_set_aside_in_the_merges_order,
     odd_names_go_through_the_list,
+    odd_names_can_be_chosen,
     pipes_are_never_opened_and_hard_links_collapse,
     links_that_lead_out_are_not_followed,
     apply_only_starts_on_a_list_that_it_can_update,
