@@ -90,6 +90,10 @@ spec fn has_fingerprint(folder: Str, name: Str, listed: Str) -> Bool {
   }
 }
 
+spec fn is_missing(folder: Str, name: Str) -> Bool {
+  any io.Folder.exists(asked, path) returned false { asked.name == folder and path == name }
+}
+
 // Carries out a decision about `name`, and returns what to tell the user.
 pub fn apply_in(pair: Pair, name: Str, decision: Decision) -> Text {
   require decision.choice is not :later
@@ -101,6 +105,23 @@ pub fn apply_in(pair: Pair, name: Str, decision: Decision) -> Text {
       and settled_in.target.name == pair.target.name
       and has_fingerprint(pair.source.name, name, decision.source)
       and has_fingerprint(pair.target.name, name, decision.target)
+  }
+
+  // A rename is of the side that was decided, and to the name after `as`, if there is one.
+  claim if succeeds { settle returned _ }
+  claim before settle(_, _, action) {
+    match decision.choice {
+      :rename_source => action is :rename_source(chosen) and chosen == decision.new_name
+      :rename_target => action is :rename_target(chosen) and chosen == decision.new_name
+      :keep_longer | :later => action is :drop_source | :drop_target
+    }
+  }
+
+  // That name isn't an existing or an incoming one: both folders have said that they don't have it.
+  claim before settle(_, _) {
+    if decision.new_name is some(chosen) {
+      is_missing(pair.source.name, chosen) and is_missing(pair.target.name, chosen)
+    }
   }
 
   // An earlier version may have listed such a path.

@@ -29,6 +29,12 @@ pub spec fn keeps_all(action: Action, clash: Clash) -> Bool {
   }
 }
 
+spec fn has_moved(folder: Str, name: Str, new_folder: Str, new_name: Str) -> Bool {
+  any changes.move(from, to) returned _ {
+    from.is_at(folder, name) and to.is_at(new_folder, new_name)
+  }
+}
+
 // Carries out the action, and returns what to tell the user. `seen` is from before it was chosen.
 pub fn settle(pair: Pair, name: Str, action: Action, seen: Seen) -> Text {
   // A version that can't keep its name gets the chosen one, or else one from `invent_name`.
@@ -38,6 +44,20 @@ pub fn settle(pair: Pair, name: Str, action: Action, seen: Seen) -> Text {
         some(chosen) => chosen == to.name
         none => any Pair.invent_name(_, _, _) returned invented { invented == to.name }
       })
+  }
+
+  // If a name was chosen, then that side's version was moved to exactly that name.
+  claim if succeeds and action is :rename_source(some(chosen)) {
+    has_moved(pair.source.name, name, pair.target.name, chosen)
+  }
+
+  claim if succeeds and action is :rename_target(some(chosen)) {
+    has_moved(pair.target.name, name, pair.target.name, chosen)
+  }
+
+  // Nothing moves on from there.
+  claim if succeeds and action is :rename_source(_) | :rename_target(_) {
+    every changes.move(from, _) returned _ { from.name == name }
   }
 
   claim before changes.discard(_, _, all_closed) { all_closed == pair.start.all_closed }
