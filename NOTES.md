@@ -57,7 +57,8 @@
   poured from a read-only disk or folder. That copy is the program's own, so taking it back doesn't
   need `--all-closed`.
 - Between disks, or on one that can't swap two names, an interruption or a failing disk can leave an
-  extra copy under a new name. On any disk, so can a power cut after a sync has failed.
+  extra copy under a new name. On any disk, so can a power cut after a sync has failed. If that's the
+  name after `as`, it's then taken, and the decision is refused.
 - An interrupted copy between disks leaves a hidden file in the target, whose name ends in `.saving~`.
   Copying to the same name again removes it.
 - Without `--decided`, `merge` and `plan` refuse to start if the list exists, and only write one if

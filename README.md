@@ -77,9 +77,21 @@ A plan reports a file that's busy, unreadable or needs `--all-closed`, and a pip
 - a disk that's full, read-only or failing, or a folder or file that you may not change
 - a target disk that can't hold a link, a name or a file of that size
 - a mount point that would have to move, or an overlay that has a folder copied and won't rename it
-- that a target which ignores case takes two incoming or invented names for one
+- that a target which ignores case takes two incoming, chosen or invented names for one
 - that a copy can't be set aside, because all of its `pour-aside~` names are taken
 - with `--decided`, that LIST can't be updated
+
+## Choosing the new name
+
+With `rename-source` or `rename-target`, you can write the new name straight after the path:
+
+    rename-source  "docs/report.txt" as "draft.txt"  (divergent; …)  …
+
+The renamed version becomes `docs/draft.txt` in TARGET, with nothing added to the name. That works for any kind of clash, in `apply`, `merge --decided` and `plan --decided`. The name is quoted as a path is, with `\"`, `\\` and `\xNN` for a quote, a backslash and any byte.
+
+- If SOURCE or TARGET has that name in that folder, or an earlier clash has just been given it, the decision is refused. Both sides and the line stay, so write another name and run the command again.
+- These are mistakes in the list, which stop the run before it does anything: `as` with `later` or `keep-longer`, `as` without a quoted name, and a name that's empty, `.` or `..`, has a slash or a zero byte, or is over 255 bytes.
+- A line that's written afresh, as `later`, loses its `as`.
 
 ## Two repositories
 
@@ -96,7 +108,8 @@ A file isn't dropped if Linux reports that it's open for writing. But Linux only
 
 ## Limits
 
-- **Two kinds of name are reserved.** A file or link of your own called `pour-aside~NAME` can be poured as NAME. A file in TARGET called `.NAME.HASH.saving~` can be taken for an interrupted copy, and removed.
+- **Two kinds of name are reserved.** A file or link of your own called `pour-aside~NAME` can be poured as NAME. A file in TARGET called `.NAME.HASH.saving~` can be taken for an interrupted copy, and removed. So a decision that chooses such a name is refused.
+- **An interruption between disks can leave a copy under the name that you chose,** while SOURCE still has the original. The next run refuses the decision, since that name is taken. Compare the two, remove the copy and run it again. For a folder that's partly moved, see the next point.
 - **A clashing folder can be split between disks, if it fails partway.** It's looked through first. If it holds a busy file, one that needs `--all-closed`, a pipe, a socket or a device, neither side changes, and any decision stays good. But a failure such as a full disk only shows partway, and then the message says where the moved part is. An interruption splits it in the same way, with no message. To join the two parts, pour the rest into the moved part before you run anything else, as in `pour merge bob/art "ann/art (from bob)" LIST2`, and then remove the empty `bob/art`.
 - **So can a `.git` that only SOURCE has.** It's looked through in the same way. If it's split all the same, the next run takes the parts for two repositories. Join them with `pour merge bob/.git ann/.git LIST2`, which works because SOURCE and TARGET themselves are never taken for repositories.
 - **Content is bytes.** Between disks, a sparse file takes its full size, hard links become separate files, and extended attributes are dropped.
@@ -105,21 +118,22 @@ A file isn't dropped if Linux reports that it's open for writing. But Linux only
 
 Proved, for what the program asks of the system and what the system answers:
 - **Sorting.** Two files are called identical, extended or divergent according to what they really hold, if nobody changes them while they're read. Two links are identical exactly if their texts are. That an entry can be examined at all, and reading its kind and a link's text, are only tested.
-- **Choosing.** No option and no decision drops a side unless the clash was found to be identical, or extended by the other side. That `keep-longer` is otherwise reported as refused, which clashes `--ask` lists, and where a renamed version ends up, are only tested.
+- **Choosing.** No option and no decision drops a side unless the clash was found to be identical, or extended by the other side. That `keep-longer` is otherwise reported as refused, which clashes `--ask` lists, and where a version with an invented name ends up, are only tested.
 - **Removing.** A file in either tree is only removed after a comparison has found all of its bytes at the beginning of another file. Linux hasn't reported a writer, and the file's size and time were the same before and after that comparison. The program has no other call that removes or replaces a file there, except that a copy between disks clears away its own hidden `.saving~` file. A dropped incoming file is compared with the target's of the same name. Between disks, an original and its finished copy are only dropped for each other. That a shorter file in the target is compared with the one that took its name is only tested.
 - **Writers.** Without `--all-closed`, a file is only removed after Linux has said that it has no writer, unless it's a copy that the run itself made, or a `.saving~` file. That both sides otherwise stay as they were, and that the option then lets the run finish, are only tested.
 - **Syncing.** Nothing is removed until the target has been synced. Before an incoming copy is dropped, the target's is synced again, unless it's older than the run and on the target's own disk. Before a shorter file in the target is dropped, the longer has been synced, and so has its new name. That these syncs are enough to survive a power cut is only tested, on a simulated disk.
 - **Swapping.** The target's file isn't swapped for a longer one if Linux has just reported a writer. The same on a disk that can't swap is only tested. So is that neither file has changed between the comparison and the last look before the swap.
 - **Names.** A name that's invented for a clash is only used after both folders have said that they don't have it. The names that are tried have at most 255 bytes. Their spelling is only tested.
+- **Chosen names.** A decision with `as` is only carried out after both folders have said that they don't have the name. If it succeeds, the side that it names was moved to exactly that name, in the same folder of TARGET, and the decision moved it no further. Reading the name from the list, refusing a reserved one, that a free name is accepted, and that the rest of the run leaves that version alone, are only tested.
 - **Repositories.** Inside two folders that have been recognized as repositories, nothing is moved or swapped into the target's, and a clash is only settled by dropping the source's side. Recognizing them, and choosing whether they collapse or clash, are only tested.
 - **Decisions.** A decision is only carried out after both sides have been found to have the fingerprints in it. With `--decided`, a clash whose line has been found is only settled by that line's decision, and not at all if it says `later`, unless its sides are identical. Making the fingerprints, noticing a change while they're made, finding a path's line, and reading, writing and revising the list, are only tested.
 - **Planning.** At no point does `plan` make a call that could change a file or a folder, except to save a new list, which it never does with `--decided`. It does read, lock and sync the folders. That the list is outside them, and that `merge` then does what the plan printed, are only tested.
 - **Finishing.** `merge` or `apply` only exits with 0 if its last listing of the source was empty. That a merge does finish, and that everything is then in the target, are only tested.
 
 Tested:
-- `merge` and `apply` against a plain model, with files, extensions, links, empty folders and repositories, under every option and decision. So is `merge --decided`, on trees that change after they're listed.
+- `merge` and `apply` against a plain model, with files, extensions, links, empty folders and repositories, under every option and decision. So is `merge --decided`, on trees that change after they're listed, and with chosen names.
 - That a plan gives the output, list and exit code of the merge that follows it, on those trees and with each failure that it can foresee.
-- That `merge --decided` can be given again after a kill, a power cut or a failing disk.
+- That `merge --decided` can be given again after a kill, a power cut or a failing disk. A decision with `as` is then finished or refused, and never gets another name.
 - On small trees, a power cut after each change, and a kill or a failing disk at the file operations. That's on one disk, on two, and on one that can't swap names or rename without replacing.
 - That a merge which a busy file, a colleague's files or a read-only folder held up ends as the model says when it's run again.
 - That a clashing folder doesn't start to cross disks with a busy file, a colleague's file or a pipe in it, and that a later failure says where its moved part is.
@@ -137,5 +151,5 @@ Neither proved nor prevented:
 - For a decision, the program reads both sides, and then looks at their sizes and times once more. A change after that last look doesn't refuse the decision. A file is still compared before it's dropped.
 - On a disk such as NFS, where a rename can't refuse to replace, Stet's library renames in two steps, and a save between them can be lost.
 - On a disk that can't be synced as a whole, such as FAT or a share, the folders above TARGET are taken to be on the disk already. So is its own name, if you give it as `.` or through a link.
-- If TARGET's disk ignores case and SOURCE's doesn't, an invented name can be an incoming name in another case.
+- If TARGET's disk ignores case and SOURCE's doesn't, an invented or a chosen name can be an incoming name in another case.
 - A file that's written during the run is recognized by its time, so the disk's clock mustn't be behind this machine's.
