@@ -116,19 +116,24 @@ A file isn't dropped if Linux reports that it's open for writing. But Linux only
 
 ## What's proved, and what's only tested
 
-Proved, for what the program asks of the system and what the system answers:
-- **Sorting.** Two files are called identical, extended or divergent according to what they really hold, if nobody changes them while they're read. Two links are identical exactly if their texts are. That an entry can be examined at all, and reading its kind and a link's text, are only tested.
-- **Choosing.** No option and no decision drops a side unless the clash was found to be identical, or extended by the other side. That `keep-longer` is otherwise reported as refused, which clashes `--ask` lists, and where a version with an invented name ends up, are only tested.
-- **Removing.** A file in either tree is only removed after a comparison has found all of its bytes at the beginning of another file. Linux hasn't reported a writer, and the file's size and time were the same before and after that comparison. The program has no other call that removes or replaces a file there, except that a copy between disks clears away its own hidden `.saving~` file. A dropped incoming file is compared with the target's of the same name. Between disks, an original and its finished copy are only dropped for each other. That a shorter file in the target is compared with the one that took its name is only tested.
+The proofs are about what the program asks of Linux, and what Linux answers. Two things that several of them rely on are only tested:
+- that a move or a rename, once it's been chosen, puts the right entry under the right name
+- that LIST is outside both folders, and that saving or removing it touches nothing else
+
+Proved:
+- **Sorting.** Two files are called identical, extended or divergent according to what they really hold, if nobody changes them while they're read. Two links are identical exactly if their texts are. Reading an entry's kind and a link's text, and that this succeeds at all, are only tested.
+- **Choosing.** No option and no decision chooses to drop a side unless the two were found to be identical, or the other side extends it. Reporting a refused `keep-longer`, and which clashes `--ask` lists, are only tested.
+- **Removing.** A file in either tree is only removed after all of its bytes have been found at the beginning of the file that's kept. Linux hasn't reported a writer, and the file's size and time didn't change during that comparison. The one exception is a file called `.NAME.HASH.saving~`, which a copy between disks removes unread, whoever made it (see "Limits"). The last comparison of a link is only tested.
+- **Which file is kept.** An incoming file that's dropped is compared with the target's of the same name. Between disks, an original and its finished copy are compared with each other before either goes. That a shorter file in the target is compared with the one that took its name is only tested.
 - **Writers.** Without `--all-closed`, a file is only removed after Linux has said that it has no writer, unless it's a copy that the run itself made, or a `.saving~` file. That both sides otherwise stay as they were, and that the option then lets the run finish, are only tested.
-- **Syncing.** Nothing is removed until the target has been synced. Before an incoming copy is dropped, the target's is synced again, unless it's older than the run and on the target's own disk. Before a shorter file in the target is dropped, the longer has been synced, and so has its new name. That these syncs are enough to survive a power cut is only tested, on a simulated disk.
-- **Swapping.** The target's file isn't swapped for a longer one if Linux has just reported a writer. The same on a disk that can't swap is only tested. So is that neither file has changed between the comparison and the last look before the swap.
-- **Names.** A name that's invented for a clash is only used after both folders have said that they don't have it. The names that are tried have at most 255 bytes. Their spelling is only tested.
-- **Chosen names.** A decision with `as` is only carried out after both folders have said that they don't have the name. If it succeeds, the side that it names was moved to exactly that name, in the same folder of TARGET, and the decision moved it no further. Reading the name from the list, refusing a reserved one, that a free name is accepted, and that the rest of the run leaves that version alone, are only tested.
-- **Repositories.** Inside two folders that have been recognized as repositories, nothing is moved or swapped into the target's, and a clash is only settled by dropping the source's side. Recognizing them, and choosing whether they collapse or clash, are only tested.
-- **Decisions.** A decision is only carried out after both sides have been found to have the fingerprints in it. With `--decided`, a clash whose line has been found is only settled by that line's decision, and not at all if it says `later`, unless its sides are identical. Making the fingerprints, noticing a change while they're made, finding a path's line, and reading, writing and revising the list, are only tested.
-- **Planning.** At no point does `plan` make a call that could change a file or a folder, except to save a new list, which it never does with `--decided`. It does read, lock and sync the folders. That the list is outside them, and that `merge` then does what the plan printed, are only tested.
-- **Finishing.** `merge` or `apply` only exits with 0 if its last listing of the source was empty. That a merge does finish, and that everything is then in the target, are only tested.
+- **Syncing.** No file is dropped until the target has been synced, which means written to the disk. Before an incoming file is dropped, the target's is synced again, unless it's older than the run and on the target's own disk. Before a shorter file in the target is dropped, the longer and its new name are synced. Syncing the folders that are made between disks is only tested. So is that all this is enough to survive a power cut, on a simulated disk.
+- **Swapping.** A longer file doesn't trade places with the target's if Linux has just reported a writer of the target's. The same on a disk that can't swap two names is only tested. So is noticing that either file has changed since they were compared.
+- **Invented names.** A name is only invented for a clash if both folders have said that they don't have it, and it has at most 255 bytes. Its spelling, and that the version ends up under it, are only tested.
+- **Chosen names.** A decision with `as` is only carried out after both folders have said that they don't have the name. It only succeeds after asking for that side to be moved to exactly that name, in the same folder of TARGET, and no further. Reading the name from the list, refusing a `.saving~` name, accepting a free one, and that the rest of the run leaves that version alone, are only tested.
+- **Repositories.** Inside two folders that have been recognized as repositories, the program never chooses to move or swap anything into the target's, and a clash is only settled by dropping the source's side. Recognizing them, and choosing whether they collapse or clash, are only tested.
+- **Decisions.** A line of LIST ends with a checksum of each side, and its decision is only carried out after both sides have been found to match. With `--decided`, a listed clash is only settled by its own line, and not at all if that says `later`, unless its sides are identical. That a change shows in the checksums, even while they're being made, is only tested. So are finding a path's line, and reading, writing and revising the list.
+- **Planning.** `plan` never makes a call that could change a file or a folder, except to save a new list, which it never does with `--decided`. It does read, lock and sync the folders. That `merge` then does what the plan printed is only tested.
+- **Finishing.** `merge` or `apply` only exits with 0 if the source was empty when it last looked. That a merge does finish, and that everything is then in the target, are only tested.
 
 Tested:
 - `merge` and `apply` against a plain model, with files, extensions, links, empty folders and repositories, under every option and decision. So is `merge --decided`, on trees that change after they're listed, and with chosen names.
