@@ -2359,3 +2359,78 @@ test "a chosen name that someone takes during the run is never written over" wit
     }
   })
 }
+
+const two_databases: List<Text> = [
+  "ann/app.db=SQLite format 3 ann",
+  "bob/app.db-shm=s",
+  "bob/app.db-wal=w",
+  "bob/app.db=SQLite format 3 bob",
+]
+
+// How many of a run's failures name `database`, and say what to do about it.
+fn count_held(run: CommandResult, database: Str) -> Int {
+  run.stderr.lines().count(line => {
+    line.contains("the database \"{database}\"") and line.contains("open and close it first")
+  })
+}
+
+test "a database that both have stays with its journal, and the rest is poured" with scenarios {
+  with_trees(two_databases.map(entry => entry[..]) + ["bob/readme=r"], () => {
+    run = merge_as_planned(each("", "--ask nothing"))
+    expect (run.exit_code, run.stdout) == (3, "moved      \"readme\"\nTotal: 1 moved, 3 failed.\n")
+    expect count_held(run, "app.db") == 3
+    expect entries() == (two_databases + [Text("ann/readme=r")]).sorted()
+
+    back = run_command("plan ann bob list")
+    expect back.stdout == "moved      \"readme\"\nTotal: 1 moved, 1 failed.\n{only_a_plan}"
+    expect back.exit_code == 3 and count_held(back, "app.db") == 1
+  })
+}
+
+test "an empty journal, one side's database and a file that isn't one are poured" with scenarios {
+  files: List<Str> = [
+    "ann/a.db=SQLite format 3 ann",
+    "bob/a.db=SQLite format 3 bob",
+    "bob/a.db-journal=",
+    "bob/b.db=SQLite format 3 bob",
+    "bob/b.db-wal=w",
+    "ann/work=tea",
+    "bob/work=coffee",
+    "bob/work-journal=Monday",
+  ]
+  with_trees(files, () => {
+    stdout = """
+      divergent  "a.db": kept both, and the source's is now "a (from bob).db"
+      moved      "a.db-journal"
+      moved      "b.db"
+      moved      "b.db-wal"
+      divergent  "work": kept both, and the source's is now "work (from bob)"
+      moved      "work-journal"
+      Total: 4 moved, 2 divergent.
+
+      """
+    expect merge_as_planned() == CommandResult { stdout }
+  })
+}
+
+test "a decision about a database with a journal fails, and its line stays" with scenarios {
+  held: List<Text> = [
+    "ann/d/app.db-journal=j",
+    "ann/d/app.db=SQLite format 3 ann",
+    "bob/d/app.db=SQLite format 3 bob",
+  ]
+  with_trees(held.map(entry => entry[..]) + ["bob/x=1", "ann/x=2"], () => {
+    prints = "cc38c713b2e90a6ea37d074b544cde0e:46008b9c15e25f6da9f4128f73ad6853"
+    line = "rename-target  \"d/app.db\"  (divergent)  {prints}\n"
+    write_file("list", "{line}rename-source  \"x\" as \"draft\"  {one_and_two}\n")
+    stdout = """
+      applied    "x": kept both, and the source's is now "draft"
+      Total: 1 applied, 1 failed.
+
+      """
+    run = follow_list()
+    expect (run.exit_code, run.stdout) == (3, stdout) and count_held(run, "d/app.db") == 1
+    expect entries() == (held + [Text("ann/draft=1"), Text("ann/x=2")]).sorted()
+    expect read_list() == line
+  })
+}

@@ -3,6 +3,7 @@
 import os
 import resource
 import socket
+import sqlite3
 import subprocess
 import time
 
@@ -153,6 +154,29 @@ def apply_only_starts_on_a_list_that_it_can_update():
     assert apply("folder link/list").returncode == 0 and os.listdir("folder") == []
 
 
+def a_database_keeps_its_own_rows():
+    def rows(path):
+        database = sqlite3.connect(path)
+        found = database.execute("select * from t").fetchall()
+        database.close()
+        return found
+
+    # Bob's is copied while it's open, so his row is only in its journal.
+    for owner, path in [("ann", "ann/app.db"), ("bob", "app.db")]:
+        database = sqlite3.connect(path, isolation_level=None)
+        database.executescript(f"pragma journal_mode=wal; create table t(x); insert into t values('{owner}')")
+        if owner == "bob":
+            for name in ["app.db", "app.db-wal", "app.db-shm"]:
+                write(f"bob/{name}", read(name))
+        database.close()
+
+    run = pour("merge")
+    assert rows("ann/app.db") == [("ann",)]
+    assert run.returncode == 3 and rows("bob/app.db") == [("bob",)], run
+    assert pour("merge").returncode == 0
+    assert rows("ann/app.db") == [("ann",)] and rows("ann/app (from bob).db") == [("bob",)]
+
+
 def a_path_can_be_longer_than_the_system_allows():
     for top in ["ann", "bob"]:
         folder = os.open(top, os.O_RDONLY)
@@ -233,6 +257,7 @@ for case in [
     pipes_are_never_opened_and_hard_links_collapse,
     links_that_lead_out_are_not_followed,
     apply_only_starts_on_a_list_that_it_can_update,
+    a_database_keeps_its_own_rows,
     a_path_can_be_longer_than_the_system_allows,
     large_files_are_compared_to_the_last_byte_in_little_memory,
     a_large_run_that_is_killed_can_be_run_again,
