@@ -11,6 +11,7 @@ import ./machine {
   write_in_place, write_unsynced,
 }
 import ./model { Answer, Entry, Tree }
+import ./fingerprints
 
 fn with_trees(wanted: [Str], scene: fn()) {
   scenarios.run(main, autostart: false, () => {
@@ -2432,5 +2433,127 @@ test "a decision about a database with a journal fails, and its line stays" with
     expect (run.exit_code, run.stdout) == (3, stdout) and count_held(run, "d/app.db") == 1
     expect entries() == (held + [Text("ann/draft=1"), Text("ann/x=2")]).sorted()
     expect read_list() == line
+  })
+}
+
+table DatabaseSample | entry: Entry {
+  database           | :file("SQLite format 3")
+  longer_database    | :file("SQLite format 3 ann")
+  other_database     | :file("SQLite format 3 bob")
+  almost             | :file("SQLite format ")
+  empty              | :file("")
+  folder             | :folder
+  link               | :link("SQLite format 3")
+}
+
+// A line with the fingerprints that both sides of `path` have now.
+fn true_line(word: Str, path: Str) -> Text {
+  main_host().run_function(() => {
+    prints = ["bob", "ann"].map(top => {
+      folder = io.Folder.open_to_read("./{top}")
+      place = trees.Place { folder: folder, name: path }
+      if place.stat() is none { "0".repeat(32) } else { Text(fingerprints.fingerprint(place)) }
+    })
+
+    "{word}  \"{path}\"  {prints.join(":")}\n"
+  })
+}
+
+// If the model holds d/a.db back, then no command may change anything in d, and each reports all
+// that the source has there. Otherwise its files are poured like any others.
+fn expect_database_to_be_safe(trees: model.Trees, layout: Layout, ask: model.Ask, answer: Answer) {
+  if not trees.holds_back("d/a.db") { return expect_to_match_model(trees, layout, ask, answer) }
+
+  before = trees.written_out()
+  incoming = trees.bob.keys().filter(path => path != "d")
+  with_trees(before.map(entry => entry[..]) + ["bob/z=1"], () => {
+    arrange(layout)
+    list = incoming.map(path => true_line(answer.word, path)).join("")
+    for options in ["", "--all-closed", "--decided"] {
+      expect read_file("list") is none
+      if options == "--decided" { write_file("list", list) }
+      run = merge_as_planned("--ask {ask.name} {options}")
+      expect entries() == (before + [Text("ann/z=1")]).sorted()
+      expect (run.exit_code, count_held(run, "d/a.db")) == (3, incoming.size)
+    }
+
+    applied = run_command(apply_command)
+    expect entries() == (before + [Text("ann/z=1")]).sorted() and read_list() == list
+    expect (applied.exit_code, count_held(applied, "d/a.db"))
+      == if answer is :later { (1, 0) } else { (3, incoming.size) }
+  })
+}
+
+test "generated databases are never parted from their journals, or given another" (
+  databases: (DatabaseSample, DatabaseSample),
+  beside: [(DatabaseSample?, DatabaseSample?); 3],
+  layout: Layout,
+  ask: model.Ask,
+  answer: Answer,
+) with scenarios {
+  var trees = model.Trees { bob: Tree(), ann: Tree() }
+  model.add(edit trees.bob, "d/a.db", databases.0.entry)
+  model.add(edit trees.ann, "d/a.db", databases.1.entry)
+  for at, ending in ["-wal", "-journal", "-shm"] {
+    model.change(edit trees.bob, "d/a.db{ending}", beside[at].0?.entry)
+    model.change(edit trees.ann, "d/a.db{ending}", beside[at].1?.entry)
+  }
+
+  expect_database_to_be_safe(trees, layout, ask, answer)
+}
+
+test "any one file beside any two databases holds them back just if the model says so"
+    with scenarios {
+  run_as_written()
+  set_time_limit(120s)
+  var trees = model.Trees { bob: Tree(), ann: Tree() }
+  (bobs, anns) = each(
+    (DatabaseSample.database, DatabaseSample.database),
+    (DatabaseSample.longer_database, DatabaseSample.empty),
+    (DatabaseSample.almost, DatabaseSample.database),
+    (DatabaseSample.almost, DatabaseSample.almost),
+    (DatabaseSample.link, DatabaseSample.database),
+    (DatabaseSample.database, DatabaseSample.folder),
+  )
+
+  model.add(edit trees.bob, "d/a.db", bobs.entry)
+  model.add(edit trees.ann, "d/a.db", anns.entry)
+  edit tree = if each(false, true) { trees.bob } else { trees.ann }
+  model.add(edit tree, "d/a.db{each("-wal", "-journal", "-shm")}", each(DatabaseSample.all).entry)
+  expect_database_to_be_safe(trees, :one_disk, :extended, :rename_target)
+}
+
+test "a new name is never that of a journal for a database that both have" with scenarios {
+  run_as_written()
+  (clash, name) = (each("a", "m.db-", "z"), "m.db{each("-wal", "-journal", "-shm")}")
+  databases: List<Text> = ["ann/m.db=SQLite format 3 ann", "bob/m.db=SQLite format 3 bob"]
+  with_trees(databases.map(entry => entry[..]) + ["bob/{clash}=1", "ann/{clash}=2"], () => {
+    if each(false, true) { write_file("bob/m.db-journal", "j") }
+    before = entries()
+    write_file("list", line_as("rename-source", clash, name) + true_line("later", "m.db"))
+    expect follow_list().stdout.contains("refused    \"{clash}\": the name \"{name}\" is taken")
+    expect entries() == before
+  })
+}
+
+test "a longer comparison gives a new journal no more time to go unnoticed" with scenarios {
+  run_as_written()
+  command = each(merge_command, apply_command, decided_command)
+  with_trees([], () => {
+    late_points = [1, 200_000].map(size => {
+      start = "SQLite format 3{" ".repeat(size)}"
+      count_harms(
+        () => {
+          empty_both_folders()
+          set_up(["ann/a.db={start}ann", "bob/a.db={start}bob"])
+          if command != merge_command { list_afresh("rename-source") }
+          command
+        },
+        () => if read_file("bob/a.db") is not none { write_file("bob/a.db-wal", "w") },
+        () => read_file("bob/a.db") is none and read_file("bob/a.db-wal") is not none,
+      )
+    })
+
+    expect late_points[1] == late_points[0]
   })
 }

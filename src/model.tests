@@ -275,3 +275,14 @@ pub fn change(edit tree: Tree, path: Str, entry: Entry?) {
   _ = cut_branch(edit tree, path, path)
   if entry is some(new) { add(edit tree, path, new) }
 }
+
+// Whether both have a database at `path` that has to stay, with the files that belong to it.
+pub fn Trees.holds_back(self, path: Str) -> Bool {
+  (some(:file(bobs)), some(:file(anns))) = (@bob.get(path), @ann.get(path)) else return false
+  journals = [@bob, @ann].flat_map(tree => {
+    ["-wal", "-journal"].filter_map(ending => copy tree.get("{path}{ending}"))
+  })
+
+  [bobs, anns].any(contents => contents.starts_with("SQLite format 3"))
+    and journals.any(journal => journal is :file(contents) and not contents.is_empty())
+}
