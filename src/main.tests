@@ -2292,16 +2292,26 @@ test "an interrupted decision with as is finished or refused, and never gets ano
   set_time_limit(120s)
   named = each(Named.all)
   with_named(named, () => {
-    arrange(each(Layout.one_disk, Layout.two_disks))
+    layout = each(Layout.one_disk, Layout.two_disks)
+    arrange(layout)
     before = entries()
     _ = simulate(() => run_command(decided_command))
     expect_nothing_lost(before)
+
+    // A copy between disks stays aside if the disk fails as it's taken back, and again as it's
+    // given its name back.
+    extra = entries().filter(entry => {
+      layout is :two_disks
+        and entry.contains("pour-aside~")
+        and named.after.has(entry.replace("pour-aside~", ""))
+    })
 
     run = run_command(if read_file("list") is none { merge_command } else { decided_command })
     expect_nothing_lost(before)
     expect not entries().any(entry => entry.contains("(from"))
     if run.exit_code == 0 {
-      expect entries().filter(entry => not entry.contains(".saving~")) == named.after
+      expect entries().filter(entry => not entry.contains(".saving~"))
+        == (named.after + extra).sorted()
     } else {
       expect run.exit_code == 1 and run.stdout.starts_with("refused")
       expect entries().any(entry => entry.starts_with("ann/new"))
