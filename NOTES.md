@@ -24,6 +24,7 @@
 10. All that must hold for `merge` and `apply` holds for `merge --decided`.
 11. If a decision with `as` is reported as applied, the renamed version has exactly the name that I
     wrote.
+12. A database that we both have is never parted from its nonempty journal, or given the other's.
 
 ## Other rules
 - A clash is "unsettled" if `--ask` says so. Without it, identical, extended and divergent ones are
@@ -92,3 +93,11 @@
 - A `.git` that's left half carried between disks stays a clash: its parts are two repositories.
 - Where a disk won't rename a folder in place, as an overlay may not, `rename-target` fails for one
   that is or holds a `.git`.
+- Only a plain file counts as a database's journal, but whatever has one of the four names stays.
+  If a file that both have has a journal, and can't be read to see whether it's a database, the four
+  names fail too.
+- A line that says `later` is no decision, so `apply` calls it unsettled even if it's about a
+  database with a journal. `--decided` fails that path, and leaves its line as it is.
+- While both folders have a database NAME, `NAME-wal`, `NAME-journal` and `NAME-shm` count as taken,
+  for a chosen or an invented name.
+- Two repositories are renamed whole even if both hold a database, which then keeps its journal.

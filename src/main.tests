@@ -5,13 +5,13 @@ import server/scenarios {
   CommandResult, check_concurrent, main_host, power_loss, read_file, remove_file, run_command, wait,
   write_file,
 }
+import ./fingerprints
 import ./machine {
   all_metadata, plan_command, apply_command, decide, decided_command, empty_both_folders, entries,
   give_to_colleague, hold_open, left_by_power_cut, merge_command, read_list, set_up, was_cut_short,
   write_in_place, write_unsynced,
 }
 import ./model { Answer, Entry, Tree }
-import ./fingerprints
 
 fn with_trees(wanted: [Str], scene: fn()) {
   scenarios.run(main, autostart: false, () => {
@@ -2461,7 +2461,7 @@ fn true_line(word: Str, path: Str) -> Text {
   main_host().run_function(() => {
     prints = ["bob", "ann"].map(top => {
       folder = io.Folder.open_to_read("./{top}")
-      place = trees.Place { folder: folder, name: path }
+      place = trees.Place { folder, name: path }
       if place.stat() is none { "0".repeat(32) } else { Text(fingerprints.fingerprint(place)) }
     })
 
@@ -2565,5 +2565,40 @@ test "a longer comparison gives a new journal no more time to go unnoticed" with
     })
 
     expect late_points[1] == late_points[0]
+  })
+}
+
+test "a plan knows that a database which has been settled takes no names" with scenarios {
+  files: List<Str> = ["ann/m.db=SQLite format 3 ann", "bob/z=1", "ann/z=2"]
+  with_trees(files + ["bob/{each("m.db", "pour-aside~m.db")}=SQLite format 3 bob"], () => {
+    write_file("list", line_as("rename-source", "z", "m.db-shm"))
+    expect merge_as_planned("--decided").exit_code == 0
+  })
+}
+
+test "a database or a journal that was set aside still holds the other back" with scenarios {
+  (database, journal) = each(("pour-aside~", ""), ("", "pour-aside~"))
+  incoming: List<Text> = ["bob/{database}a=SQLite format 3", "bob/{journal}a-wal=w"]
+  with_trees(incoming.map(entry => entry[..]) + ["ann/a=1", "ann/a-wal="], () => {
+    expect count_held(merge_as_planned(), "a") == 2
+    expect entries() == ["ann/a-wal=", "ann/a=1", "bob/a-wal=w", "bob/a=SQLite format 3"]
+  })
+}
+
+test "what may be a database, but can't be read, keeps its journal" with scenarios {
+  (unreadable, other) = each(("ann", "bob"), ("bob", "ann"))
+  contents = each("1", "SQLite format 3")
+  with_trees(["{other}/a={contents}", "bob/a-wal=w"], () => {
+    _ = obstruct(:unreadable_file, "{unreadable}/a")
+    run = merge_as_planned()
+    expect run.stdout == "Total: 2 failed.\n" and read_file("bob/a-wal") == "w"
+    expect count_held(run, "a") == if contents == "1" { 0 } else { 2 }
+  })
+}
+
+test "a name that no database or journal could go with is poured as usual" with scenarios {
+  name = each("-wal", ".-shm", "..-journal", "x".repeat(248), "x".repeat(255))
+  with_trees(["ann/{name}=SQLite format 3", "bob/{name}=SQLite format 3"], () => {
+    expect merge_as_planned().exit_code == 0
   })
 }

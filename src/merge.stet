@@ -3,6 +3,7 @@ import io
 import ./apply { Refusal, apply_in }
 import ./changes
 import ./clashes { Clash }
+import ./databases
 import ./decisions { Decision }
 import ./failures { Failure }
 import ./fingerprints { fingerprint }
@@ -94,7 +95,13 @@ fn Merge.name_on_disk(self, pair: Pair, name: Str) -> Text {
   if @plan is some(planned) { planned.name_on_disk(pair, name) } else { name }
 }
 
+fn Merge.find_in_source(self, pair: Pair, name: Str) -> Text? {
+  if @plan is some(planned) { planned.find_in_source(pair, name) } else { name }
+}
+
 fn Merge.pour_entry(edit self, pair: Pair, name: Str) {
+  databases.refuse_if_held(pair, name, other => @find_in_source(pair, other))
+
   on_disk = @name_on_disk(pair, name)
   (incoming, existing) = (pair.in_source(on_disk), pair.in_target(name))
   in_the_way = existing.stat() else {

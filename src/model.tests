@@ -88,9 +88,11 @@ fn Trees.add_to_ann(edit self, branch: Tree) {
   }
 }
 
+const extensions: [Str] = [".tar.gz", ".txt", ".db", ".db-wal", ".db-journal", ".db-shm"]
+
 // Where an extension begins, in the names that the tests use. None of those is long enough to cut.
 fn extension_of(path: Str) -> Str {
-  if path.ends_with(".tar.gz") { ".tar.gz" } else if path.ends_with(".txt") { ".txt" } else { "" }
+  extensions.first_where(extension => path.ends_with(extension)) else ""
 }
 
 // Where each renamed version goes, by the path of its clash.

@@ -3,6 +3,7 @@
 import io
 import ./apply
 import ./changes
+import ./databases
 import ./decisions { Decision }
 import ./failures { Failure, fail_with_first }
 import ./names
@@ -13,7 +14,7 @@ import ./trees { Pair, Place, Side }
 pub type Plan {
   given: Set<Text> = Set(),           // the paths that renamed versions would have got
   restored: Map<Text, Text> = Map(),  // each path that a copy would get back, and its name for now
-  vacated: Set<Text> = Set(),         // the paths that those copies would have left
+  vacated: Set<Text> = Set(),         // the paths that they, or settled clashes, would have left
 }
 
 pub fn Plan.new() -> Plan { Plan {} }
@@ -38,8 +39,13 @@ pub fn Plan.restore_set_aside(edit self, pair: Pair) -> List<Text> {
 }
 
 fn Plan.is_in_source(self, pair: Pair, name: Str) -> Bool {
+  @find_in_source(pair, name) is some(on_disk) and pair.source.exists(on_disk)
+}
+
+// Like `name_on_disk`, but returns none for a name that the source would have lost by now.
+pub fn Plan.find_in_source(self, pair: Pair, name: Str) -> Text? {
   path = pair.path_of(name)
-  @restored.has(path) or (not @vacated.has(path) and pair.source.exists(name))
+  if @vacated.has(path) and not @restored.has(path) { none } else { @name_on_disk(pair, name) }
 }
 
 // Returns where the source has the entry that a merge would find at `name`.
@@ -73,7 +79,7 @@ pub fn Plan.settle(edit self, pair: Pair, name: Str, action: Action) -> Text {
   on_disk = @name_on_disk(pair, name)
   (incoming, existing) = (pair.in_source(on_disk), pair.in_target(name))
   all_closed = pair.start.all_closed
-  match action {
+  detail = match action {
     :drop_source => {
       changes.refuse_if_being_written(incoming, all_closed)
       settle.kept_one(:target)
@@ -108,11 +114,18 @@ pub fn Plan.settle(edit self, pair: Pair, name: Str, action: Action) -> Text {
       settle.kept_both(:target, new_name)
     }
   }
+
+  _ = @restored.swap_remove(pair.path_of(name))
+  @vacated.add(pair.path_of(name))
+  detail
 }
 
 // Follows `Pair.is_taken`.
 fn Plan.is_taken(self, pair: Pair, name: Str) -> Bool {
-  @is_in_source(pair, name) or pair.target.exists(name) or @given.has(pair.path_of(name))
+  @is_in_source(pair, name)
+    or pair.target.exists(name)
+    or @given.has(pair.path_of(name))
+    or databases.is_reserved(pair, name, other => @find_in_source(pair, other))
 }
 
 // Follows `Pair.invent_name`. Two long names can be cut to the same one.

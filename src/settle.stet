@@ -2,6 +2,7 @@
 import unix { FileControl }
 import ./changes
 import ./clashes { Clash }
+import ./databases
 import ./failures { Failure }
 import ./quoting { quote }
 import ./trees { Pair, Seen, Side }
@@ -75,6 +76,9 @@ pub fn settle(pair: Pair, name: Str, action: Action, seen: Seen) -> Text {
         })
     }
   }
+
+  // A database may have been opened while its two sides were read.
+  databases.refuse_if_held(pair, name, other => other)
 
   (incoming, existing) = (pair.in_source(name), pair.in_target(name))
   match action {

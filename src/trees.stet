@@ -2,6 +2,7 @@
 // and a path can be of any length.
 import io
 import unix { FileInfo }
+import ./databases
 import ./names { Labels }
 import ./quoting { quote }
 
@@ -132,7 +133,10 @@ pub fn Pair.in_target(self, name: Str) -> Place { Place { folder: @target, name 
 
 // An incoming name is either still in the source or already in the target, so a name that neither
 // has is safe to give. Asking the disk, and not a listing, also covers one that ignores case.
-pub fn Pair.is_taken(self, name: Str) -> Bool { @source.exists(name) or @target.exists(name) }
+// A database also takes the names of its journals.
+pub fn Pair.is_taken(self, name: Str) -> Bool {
+  @source.exists(name) or @target.exists(name) or databases.is_reserved(self, name, other => other)
+}
 
 // Invents a name for one side's version of `name`.
 pub fn Pair.invent_name(self, name: Str, side: Side) -> Text {
