@@ -2602,3 +2602,25 @@ test "a name that no database or journal could go with is poured as usual" with 
     expect merge_as_planned().exit_code == 0
   })
 }
+
+// Refuses to open a path, as Linux does a colleague's private file or folder.
+fn deny(paths: List<Text>) { main_host().edit_disk(disk => disk.denied = copy paths) }
+
+test "whatever can't be read in the target, the rest is synced before a copy is dropped"
+    with scenarios {
+  others = List.filled_by(each(0, 40), number => "ann/other {number}=")
+  private = each("ann/a", "ann/d/a", "ann/d/e/z", "ann/d/p")
+  files: List<Str> = ["ann/a=1", "ann/d/a=1", "ann/d/e/z=1", "ann/d/p/a=1", "bob/d/e/x=precious"]
+  with_trees(files + others.map(entry => entry[..]), () => {
+    try_both_ways_to_sync()
+    write_unsynced("ann/d/e/x", "precious")
+    wait(5s)
+    deny([private])
+    expect run_command(plan_command).exit_code == 0
+    expect run_command(merge_command).exit_code == 0
+
+    power_loss()
+    deny([])
+    expect read_file("ann/d/e/x") == "precious" and read_file("bob/d/e/x") is none
+  })
+}

@@ -26,3 +26,28 @@ sed -i 's/^later/rename-source/' list
 pour 0 plan bob ann list --decided
 pour 0 apply bob ann list
 test "$(cat ann/.env "ann/art (from bob)" | tr '\n' ' ')" = "key sketch "
+
+# Whatever is private, wherever it is, and however large the target is around it.
+for others in 0 20 40; do
+  for private in "600 a" "600 d/z" "700 d/p/" "744 d/p/" "711 p/"; do
+    rm -rf ann bob
+    mkdir -p ann/d bob/d
+    for number in $(seq "$others"); do : > "ann/d/other $number"; done
+    mode=${private% *} path=ann/${private#* }
+    case $path in
+      */) mkdir "$path" && echo key > "${path}key" ;;
+      *) echo key > "$path" ;;
+    esac
+    chmod "$mode" "$path"
+    chown 1234 "$path"
+
+    echo same | tee ann/d/same > bob/d/same
+    echo tea > ann/d/x
+    echo coffee > bob/d/x
+    pour 0 plan bob ann list
+    pour 1 merge bob ann list --ask divergent
+    sed -i 's/^later/rename-source/' list
+    pour 0 apply bob ann list
+    pour 0 merge bob ann list
+  done
+done
