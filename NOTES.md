@@ -101,3 +101,4 @@
 - While both folders have a database NAME, `NAME-wal`, `NAME-journal` and `NAME-shm` count as taken,
   for a chosen or an invented name.
 - Two repositories are renamed whole even if both hold a database, which then keeps its journal.
+- What can't be read in the target stops nothing, unless it's in a clash or has to be entered.

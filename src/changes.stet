@@ -337,18 +337,45 @@ pub fn name_before_aside(pair: Pair, name: Str) -> Str? {
 }
 
 // Makes all that's in the target durable, since a spare copy may be removed on the strength of it.
-// That includes the way to it, whose folders may only just have been made.
+// That includes the way to it, whose folders may only just have been made. It may leave out what
+// can't be read, since nothing can be compared with that.
 pub fn prepare(top: Pair, target: Path) {
+  // The target is synced as a tree. If that's denied, its disk is, or else each entry in turn.
+  claim if succeeds {
+    (any io.Folder.sync_tree(folder, path) returned _ {
+      folder.name == top.target.name and path == ""
+    })
+      or FileControl.sync_filesystem returned :done
+      or (any sync_readable(folder) returned _ { folder.name == top.target.name })
+  }
+
   // Those folders are outside the program's limits, so only a sync of the whole disk reaches them.
   // A disk such as FAT or a share has none, and there just the target's own name is synced.
-  match FileControl.sync_filesystem(top.target.handle) {
-    :done | :failed(:invalid) => {}
+  is_disk_synced = match FileControl.sync_filesystem(top.target.handle) {
+    :done => true
+    :failed(:invalid) => false
     :failed(reason) => fail top.target.error("", reason)
     :timed_out | :canceled | :malformed => fail top.target.error("", :other)
   }
 
-  top.target.sync_tree()
+  // This can stop at the first of a colleague's private files.
+  top.target.sync_tree() catch io.Error { reason: :denied, .. } {
+    if not is_disk_synced { sync_readable(top.target) }
+  }
+
   io.sync_parent(target)
+}
+
+fn sync_readable(folder: io.Folder) fails io.Error {
+  for name in folder.list_names() {
+    match folder.stat(name)?.kind {
+      some(:file) => folder.sync(name)
+      some(:folder) => sync_readable(folder.subfolder(name))
+      else => {}
+    } catch io.Error { reason: :denied, .. } {}
+  }
+
+  folder.sync()
 }
 
 // The coarsest file times are FAT's, so a file can look this much older than it is.

@@ -46,12 +46,10 @@ claim never uses files except [
   update_list,
 ]
 
-// Nothing is removed until the whole target has been synced.
+// Nothing is removed until the target has been synced.
 claim before changes.remove_if_covered(_, _) {
   any open_trees(_, _, _) returned trees {
-    any io.Folder.sync_tree(folder, path) returned _ {
-      folder.name == trees.top.target.name and path == ""
-    }
+    any changes.prepare(top, _) returned _ { top.target.name == trees.top.target.name }
   }
 }
 
