@@ -2624,3 +2624,25 @@ test "whatever can't be read in the target, the rest is synced before a copy is 
     expect read_file("ann/d/e/x") == "precious" and read_file("bob/d/e/x") is none
   })
 }
+
+fn set_mode(path: Str, mode: Int) {
+  main_host().run_function(() => {
+    file_details.set_metadata(io.Folder.open_to_edit("."), path, mode: mode)
+  })
+}
+
+fn mode_of(path: Str) -> Int? {
+  main_host().run_function(() => file_details.metadata_in(io.Folder.open_to_read("."), path)?.mode)
+}
+
+test "a private file isn't replaced by a longer one that others can read" with scenarios {
+  with_trees(["ann/.env=key", "bob/.env=key and more", "bob/z=1"], () => {
+    set_mode("ann/.env", 0o600)
+    set_mode("bob/.env", 0o644)
+    run = merge_as_planned()
+    expect mode_of("ann/.env") == 0o600
+    expect entries() == ["ann/.env=key", "ann/z=1", "bob/.env=key and more"]
+    expect (run.exit_code, run.stdout) == (3, "moved      \"z\"\nTotal: 1 moved, 1 failed.\n")
+    expect run.stderr.contains("644") and run.stderr.contains("600")
+  })
+}
