@@ -1,4 +1,5 @@
 // The ways to settle a clash. None of them loses any content.
+import file_details
 import unix { FileControl }
 import ./changes
 import ./clashes { Clash }
@@ -36,6 +37,20 @@ spec fn has_moved(folder: Str, name: Str, new_folder: Str, new_name: Str) -> Boo
   }
 }
 
+// Whether the target's `name` was found to let group and others read wherever the source's does.
+spec fn adds_no_readers(source: Str, target: Str, name: Str) -> Bool {
+  any file_details.metadata_in(from, incoming) returned some(longer) {
+    any file_details.metadata_in(into, existing) returned some(shorter) {
+      from.name == source
+        and into.name == target
+        and incoming == name
+        and existing == name
+        and ((longer.mode & 0o040) == 0 or (shorter.mode & 0o040) != 0)
+        and ((longer.mode & 0o004) == 0 or (shorter.mode & 0o004) != 0)
+    }
+  }
+}
+
 // Carries out the action, and returns what to tell the user. `seen` is from before it was chosen.
 pub fn settle(pair: Pair, name: Str, action: Action, seen: Seen) -> Text {
   // A version that can't keep its name gets the chosen one, or else one from `invent_name`.
@@ -62,6 +77,12 @@ pub fn settle(pair: Pair, name: Str, action: Action, seen: Seen) -> Text {
   }
 
   claim before changes.discard(_, _, all_closed) { all_closed == pair.start.all_closed }
+
+  // However a longer file takes the target's name, it brings no new read permission with it.
+  claim before changes.swap(_, _) { adds_no_readers(pair.source.name, pair.target.name, name) }
+  claim before changes.move(_, _) {
+    if action is :drop_target { adds_no_readers(pair.source.name, pair.target.name, name) }
+  }
 
   // Dropping the source's brings nothing into the target.
   claim if action is :drop_source { changes.move never called and changes.swap never called }
