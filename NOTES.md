@@ -25,6 +25,7 @@
 11. If a decision with `as` is reported as applied, the renamed version has exactly the name that I
     wrote.
 12. A database that we both have is never parted from its nonempty journal, or given the other's.
+13. Extending a file in TARGET never gives it a read permission for group or others that it lacked.
 
 ## Other rules
 - A clash is "unsettled" if `--ask` says so. Without it, identical, extended and divergent ones are
@@ -102,3 +103,5 @@
   for a chosen or an invented name.
 - Two repositories are renamed whole even if both hold a database, which then keeps its journal.
 - What can't be read in the target stops nothing, unless it's in a clash or has to be entered.
+- A longer file that's more readable only fails when it would replace the target's. So `--ask
+  extended` lists it as usual. That failure is reported before a busy file's.

@@ -394,7 +394,7 @@ pub fn sync_if_missed(pair: Pair, name: Str) {
     }
   }
 
-  metadata = file_details.metadata_in(pair.target, name) else fail pair.target.error(name, :missing)
+  metadata = pair.in_target(name).metadata()
   is_prepared = metadata.device == pair.start.target_disk
     and metadata.changed.moment() < pair.start.time - file_time_step
   if is_prepared { return }

@@ -85,6 +85,7 @@ pub fn Plan.settle(edit self, pair: Pair, name: Str, action: Action) -> Text {
       settle.kept_one(:target)
     }
     :drop_target => {
+      settle.refuse_if_more_readable(incoming, existing)
       changes.refuse_if_being_written(existing, all_closed)
       if pair.is_on_two_disks() { changes.refuse_if_stuck(incoming, all_closed) }
       settle.kept_one(:source)

@@ -6,7 +6,7 @@ import ./clashes { Clash }
 import ./databases
 import ./failures { Failure }
 import ./quoting { quote }
-import ./trees { Pair, Seen, Side }
+import ./trees { Pair, Place, Seen, Side }
 
 // A renamed version gets the name that the user has chosen, or else an invented one.
 pub type Action =
@@ -109,6 +109,7 @@ pub fn settle(pair: Pair, name: Str, action: Action, seen: Seen) -> Text {
       kept_one(:target)
     }
     :drop_target => {
+      refuse_if_more_readable(incoming, existing)
       replace_shorter(pair, name, seen)
       kept_one(:source)
     }
@@ -125,6 +126,16 @@ pub fn kept_one(kept: Side) -> Text { "kept the {kept.name}'s" }
 
 pub fn kept_both(renamed: Side, new_name: Str) -> Text {
   "kept both, and the {renamed.name}'s is now {quote(new_name)}"
+}
+
+// A longer file keeps its own mode when it takes the name of a shorter.
+pub fn refuse_if_more_readable(incoming: Place, existing: Place) {
+  (longer, shorter) = (incoming.metadata().mode, existing.metadata().mode)
+  group_and_others_read = 0o044
+  if (longer & ~shorter & group_and_others_read) == 0 { return }
+
+  modes = "its mode is {longer.to_radix(8, 3)} and the target's is {shorter.to_radix(8, 3)}"
+  fail Failure { message: "the source's is longer, but would let more people read it: {modes}" }
 }
 
 fn replace_shorter(pair: Pair, name: Str, seen: Seen) {

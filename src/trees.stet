@@ -1,7 +1,8 @@
 // Positions in the two trees. Everything is reached through an open folder, so no link is followed
 // and a path can be of any length.
+import file_details
 import io
-import unix { FileInfo }
+import unix { FileInfo, Metadata }
 import ./databases
 import ./names { Labels }
 import ./quoting { quote }
@@ -16,6 +17,10 @@ pub fn Place.stat(self) -> io.Stat? { @folder.stat(@name) }
 
 // Like `stat`, for something that has to be there.
 pub fn Place.existing(self) -> io.Stat { @stat() else fail @folder.error(@name, :missing) }
+
+pub fn Place.metadata(self) -> Metadata {
+  file_details.metadata_in(@folder, @name) else fail @folder.error(@name, :missing)
+}
 
 // The whole path, for a message.
 pub fn Place.quoted(self) -> Text { quote(@folder.name_of(@name)) }
