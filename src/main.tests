@@ -2683,3 +2683,21 @@ test "modes hold back neither a rename nor a file that adds nothing" with scenar
     expect mode_of(if word == "rename-target" { "ann/x (from ann)" } else { "ann/x" }) == 0o600
   })
 }
+
+test "a slip around as stops every command, and isn't applied under another name" with scenarios {
+  with_trees(["bob/a=1", "ann/a=2", "bob/b=1", "ann/b=2"], () => {
+    slip = each(
+      `AS "draft"  (divergent)`,
+      `"draft"  (divergent)`,
+      `(divergent) as "draft"`,
+      `as "12" single.txt"  (divergent)`,
+    )
+    first = "rename-source  \"a\" as \"first\"  (divergent; asked Bob)  {one_and_two}"
+    list = "# Ann said \"keep both\"\n{first}\nrename-source  \"b\" {slip}  {one_and_two}\n"
+    write_file("list", list)
+    before = entries()
+    run = run_command(each(apply_command, decided_command, "{plan_command} --decided"))
+    expect (run.exit_code, run.stdout) == (2, "") and run.stderr.contains("line 3 ")
+    expect entries() == before and read_list() == list
+  })
+}
