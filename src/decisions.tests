@@ -86,3 +86,48 @@ test "a damaged line is read or refused, and never panics" (position: u8, new_by
     return
   }
 }
+
+table Piece | text: Str {
+  space     | " "
+  tab       | "\t"
+  form_feed | "\u{c}"
+  no_break  | "\u{a0}"
+  as_word   | "as"
+  capitals  | "AS"
+  name      | `"b"`
+  quote     | `"`
+  open      | "("
+  close     | ")"
+  remark    | "(divergent)"
+  naming    | ` as "b" `
+}
+
+// Whatever is read of a line accounts for all of it, but for blanks and a remark with no quote.
+fn expect_nothing_ignored(pieces: [Piece]) {
+  between = pieces.map(piece => piece.text).join("")
+  new_name = new_name_in("{between} ") catch e {
+    expect e.number == 1
+    return
+  }
+
+  naming = if new_name is some(name) { "as{quote(name)}" } else { "" }
+  unread = without_blanks(between).strip_prefix(without_blanks(naming)).map(rest => Text(rest))
+  expect unread is some(rest)
+    and (rest.is_empty() or (rest.starts_with("(") and rest.ends_with(")") and not rest.has('"')))
+}
+
+fn without_blanks(text: Str) -> Text { text.replace(" ", "").replace("\t", "") }
+
+test "nothing in a line is ignored but its remark" (pieces: List<Piece>) {
+  expect_nothing_ignored(pieces)
+}
+
+test "nothing is ignored among any four pieces of a line" {
+  expect_nothing_ignored([each(Piece.all), each(Piece.all), each(Piece.all), each(Piece.all)])
+}
+
+test "any remark without a double quote is accepted" (words: Text) {
+  plain = words.replace("\"", "").replace("\n", "").replace("(", "")
+  remark = each("", "({plain})", "(as b ({plain}) c)")
+  expect new_name_in("\t{remark} ") is none and new_name_in(" as \"b\" {remark}\t") == "b"
+}
