@@ -80,7 +80,8 @@
 - A `keep-longer` that's interrupted just after its swap has changed both sides. So it's refused,
   `--decided` lists it afresh, and it has to be written once more.
 - The comment at the top of a list names both `pour apply` and `pour merge --decided`, and shows `as`.
-- `as` only counts straight after the path. Further along the line, it's part of the remark.
+- A remark may have round brackets inside it, but can't open another once its own has closed. So
+  `(one) as name (two)` is a mistake.
 - The name after `as` is taken if either folder has it when the decision is reached, even for the
   same contents or as the clash's own name. So of two decisions that would use one name, chosen or
   invented, the first to be reached gets it. A side that has changed is reported before a taken name.

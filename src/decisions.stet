@@ -54,6 +54,7 @@ pub table Mistake  | message: LogLine {
   needless_name    | "`as` only goes with rename-source or rename-target"
   missing_name     | "expected a name in double quotes after `as`"
   bad_name         | "a name has 1 to 255 bytes, has no slash or zero byte, and isn't . or .."
+  stray_text       | "after the path and any `as \"NAME\"`, a line may only have a remark in round brackets with no double quote in it, and the fingerprints"
   bad_fingerprints | "expected two fingerprints at the end of the line"
   repeated_path    | "an earlier line has the same path"
 }
@@ -74,7 +75,10 @@ pub fn has_clashes(lines: [Line]) -> Bool { lines.any(line => line.decision is n
 pub fn parse(list: Str) -> List<Line> {
   var lines = List<Line>(), paths = Set<Text>()
   for index, text in list.lines() {
-    decision = parse_line(text.trim()) catch mistake { fail BadLine { number: index + 1, mistake } }
+    decision = parse_line(text.trim_start()) catch mistake {
+      fail BadLine { number: index + 1, mistake }
+    }
+
     if decision is some(found) {
       if paths.has(found.path) { fail BadLine { number: index + 1, mistake: :repeated_path } }
       paths.add(found.path)
@@ -86,6 +90,8 @@ pub fn parse(list: Str) -> List<Line> {
   lines
 }
 
+const blanks = ascii_set(" \t")
+
 fn parse_line(line: Str) -> Decision? {
   word = line.words().first() else return none
   if word.starts_with("#") { return none }
@@ -94,19 +100,23 @@ fn parse_line(line: Str) -> Decision? {
   (path, after_path) = unquote(line[word.size..].trim_start()) else fail Mistake.bad_path
   if not is_below(path) { fail Mistake.bad_path }
 
-  (new_name, rest) = parse_new_name(choice, after_path)
-  (source, target) = parse_fingerprints(rest) else fail Mistake.bad_fingerprints
+  (new_name, rest) = parse_new_name(choice, after_path.trim_chars(blanks))
+  last_word = rest.split_in(blanks).last() else fail Mistake.bad_fingerprints
+  (source, target) = parse_fingerprints(last_word) else fail Mistake.bad_fingerprints
+
+  remark = rest[..rest.size - last_word.size].trim_chars(blanks)
+  if not remark.is_empty() and not is_remark(remark) { fail Mistake.stray_text }
   Decision { choice, path, new_name, source, target }
 }
 
 // Reads the `as "NAME"` that `text` may begin with. Returns the name, and the text that follows.
 fn parse_new_name(choice: Choice, text: Str) -> (Text?, Str) {
-  after_as = text.trim_start().strip_prefix("as") else return (none, text)
+  after_as = text.strip_prefix("as") else return (none, text)
   is_longer_word = after_as.get(0) is some('a'..='z' | 'A'..='Z' | '0'..='9' | '-' | '_')
   if is_longer_word { return (none, text) }
   if choice is :later | :keep_longer { fail Mistake.needless_name }
 
-  (name, rest) = unquote(after_as.trim_start()) else fail Mistake.missing_name
+  (name, rest) = unquote(after_as.trim_chars(blanks)) else fail Mistake.missing_name
 
   // In "draft".txt or "the "old" one", only a part of the name would have been read.
   if rest.get(0) is some(next) and not next.is_space() and next != '(' { fail Mistake.missing_name }
@@ -114,11 +124,23 @@ fn parse_new_name(choice: Choice, text: Str) -> (Text?, Str) {
   (name, rest)
 }
 
+// A remark may have brackets of its own. But in `(one) as name (two)`, the name is outside them.
+fn is_remark(text: Str) -> Bool {
+  var depth = 0
+  for at, byte in text.bytes {
+    if byte == '(' and at > 0 and depth <= 0 { return false }
+    if byte == '(' { depth += 1 }
+    if byte == ')' { depth -= 1 }
+  }
+
+  text.starts_with("(") and text.ends_with(")") and not text.has('"')
+}
+
 fn is_below(path: Str) -> Bool {
   not path.has(0) and path.split('/').all(name => name is not "" | "." | "..")
 }
 
-fn parse_fingerprints(text: Str) -> (Fingerprint, Fingerprint)? {
-  (source, target) = (try text.words().last()).cut(':')
+fn parse_fingerprints(word: Str) -> (Fingerprint, Fingerprint)? {
+  (source, target) = word.cut(':')
   (try Fingerprint.of(source), try Fingerprint.of(try target))
 }

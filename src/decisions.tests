@@ -50,9 +50,9 @@ test "a new name can be spaced in any way" {
   expect new_name_in(each(` as "b" `, `as"b"(divergent) `, "\tas\t\"b\"\t", ` as "\x62" `)) == "b"
 }
 
-test "a remark gives no new name" {
-  remark = each(`(as "b")`, `(divergent) as "b"`, `ask "b"`, "as-is", `"b"`)
-  expect new_name_in(" {remark} ") is none
+test "what's neither a new name nor one remark is a mistake" {
+  stray = each(`(as "b")`, `(divergent) as "b"`, `ask "b"`, "as-is", `"b"`, "(a) as b (c)", "(a")
+  expect new_name_in(" {stray} ") fails BadLine { number: 1, mistake: :stray_text }
 }
 
 test "only a choice that renames can have a new name" {
@@ -110,7 +110,7 @@ fn expect_nothing_ignored(pieces: [Piece]) {
     return
   }
 
-  naming = if new_name is some(name) { "as{quote(name)}" } else { "" }
+  naming = if new_name is some(name) { "as\"{name}\"" } else { "" }
   unread = without_blanks(between).strip_prefix(without_blanks(naming)).map(rest => Text(rest))
   expect unread is some(rest)
     and (rest.is_empty() or (rest.starts_with("(") and rest.ends_with(")") and not rest.has('"')))
