@@ -2701,3 +2701,20 @@ test "a slip around as stops every command, and isn't applied under another name
     expect entries() == before and read_list() == list
   })
 }
+
+test "a run doesn't start if the list's folder is missing, even with nothing to list"
+    with scenarios {
+  with_trees(["ann/art/a=a", "bob/d=d", each("bob/art=sketch", "bob/e=e")], () => {
+    before = entries()
+    run = run_command("{each("merge", "plan", "apply")} bob ann nowhere/L")
+    expect (run.exit_code, run.stdout) == (2, "") and run.stderr.contains("nowhere")
+    expect entries() == before
+  })
+}
+
+test "a list that's named through the source is saved where that led at the start" with scenarios {
+  with_trees(["ann/art/", "bob/art=1", "bob/docs/d=d"], () => {
+    expect run_command("merge bob ann bob/docs/../../list").exit_code == 1
+    expect read_list().contains(`later  "art"`)
+  })
+}
