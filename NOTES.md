@@ -37,6 +37,8 @@
 - Content is bytes, so holes, hard links and extended attributes needn't cross disks.
 - Names that differ only in case stay as they are. Each disk is asked whether it has a name.
 - The two folders can't be the same or inside one another, and the list has to be outside both.
+- The list is saved where its path led when the run began, though messages call it what you did. Its
+  folder has to exist.
 - A second run on either folder is refused while one is going. So is any run on a disk without locks.
   A plan counts as a run.
 - The source's top folder stays, empty. Those below it go as they're emptied.

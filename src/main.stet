@@ -8,7 +8,8 @@ import error
 import file_changes
 import file_details
 import io
-import unix { FileControl }
+import system
+import unix { FileControl, FileInfo }
 import ./apply
 import ./changes
 import ./clashes
@@ -21,7 +22,7 @@ import ./quoting { quote }
 import ./report { Report }
 import ./revision { Revision }
 import ./settle
-import ./trees { Pair, Start }
+import ./trees { Pair, Start, split_path }
 
 // None of these library calls can take content away or replace it. Of our own three functions, the
 // first two have claims about what they do, and `update_list` is only given the list.
@@ -37,6 +38,7 @@ claim never uses files except [
   io.Folder.rename_new,
   io.Folder.remove_folder_if_empty,
   io.save_new,
+  FileInfo.open_parent,
   FileControl.swap_in,
   FileControl.any_link_in,
   file_details.copy_permissions,
@@ -150,6 +152,7 @@ fn run_merge(source: Path, target: Path, list: Path, options: MergeOptions, is_p
     io.Folder.sync_tree,
     io.sync_parent,
     FileControl.sync_filesystem,
+    FileInfo.open_parent,
     merge.move_in,
     settle.settle,
     changes.restore_set_aside,
@@ -165,6 +168,7 @@ fn run_merge(source: Path, target: Path, list: Path, options: MergeOptions, is_p
   }
 
   var trees = open_trees(source, target, list, options.all_closed)
+  list_file = locate_list(list)
   earlier = if options.decided { load_list(list) } else { none }
   if earlier is none and io.stat_no_follow(list) is not none {
     fail error.other("{list.display()} exists: apply it, remove it or name another list")
@@ -181,23 +185,24 @@ fn run_merge(source: Path, target: Path, list: Path, options: MergeOptions, is_p
   }
 
   merge.pour_all(trees.top)
-  save_list(list, earlier, merge.revision.lines_left(), is_plan) catch e {
-    merge.report.add_error(if options.decided { "update the list" } else { "save the list" }, e)
+  save_list(list_file, earlier, merge.revision.lines_left(), is_plan) catch e {
+    task = if options.decided { "update the list" } else { "save the list" }
+    merge.report.add_error(task, list_file.reword(e))
   }
 
   if is_plan { finish_plan(merge.report) } else { finish(edit merge.report, trees.top.source) }
 }
 
 // Writes the list that a merge or a plan leaves, and says what to do if it has any clashes.
-fn save_list(list: Path, earlier: EarlierList?, left: [Line], is_plan: Bool) {
-  if earlier is some(found) and not is_plan { update_list(list, found, left) }
+fn save_list(list: ListFile, earlier: EarlierList?, left: [Line], is_plan: Bool) {
+  if earlier is some(found) and not is_plan { update_list(list.place, found, left) }
   if not decisions.has_clashes(left) { return }
   if earlier is none {
-    io.save_new(list, decisions.header() + decisions.text_of(left))
+    io.save_new(list.place, decisions.header() + decisions.text_of(left))
   }
 
   next = if is_plan { "merge --decided" } else { "apply" }
-  Console.print("Write your decisions in {quote(list.display())}, and then run `pour {next}`.")
+  Console.print("Write your decisions in {quote(list.name)}, and then run `pour {next}`.")
 }
 
 fn finish_plan(report: Report) -> u8 {
@@ -209,15 +214,52 @@ fn finish_plan(report: Report) -> u8 {
 // Fails only if it can't start, in which case nothing has changed.
 fn run_apply(source: Path, target: Path, list: Path, options: ApplyOptions) -> u8 {
   trees = open_trees(source, target, list, options.all_closed)
+  list_file = locate_list(list)
   earlier = load_list(list)
   changes.prepare(trees.top, target)
   var report = Report()
   left = apply.apply_all(trees.top, earlier.lines, edit report)
   if left.size < earlier.lines.size {
-    update_list(list, earlier, left) catch e { report.add_error("update the list", e) }
+    update_list(list_file.place, earlier, left) catch e {
+      report.add_error("update the list", list_file.reword(e))
+    }
   }
 
   finish(edit report, trees.top.source)
+}
+
+// What the user called the list, and where that led when the run began. The way there may go
+// through a link or a folder that the run then moves.
+type ListFile { name: Text, place: Path }
+
+fn ListFile.reword(self, cause: io.Error) -> io.Error { io.Error { ..cause, path: @name } }
+
+fn locate_list(list: Path) -> ListFile {
+  name = list.display()
+  last_name = split_path(name).1
+  if last_name is "" | "." | ".." { fail error.other("LIST has to be a file, and not a folder") }
+
+  // The program's limits let it open the list's folder in this way alone.
+  folder = match FileInfo.open_parent(list, :read) {
+    :ok(handle) => handle
+    :failed(:missing) => fail error.other("the folder of {name} doesn't exist")
+    :failed(reason) => fail io.error(list, reason)
+  }
+
+  // Without /proc, or below a folder that the user can't enter, the only way there is theirs.
+  as_named = ListFile { name, place: list }
+  place = match FileInfo.real_path_of(folder) {
+    :ok(path) => system.any_path("{path}/{last_name}")
+    :failed(:unsupported) => return as_named
+    :failed(reason) => fail io.error(list, reason)
+  }
+
+  _ = io.stat_no_follow(place) catch e {
+    if e.reason is :denied { return as_named }
+    fail as_named.reword(e)
+  }
+
+  ListFile { name, place }
 }
 
 // The list as it was when the run began.

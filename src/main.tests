@@ -107,8 +107,9 @@ test "a list isn't written through a link" with scenarios {
 
 test "a list that can't be saved is a failure" with scenarios {
   with_trees(["ann/x/", "bob/x=1"], () => {
-    run = run_command("merge bob ann missing/list")
-    expect run.exit_code == 3 and run.stderr.starts_with("pour: couldn't save the list")
+    main_host().edit_disk(disk => disk.free_bytes = 0)
+    run = run_command(merge_command)
+    expect run.exit_code == 3 and run.stderr.starts_with(`pour: couldn't save the list: "list"`)
   })
 }
 

@@ -27,6 +27,13 @@ pour 0 plan bob ann list --decided
 pour 0 apply bob ann list
 test "$(cat ann/.env "ann/art (from bob)" | tr '\n' ' ')" = "key sketch "
 
+# The working folder may be below one of theirs, so that the list has no full path to be saved by.
+mkdir -p theirs/work/ann/art theirs/work/bob
+echo sketch > theirs/work/bob/art
+chmod 700 theirs
+chown 1234 theirs
+(cd theirs/work && pour 1 merge bob ann list && test -f list)
+
 # Whatever is private, wherever it is, and however large the target is around it.
 for others in 0 20 40; do
   for private in "600 a" "600 d/z" "700 d/p/" "744 d/p/" "711 p/"; do
