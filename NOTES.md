@@ -1,11 +1,10 @@
 # Notes
 
 ## Open questions about the spec
-- **What if the name after `as` is taken?** The ticket doesn't say. Replacing what has the name would
-  break rule 1, and adding a number would break rule 11. So the decision is refused, and its line
-  stays for you to choose again. A name that's still to come from the source counts as taken too.
-- **May `as` give a name of the form `.NAME.HASH.saving~`?** It isn't among the ticket's mistakes, but
-  a later copy between disks could remove such a file. We keep rule 1, and refuse the decision.
+- **Is `later` a decision, for a database with a journal?** We take it not to be. So `apply` calls
+  that line unsettled, as it does any other. `--decided` fails the path, and leaves its line alone.
+- **Is `(one) as name (two)` one remark?** We call it a mistake, since the name would be ignored. A
+  remark may have round brackets inside it, but can't open another once its own has closed.
 
 ## Rules that must always hold
 1. Nothing that either of us wrote is lost. Every distinct content survives, whole or as the exact
@@ -20,12 +19,16 @@
    decision may rename it whole.
 8. `plan` never changes anything in either folder, even if it's killed.
 9. If nothing changes meanwhile, and nothing fails unforeseen, `merge` does exactly what `plan`
-   printed.
+   printed. A plan foresees each failure and refusal that rules 12 to 15 call for, a mistake in the
+   list, and that the list's folder is missing.
 10. All that must hold for `merge` and `apply` holds for `merge --decided`.
 11. If a decision with `as` is reported as applied, the renamed version has exactly the name that I
     wrote.
 12. A database that we both have is never parted from its nonempty journal, or given the other's.
 13. Extending a file in TARGET never gives it a read permission for group or others that it lacked.
+14. A decision is refused, and its line stays, if the name after `as` is taken or is still to come
+    from the source.
+15. So is one whose name has the form `.NAME.HASH.saving~`, which a copy between disks could remove.
 
 ## Other rules
 - A clash is "unsettled" if `--ask` says so. Without it, identical, extended and divergent ones are
@@ -37,8 +40,7 @@
 - Content is bytes, so holes, hard links and extended attributes needn't cross disks.
 - Names that differ only in case stay as they are. Each disk is asked whether it has a name.
 - The two folders can't be the same or inside one another, and the list has to be outside both.
-- The list is saved where its path led when the run began, though messages call it what you did. Its
-  folder has to exist.
+- Messages call the list what you did, even if the run has moved a link or a folder on the way to it.
 - A second run on either folder is refused while one is going. So is any run on a disk without locks.
   A plan counts as a run.
 - The source's top folder stays, empty. Those below it go as they're emptied.
@@ -82,8 +84,6 @@
 - A `keep-longer` that's interrupted just after its swap has changed both sides. So it's refused,
   `--decided` lists it afresh, and it has to be written once more.
 - The comment at the top of a list names both `pour apply` and `pour merge --decided`, and shows `as`.
-- A remark may have round brackets inside it, but can't open another once its own has closed. So
-  `(one) as name (two)` is a mistake.
 - The name after `as` is taken if either folder has it when the decision is reached, even for the
   same contents or as the clash's own name. So of two decisions that would use one name, chosen or
   invented, the first to be reached gets it. A side that has changed is reported before a taken name.
@@ -100,10 +100,6 @@
 - Only a plain file counts as a database's journal, but whatever has one of the four names stays.
   If a file that both have has a journal, and can't be read to see whether it's a database, the four
   names fail too.
-- A line that says `later` is no decision, so `apply` calls it unsettled even if it's about a
-  database with a journal. `--decided` fails that path, and leaves its line as it is.
-- While both folders have a database NAME, `NAME-wal`, `NAME-journal` and `NAME-shm` count as taken,
-  for a chosen or an invented name.
 - Two repositories are renamed whole even if both hold a database, which then keeps its journal.
 - What can't be read in the target stops nothing, unless it's in a clash or has to be entered.
 - A longer file that's more readable only fails when it would replace the target's. So `--ask

@@ -11,7 +11,7 @@ Pours one folder into another without losing any content. It's for Linux. Build 
 | The two are | What happens |
 |-|-|
 | identical | One copy stays. |
-| extended: one is the exact beginning of the other | The longer stays, under the name. |
+| extended: one is the exact beginning of the other | The longer stays, under the name, unless that would [let more people read it](#private-files). |
 | divergent | Both stay. The incoming one gets a name such as `notes (from bob).txt`. |
 | different in kind, such as a file and a folder | Neither moves, and the clash is written to the new file LIST. |
 | two repositories: `.git` folders, where SOURCE's has something of its own | The same as for two that differ in kind. |
@@ -19,6 +19,8 @@ Pours one folder into another without losing any content. It's for Linux. Build 
 `--ask divergent` lists divergent files too, and `--ask extended` lists all but identical ones. `--ask nothing` lists none, and keeps both of two that differ in kind.
 
 Each line of LIST gives the size and the date of both sides. For a folder, those are the total size and the latest time of the files below it. Change each line's first word from `later` to `rename-source`, `rename-target` or `keep-longer`, and run `apply`. No choice throws content away. A decision is refused if either side has changed since it was listed. To list it afresh, run `merge --decided`. That and `apply` refuse to start if LIST is a link, or anything but a plain file.
+
+Every command refuses to start if LIST's folder doesn't exist. LIST is saved where its path led when the run began, even if that was through a link or a folder that has moved since.
 
 ## An example
 
@@ -72,11 +74,12 @@ After a failure or an interruption, run `merge` again, with `--decided` if LIST 
 
 Comments stay, and so do lines that a failure kept the run from reaching. LIST is removed once it has no clashes. If you save it during the run, your version stays, and the run fails.
 
-A plan reports a file that's busy, unreadable or needs `--all-closed`, and a pipe, a socket or a device between disks. **It can't foresee:**
+A plan reports a file that's busy, unreadable or needs `--all-closed`, a database with a journal, a longer file that's more readable, and a pipe, a socket or a device between disks. **It can't foresee:**
 - anything that changes before or during the merge, such as a file that's opened or closed
 - a disk that's full, read-only or failing, or a folder or file that you may not change
 - a target disk that can't hold a link, a name or a file of that size
 - a mount point that would have to move, or an overlay that has a folder copied and won't rename it
+- that a branch of SOURCE which holds the working folder won't move
 - that a target which ignores case takes two incoming, chosen or invented names for one
 - that a copy can't be set aside, because all of its `pour-aside~` names are taken
 - with `--decided`, that LIST can't be updated
@@ -91,6 +94,7 @@ The renamed version becomes `docs/draft.txt` in TARGET, with nothing added to th
 
 - If SOURCE or TARGET has that name in that folder, or an earlier clash has just been given it, the decision is refused. Both sides and the line stay, so write another name and run the command again.
 - These are mistakes in the list, which stop the run before it does anything: `as` with `later` or `keep-longer`, `as` without a quoted name, and a name that's empty, `.` or `..`, has a slash or a zero byte, or is over 255 bytes.
+- So is anything else after the path and its `as "NAME"`, except spaces or tabs, one remark in round brackets with no double quote in it, and the fingerprints. A mistake is reported by its line number.
 - A line that's written afresh, as `later`, loses its `as`.
 
 ## Two repositories
@@ -102,6 +106,20 @@ Two folders named `.git` are never mixed. If all that's in SOURCE's is also in T
 
 His branches are now `bob/main` and so on. Git takes `.git (from bob)` for untracked files, so move it elsewhere before you `git add`.
 
+## Databases
+
+A SQLite database keeps its latest rows in a journal beside it, and takes any file of that name for its own. Suppose that both folders have a plain file NAME, either begins with `SQLite format 3`, and either has a nonempty `NAME-wal` or `NAME-journal`. Then NAME, those two and `NAME-shm` stay as they are on both sides, under every command, option and decision. Each that SOURCE has fails, or in `apply` each that has a decision, and the rest is poured.
+
+Open and close the database that has the journal, as with `sqlite3 bob/app.db 'pragma quick_check'`, and run the command again. If its program keeps the journal on purpose, `pragma journal_mode=persist; pragma journal_mode=delete` clears it.
+
+While both folders have the database, those three names count as taken, so no renamed version gets one.
+
+## Private files
+
+If SOURCE's longer file would replace TARGET's, and gives group or others a read permission that TARGET's doesn't, both stay and the path fails with both modes. That goes for `keep-longer` too, and its line stays. Change either mode, or keep both by a rename.
+
+A file in TARGET that you can't read stops nothing, unless it's in a clash.
+
 ## Open files
 
 A file isn't dropped if Linux reports that it's open for writing. But Linux only reports that on a local disk, and to the file's owner or root. Where it can't say, a file that would be removed stays, and its path fails. That's an identical copy, a shorter one, or an original between disks. Have everyone close their files, and run the command again with `--all-closed`. Moves and renames on one disk don't need it.
@@ -112,6 +130,12 @@ A file isn't dropped if Linux reports that it's open for writing. But Linux only
 - **An interruption between disks can leave a copy under the name that you chose,** while SOURCE still has the original. The next run refuses the decision, since that name is taken. Compare the two, remove the copy and run it again. For a folder that's partly moved, see the next point.
 - **A clashing folder can be split between disks, if it fails partway.** It's looked through first. If it holds a busy file, one that needs `--all-closed`, a pipe, a socket or a device, neither side changes, and any decision stays good. But a failure such as a full disk only shows partway, and then the message says where the moved part is. An interruption splits it in the same way, with no message. To join the two parts, pour the rest into the moved part before you run anything else, as in `pour merge bob/art "ann/art (from bob)" LIST2`, and then remove the empty `bob/art`.
 - **So can a `.git` that only SOURCE has.** It's looked through in the same way. If it's split all the same, the next run takes the parts for two repositories. Join them with `pour merge bob/.git ann/.git LIST2`, which works because SOURCE and TARGET themselves are never taken for repositories.
+- **Other files that belong together can be parted.** Only a SQLite database that both have is kept with its journal, and only if the journal has something in it by then, so close your databases first. A journal whose database only the other folder has is poured like any file.
+- **A moved link can come to mean the other person's version,** if the one that it led to is renamed.
+- **Bare repositories are mixed,** and so is one behind a `.git` link. Only a folder named `.git` is kept apart.
+- **A file can become readable** by landing in a more open folder, or in your group between disks. For a longer file, only the two modes are compared, and not owners, groups or ACLs.
+- **A branch of SOURCE that holds the working folder won't move,** which a plan can't foresee. Run the command from somewhere else.
+- **LIST's place can't be fixed at the start without /proc, or below a folder that you can't enter.** There its path is followed when it's saved, so don't name it through SOURCE or TARGET.
 - **Content is bytes.** Between disks, a sparse file takes its full size, hard links become separate files, and extended attributes are dropped.
 
 ## What's proved, and what's only tested
@@ -126,8 +150,9 @@ Proved:
 - **Removing.** A file in either tree is only removed after all of its bytes have been found at the beginning of the file that's kept. Linux hasn't reported a writer, and the file's size and time didn't change during that comparison. The one exception is a file called `.NAME.HASH.saving~`, which a copy between disks removes unread, whoever made it (see "Limits"). The last comparison of a link is only tested.
 - **Which file is kept.** An incoming file that's dropped is compared with the target's of the same name. Between disks, an original and its finished copy are compared with each other before either goes. That a shorter file in the target is compared with the one that took its name is only tested.
 - **Writers.** Without `--all-closed`, a file is only removed after Linux has said that it has no writer, unless it's a copy that the run itself made, or a `.saving~` file. That both sides otherwise stay as they were, and that the option then lets the run finish, are only tested.
-- **Syncing.** No file is dropped until the target has been synced, which means written to the disk. Before an incoming file is dropped, the target's is synced again, unless it's older than the run and on the target's own disk. Before a shorter file in the target is dropped, the longer and its new name are synced. Syncing the folders that are made between disks is only tested. So is that all this is enough to survive a power cut, on a simulated disk.
+- **Syncing.** No file is dropped until the target has been synced, which means written to the disk. If access to a part of it is denied, either its whole disk has been synced or its entries have been gone through. That this syncs each one that can be read is only tested. Before an incoming file is dropped, the target's is synced again, unless it's older than the run and on the target's own disk. Before a shorter file in the target is dropped, the longer and its new name are synced. Syncing the folders that are made between disks is only tested. So is that all this is enough to survive a power cut, on a simulated disk.
 - **Swapping.** A longer file doesn't trade places with the target's if Linux has just reported a writer of the target's. The same on a disk that can't swap two names is only tested. So is noticing that either file has changed since they were compared.
+- **Readers.** A longer file only takes the name of the target's after both modes have been read, and the longer's gives group and others no read permission that the shorter's lacks. That a copy between disks gets no wider a mode, and that any other longer file is accepted, are only tested.
 - **Invented names.** A name is only invented for a clash if both folders have said that they don't have it, and it has at most 255 bytes. Its spelling, and that the version ends up under it, are only tested.
 - **Chosen names.** A decision with `as` is only carried out after both folders have said that they don't have the name. It only succeeds after asking for that side to be moved to exactly that name, in the same folder of TARGET, and no further. Reading the name from the list, refusing a `.saving~` name, accepting a free one, and that the rest of the run leaves that version alone, are only tested.
 - **Repositories.** Inside two folders that have been recognized as repositories, the program never chooses to move or swap anything into the target's, and a clash is only settled by dropping the source's side. Recognizing them, and choosing whether they collapse or clash, are only tested.
@@ -139,6 +164,9 @@ Tested:
 - `merge` and `apply` against a plain model, with files, extensions, links, empty folders and repositories, under every option and decision. So is `merge --decided`, on trees that change after they're listed, and with chosen names.
 - That a plan gives the output, list and exit code of the merge that follows it, on those trees and with each failure that it can foresee.
 - That `merge --decided` can be given again after a kill, a power cut or a failing disk. A decision with `as` is then finished or refused, and never gets another name.
+- That a database which both have stays with its journal, on generated files under every command, option and decision, and with a real one. None of that is proved.
+- That nothing in a line of LIST is ignored but its remark, and that LIST is used where it first led, or refused, however it's named.
+- That a colleague's private file or folder in TARGET stops nothing. On a real disk, that test needs root.
 - On small trees, a power cut after each change, and a kill or a failing disk at the file operations. That's on one disk, on two, and on one that can't swap names or rename without replacing.
 - That a merge which a busy file, a colleague's files or a read-only folder held up ends as the model says when it's run again.
 - That a clashing folder doesn't start to cross disks with a busy file, a colleague's file or a pipe in it, and that a later failure says where its moved part is.
@@ -151,6 +179,7 @@ Neither proved nor prevented:
 - `--all-closed` takes your word. If a colleague does have a file open, it can be dropped, and what they write next is lost.
 - An editor that saves the shorter file after the longer has taken its name writes over the longer. Close your editors first.
 - A write to a copy that's set aside, in the instant between the last look at it and its removal, is lost. One in the instant before a swap leaves each version in the other's folder.
+- A journal that appears, or a mode that changes, after the last look at it isn't noticed. That look comes after the two sides have been compared, and before either is synced or copied.
 - A save of LIST in the instant between the last look at it and its replacement or removal is lost.
 - Reading a file can change its access time, even in a plan.
 - For a decision, the program reads both sides, and then looks at their sizes and times once more. A change after that last look doesn't refuse the decision. A file is still compared before it's dropped.
