@@ -152,7 +152,7 @@ Proved:
 - **Writers.** Without `--all-closed`, a file is only removed after Linux has said that it has no writer, unless it's a copy that the run itself made, or a `.saving~` file. That both sides otherwise stay as they were, and that the option then lets the run finish, are only tested.
 - **Syncing.** No file is dropped until the target has been synced, which means written to the disk. If access to a part of it is denied, either its whole disk has been synced or its entries have been gone through. That this syncs each one that can be read is only tested. Before an incoming file is dropped, the target's is synced again, unless it's older than the run and on the target's own disk. Before a shorter file in the target is dropped, the longer and its new name are synced. Syncing the folders that are made between disks is only tested. So is that all this is enough to survive a power cut, on a simulated disk.
 - **Swapping.** A longer file doesn't trade places with the target's if Linux has just reported a writer of the target's. The same on a disk that can't swap two names is only tested. So is noticing that either file has changed since they were compared.
-- **Readers.** A longer file only takes the name of the target's after both modes have been read, and the longer's gives group and others no read permission that the shorter's lacks. That a copy between disks gets no wider a mode, and that any other longer file is accepted, are only tested.
+- **Readers.** A longer file only replaces the target's after both modes have been read, and the longer's gives group and others no read permission that the shorter's lacks. That a copy between disks gets no wider a mode, and that any other longer file is accepted, are only tested.
 - **Invented names.** A name is only invented for a clash if both folders have said that they don't have it, and it has at most 255 bytes. Its spelling, and that the version ends up under it, are only tested.
 - **Chosen names.** A decision with `as` is only carried out after both folders have said that they don't have the name. It only succeeds after asking for that side to be moved to exactly that name, in the same folder of TARGET, and no further. Reading the name from the list, refusing a `.saving~` name, accepting a free one, and that the rest of the run leaves that version alone, are only tested.
 - **Repositories.** Inside two folders that have been recognized as repositories, the program never chooses to move or swap anything into the target's, and a clash is only settled by dropping the source's side. Recognizing them, and choosing whether they collapse or clash, are only tested.
@@ -179,7 +179,7 @@ Neither proved nor prevented:
 - `--all-closed` takes your word. If a colleague does have a file open, it can be dropped, and what they write next is lost.
 - An editor that saves the shorter file after the longer has taken its name writes over the longer. Close your editors first.
 - A write to a copy that's set aside, in the instant between the last look at it and its removal, is lost. One in the instant before a swap leaves each version in the other's folder.
-- A journal that appears, or a mode that changes, after the last look at it isn't noticed. That look comes after the two sides have been compared, and before either is synced or copied.
+- A journal that appears, or a mode that changes, after the last look at it isn't noticed. That look comes after the two sides have been compared, but syncing or copying the longer file can still take a while.
 - A save of LIST in the instant between the last look at it and its replacement or removal is lost.
 - Reading a file can change its access time, even in a plan.
 - For a decision, the program reads both sides, and then looks at their sizes and times once more. A change after that last look doesn't refuse the decision. A file is still compared before it's dropped.

@@ -345,7 +345,7 @@ pub fn prepare(top: Pair, target: Path) {
     (any io.Folder.sync_tree(folder, path) returned _ {
       folder.name == top.target.name and path == ""
     })
-      or FileControl.sync_filesystem returned :done
+      or (any FileControl.sync_filesystem(on) returned :done { identical(on, top.target.handle) })
       or (any sync_readable(folder) returned _ { folder.name == top.target.name })
   }
 
