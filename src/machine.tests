@@ -11,7 +11,7 @@ pub const decided_command = "merge bob ann list --decided"
 pub const apply_command = "apply bob ann list"
 
 // Makes both folders and the entries, which are written as `entries` gives them.
-pub fn set_up(wanted: [Str]) {
+pub fn set_up(wanted: [Text]) {
   main_host().run_function(() => {
     for top in ["ann", "bob"] { io.make_folders("./{top}") }
     for entry in wanted { make(entry) }

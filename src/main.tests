@@ -13,7 +13,7 @@ import ./machine {
 }
 import ./model { Answer, Entry, Tree }
 
-fn with_trees(wanted: [Str], scene: fn()) {
+fn with_trees(wanted: [Text], scene: fn()) {
   scenarios.run(main, autostart: false, () => {
     set_up(wanted)
     scene()
@@ -36,7 +36,7 @@ test "a branch that only the source has is moved whole" with scenarios {
   })
 }
 
-const one_of_each: [Str] = [
+const one_of_each: List<Text> = [
   "ann/differs.txt=tea", "bob/differs.txt=coffee",
   "ann/grew=one", "bob/grew=one two",
   "ann/kind/inside=x", "bob/kind=y",
@@ -122,7 +122,7 @@ test "a tree that's named through a link is called by its real name" with scenar
 }
 
 test "a copy that adds nothing is dropped" with scenarios {
-  files: [Str] = ["ann/d/a=1", "bob/d/a=1", "ann/e=1", "bob/e=", "ann/l -> x", "bob/l -> x"]
+  files: List<Text> = ["ann/d/a=1", "bob/d/a=1", "ann/e=1", "bob/e=", "ann/l -> x", "bob/l -> x"]
   with_trees(files, () => {
     expect run_command(merge_command).exit_code == 0
     expect entries() == ["ann/d/a=1", "ann/e=1", "ann/l -> x"]
@@ -301,7 +301,7 @@ test "a folder that can't be read is no obstacle where nothing overlaps" with sc
 }
 
 test "an invented name avoids those that exist, have come in or are yet to come" with scenarios {
-  files: [Str] = [
+  files: List<Text> = [
     "ann/a=ann's",
     "bob/a=bob's",
     "ann/a (from bob)=existing",
@@ -382,7 +382,7 @@ fn list_afresh(word: Str) {
 // Each of the commands that carry out decisions.
 fn deciding_command() -> Text { each(apply_command, decided_command) }
 
-fn with_decision(wanted: [Str], word: Str, scene: fn()) {
+fn with_decision(wanted: [Text], word: Str, scene: fn()) {
   with_trees(wanted, () => {
     list_afresh(word)
     scene()
@@ -399,7 +399,7 @@ table Decided   | before: List<Text>                           | word: Str      
 
 test "each decision is carried out, and then the list and the emptied folders go" with scenarios {
   decided = each(Decided.all)
-  with_decision(decided.before.map(entry => entry[..]), decided.word, () => {
+  with_decision(decided.before, decided.word, () => {
     arrange(each(Layout.all))
     expect run_command(deciding_command()).exit_code == 0
     expect entries() == decided.after and read_file("list") is none
@@ -470,7 +470,13 @@ test "every choice is refused after any change of kind or contents, on either si
 }
 
 // Counts the points of a run at which a write to `changed` comes too late to refuse the decision.
-fn count_late_points(command: Str, files: [Str], word: Str, changed: Str, writing: Writing) -> Int {
+fn count_late_points(
+  command: Str,
+  files: [Text],
+  word: Str,
+  changed: Str,
+  writing: Writing,
+) -> Int {
   count_harms(
     () => {
       empty_both_folders()
@@ -484,7 +490,7 @@ fn count_late_points(command: Str, files: [Str], word: Str, changed: Str, writin
 }
 
 // `changed` is written to during the run, and `slow` is read after it.
-table Overtaken | changed: Str | slow: Str | others: List<Str> {
+table Overtaken | changed: Str | slow: Str | others: List<Text> {
   source_file   | "bob/x"      | "ann/x"   | []
   by_a_folder   | "bob/x"      | "ann/x/z" | []
   in_the_source | "bob/x/a/b"  | "bob/x/z" | ["ann/x=2"]
@@ -504,13 +510,7 @@ test "a longer read gives a change no more time to slip past a decision" with sc
   with_trees([], () => {
     late_points = [1, 200_000].map(size => {
       files: List<Text> = ["{case.changed}=2", "{case.slow}={"1".repeat(size)}"]
-      count_late_points(
-        command,
-        files.map(file => file[..]) + case.others,
-        word,
-        case.changed,
-        writing,
-      )
+      count_late_points(command, files + case.others, word, case.changed, writing)
     })
 
     expect late_points[1] == late_points[0]
@@ -747,7 +747,7 @@ fn expect_nothing_lost(before: [Text]) {
 }
 
 // Each is small, so that the simulation reaches every one of its file operations.
-table Risky     | files: List<Str> {
+table Risky     | files: List<Text> {
   branch        | ["ann/d/", "bob/d/e/x=1", "bob/d/y=2"]
   identical     | ["ann/d/x=1", "bob/d/x=1"]
   source_longer | ["ann/x=1", "bob/x=12"]
@@ -789,7 +789,7 @@ test "a kill, a power loss or a failing disk loses nothing, and a second run fin
 test "a decision that's interrupted loses nothing" with scenarios {
   set_time_limit(120s)
   decided = each(Decided.all)
-  with_decision(decided.before.map(entry => entry[..]), decided.word, () => {
+  with_decision(decided.before, decided.word, () => {
     arrange(each(Layout.one_disk, Layout.two_disks))
     before = entries()
     _ = simulate(() => run_command(apply_command))
@@ -842,7 +842,7 @@ test "a name that someone takes during the run is never written over" with scena
 test "a folder that's swapped for a link during the run doesn't lead the run outside"
     with scenarios {
   set_time_limit(120s)
-  outside: List<Str> = ["outside/x=1", "outside/y=2"]
+  outside: List<Text> = ["outside/x=1", "outside/y=2"]
   with_trees(outside + ["ann/d/x=12", "bob/d/x=1", "bob/d/y=3"], () => {
     arrange(each(Layout.one_disk, Layout.two_disks))
     top = each("ann", "bob")
@@ -854,8 +854,7 @@ test "a folder that's swapped for a link during the run doesn't lead the run out
       }
     }))
 
-    expect entries().filter(entry => entry.starts_with("outside/"))
-      == outside.map(entry => Text(entry))
+    expect entries().filter(entry => entry.starts_with("outside/")) == outside
     expect_nothing_lost(["x=12", "y=3"])
   })
 }
@@ -903,7 +902,7 @@ test "a power cut after any change of a merge loses nothing" with scenarios {
 
 test "a power cut after any change of a decision loses nothing" with scenarios {
   decided = each(Decided.all)
-  with_decision(decided.before.map(entry => entry[..]), decided.word, () => {
+  with_decision(decided.before, decided.word, () => {
     arrange(each(Layout.all))
     expect_power_cuts_to_spare(entries(), deciding_command())
   })
@@ -940,7 +939,7 @@ test "a shorter file isn't dropped for a longer that hasn't reached the disk" wi
 test "a duplicate isn't dropped for an unsynced file on a disk below the target" with scenarios {
   // With this many files, only the target's own disk is synced at the start.
   others = List.filled_by(40, number => "ann/{number}=")
-  with_trees(others.map(entry => entry[..]) + ["ann/d/", "bob/d/x=precious"], () => {
+  with_trees(others + ["ann/d/", "bob/d/x=precious"], () => {
     main_host().edit_disk(disk => disk.mount("ann/d"))
     write_unsynced("ann/d/x", "precious")
     wait(5s)
@@ -1053,7 +1052,7 @@ table SampleEntry | entry: Entry {
 fn expect_to_match_model(trees: model.Trees, layout: Layout, ask: model.Ask, answer: Answer) {
   outside: List<Text> = ["outside/a=x"]
   before = trees.written_out() + outside
-  with_trees(before.map(entry => entry[..]), () => {
+  with_trees(before, () => {
     arrange(layout)
     merged = trees.poured(ask, :later)
     code = merge_as_planned("--ask {ask.name}").exit_code
@@ -1133,7 +1132,7 @@ test "a merge that's held up and run again ends as if nothing had held it up" wi
   trees = every_pair_of_samples()
   command = "{merge_command} --ask nothing"
   before = trees.written_out()
-  with_trees(before.map(entry => entry[..]), () => {
+  with_trees(before, () => {
     arrange(each(Layout.all))
     var writers = List<io.File>()
     obstacle = each(Obstacle.all)
@@ -1190,7 +1189,7 @@ test "a decision to drop a file that may have a writer waits for --all-closed" w
 test "whatever a colleague has open, what they write after the run is kept" with scenarios {
   run_as_written()
   before = every_pair_of_samples().written_out()
-  with_trees(before.map(entry => entry[..]), () => {
+  with_trees(before, () => {
     arrange(each(Layout.all))
     paths = files_in(each("ann", "bob"))
     writers = paths.map(path => hold_open(path))
@@ -1224,7 +1223,7 @@ test "--all-closed is suggested even if a branch first fails for another reason"
 const folder_on_file: List<Text> = ["ann/art=1", "bob/art/a=2", "bob/art/b=3"]
 
 test "a renamed folder with a busy file waits, and then crosses disks whole" with scenarios {
-  with_trees(folder_on_file.map(entry => entry[..]), () => {
+  with_trees(folder_on_file, () => {
     put_source_on_another_disk()
     var writers: List<io.File> = [hold_open("bob/art/b")]
     run = run_command("{merge_command} --ask nothing")
@@ -1238,7 +1237,7 @@ test "a renamed folder with a busy file waits, and then crosses disks whole" wit
 }
 
 test "a decision about a folder with a busy file is still good once that's closed" with scenarios {
-  with_decision(folder_on_file.map(entry => entry[..]), "rename-target", () => {
+  with_decision(folder_on_file, "rename-target", () => {
     put_source_on_another_disk()
     list = read_list()
     var writers: List<io.File> = [hold_open("bob/art/b")]
@@ -1275,7 +1274,7 @@ fn block(blocker: Blocker, path: Str) -> List<io.File> {
 
 test "whatever can't go, and wherever it is, a clashing folder stays whole" with scenarios {
   run_as_written()
-  files: List<Str> = ["bob/x/b=2", "bob/x/d/e/f=3", "bob/x/empty/", "bob/x/link -> b"]
+  files: List<Text> = ["bob/x/b=2", "bob/x/d/e/f=3", "bob/x/empty/", "bob/x/link -> b"]
   with_trees(files + [each("ann/x=1", "ann/x -> y")], () => {
     put_source_on_another_disk()
     (blocker, path) = (each(Blocker.all), each("bob/x/a", "bob/x/d/e/z", "bob/x/z"))
@@ -1331,7 +1330,7 @@ const bobs_repository: List<Text> = [
 
 test "two repositories are one clash, and a decision keeps both whole" with scenarios {
   files = anns_repository + bobs_repository
-  with_trees(files.map(entry => entry[..]) + ["bob/p/readme=2"], () => {
+  with_trees(files + ["bob/p/readme=2"], () => {
     arrange(each(Layout.all))
     stdout = """
       unsettled  "p/.git": two repositories
@@ -1449,7 +1448,7 @@ test "a repository that only the source has isn't split between disks" with scen
     var writers = block(each(Blocker.all), "bob/p/.git/index")
     repository = entries().filter(entry => entry.contains(".git"))
     expect run_command(merge_command).exit_code == 3
-    expect entries() == [Text("ann/p/readme=1")] + repository
+    expect entries() == ["ann/p/readme=1"] + repository
     main_host().run_function(() => writers.clear())
   })
 }
@@ -1490,7 +1489,7 @@ fn merge_as_planned(options: Str = "") -> CommandResult {
 
 fn list_stat() -> io.Stat? { main_host().run_function(() => io.stat("list")) }
 
-const two_projects: [Str] = [
+const two_projects: List<Text> = [
   "ann/art/a=a\n",
   "bob/art=sketch\n",
   "bob/docs/d=d\n",
@@ -1525,7 +1524,7 @@ test "a plan shows what a merge would do" with scenarios {
 test "a plan doesn't invent one name twice in a folder" with scenarios {
   x = "x".repeat(250)
   files: List<Text> = ["ann/{x}a.txt=1", "bob/{x}a.txt=2", "ann/{x}b.txt=3", "bob/{x}b.txt=4"]
-  with_trees(files.map(file => file[..]), () => {
+  with_trees(files, () => {
     stdout = """
       divergent  "{x}a.txt": kept both, and the source's is now "{x[..240]} (from bob).txt"
       divergent  "{x}b.txt": kept both, and the source's is now "{x[..238]} (from bob 2).txt"
@@ -1586,7 +1585,7 @@ fn obstruct(obstacle: Visible, path: Str) -> List<io.File> {
 }
 
 // Where an obstacle is. If it's a file, it holds "stuck".
-table Spot        | path: Str        | others: List<Str> {
+table Spot        | path: Str        | others: List<Text> {
   alone           | "bob/x"          | []
   identical       | "bob/x"          | ["ann/x=stuck"]
   shorter         | "bob/x"          | ["ann/x=stuck fast"]
@@ -1619,7 +1618,7 @@ test "a plan knows whether a move that fails would use up its invented name" wit
   x = "x".repeat(250)
   has_a_part_that_moves = each(false, true)
   files: List<Text> = ["ann/{x}a=1", "bob/{x}a/", "ann/{x}b=2", "bob/{x}b=3"]
-  with_trees(files.map(file => file[..]), () => {
+  with_trees(files, () => {
     put_source_on_another_disk()
     if has_a_part_that_moves { write_file("bob/{x}a/z", "4") }
     _ = obstruct(:unreadable_file, "bob/{x}a/m")
@@ -1644,9 +1643,7 @@ test "a plan takes a copy that was set aside by the name that it would get back"
 
   // Restoring this one frees a name that may then be invented.
   files.append(["ann/{name} (from bob)=6", "bob/pour-aside~{name} (from bob)=6"])
-  with_trees(files.map(file => file[..]), () => {
-    _ = merge_as_planned("--ask {each("nothing", "extended")}")
-  })
+  with_trees(files, () => { _ = merge_as_planned("--ask {each("nothing", "extended")}") })
 }
 
 test "a plan reports a busy copy that was set aside as a merge does" with scenarios {
@@ -1662,8 +1659,8 @@ const advice = "Write your decisions in \"list\", and then run `pour apply`.\n"
 // The fingerprints of a source that holds 1, and a target that holds 2.
 const one_and_two = "98ca502505246cd9f24ff3d21b2a7286:b50726ca891c3e79a1f0cee7cf67df76"
 
-// A line as it was written before lists had sizes and dates.
-fn old_line(word: Str, path: Str) -> Text { "{word}  \"{path}\"  (divergent)  {one_and_two}\n" }
+// A line about a source that holds 1 and a target that holds 2.
+fn list_line(word: Str, path: Str) -> Text { "{word}  \"{path}\"  (divergent)  {one_and_two}\n" }
 
 test "a line that says later holds, whatever --ask says" with scenarios {
   with_trees(two_projects, () => {
@@ -1676,7 +1673,7 @@ test "a line that says later holds, whatever --ask says" with scenarios {
 }
 
 test "--decided carries out each decision as it reaches that path" with scenarios {
-  files: List<Str> = ["ann/log=a", "bob/log=ab", "ann/n.txt=tea", "bob/n.txt=coffee"]
+  files: List<Text> = ["ann/log=a", "bob/log=ab", "ann/n.txt=tea", "bob/n.txt=coffee"]
   with_trees(files + ["ann/p/.git/HEAD=a", "bob/p/.git/HEAD=b", "bob/p/readme=r"], () => {
     arrange(each(Layout.all))
     list = """
@@ -1712,8 +1709,8 @@ test "--decided carries out each decision as it reaches that path" with scenario
 
 test "--decided refuses to start on a list that apply would refuse" with scenarios {
   with_trees(["ann/a=a", "bob/b=b", "outside/good=", "outside/link -> good"], () => {
-    write_file("outside/mistake", old_line("later", "a") + "later b\n")
-    write_file("outside/twice", old_line("later", "a").repeat(2))
+    write_file("outside/mistake", list_line("later", "a") + "later b\n")
+    write_file("outside/twice", list_line("later", "a").repeat(2))
     before = entries()
     list = each("list", "outside", "outside/link", "outside/mistake", "outside/twice", "ann/a")
     run = run_command("{each("merge", "plan")} bob ann {list} --decided")
@@ -1724,12 +1721,12 @@ test "--decided refuses to start on a list that apply would refuse" with scenari
 }
 
 test "--decided lists afresh what has changed or is put off, and adds what's new" with scenarios {
-  files: List<Str> = ["bob/a=1", "ann/a=2 more", "bob/b=1", "ann/b=2", "bob/c=12", "ann/c=1"]
+  files: List<Text> = ["bob/a=1", "ann/a=2 more", "bob/b=1", "ann/b=2", "bob/c=12", "ann/c=1"]
   with_trees(files + ["bob/d=f", "ann/d/x=x", "bob/e=1", "ann/e=2"], () => {
     expect run_command("{plan_command} --ask extended").exit_code == 1
     [a, _, c, d, _] = read_list().replace(decisions.header(), "").lines() else panic("five clashes")
-    b = old_line("keep-longer", "b")
-    write_file("list", "{old_line("rename-target", "a")}# mine\n{b}{old_line("later", "c")}\n#")
+    b = list_line("keep-longer", "b")
+    write_file("list", "{list_line("rename-target", "a")}# mine\n{b}{list_line("later", "c")}\n#")
     stdout = """
       refused    "a": the target's has changed since it was listed
       refused    "b": neither continues the other, so both have to be kept
@@ -1747,7 +1744,7 @@ test "--decided lists afresh what has changed or is put off, and adds what's new
 test "a line whose path no longer clashes is obsolete" with scenarios {
   with_trees(["bob/d/a=1", "bob/same=2", "ann/same=2", "ann/z=2", "ann/z (from bob)=1"], () => {
     word = "rename-source"
-    write_file("list", old_line(word, "z") + old_line("later", "same") + old_line(word, "d/a"))
+    write_file("list", list_line(word, "z") + list_line("later", "same") + list_line(word, "d/a"))
     stdout = """
       moved      "d"
       identical  "same": kept the target's
@@ -1783,7 +1780,7 @@ fn expect_decided_to_match_model(
 ) {
   outside: List<Text> = ["outside/a=x"]
   (first, second) = (earlier.written_out(), now.written_out() + outside)
-  with_trees(first.map(entry => entry[..]), () => {
+  with_trees(first, () => {
     _ = run_command("{plan_command} --ask extended")
     var listed = model.Listed { answers: Map(), names: Map(), trees: earlier }, list = ""
     for number, line in clash_lines().reversed() {
@@ -1801,7 +1798,7 @@ fn expect_decided_to_match_model(
 
     write_file("list", list)
     empty_both_folders()
-    set_up(second.map(entry => entry[..]))
+    set_up(second)
     arrange(layout)
 
     run = merge_as_planned("--decided --ask {ask.name}")
@@ -1890,7 +1887,7 @@ test "either side of every listed clash becomes each sample, or goes" with scena
 test "--decided can be given again after a kill, a power loss or a failing disk" with scenarios {
   set_time_limit(120s)
   decided = each(Decided.all)
-  with_decision(decided.before.map(entry => entry[..]), decided.word, () => {
+  with_decision(decided.before, decided.word, () => {
     layout = each(Layout.one_disk, Layout.two_disks)
     arrange(layout)
     before = entries()
@@ -1947,8 +1944,8 @@ test "whichever call fails, a decision leaves the list only if it was carried ou
 
 test "lines that a failure kept out of reach stay, and aren't called obsolete" with scenarios {
   with_trees(["ann/a/x=2", "bob/a/x=1", "ann/ab=2", "bob/ab=1"], () => {
-    kept = "# mine\n" + old_line("rename-source", "a/x") + old_line("later", "a/gone")
-    write_file("list", old_line("rename-source", "ab") + kept + old_line("later", "a b"))
+    kept = "# mine\n" + list_line("rename-source", "a/x") + list_line("later", "a/gone")
+    write_file("list", list_line("rename-source", "ab") + kept + list_line("later", "a b"))
     main_host().run_function(() => file_details.chmod("bob/a", 0o300))
     stdout = """
       applied    "ab": kept both, and the source's is now "ab (from bob)"
@@ -1964,7 +1961,7 @@ test "lines that a failure kept out of reach stay, and aren't called obsolete" w
 
 test "a folder that can't be removed keeps none of the lines below it" with scenarios {
   with_trees(["ann/d/x=2", "bob/d/x=1"], () => {
-    write_file("list", old_line("rename-source", "d/x") + old_line("later", "d/gone"))
+    write_file("list", list_line("rename-source", "d/x") + list_line("later", "d/gone"))
     main_host().run_function(() => file_details.chmod("bob", 0o555))
     run = run_command(decided_command)
     expect run.stdout.ends_with("Total: 1 applied, 1 obsolete, 1 failed.\n")
@@ -1979,7 +1976,7 @@ test "a list that's saved during --decided stays as it was saved, and that's a f
   // The run would remove the list, replace it, or have nothing to change in it. Nothing can show a
   // save that comes in the library's few steps after its last look at the list.
   (word, unseen) = each(("rename-source", (1, 1)), ("later", (5, 5)), ("keep-longer", (0, 0)))
-  (list, saved) = (old_line(word, "x"), old_line(word, "x") + "# ask Bob\n")
+  (list, saved) = (list_line(word, "x"), list_line(word, "x") + "# ask Bob\n")
   with_trees([], () => {
     var losses = 0, unnoticed = 0, operation = 0
     loop {
@@ -2018,7 +2015,7 @@ test "--decided and another run at once act as if one ran after the other" with 
 
 test "a line about something inside a repository changes nothing there" with scenarios {
   with_trees(["ann/.git/x=2", "bob/.git/x=1"], () => {
-    write_file("list", old_line(each("rename-source", "rename-target"), ".git/x"))
+    write_file("list", list_line(each("rename-source", "rename-target"), ".git/x"))
     expect merge_as_planned("--decided").stdout.contains(`obsolete   ".git/x"`)
     expect entries() == ["ann/.git/x=2", "bob/.git/x=1"]
     expect clash_lines().map(line => path_in(line)) == [".git"]
@@ -2035,7 +2032,7 @@ test "a plan reports each failure of a decision that can be seen" with scenarios
 
     // What can't be read can't be listed.
     _ = run_command("{plan_command} --ask extended")
-    if read_file("list") is none { write_file("list", "\n" + old_line("later", "x")) }
+    if read_file("list") is none { write_file("list", "\n" + list_line("later", "x")) }
     decide(each("rename-source", "rename-target", "keep-longer"))
     _ = merge_as_planned("--decided {each("", "--all-closed")}")
     main_host().run_function(() => writers.clear())
@@ -2044,7 +2041,7 @@ test "a plan reports each failure of a decision that can be seen" with scenarios
 
 test "a decision is about the copy that was set aside, which gets its name back" with scenarios {
   with_trees(["ann/x=2", "bob/pour-aside~x=1"], () => {
-    write_file("list", old_line("rename-target", "x"))
+    write_file("list", list_line("rename-target", "x"))
     expect merge_as_planned("--decided").exit_code == 0
     expect entries() == ["ann/x (from ann)=2", "ann/x=1"]
   })
@@ -2053,8 +2050,8 @@ test "a decision is about the copy that was set aside, which gets its name back"
 // The fingerprints of a source that holds coffee, and a target that holds tea.
 const coffee_and_tea = "d3542b25fcf5569cca4d9c0b322c4cc3:34eb8fd4714e1a139b026aff066a11b8"
 
-// A line about a source that holds 1 and a target that holds 2. `name` is written as it's given.
-fn line_as(word: Str, path: Str, name: Str) -> Text {
+// Like `list_line`, with `as`. `name` is written as it's given.
+fn list_line_as(word: Str, path: Str, name: Str) -> Text {
   "{word}  \"{path}\" as \"{name}\"  (divergent)  {one_and_two}\n"
 }
 
@@ -2081,7 +2078,7 @@ test "a renamed version gets the name after as, in its own folder" with scenario
 }
 
 test "as goes with either side, and any kind of clash" with scenarios {
-  files: List<Str> = ["bob/art=sketch", "ann/art/a=a", "bob/.git/HEAD=b", "ann/.git/HEAD=a"]
+  files: List<Text> = ["bob/art=sketch", "ann/art/a=a", "bob/.git/HEAD=b", "ann/.git/HEAD=a"]
   with_trees(files + ["bob/n.txt=coffee", "ann/n.txt=tea", "bob/readme=r"], () => {
     arrange(each(Layout.all))
     list = """
@@ -2122,8 +2119,8 @@ test "a line that's written afresh has no as" with scenarios {
   with_trees(["bob/a=1", "ann/a=2 more", "bob/b.txt=1", "ann/b.txt=2"], () => {
     expect run_command("{plan_command} --ask divergent").exit_code == 1
     afresh = clash_lines()[0]
-    second = line_as("rename-target", "b.txt", `the \"old\" caf\xc3\xa9`)
-    write_file("list", line_as("rename-source", "a", each("first", "b.txt")) + second)
+    second = list_line_as("rename-target", "b.txt", `the \"old\" caf\xc3\xa9`)
+    write_file("list", list_line_as("rename-source", "a", each("first", "b.txt")) + second)
     stdout = """
       refused    "a": the target's has changed since it was listed
       applied    "b.txt": kept both, and the target's is now "the \\"old\\" café"
@@ -2139,8 +2136,14 @@ test "a line that's written afresh has no as" with scenarios {
 test "a mistake about as stops every command before it does anything" with scenarios {
   with_trees(["bob/a=1", "ann/a=2", "bob/b=1", "ann/b=2"], () => {
     (list, number) = each(
-      (line_as("rename-source", "a", "first") + line_as("rename-source", "b", "old/b"), 2),
-      ("# Monday\n" + old_line("rename-source", "a") + line_as("keep-longer", "b", "second"), 3),
+      (
+        list_line_as("rename-source", "a", "first") + list_line_as("rename-source", "b", "old/b"),
+        2,
+      ),
+      (
+        "# Monday\n" + list_line("rename-source", "a") + list_line_as("keep-longer", "b", "second"),
+        3,
+      ),
       ("rename-source  \"a\" as first  (divergent)  {one_and_two}\n", 1),
     )
     write_file("list", list)
@@ -2157,7 +2160,7 @@ test "a name that either folder has is refused, and the line stays" with scenari
   holder = "{each("ann", "bob")}/d/{name}{each("=1", "=2", "=", "/", "/x=1", " -> nowhere")}"
   with_trees(["bob/d/m=1", "ann/d/m=2", holder], () => {
     arrange(each(Layout.one_disk, Layout.two_disks))
-    line = line_as(each("rename-source", "rename-target"), "d/m", name)
+    line = list_line_as(each("rename-source", "rename-target"), "d/m", name)
     write_file("list", line)
     before = entries()
     run = follow_list()
@@ -2174,7 +2177,7 @@ test "a clash's own name is taken, and so is another case of it where that's ign
   with_trees(["bob/x=1", "ann/x=2"], () => {
     name = each("x", "X")
     main_host().edit_disk(disk => disk.ignores_case = name == "X")
-    write_file("list", line_as(each("rename-source", "rename-target"), "x", name))
+    write_file("list", list_line_as(each("rename-source", "rename-target"), "x", name))
     stdout = "refused    \"x\": the name \"{name}\" is taken\nTotal: 1 refused.\n"
     expect follow_list() == CommandResult { exit_code: 1, stdout }
     expect entries() == ["ann/x=2", "bob/x=1"]
@@ -2184,9 +2187,9 @@ test "a clash's own name is taken, and so is another case of it where that's ign
 test "of two decisions that would use one name, the first gets it" with scenarios {
   with_trees(["bob/a=1", "ann/a=2", "bob/b=1", "ann/b=2", "bob/c=1", "ann/c=2"], () => {
     arrange(each(Layout.one_disk, Layout.two_disks))
-    refused = line_as("rename-source", "c", each("b (from bob)", "b (from bob 2)"))
-    first = line_as("rename-target", "a", "b (from bob)")
-    write_file("list", first + old_line("rename-source", "b") + refused)
+    refused = list_line_as("rename-source", "c", each("b (from bob)", "b (from bob 2)"))
+    first = list_line_as("rename-target", "a", "b (from bob)")
+    write_file("list", first + list_line("rename-source", "b") + refused)
     expect follow_list().exit_code == 1 and read_list() == refused
     expect entries()
       == ["ann/a=1", "ann/b (from bob 2)=1", "ann/b (from bob)=2", "ann/b=2", "ann/c=2", "bob/c=1"]
@@ -2199,7 +2202,7 @@ const unfinished_copy_of_x = ".x.af63f54c86021707.saving~"
 test "a version isn't given a name that a later copy would clear away" with scenarios {
   with_trees(["bob/a=1", "ann/a=2", "bob/x=3"], () => {
     put_source_on_another_disk()
-    line = line_as(each("rename-source", "rename-target"), "a", unfinished_copy_of_x)
+    line = list_line_as(each("rename-source", "rename-target"), "a", unfinished_copy_of_x)
     write_file("list", line)
     run = follow_list()
     _ = run_command(decided_command)
@@ -2268,7 +2271,7 @@ test "every sample meets every other with a chosen name, and a few names are use
   expect_decided_to_match_model(trees, answers, trees, each(Layout.all), :nothing, names)
 }
 
-table Named     | before: List<Str>        | word: Str       | after: List<Text> {
+table Named     | before: List<Text>       | word: Str       | after: List<Text> {
   source_file   | ["ann/x=1", "bob/x=2"]   | "rename-source" | ["ann/new=2", "ann/x=1"]
   source_folder | ["ann/x=1", "bob/x/a=2"] | "rename-source" | ["ann/new/a=2", "ann/x=1"]
   target_folder | ["ann/x/a=1", "bob/x=2"] | "rename-target" | ["ann/new/a=1", "ann/x=2"]
@@ -2364,7 +2367,7 @@ test "a chosen name that someone takes during the run is never written over" wit
 
     if operation == 250 { expect took is none }  // So no operation was left out.
     if took is some(true) {
-      expect entries() == (before + [Text("ann/new=mine")]).sorted()
+      expect entries() == (before + ["ann/new=mine"]).sorted()
       expect run.exit_code is 1 | 3 and not run.stdout.contains("applied")
     } else {
       expect entries() == named.after
@@ -2387,11 +2390,11 @@ fn count_held(run: CommandResult, database: Str) -> Int {
 }
 
 test "a database that both have stays with its journal, and the rest is poured" with scenarios {
-  with_trees(two_databases.map(entry => entry[..]) + ["bob/readme=r"], () => {
+  with_trees(two_databases + ["bob/readme=r"], () => {
     run = merge_as_planned(each("", "--ask nothing"))
     expect (run.exit_code, run.stdout) == (3, "moved      \"readme\"\nTotal: 1 moved, 3 failed.\n")
     expect count_held(run, "app.db") == 3
-    expect entries() == (two_databases + [Text("ann/readme=r")]).sorted()
+    expect entries() == (two_databases + ["ann/readme=r"]).sorted()
 
     back = run_command("plan ann bob list")
     expect back.stdout == "moved      \"readme\"\nTotal: 1 moved, 1 failed.\n{only_a_plan}"
@@ -2400,7 +2403,7 @@ test "a database that both have stays with its journal, and the rest is poured" 
 }
 
 test "an empty journal, one side's database and a file that isn't one are poured" with scenarios {
-  files: List<Str> = [
+  files: List<Text> = [
     "ann/a.db=SQLite format 3 ann",
     "bob/a.db=SQLite format 3 bob",
     "bob/a.db-journal=",
@@ -2431,7 +2434,7 @@ test "a decision about a database with a journal fails, and its line stays" with
     "ann/d/app.db=SQLite format 3 ann",
     "bob/d/app.db=SQLite format 3 bob",
   ]
-  with_trees(held.map(entry => entry[..]) + ["bob/x=1", "ann/x=2"], () => {
+  with_trees(held + ["bob/x=1", "ann/x=2"], () => {
     prints = "cc38c713b2e90a6ea37d074b544cde0e:46008b9c15e25f6da9f4128f73ad6853"
     line = "rename-target  \"d/app.db\"  (divergent)  {prints}\n"
     write_file("list", "{line}rename-source  \"x\" as \"draft\"  {one_and_two}\n")
@@ -2442,7 +2445,7 @@ test "a decision about a database with a journal fails, and its line stays" with
       """
     run = follow_list()
     expect (run.exit_code, run.stdout) == (3, stdout) and count_held(run, "d/app.db") == 1
-    expect entries() == (held + [Text("ann/draft=1"), Text("ann/x=2")]).sorted()
+    expect entries() == (held + ["ann/draft=1", "ann/x=2"]).sorted()
     expect read_list() == line
   })
 }
@@ -2477,19 +2480,19 @@ fn expect_database_to_be_safe(trees: model.Trees, layout: Layout, ask: model.Ask
 
   before = trees.written_out()
   incoming = trees.bob.keys().filter(path => path != "d")
-  with_trees(before.map(entry => entry[..]) + ["bob/z=1"], () => {
+  with_trees(before + ["bob/z=1"], () => {
     arrange(layout)
     list = incoming.map(path => true_line(answer.word, path)).join("")
     for options in ["", "--all-closed", "--decided"] {
       expect read_file("list") is none
       if options == "--decided" { write_file("list", list) }
       run = merge_as_planned("--ask {ask.name} {options}")
-      expect entries() == (before + [Text("ann/z=1")]).sorted()
+      expect entries() == (before + ["ann/z=1"]).sorted()
       expect (run.exit_code, count_held(run, "d/a.db")) == (3, incoming.size)
     }
 
     applied = run_command(apply_command)
-    expect entries() == (before + [Text("ann/z=1")]).sorted() and read_list() == list
+    expect entries() == (before + ["ann/z=1"]).sorted() and read_list() == list
     expect (applied.exit_code, count_held(applied, "d/a.db"))
       == if answer is :later { (1, 0) } else { (3, incoming.size) }
   })
@@ -2538,10 +2541,10 @@ test "a new name is never that of a journal for a database that both have" with 
   run_as_written()
   (clash, name) = (each("a", "m.db-", "z"), "m.db{each("-wal", "-journal", "-shm")}")
   databases: List<Text> = ["ann/m.db=SQLite format 3 ann", "bob/m.db=SQLite format 3 bob"]
-  with_trees(databases.map(entry => entry[..]) + ["bob/{clash}=1", "ann/{clash}=2"], () => {
+  with_trees(databases + ["bob/{clash}=1", "ann/{clash}=2"], () => {
     if each(false, true) { write_file("bob/m.db-journal", "j") }
     before = entries()
-    write_file("list", line_as("rename-source", clash, name) + true_line("later", "m.db"))
+    write_file("list", list_line_as("rename-source", clash, name) + true_line("later", "m.db"))
     expect follow_list().stdout.contains("refused    \"{clash}\": the name \"{name}\" is taken")
     expect entries() == before
   })
@@ -2570,9 +2573,9 @@ test "a longer comparison gives a new journal no more time to go unnoticed" with
 }
 
 test "a plan knows that a database which has been settled takes no names" with scenarios {
-  files: List<Str> = ["ann/m.db=SQLite format 3 ann", "bob/z=1", "ann/z=2"]
+  files: List<Text> = ["ann/m.db=SQLite format 3 ann", "bob/z=1", "ann/z=2"]
   with_trees(files + ["bob/{each("m.db", "pour-aside~m.db")}=SQLite format 3 bob"], () => {
-    write_file("list", line_as("rename-source", "z", "m.db-shm"))
+    write_file("list", list_line_as("rename-source", "z", "m.db-shm"))
     expect merge_as_planned("--decided").exit_code == 0
   })
 }
@@ -2580,7 +2583,7 @@ test "a plan knows that a database which has been settled takes no names" with s
 test "a database or a journal that was set aside still holds the other back" with scenarios {
   (database, journal) = each(("pour-aside~", ""), ("", "pour-aside~"))
   incoming: List<Text> = ["bob/{database}a=SQLite format 3", "bob/{journal}a-wal=w"]
-  with_trees(incoming.map(entry => entry[..]) + ["ann/a=1", "ann/a-wal="], () => {
+  with_trees(incoming + ["ann/a=1", "ann/a-wal="], () => {
     expect count_held(merge_as_planned(), "a") == 2
     expect entries() == ["ann/a-wal=", "ann/a=1", "bob/a-wal=w", "bob/a=SQLite format 3"]
   })
@@ -2611,8 +2614,8 @@ test "whatever can't be read in the target, the rest is synced before a copy is 
     with scenarios {
   others = List.filled_by(each(0, 40), number => "ann/other {number}=")
   private = each("ann/a", "ann/d/a", "ann/d/e/z", "ann/d/p")
-  files: List<Str> = ["ann/a=1", "ann/d/a=1", "ann/d/e/z=1", "ann/d/p/a=1", "bob/d/e/x=precious"]
-  with_trees(files + others.map(entry => entry[..]), () => {
+  files: List<Text> = ["ann/a=1", "ann/d/a=1", "ann/d/e/z=1", "ann/d/p/a=1", "bob/d/e/x=precious"]
+  with_trees(files + others, () => {
     try_both_ways_to_sync()
     write_unsynced("ann/d/e/x", "precious")
     wait(5s)
