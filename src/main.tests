@@ -1,19 +1,33 @@
 // These tests run the real main on a simulated machine.
 import sim
-import system
 import server/scenarios {
   CommandResult, check_concurrent, main_host, power_loss, read_file, remove_file, run_command, wait,
   write_file,
 }
 import ./fingerprints
-import ./machine {
-  all_metadata, plan_command, apply_command, decide, decided_command, empty_both_folders, entries,
-  give_to_colleague, hold_open, left_by_power_cut, merge_command, read_list, set_up, was_cut_short,
-  write_in_place, write_unsynced,
-}
 import ./model { Answer, Entry, Tree }
+import ./scenarios/helpers/against_model { expect_decided_to_match_model, expect_to_match_model }
+import ./scenarios/helpers/commands {
+  advice, apply_command, decided_command, deciding_command, follow_list, merge_as_planned,
+  merge_command, only_a_plan, plan_command,
+}
+import ./scenarios/helpers/lists {
+  clash_lines, decide, list_afresh, list_line, list_line_as, one_and_two, path_in, read_list,
+  with_decision,
+}
+import ./scenarios/helpers/machine {
+  Layout, Writing, arrange, deny, empty_both_folders, entries, expect_nothing_lost,
+  give_to_colleague, hold_open, mode_of, put_source_on_another_disk, set_mode, set_up,
+  try_both_ways_to_sync, write_as, write_in_place, write_unsynced,
+}
+import ./scenarios/helpers/samples {
+  Decided, Risky, SampleEntry, SamplePath, every_pair_of_samples, one_of_each, tree_of,
+  two_projects,
+}
+import ./scenarios/helpers/sweeps { count_harms, expect_power_cuts_to_spare, meddle_in_merge }
 
-fn with_trees(wanted: [Text], scene: fn()) {
+// Sets up the entries on a new machine, and then runs `scene`. Each command starts `main` there.
+pub fn with_trees(wanted: [Text], scene: fn()) {
   scenarios.run(main, autostart: false, () => {
     set_up(wanted)
     scene()
@@ -35,14 +49,6 @@ test "a branch that only the source has is moved whole" with scenarios {
     expect run_command(merge_command) == CommandResult { stdout: "Nothing to do.\n" }
   })
 }
-
-const one_of_each: List<Text> = [
-  "ann/differs.txt=tea", "bob/differs.txt=coffee",
-  "ann/grew=one", "bob/grew=one two",
-  "ann/kind/inside=x", "bob/kind=y",
-  "ann/same=hello", "bob/same=hello",
-  "ann/shrank=one two", "bob/shrank=one",
-]
 
 test "every clash is sorted" with scenarios {
   with_trees(one_of_each, () => {
@@ -223,32 +229,6 @@ test "a write during the last comparison keeps the copy from being dropped" with
   })
 }
 
-// Runs a command once for each of its file operations, and calls `meddle` just before that one.
-// `start` sets the scene and returns the command. Returns after how many runs `is_harmed` held.
-fn count_harms(start: fn() -> Text, meddle: concurrent fn(), is_harmed: fn() -> Bool) -> Int {
-  var harms = 0, operation = 0
-  loop {
-    operation += 1
-    command = start()
-    wait(1s)  // So that a write gives a file a new time.
-    (_, meddled) =
-      sim.pause_at_file_operation(operation, 1m, () => run_command(command), _ => meddle())
-    if meddled is none { return harms }
-    if is_harmed() { harms += 1 }
-  }
-}
-
-type Writing = saved_anew | in_place
-
-// Changes a file, unless the run has already moved it.
-fn write_as(writing: Writing, path: Str, contents: Str) {
-  if read_file(path) is none { return }
-  match writing {
-    :saved_anew => write_file(path, contents)
-    :in_place => _ = write_in_place(path, contents)
-  }
-}
-
 test "two files that stop extending each other during a run don't trade places" with scenarios {
   run_as_written()
   (command, writing) = (each(merge_command, apply_command, decided_command), each(Writing.all))
@@ -370,31 +350,6 @@ test "two runs at once act as if one ran after the other" with scenarios {
     second = each(merge_command, "merge ann bob list")
     check_concurrent(merge_command, second, busy: ["another run is using"])
   })
-}
-
-// Runs the first command so that it lists every clash, and writes one decision for them all.
-fn list_afresh(word: Str) {
-  if read_file("list") is not none { remove_file("list") }
-  expect run_command("{merge_command} --ask extended").exit_code == 1
-  decide(word)
-}
-
-// Each of the commands that carry out decisions.
-fn deciding_command() -> Text { each(apply_command, decided_command) }
-
-fn with_decision(wanted: [Text], word: Str, scene: fn()) {
-  with_trees(wanted, () => {
-    list_afresh(word)
-    scene()
-  })
-}
-
-table Decided   | before: List<Text>                           | word: Str       | after: List<Text> {
-  file_aside    | ["ann/x/a=1", "bob/x=2"]                     | "rename-source" | ["ann/x (from bob)=2", "ann/x/a=1"]
-  folder_aside  | ["ann/x/a=1", "bob/x=2"]                     | "rename-target" | ["ann/x (from ann)/a=1", "ann/x=2"]
-  taken_name    | ["ann/x=1", "bob/x=2", "bob/x (from ann)=3"] | "rename-target" | ["ann/x (from ann 2)=1", "ann/x (from ann)=3", "ann/x=2"]
-  source_longer | ["ann/d/e/x=1", "bob/d/e/x=12"]              | "keep-longer"   | ["ann/d/e/x=12"]
-  target_longer | ["ann/x=12", "bob/x=1"]                      | "keep-longer"   | ["ann/x=12"]
 }
 
 test "each decision is carried out, and then the list and the emptied folders go" with scenarios {
@@ -659,8 +614,6 @@ test "a list with a mistake in it isn't applied at all" with scenarios {
   })
 }
 
-fn put_source_on_another_disk() { main_host().edit_disk(disk => disk.mount("bob")) }
-
 test "a source on another disk is poured in the same way" with scenarios {
   with_trees(one_of_each + ["bob/art/x/y=3", "bob/art/link -> x", "bob/art/empty/"], () => {
     if each(false, true) { put_source_on_another_disk() }
@@ -737,38 +690,6 @@ test "a busy file on another disk isn't copied" with scenarios {
   })
 }
 
-fn contents_of(files: [Text]) -> List<Text> {
-  files.filter_map(file => file.cut('=').1.map(text => Text(text)))
-}
-
-fn expect_nothing_lost(before: [Text]) {
-  kept = contents_of(entries())
-  for content in contents_of(before) { expect kept.any(whole => whole.starts_with(content)) }
-}
-
-// Each is small, so that the simulation reaches every one of its file operations.
-table Risky     | files: List<Text> {
-  branch        | ["ann/d/", "bob/d/e/x=1", "bob/d/y=2"]
-  identical     | ["ann/d/x=1", "bob/d/x=1"]
-  source_longer | ["ann/x=1", "bob/x=12"]
-  divergent     | ["ann/x=1", "bob/x=2"]
-}
-
-type Layout = one_disk | no_swaps | network_share | two_disks
-
-fn arrange(layout: Layout) {
-  match layout {
-    :one_disk => {}
-    :no_swaps => main_host().edit_disk(disk => disk.supports_swaps = false)
-    // There a rename that mustn't replace anything takes two steps: a hard link and a removal.
-    :network_share => main_host().edit_disk(disk => {
-      disk.supports_swaps = false
-      disk.supports_new_renames = false
-    })
-    :two_disks => put_source_on_another_disk()
-  }
-}
-
 test "a kill, a power loss or a failing disk loses nothing, and a second run finishes"
     with scenarios {
   set_time_limit(120s)
@@ -805,16 +726,6 @@ test "a duplicate isn't dropped for a file that hasn't reached the disk" with sc
     power_loss()
     expect_nothing_lost(["x=precious"])
   })
-}
-
-// Runs a merge once for each of its file operations, and calls `meddle` just before that one.
-// Returns what `meddle` did, or none if the merge had ended.
-fn meddle_in_merge<T: Owned>(meddle: concurrent fn() -> T) -> T? {
-  operation = each(1..=200)
-  (_, result) =
-    sim.pause_at_file_operation(operation, 1m, () => run_command(merge_command), _ => meddle())
-  if operation == 200 { expect result is none }  // So no operation was left out.
-  result
 }
 
 test "a name that someone takes during the run is never written over" with scenarios {
@@ -877,22 +788,6 @@ test "a merge that meets a failing call says so, unless it did everything" with 
   })
 }
 
-// Runs the command, and cuts the power after each of its changes in turn. Of the entries that were
-// `durable` before, the target's contents have to be in the target, and the source's in either
-// tree.
-fn expect_power_cuts_to_spare(durable: [Text], command: Str) {
-  changes = each(0..=40)
-  for files in left_by_power_cut(command, changes) {
-    for entry in durable {
-      (path, some(contents)) = entry.cut('=') else continue
-      tree = if path.starts_with("ann/") { "ann/" } else { "" }
-      expect files.any((kept, bytes) => kept.starts_with(tree) and bytes.starts_with(contents))
-    }
-  }
-
-  if changes == 40 { expect not was_cut_short() }  // So no change was left out.
-}
-
 test "a power cut after any change of a merge loses nothing" with scenarios {
   with_trees(each(Risky.all).files, () => {
     arrange(each(Layout.all))
@@ -906,12 +801,6 @@ test "a power cut after any change of a decision loses nothing" with scenarios {
     arrange(each(Layout.all))
     expect_power_cuts_to_spare(entries(), deciding_command())
   })
-}
-
-// Where the whole disk is synced at the start, that would hide a sync that's missing later.
-fn try_both_ways_to_sync() {
-  fuse = 0x6573_5546
-  if each(false, true) { main_host().edit_disk(disk => disk.file_system = fuse) }
 }
 
 // Returns the command that keeps the longer of two files, by itself or by a written decision.
@@ -1016,69 +905,6 @@ test "the new folders on the way to a target survive a power cut, however it's n
   })
 }
 
-// There are few of these, so that generated trees often clash.
-table SamplePath  | text: Str {
-  a               | "a"
-  a_inside        | "a/a"
-  a_deeper        | "a/a/a"
-  taken           | "a (from bob)"
-  taken_by_folder | "a (from bob 2)/a"
-  taken_inside    | "a/a (from bob)"
-  taken_for_ann   | "a (from ann)"
-  dotted          | "a.txt"
-  dotted_folder   | "a.txt/a"
-  taken_dotted    | "a (from bob).txt"
-  archive         | "a/a.tar.gz"
-  aside_folder    | "pour-aside~a/a"
-  aside_inside    | "a/pour-aside~a/a"
-  git             | ".git"
-  in_git          | ".git/a"
-  deep_in_git     | "a/.git/a/a"
-}
-
-table SampleEntry | entry: Entry {
-  empty           | :file("")
-  short           | :file("x")
-  long            | :file("xy")
-  other           | :file("xz")
-  folder          | :folder
-  short_link      | :link("x")
-  long_link       | :link("xy")
-  link_out        | :link("../outside")
-}
-
-// Merges, writes `answer` on every line of the list and applies it. After each command, the disk
-// and the exit code have to be the model's, and what's outside the two folders has to be as it was.
-fn expect_to_match_model(trees: model.Trees, layout: Layout, ask: model.Ask, answer: Answer) {
-  outside: List<Text> = ["outside/a=x"]
-  before = trees.written_out() + outside
-  with_trees(before, () => {
-    arrange(layout)
-    merged = trees.poured(ask, :later)
-    code = merge_as_planned("--ask {ask.name}").exit_code
-    expect entries() == merged.written_out() + outside
-    expect (code, read_file("list") is none)
-      == if merged.bob.is_empty() { (0, true) } else { (1, false) }
-
-    if code == 1 {
-      decide(answer.word)
-      applied = trees.poured(ask, answer)
-      last_code = run_command(apply_command).exit_code
-      expect entries() == applied.written_out() + outside
-      expect (last_code, read_file("list") is none)
-        == if applied.bob.is_empty() { (0, true) } else { (1, false) }
-    }
-
-    expect_nothing_lost(before)
-  })
-}
-
-fn tree_of(samples: [(SamplePath, SampleEntry)]) -> Tree {
-  var tree = Tree()
-  for (path, sample) in samples { model.add(edit tree, path.text, sample.entry) }
-  tree
-}
-
 test "generated trees are poured as the model says" (
   incoming: List<(SamplePath, SampleEntry)>,
   existing: List<(SamplePath, SampleEntry)>,
@@ -1104,20 +930,6 @@ test "every sample meets every other, under each option and answer" with scenari
   }
 
   expect_to_match_model(trees, each(Layout.all), each(model.Ask.all), each(Answer.all))
-}
-
-// Has each sample alone, and against each other sample, in the folder d.
-fn every_pair_of_samples() -> model.Trees {
-  var trees = model.Trees { bob: Tree(), ann: Tree() }
-  for one in SampleEntry.all {
-    model.add(edit trees.bob, "d/{one.name} alone", one.entry)
-    for other in SampleEntry.all {
-      model.add(edit trees.bob, "d/{one.name} on {other.name}", one.entry)
-      model.add(edit trees.ann, "d/{one.name} on {other.name}", other.entry)
-    }
-  }
-
-  trees
 }
 
 fn files_in(top: Str) -> List<Text> {
@@ -1463,45 +1275,6 @@ test "apply refuses a list that's given through a link" with scenarios {
   })
 }
 
-const only_a_plan = "This is only a plan: neither folder has changed.\n"
-
-// Plans and then merges, and returns the merge's result. The plan has to change nothing, and to
-// give the merge's output, list and exit code. With --decided, it has to leave the list untouched.
-fn merge_as_planned(options: Str = "") -> CommandResult {
-  (before, list_before) = (all_metadata(), list_stat())
-  is_decided = options.contains("--decided")
-  wait(1s)  // So that any change would show in a time.
-  planned = run_command("{plan_command} {options}")
-  expect all_metadata() == before
-  list = read_file("list")
-  if is_decided {
-    expect list_stat() == list_before
-  } else if list is not none {
-    remove_file("list")
-  }
-
-  run = run_command("{merge_command} {options}")
-  stdout = run.stdout.replace("`pour apply`", "`pour merge --decided`") + only_a_plan
-  expect planned == CommandResult { ..run, stdout }
-  if not is_decided { expect read_file("list") == list }
-  run
-}
-
-fn list_stat() -> io.Stat? { main_host().run_function(() => io.stat("list")) }
-
-const two_projects: List<Text> = [
-  "ann/art/a=a\n",
-  "bob/art=sketch\n",
-  "bob/docs/d=d\n",
-  "ann/log=one\n",
-  "bob/log=one\ntwo\n",
-  "ann/notes.txt=tea\n",
-  "bob/notes.txt=coffee\n",
-  "bob/notes (from bob).txt=old\n",
-  "ann/same=s\n",
-  "bob/same=s\n",
-]
-
 test "a plan shows what a merge would do" with scenarios {
   with_trees(two_projects, () => {
     before = entries()
@@ -1654,14 +1427,6 @@ test "a plan reports a busy copy that was set aside as a merge does" with scenar
   })
 }
 
-const advice = "Write your decisions in \"list\", and then run `pour apply`.\n"
-
-// The fingerprints of a source that holds 1, and a target that holds 2.
-const one_and_two = "98ca502505246cd9f24ff3d21b2a7286:b50726ca891c3e79a1f0cee7cf67df76"
-
-// A line about a source that holds 1 and a target that holds 2.
-fn list_line(word: Str, path: Str) -> Text { "{word}  \"{path}\"  (divergent)  {one_and_two}\n" }
-
 test "a line that says later holds, whatever --ask says" with scenarios {
   with_trees(two_projects, () => {
     planned = run_command(plan_command)
@@ -1766,76 +1531,6 @@ test "a list that has only comments is removed" with scenarios {
     expect read_file("list") is none
   })
 }
-
-// Lists every clash of `earlier`, and writes the `answers` on its lines in turn, from the last line
-// to the first. No answer takes that line out. A line that renames gets one of the `names` in the
-// same way. Then the trees become those of `now`.
-fn expect_decided_to_match_model(
-  earlier: model.Trees,
-  answers: [Answer?],
-  now: model.Trees,
-  layout: Layout,
-  ask: model.Ask,
-  names: List<Text?> = [none],
-) {
-  outside: List<Text> = ["outside/a=x"]
-  (first, second) = (earlier.written_out(), now.written_out() + outside)
-  with_trees(first, () => {
-    _ = run_command("{plan_command} --ask extended")
-    var listed = model.Listed { answers: Map(), names: Map(), trees: earlier }, list = ""
-    for number, line in clash_lines().reversed() {
-      answer = answers[number % answers.size] else continue
-      path = path_in(line)
-      listed.answers[path] = answer
-      var naming = ""
-      if answer is :rename_source | :rename_target and names[number % names.size] is some(name) {
-        listed.names[path] = name
-        naming = " as \"{name}\""
-      }
-
-      list.add("{answer.word}  \"{path}\"{naming}{after_quotes(line)}\n")
-    }
-
-    write_file("list", list)
-    empty_both_folders()
-    set_up(second)
-    arrange(layout)
-
-    run = merge_as_planned("--decided --ask {ask.name}")
-    ending = now.poured_as_decided(ask, listed)
-    expect entries() == ending.trees.written_out() + outside
-    expect clash_lines().map(line => (path_in(line), Text(line.cut(' ').0), name_in(line)))
-      == ending.lines.map(((path, answer, name)) => (path, Text(answer.word), name))
-    expect run.stdout.lines()
-        .filter(line => line.starts_with("obsolete"))
-        .map(line => path_in(line))
-      == ending.obsolete
-    expect (run.exit_code, read_file("list") is none, run.stdout.contains(advice))
-      == if ending.trees.bob.is_empty() { (0, true, false) } else { (1, false, true) }
-
-    // A line that was written afresh is good for the sides as they are now.
-    if run.exit_code == 1 {
-      write_file(
-        "list",
-        clash_lines()
-          .map(line => "rename-source \"{path_in(line)}\"{after_quotes(line)}\n")
-          .join(""),
-      )
-      expect run_command(decided_command).exit_code == 0
-    }
-
-    expect_nothing_lost(second)
-  })
-}
-
-fn clash_lines() -> List<Text> {
-  list = read_file("list") else return []
-  list.lines().filter(line => line.has('"') and not line.starts_with("#")).map(line => Text(line))
-}
-
-fn path_in(line: Str) -> Text { line.split('"').get(1) else panic("it has a path") }
-fn name_in(line: Str) -> Text? { try line.split('"').get(3) }
-fn after_quotes(line: Str) -> Text { line.cut_last('"').1 else panic("it has a path") }
 
 test "generated trees that change after a plan are poured as the model says" (
   incoming: List<(SamplePath, SampleEntry)>,
@@ -2049,18 +1744,6 @@ test "a decision is about the copy that was set aside, which gets its name back"
 
 // The fingerprints of a source that holds coffee, and a target that holds tea.
 const coffee_and_tea = "d3542b25fcf5569cca4d9c0b322c4cc3:34eb8fd4714e1a139b026aff066a11b8"
-
-// Like `list_line`, with `as`. `name` is written as it's given.
-fn list_line_as(word: Str, path: Str, name: Str) -> Text {
-  "{word}  \"{path}\" as \"{name}\"  (divergent)  {one_and_two}\n"
-}
-
-// Carries out the list by each command in turn, and leaves the advice out of what it printed.
-fn follow_list() -> CommandResult {
-  if each(true, false) { return run_command(apply_command) }
-  run = merge_as_planned("--decided")
-  CommandResult { ..run, stdout: run.stdout.replace(advice, "") }
-}
 
 test "a renamed version gets the name after as, in its own folder" with scenarios {
   with_trees(["bob/docs/report.txt=coffee", "ann/docs/report.txt=tea"], () => {
@@ -2607,9 +2290,6 @@ test "a name that no database or journal could go with is poured as usual" with 
   })
 }
 
-// Refuses to open a path, as Linux does a colleague's private file or folder.
-fn deny(paths: List<Text>) { main_host().edit_disk(disk => disk.denied = copy paths) }
-
 test "whatever can't be read in the target, the rest is synced before a copy is dropped"
     with scenarios {
   others = List.filled_by(each(0, 40), number => "ann/other {number}=")
@@ -2627,16 +2307,6 @@ test "whatever can't be read in the target, the rest is synced before a copy is 
     deny([])
     expect read_file("ann/d/e/x") == "precious" and read_file("bob/d/e/x") is none
   })
-}
-
-fn set_mode(path: Str, mode: Int) {
-  main_host().run_function(() => {
-    file_details.set_metadata(io.Folder.open_to_edit("."), path, mode: mode)
-  })
-}
-
-fn mode_of(path: Str) -> Int? {
-  main_host().run_function(() => file_details.metadata_in(io.Folder.open_to_read("."), path)?.mode)
 }
 
 test "a private file isn't replaced by a longer one that others can read" with scenarios {

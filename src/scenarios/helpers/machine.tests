@@ -3,12 +3,7 @@ import file_details
 import io
 import system
 import unix
-import server/scenarios { main_host, read_file, run_command, write_file }
-
-pub const plan_command = "plan bob ann list"
-pub const merge_command = "merge bob ann list"
-pub const decided_command = "merge bob ann list --decided"
-pub const apply_command = "apply bob ann list"
+import server/scenarios { main_host, read_file, write_file }
 
 // Makes both folders and the entries, which are written as `entries` gives them.
 pub fn set_up(wanted: [Text]) {
@@ -65,30 +60,6 @@ pub fn give_to_colleague(paths: [Text]) {
   )
 }
 
-// How many ways to lose what wasn't synced are tried at each power cut.
-const ways_to_lose = 32
-
-// Runs a command, and returns what a power cut after its first `changes` changes to the disk could
-// have left: each file's bytes, by its path. If it makes fewer changes, the cut comes at its end.
-pub fn left_by_power_cut(command: Str, changes: Int) -> List<Map<Text, List<u8>>> {
-  main_host().edit_disk(disk => disk.snapshot_at = changes)
-  expect run_command(command).exit_code == 0
-  main_host().edit_disk(disk => List.filled_by(ways_to_lose, seed => {
-    var restarted = disk.at_snapshot()
-    restarted.restart(seed)
-    restarted.files
-  }))
-}
-
-pub fn was_cut_short() -> Bool { main_host().edit_disk(disk => disk.has_snapshot()) }
-
-pub fn read_list() -> Text { read_file("list") else panic("there's no list") }
-
-// Writes the same decision on every line of the list.
-pub fn decide(word: Str) {
-  write_file("list", read_list().replace("\nlater", "\n{word}"))
-}
-
 fn make(entry: Str) {
   here = io.Folder.open_to_edit(".")
   (path, contents) = entry.cut('=')
@@ -133,4 +104,60 @@ pub fn all_metadata() -> List<(Text, unix.Metadata)> {
       (path, unix.Metadata { ..metadata, accessed: system.FileTime.from_seconds(0) })
     })
   })
+}
+
+fn contents_of(files: [Text]) -> List<Text> {
+  files.filter_map(file => file.cut('=').1.map(text => Text(text)))
+}
+
+pub fn expect_nothing_lost(before: [Text]) {
+  kept = contents_of(entries())
+  for content in contents_of(before) { expect kept.any(whole => whole.starts_with(content)) }
+}
+
+pub fn set_mode(path: Str, mode: Int) {
+  main_host().run_function(() => {
+    file_details.set_metadata(io.Folder.open_to_edit("."), path, mode: mode)
+  })
+}
+
+pub fn mode_of(path: Str) -> Int? {
+  main_host().run_function(() => file_details.metadata_in(io.Folder.open_to_read("."), path)?.mode)
+}
+
+// Refuses to open a path, as Linux does a colleague's private file or folder.
+pub fn deny(paths: List<Text>) { main_host().edit_disk(disk => disk.denied = copy paths) }
+
+pub type Layout = one_disk | no_swaps | network_share | two_disks
+
+pub fn arrange(layout: Layout) {
+  match layout {
+    :one_disk => {}
+    :no_swaps => main_host().edit_disk(disk => disk.supports_swaps = false)
+    // There a rename that mustn't replace anything takes two steps: a hard link and a removal.
+    :network_share => main_host().edit_disk(disk => {
+      disk.supports_swaps = false
+      disk.supports_new_renames = false
+    })
+    :two_disks => put_source_on_another_disk()
+  }
+}
+
+pub fn put_source_on_another_disk() { main_host().edit_disk(disk => disk.mount("bob")) }
+
+// Where the whole disk is synced at the start, that would hide a sync that's missing later.
+pub fn try_both_ways_to_sync() {
+  fuse = 0x6573_5546
+  if each(false, true) { main_host().edit_disk(disk => disk.file_system = fuse) }
+}
+
+pub type Writing = saved_anew | in_place
+
+// Changes a file, unless the run has already moved it.
+pub fn write_as(writing: Writing, path: Str, contents: Str) {
+  if read_file(path) is none { return }
+  match writing {
+    :saved_anew => write_file(path, contents)
+    :in_place => _ = write_in_place(path, contents)
+  }
 }
