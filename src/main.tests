@@ -1,5 +1,4 @@
 // These tests run the real main on a simulated machine.
-import sim
 import server/scenarios {
   CommandResult, check_concurrent, main_host, power_loss, read_file, remove_file, run_command, wait,
   write_file,
@@ -24,7 +23,9 @@ import ./scenarios/helpers/samples {
   Decided, Risky, SampleEntry, SamplePath, every_pair_of_samples, one_of_each, tree_of,
   two_projects,
 }
-import ./scenarios/helpers/sweeps { count_harms, expect_power_cuts_to_spare, meddle_in_merge }
+import ./scenarios/helpers/sweeps {
+  count_harms, expect_power_cuts_to_spare, meddle_in_turn, run_with_failing_call, run_with_meddling,
+}
 
 // Sets up the entries on a new machine, and then runs `scene`. Each command starts `main` there.
 pub fn with_trees(wanted: [Text], scene: fn()) {
@@ -175,15 +176,8 @@ test "a copy stays if every name that it could be set aside under is taken" with
 
 test "a save that comes at any point of the run isn't lost" with scenarios {
   with_trees(["ann/a=old", each("bob/a=old", "bob/a=older")], () => {
-    (path, operation) = (each("ann/a", "bob/a"), each(1..=110))
-    (_, saved) = sim.pause_at_file_operation(
-      operation,
-      1m,
-      () => run_command(merge_command),
-      _ => write_file(path, "new"),
-    )
-
-    if operation == 110 { expect saved is none }  // So no operation was left out.
+    path = each("ann/a", "bob/a")
+    (_, saved) = run_with_meddling(merge_command, 110, () => write_file(path, "new"))
     if saved is not none { expect entries().any(entry => entry.ends_with("=new")) }
   })
 }
@@ -208,21 +202,14 @@ test "a write during the last comparison keeps the copy from being dropped" with
   run_as_written()
   written = each("old and new", "new")
   with_trees([], () => {
-    var losses = 0, is_past_the_end = false, operation = 0
-    while not is_past_the_end {
-      operation += 1
-      set_up(["ann/a=old", "bob/a=old"])
-      wait(1s)
-      (_, wrote) = sim.pause_at_file_operation(
-        operation,
-        1m,
-        () => run_command(merge_command),
-        _ => write_in_place("bob/pour-aside~a", written),
-      )
-
-      is_past_the_end = wrote is none
-      if wrote is some(true) and read_file("bob/a") != written { losses += 1 }
-    }
+    losses = count_harms(
+      () => {
+        set_up(["ann/a=old", "bob/a=old"])
+        merge_command
+      },
+      () => write_in_place("bob/pour-aside~a", written),
+      wrote => wrote and read_file("bob/a") != written,
+    )
 
     // Nothing can show a write that comes between the last look and the removal.
     expect losses == 1
@@ -248,7 +235,7 @@ test "two files that stop extending each other during a run don't trade places" 
         command
       },
       () => write_as(writing, path, written),
-      () => read_file("ann/log") == traded.0 and read_file("bob/log") == traded.1,
+      _ => read_file("ann/log") == traded.0 and read_file("bob/log") == traded.1,
     )
 
     expect harms == unseen
@@ -257,15 +244,10 @@ test "two files that stop extending each other during a run don't trade places" 
 
 test "a file that arrives during the run isn't left behind in silence" with scenarios {
   with_trees(["bob/a=1"], () => {
-    (run, was_early) = sim.pause_at_file_operation(
-      each(1..=60),
-      1m,
-      () => run_command(merge_command),
-      _ => {
-        write_file("bob/late", "2")
-        read_file("bob/a") is not none
-      },
-    )
+    (run, was_early) = run_with_meddling(merge_command, 60, () => {
+      write_file("bob/late", "2")
+      read_file("bob/a") is not none
+    })
 
     if was_early is some(true) {
       expect run.exit_code == if read_file("bob/late") is none { 0 } else { 3 }
@@ -440,7 +422,7 @@ fn count_late_points(
       command
     },
     () => write_as(writing, changed, "3"),
-    () => read_file("list") is none,
+    _ => read_file("list") is none,
   )
 }
 
@@ -495,7 +477,7 @@ test "a file that's rewritten while it's listed never gets a fingerprint of both
         merge_command
       },
       () => write_as(:in_place, "bob/x", later),
-      () => read_file("list") is some(list) and not lists.has(without_dates(list)),
+      _ => read_file("list") is some(list) and not lists.has(without_dates(list)),
     )
 
     expect harms == 0
@@ -539,18 +521,11 @@ test "a list that's saved again during the run keeps what was added to it" with 
     saved = read_list().replace(`rename-source  "y"`, `later "y"`) + "# ask Bob\n"
     if each(false, true) { write_file("list", saved.replace("# ask Bob\n", "")) }
 
-    operation = each(1..=100)
-    (run, was_early) = sim.pause_at_file_operation(
-      operation,
-      1m,
-      () => run_command(apply_command),
-      _ => {
-        write_file("list", saved)
-        read_file("bob/x") is not none
-      },
-    )
+    (run, was_early) = run_with_meddling(apply_command, 250, () => {
+      write_file("list", saved)
+      read_file("bob/x") is not none
+    })
 
-    if operation == 100 { expect was_early is not some(true) }  // So no early point was left out.
     if was_early is some(true) {
       // Either the run read the saved list, and left y for later, or it couldn't update the list.
       expect read_list().ends_with("# ask Bob\n")
@@ -739,7 +714,7 @@ test "a name that someone takes during the run is never written over" with scena
   with_trees(files, () => {
     arrange(each(Layout.one_disk, Layout.two_disks))
     before = entries()
-    took = meddle_in_merge(() => {
+    (_, took) = run_with_meddling(merge_command, 200, () => {
       is_free = read_file(name) is none
       if is_free { write_file(name, "mine") }
       is_free
@@ -757,7 +732,7 @@ test "a folder that's swapped for a link during the run doesn't lead the run out
   with_trees(outside + ["ann/d/x=12", "bob/d/x=1", "bob/d/y=3"], () => {
     arrange(each(Layout.one_disk, Layout.two_disks))
     top = each("ann", "bob")
-    _ = meddle_in_merge(() => main_host().run_function(() => {
+    _ = run_with_meddling(merge_command, 200, () => main_host().run_function(() => {
       here = io.Folder.open_to_edit(".")
       if here.exists("{top}/d") {
         here.rename("{top}/d", "{top}/was d")
@@ -775,12 +750,7 @@ test "a merge that meets a failing call says so, unless it did everything" with 
   with_trees(each(Risky.all).files, () => {
     arrange(each(Layout.all))
     before = entries()
-    call = each(0..=200)
-    main_host().edit_disk(disk => disk.failing_calls = [call])
-    code = run_command(merge_command).exit_code
-    was_reached = main_host().edit_disk(disk => replace(edit disk.failing_calls, []).is_empty())
-    if call == 200 { expect not was_reached }  // So no call was left out.
-
+    code = run_with_failing_call(merge_command, 200).exit_code
     if code == 2 { expect entries() == before } else { expect code is 0 | 3 }
     power_loss()
     expect_nothing_lost(before)
@@ -840,23 +810,16 @@ test "a duplicate isn't dropped for an unsynced file on a disk below the target"
 
 test "a duplicate isn't dropped for an unsynced file that arrived during the run" with scenarios {
   with_trees(["bob/x=precious"], () => {
-    operation = each(1..=50)
-    (_, written) = sim.pause_at_file_operation(
-      operation,
-      1m,
-      () => run_command(merge_command),
-      _ => if read_file("ann/x") is none {
-        write_unsynced("ann/x", "precious")
+    _ = run_with_meddling(merge_command, 50, () => if read_file("ann/x") is none {
+      write_unsynced("ann/x", "precious")
 
-        // A copy that `cp -p` makes has the original's time.
-        long_ago = system.FileTime.from_seconds(0)
-        main_host().run_function(() => {
-          file_details.set_metadata(io.Folder.open_to_edit("ann"), "x", modified: long_ago)
-        })
-      },
-    )
+      // A copy that `cp -p` makes has the original's time.
+      long_ago = system.FileTime.from_seconds(0)
+      main_host().run_function(() => {
+        file_details.set_metadata(io.Folder.open_to_edit("ann"), "x", modified: long_ago)
+      })
+    })
 
-    if operation == 50 { expect written is none }  // So no operation was left out.
     power_loss()
     expect_nothing_lost(["x=precious"])
   })
@@ -1115,13 +1078,7 @@ test "whichever call fails as a clashing folder crosses disks, the user is told 
   set_time_limit(120s)
   with_trees(["ann/x=1", "bob/x/a=2", "bob/x/b=3"], () => {
     put_source_on_another_disk()
-    command = command_to_keep_both()
-    call = each(0..=350)
-    main_host().edit_disk(disk => disk.failing_calls = [call])
-    run = run_command(command)
-    was_reached = main_host().edit_disk(disk => replace(edit disk.failing_calls, []).is_empty())
-    if call == 350 { expect not was_reached }  // So no call was left out.
-
+    run = run_with_failing_call(command_to_keep_both(), 350)
     said = run.stdout + run.stderr
     for name in ["x (from bob)", "x (from ann)"] {
       if entries().any(entry => entry.starts_with("ann/{name}")) {
@@ -1215,7 +1172,7 @@ test "nothing that's saved during a collapse reaches the target's repository" wi
         "{merge_command} --ask nothing"
       },
       () => if read_file("bob/.git/refs/a") is not none { write_file(path, written) },
-      () => entries().filter(entry => entry.starts_with("ann/.git/")) != ["ann/.git/refs/a=1"],
+      _ => entries().filter(entry => entry.starts_with("ann/.git/")) != ["ann/.git/refs/a=1"],
     )
 
     expect harms == 0
@@ -1620,12 +1577,7 @@ test "whichever call fails, a decision leaves the list only if it was carried ou
   set_time_limit(120s)
   with_decision(["ann/d/x=1", "bob/d/x=2"], "rename-source", () => {
     list = read_list()
-    call = each(0..=200)
-    main_host().edit_disk(disk => disk.failing_calls = [call])
-    code = run_command(decided_command).exit_code
-    was_reached = main_host().edit_disk(disk => replace(edit disk.failing_calls, []).is_empty())
-    if call == 200 { expect not was_reached }  // So no call was left out.
-
+    code = run_with_failing_call(decided_command, 200).exit_code
     power_loss()
     expect code is 0 | 2 | 3
     if code == 0 { expect entries() == ["ann/d/x (from bob)=2", "ann/d/x=1"] }
@@ -1673,28 +1625,26 @@ test "a list that's saved during --decided stays as it was saved, and that's a f
   (word, unseen) = each(("rename-source", (1, 1)), ("later", (5, 5)), ("keep-longer", (0, 0)))
   (list, saved) = (list_line(word, "x"), list_line(word, "x") + "# ask Bob\n")
   with_trees([], () => {
-    var losses = 0, unnoticed = 0, operation = 0
-    loop {
-      operation += 1
-      empty_both_folders()
-      set_up(["ann/x=2", "bob/x=1", "bob/a=3"])
-      write_file("list", list)
-      (run, was_pouring) = sim.pause_at_file_operation(
-        operation,
-        1m,
-        () => run_command(decided_command),
-        _ => {
-          is_pouring = read_file("bob/a") is none and read_file("list") == list
-          write_file("list", saved)
-          is_pouring
-        },
-      )
-
-      if not (was_pouring else break) { continue }
-      is_reported = run.exit_code == 3 and run.stderr.starts_with("pour: couldn't update the list")
-      if read_file("list") != saved { losses += 1 }
-      if not is_reported { unnoticed += 1 }
-    }
+    var losses = 0, unnoticed = 0
+    meddle_in_turn(
+      () => {
+        empty_both_folders()
+        set_up(["ann/x=2", "bob/x=1", "bob/a=3"])
+        write_file("list", list)
+        decided_command
+      },
+      () => {
+        is_pouring = read_file("bob/a") is none and read_file("list") == list
+        write_file("list", saved)
+        is_pouring
+      },
+      (run, was_pouring) => if was_pouring {
+        is_reported =
+          run.exit_code == 3 and run.stderr.starts_with("pour: couldn't update the list")
+        if read_file("list") != saved { losses += 1 }
+        if not is_reported { unnoticed += 1 }
+      },
+    )
 
     expect (losses, unnoticed) == unseen
   })
@@ -2014,12 +1964,7 @@ test "whichever call fails, a decision with as is only reported as applied with 
   with_named(named, () => {
     arrange(each(Layout.one_disk, Layout.two_disks))
     (before, list) = (entries(), read_list())
-    call = each(0..=250)
-    main_host().edit_disk(disk => disk.failing_calls = [call])
-    run = run_command(apply_command)
-    was_reached = main_host().edit_disk(disk => replace(edit disk.failing_calls, []).is_empty())
-    if call == 250 { expect not was_reached }  // So no call was left out.
-
+    run = run_with_failing_call(apply_command, 250)
     power_loss()
     expect_nothing_lost(before)
     expect if run.stdout.starts_with("applied") {
@@ -2036,19 +1981,13 @@ test "a chosen name that someone takes during the run is never written over" wit
   named = each(Named.all)
   with_named(named, () => {
     arrange(each(Layout.one_disk, Layout.two_disks))
-    (before, operation) = (entries(), each(1..=250))
-    (run, took) = sim.pause_at_file_operation(
-      operation,
-      1m,
-      () => run_command(apply_command),
-      _ => {
-        is_free = main_host().run_function(() => not io.exists("ann/new"))
-        if is_free { write_file("ann/new", "mine") }
-        is_free
-      },
-    )
+    before = entries()
+    (run, took) = run_with_meddling(apply_command, 250, () => {
+      is_free = main_host().run_function(() => not io.exists("ann/new"))
+      if is_free { write_file("ann/new", "mine") }
+      is_free
+    })
 
-    if operation == 250 { expect took is none }  // So no operation was left out.
     if took is some(true) {
       expect entries() == (before + ["ann/new=mine"]).sorted()
       expect run.exit_code is 1 | 3 and not run.stdout.contains("applied")
@@ -2247,7 +2186,7 @@ test "a longer comparison gives a new journal no more time to go unnoticed" with
           command
         },
         () => if read_file("bob/a.db") is not none { write_file("bob/a.db-wal", "w") },
-        () => read_file("bob/a.db") is none and read_file("bob/a.db-wal") is not none,
+        _ => read_file("bob/a.db") is none and read_file("bob/a.db-wal") is not none,
       )
     })
 

@@ -1,7 +1,6 @@
 // Makes something happen at each point of a run in turn.
 import sim
-import server/scenarios { main_host, run_command, wait }
-import ./commands { merge_command }
+import server/scenarios { CommandResult, main_host, run_command, wait }
 
 // How many ways to lose what wasn't synced are tried at each power cut.
 const ways_to_lose = 32
@@ -36,27 +35,70 @@ pub fn expect_power_cuts_to_spare(durable: [Text], command: Str) {
   if changes == 40 { expect not was_cut_short() }  // So no change was left out.
 }
 
-// Runs a command once for each of its file operations, and calls `meddle` just before that one.
-// `start` sets the scene and returns the command. Returns after how many runs `is_harmed` held.
-pub fn count_harms(start: fn() -> Text, meddle: concurrent fn(), is_harmed: fn() -> Bool) -> Int {
-  var harms = 0, operation = 0
+// Runs a command with one call to the disk failing, and repeats the test for each of them. It has
+// to make no more than `limit` calls.
+pub fn run_with_failing_call(command: Str, limit: Int) -> CommandResult {
+  call = each(0..=limit)
+  main_host().edit_disk(disk => disk.failing_calls = [call])
+  run = run_command(command)
+  was_reached = main_host().edit_disk(disk => replace(edit disk.failing_calls, []).is_empty())
+  if call == limit { expect not was_reached }  // So no call was left out.
+  run
+}
+
+// Runs a command, and calls `meddle` just before the file operation of this number. Also returns
+// what `meddle` did, or none if the command had ended by then.
+fn meddle_at<T: Owned>(
+  operation: Int,
+  command: Str,
+  meddle: concurrent fn() -> T,
+) -> (CommandResult, T?) {
+  sim.pause_at_file_operation(operation, 1m, () => run_command(command), _ => meddle())
+}
+
+// Repeats the test with `meddle` before each file operation. There have to be fewer than `limit`.
+pub fn run_with_meddling<T: Owned>(
+  command: Str,
+  limit: Int,
+  meddle: concurrent fn() -> T,
+) -> (CommandResult, T?) {
+  operation = each(1..=limit)
+  (run, meddled) = meddle_at(operation, command, meddle)
+  if operation == limit { expect meddled is none }  // So no operation was left out.
+  (run, meddled)
+}
+
+// Makes all of those runs within one test, so that it can count over them. `start` sets the scene
+// for each and returns the command, and `inspect` sees how it ended.
+pub fn meddle_in_turn<T: Owned>(
+  start: fn() -> Text,
+  meddle: concurrent fn() -> T,
+  inspect: fn(CommandResult, T),
+) {
+  var operation = 0
   loop {
     operation += 1
-    command = start()
-    wait(1s)  // So that a write gives a file a new time.
-    (_, meddled) =
-      sim.pause_at_file_operation(operation, 1m, () => run_command(command), _ => meddle())
-    if meddled is none { return harms }
-    if is_harmed() { harms += 1 }
+    (run, some(meddled)) = meddle_at(operation, start(), meddle) else return
+    inspect(run, meddled)
   }
 }
 
-// Runs a merge once for each of its file operations, and calls `meddle` just before that one.
-// Returns what `meddle` did, or none if the merge had ended.
-pub fn meddle_in_merge<T: Owned>(meddle: concurrent fn() -> T) -> T? {
-  operation = each(1..=200)
-  (_, result) =
-    sim.pause_at_file_operation(operation, 1m, () => run_command(merge_command), _ => meddle())
-  if operation == 200 { expect result is none }  // So no operation was left out.
-  result
+// Meddles in turn, and returns after how many runs `is_harmed` held. It's told what `meddle` did.
+pub fn count_harms<T: Owned>(
+  start: fn() -> Text,
+  meddle: concurrent fn() -> T,
+  is_harmed: fn(T) -> Bool,
+) -> Int {
+  var harms = 0
+  meddle_in_turn(
+    () => {
+      command = start()
+      wait(1s)  // So that a write gives a file a new time.
+      command
+    },
+    meddle,
+    (_, meddled) => if is_harmed(meddled) { harms += 1 },
+  )
+
+  harms
 }
