@@ -15,9 +15,12 @@ import ./scenarios/helpers/lists {
   with_decision,
 }
 import ./scenarios/helpers/machine {
-  Layout, Writing, arrange, deny, empty_both_folders, entries, expect_nothing_lost,
-  give_to_colleague, hold_open, mode_of, put_source_on_another_disk, set_mode, set_up,
-  try_both_ways_to_sync, write_as, write_in_place, write_unsynced,
+  Layout, Writing, arrange, deny, empty_both_folders, entries, expect_nothing_lost, mode_of,
+  put_source_on_another_disk, set_mode, set_up, try_both_ways_to_sync, write_as, write_in_place,
+  write_unsynced,
+}
+import ./scenarios/helpers/obstacles {
+  Obstacle, close_all, each_foreseen, each_stuck, give_to_colleague, hold_open, hold_up, obstruct,
 }
 import ./scenarios/helpers/samples {
   Decided, Risky, SampleEntry, SamplePath, every_pair_of_samples, one_of_each, tree_of,
@@ -900,8 +903,6 @@ fn files_in(top: Str) -> List<Text> {
   files.map(file => Text(file.cut('=').0))
 }
 
-type Obstacle = open_for_writing | read_only_folder | colleagues_files
-
 test "a merge that's held up and run again ends as if nothing had held it up" with scenarios {
   set_time_limit(120s)
   trees = every_pair_of_samples()
@@ -909,26 +910,22 @@ test "a merge that's held up and run again ends as if nothing had held it up" wi
   before = trees.written_out()
   with_trees(before, () => {
     arrange(each(Layout.all))
-    var writers = List<io.File>()
-    obstacle = each(Obstacle.all)
-    match obstacle {
-      :open_for_writing => for path, entry in trees.bob {
-        if entry is :file(_) { writers.push(hold_open("bob/{path}")) }
-      }
-      :read_only_folder => main_host().run_function(() => file_details.chmod("bob/d", 0o555))
-      :colleagues_files => give_to_colleague(files_in(each("ann", "bob")))
-    }
+    folders: List<Text> = ["bob/d"]
+    (obstacle, paths) = each(
+      (Obstacle.busy_file, files_in("bob")),
+      (Obstacle.colleagues_file, files_in("ann")),
+      (Obstacle.colleagues_file, files_in("bob")),
+      (Obstacle.read_only_folder, folders),
+    )
 
+    var writers = hold_up(obstacle, paths)
     run = run_command(command)
-    needs_option = obstacle is :colleagues_files
+    needs_option = obstacle is :colleagues_file
     expect run.exit_code == 3
     expect run.stderr.count("--all-closed") == if needs_option { 1 } else { 0 }
 
-    main_host().run_function(() => {
-      writers.clear()
-      file_details.chmod("bob/d", 0o755)
-    })
-
+    close_all(edit writers)
+    set_mode("bob/d", 0o755)
     expect run_command(if needs_option { "{command} --all-closed" } else { command }).exit_code == 0
     expect entries() == trees.poured(:nothing, :later).written_out()
   })
@@ -1005,7 +1002,7 @@ test "a renamed folder with a busy file waits, and then crosses disks whole" wit
     expect entries() == folder_on_file
     expect run.exit_code == 3 and run.stderr.contains(`"bob/art/b"`)
 
-    main_host().run_function(() => writers.clear())
+    close_all(edit writers)
     expect run_command("{merge_command} --ask nothing").exit_code == 0
     expect entries() == ["ann/art (from bob)/a=2", "ann/art (from bob)/b=3", "ann/art=1"]
   })
@@ -1019,7 +1016,7 @@ test "a decision about a folder with a busy file is still good once that's close
     expect run_command(apply_command).exit_code == 3
     expect entries() == folder_on_file and read_list() == list
 
-    main_host().run_function(() => writers.clear())
+    close_all(edit writers)
     expect run_command(apply_command).exit_code == 0
     expect entries() == ["ann/art (from ann)=1", "ann/art/a=2", "ann/art/b=3"]
   })
@@ -1032,28 +1029,13 @@ fn command_to_keep_both() -> Text {
   deciding_command()
 }
 
-type Blocker = busy_file | colleagues_file | pipe
-
-// Makes an entry that can't cross disks. Returns its writer, if it has one.
-fn block(blocker: Blocker, path: Str) -> List<io.File> {
-  if blocker is :pipe {
-    main_host().run_function(() => file_details.make_pipe(system.any_path(path), 0o600))
-    return []
-  }
-
-  write_file(path, "stuck")
-  if blocker is :busy_file { return [hold_open(path)] }
-  give_to_colleague([path])
-  []
-}
-
 test "whatever can't go, and wherever it is, a clashing folder stays whole" with scenarios {
   run_as_written()
   files: List<Text> = ["bob/x/b=2", "bob/x/d/e/f=3", "bob/x/empty/", "bob/x/link -> b"]
   with_trees(files + [each("ann/x=1", "ann/x -> y")], () => {
     put_source_on_another_disk()
-    (blocker, path) = (each(Blocker.all), each("bob/x/a", "bob/x/d/e/z", "bob/x/z"))
-    var writers = block(blocker, path)
+    (obstacle, path) = (each_stuck(), each("bob/x/a", "bob/x/d/e/z", "bob/x/z"))
+    var writers = obstruct(obstacle, path)
     command = command_to_keep_both()
     (before, list) = (entries(), read_file("list"))
     target_before = main_host().run_function(() => io.stat("ann"))
@@ -1062,13 +1044,13 @@ test "whatever can't go, and wherever it is, a clashing folder stays whole" with
     run = run_command(command)
     expect entries() == before and read_file("list") == list
     expect run.exit_code == 3 and run.stderr.contains("\"{path}\"")
-    expect run.stderr.contains("--all-closed") == (blocker is :colleagues_file)
+    expect run.stderr.contains("--all-closed") == (obstacle is :colleagues_file)
 
     // The target's side hasn't been renamed even for a moment, in which a kill would void the list.
     expect main_host().run_function(() => io.stat("ann")) == target_before
 
-    main_host().run_function(() => writers.clear())
-    expect run_command("{command} --all-closed").exit_code == if blocker is :pipe { 3 } else { 0 }
+    close_all(edit writers)
+    expect run_command("{command} --all-closed").exit_code == if obstacle is :pipe { 3 } else { 0 }
   })
 }
 
@@ -1214,11 +1196,11 @@ test "a repository's collapse that's interrupted is finished by the next run" wi
 test "a repository that only the source has isn't split between disks" with scenarios {
   with_trees(["bob/p/.git/HEAD=main", "bob/p/.git/refs/", "bob/p/readme=1"], () => {
     put_source_on_another_disk()
-    var writers = block(each(Blocker.all), "bob/p/.git/index")
+    var writers = obstruct(each_stuck(), "bob/p/.git/index")
     repository = entries().filter(entry => entry.contains(".git"))
     expect run_command(merge_command).exit_code == 3
     expect entries() == ["ann/p/readme=1"] + repository
-    main_host().run_function(() => writers.clear())
+    close_all(edit writers)
   })
 }
 
@@ -1297,23 +1279,6 @@ test "a plan that's killed, or meets a failing disk, changes nothing" with scena
   })
 }
 
-type Visible = busy_file | colleagues_file | pipe | unreadable_file | unreadable_folder
-
-// Makes an entry that a plan can see trouble in. Returns its writer, if it has one.
-fn obstruct(obstacle: Visible, path: Str) -> List<io.File> {
-  match obstacle {
-    :busy_file => return block(:busy_file, path)
-    :colleagues_file => return block(:colleagues_file, path)
-    :pipe => return block(:pipe, path)
-    :unreadable_file => set_up(["{path}=stuck"])
-    :unreadable_folder => set_up(["{path}/"])
-  }
-
-  // It stays writable, since a plan can't foresee that a folder is read-only.
-  main_host().run_function(() => file_details.chmod(system.any_path(path), 0o300))
-  []
-}
-
 // Where an obstacle is. If it's a file, it holds "stuck".
 table Spot        | path: Str        | others: List<Text> {
   alone           | "bob/x"          | []
@@ -1338,9 +1303,9 @@ test "a plan reports each failure that can be seen, wherever it is" with scenari
   spot = each(Spot.all)
   with_trees(spot.others, () => {
     arrange(each(Layout.one_disk, Layout.network_share, Layout.two_disks))
-    var writers = obstruct(each(Visible.all), spot.path)
+    var writers = obstruct(each_foreseen(), spot.path)
     _ = merge_as_planned("--ask {each("nothing", "kind")} {each("", "--all-closed")}")
-    main_host().run_function(() => writers.clear())
+    close_all(edit writers)
   })
 }
 
@@ -1378,9 +1343,9 @@ test "a plan takes a copy that was set aside by the name that it would get back"
 
 test "a plan reports a busy copy that was set aside as a merge does" with scenarios {
   with_trees(["ann/a=stuck"], () => {
-    var writers = obstruct(each(Visible.all), "bob/pour-aside~a")
+    var writers = obstruct(each_foreseen(), "bob/pour-aside~a")
     _ = merge_as_planned()
-    main_host().run_function(() => writers.clear())
+    close_all(edit writers)
   })
 }
 
@@ -1673,14 +1638,14 @@ test "a plan reports each failure of a decision that can be seen" with scenarios
   spot = each(Spot.all)
   with_trees(spot.others, () => {
     arrange(each(Layout.one_disk, Layout.two_disks))
-    var writers = obstruct(each(Visible.all), spot.path)
+    var writers = obstruct(each_foreseen(), spot.path)
 
     // What can't be read can't be listed.
     _ = run_command("{plan_command} --ask extended")
     if read_file("list") is none { write_file("list", "\n" + list_line("later", "x")) }
     decide(each("rename-source", "rename-target", "keep-longer"))
     _ = merge_as_planned("--decided {each("", "--all-closed")}")
-    main_host().run_function(() => writers.clear())
+    close_all(edit writers)
   })
 }
 

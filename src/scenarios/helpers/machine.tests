@@ -34,32 +34,6 @@ pub fn write_in_place(path: Str, contents: Str) -> Bool {
   })
 }
 
-// Opens a file for writing, as another program would, until the result is dropped.
-pub fn hold_open(path: Str) -> io.File {
-  main_host().run_function(() => io.Folder.open_to_edit(".").open_to_write(path))
-}
-
-// Gives files to another user, and runs the program as someone other than root. Linux then can't
-// say whether those files have writers.
-pub fn give_to_colleague(paths: [Text]) {
-  (me, colleague) = (1000, 1001)
-  main_host().run_function(() => {
-    here = io.Folder.open_to_edit(".")
-    file_details.set_metadata(here, user: me)
-    for entry in here.walk(enter: _ => true) {
-      user = if paths.has(entry.name) { colleague } else { me }
-      file_details.set_metadata(here, entry.name, user: user)
-    }
-  })
-
-  main_host().edit_disk(disk => disk.user = me)
-  main_host().run_function(
-    () => for path in paths {
-      expect io.Folder.open_to_read(".").is_open_for_writing(path) is none
-    }
-  )
-}
-
 fn make(entry: Str) {
   here = io.Folder.open_to_edit(".")
   (path, contents) = entry.cut('=')
