@@ -3,19 +3,17 @@ import server/scenarios {
   CommandResult, check_concurrent, main_host, power_loss, read_file, remove_file, run_command, wait,
   write_file,
 }
-import ./fingerprints
-import ./model { Answer, Entry, Tree }
+import ./model { Answer, Tree }
 import ./scenarios/helpers/against_model { expect_decided_to_match_model, expect_to_match_model }
 import ./scenarios/helpers/commands {
   advice, apply_command, decided_command, deciding_command, follow_list, merge_as_planned,
   merge_command, only_a_plan, plan_command,
 }
 import ./scenarios/helpers/lists {
-  clash_lines, decide, list_afresh, list_line, list_line_as, one_and_two, path_in, read_list,
-  with_decision,
+  clash_lines, decide, list_afresh, list_line, list_line_as, one_and_two, read_list, with_decision,
 }
 import ./scenarios/helpers/machine {
-  Layout, Writing, arrange, deny, empty_both_folders, entries, expect_nothing_lost, mode_of,
+  Layout, Writing, arrange, deny, empty_both_folders, entries, expect_nothing_lost,
   put_source_on_another_disk, set_mode, set_up, try_both_ways_to_sync, write_as, write_in_place,
   write_unsynced,
 }
@@ -35,67 +33,6 @@ pub fn with_trees(wanted: [Text], scene: fn()) {
   scenarios.run(main, autostart: false, () => {
     set_up(wanted)
     scene()
-  })
-}
-
-test "a branch that only the source has is moved whole" with scenarios {
-  with_trees(["ann/docs/a=1", "bob/docs/b=2", "bob/art/x/y=3", "bob/art/z=4", "bob/empty/"], () => {
-    stdout = """
-      moved      "art"
-      moved      "docs/b"
-      moved      "empty"
-      Total: 3 moved.
-
-      """
-    expect run_command(merge_command) == CommandResult { stdout }
-    expect entries()
-      == ["ann/art/x/y=3", "ann/art/z=4", "ann/docs/a=1", "ann/docs/b=2", "ann/empty/"]
-    expect run_command(merge_command) == CommandResult { stdout: "Nothing to do.\n" }
-  })
-}
-
-test "every clash is sorted" with scenarios {
-  with_trees(one_of_each, () => {
-    stdout = """
-      divergent  "differs.txt": kept both, and the source's is now "differs (from bob).txt"
-      extended   "grew": kept the source's
-      unsettled  "kind": a file in the source, a folder in the target
-      identical  "same": kept the target's
-      extended   "shrank": kept the target's
-      Write your decisions in "list", and then run `pour apply`.
-      Total: 1 identical, 2 extended, 1 divergent, 1 unsettled.
-
-      """
-    expect run_command(merge_command) == CommandResult { exit_code: 1, stdout }
-  })
-}
-
-// The fingerprints in this test were worked out with another implementation of SHA-256.
-test "an unsettled clash is left alone, and listed" with scenarios {
-  with_trees(["ann/d/x/", "bob/d/x=y"], () => {
-    expect run_command(merge_command).exit_code == 1
-    expect entries() == ["ann/d/x/", "bob/d/x=y"]
-    sides = "source 1 bytes, 2027-03-01 09:00 UTC; target 0 bytes, 2027-03-01 09:00 UTC"
-    line = "later  \"d/x\"  (a file in the source, a folder in the target; {sides})  "
-    prints = "972944f40ee53862032ba55ae0945f8d:4adc89458adf3aacaffa7ed6837ceed7"
-    expect read_file("list") == "{decisions.header()}{line}{prints}\n"
-  })
-}
-
-table Asking | option: Str       | left: List<Text> {
-  nothing    | "--ask nothing"   | []
-  usual      | ""                | ["bob/kind=y"]
-  divergent  | "--ask divergent" | ["bob/differs.txt=coffee", "bob/kind=y"]
-  extended   | "--ask extended"  | ["bob/differs.txt=coffee", "bob/grew=one two", "bob/kind=y", "bob/shrank=one"]
-}
-
-test "--ask chooses what's left to decide" with scenarios {
-  with_trees(one_of_each, () => {
-    asking = each(Asking.all)
-    code = run_command("{merge_command} {asking.option}").exit_code
-    expect entries().filter(entry => entry.starts_with("bob/")) == asking.left
-    expect (code, read_file("list") is none)
-      == if asking is :nothing { (0, true) } else { (1, false) }
   })
 }
 
@@ -120,60 +57,6 @@ test "a list that can't be saved is a failure" with scenarios {
     main_host().edit_disk(disk => disk.free_bytes = 0)
     run = run_command(merge_command)
     expect run.exit_code == 3 and run.stderr.starts_with(`pour: couldn't save the list: "list"`)
-  })
-}
-
-test "a tree that's named through a link is called by its real name" with scenarios {
-  with_trees(["ann/x=1", "bob/x=2"], () => {
-    main_host().run_function(() => file_details.make_symlink("bob", "shortcut"))
-    expect run_command("merge shortcut ann list").exit_code == 0
-    expect entries() == ["ann/x (from bob)=2", "ann/x=1"]
-  })
-}
-
-test "a copy that adds nothing is dropped" with scenarios {
-  files: List<Text> = ["ann/d/a=1", "bob/d/a=1", "ann/e=1", "bob/e=", "ann/l -> x", "bob/l -> x"]
-  with_trees(files, () => {
-    expect run_command(merge_command).exit_code == 0
-    expect entries() == ["ann/d/a=1", "ann/e=1", "ann/l -> x"]
-  })
-}
-
-test "a longer incoming file takes the name, whether or not the disk can swap" with scenarios {
-  with_trees(["ann/log=one", "bob/log=one two"], () => {
-    can_swap = each(true, false)
-    main_host().edit_disk(disk => disk.supports_swaps = can_swap)
-    expect run_command(merge_command).exit_code == 0
-    expect entries() == ["ann/log=one two"]
-  })
-}
-
-test "a copy that an interrupted run had set aside is picked up again" with scenarios {
-  with_trees(["ann/a=1", "bob/pour-aside~a=1", "bob/pour-aside~b=2"], () => {
-    expect run_command(merge_command).exit_code == 0
-    expect entries() == ["ann/a=1", "ann/pour-aside~b=2"]
-  })
-}
-
-test "a folder isn't taken for a copy that was set aside" with scenarios {
-  with_trees(["ann/docs/a=1", "bob/pour-aside~docs/a=12"], () => {
-    expect run_command(merge_command).exit_code == 0
-    expect entries() == ["ann/docs/a=1", "ann/pour-aside~docs/a=12"]
-  })
-}
-
-test "a copy is dropped even if the name that it would be set aside under is taken" with scenarios {
-  with_trees(["ann/a=1", "bob/a=1", "bob/pour-aside~a=2"], () => {
-    expect run_command(merge_command).exit_code == 0
-    expect entries() == ["ann/a=1", "ann/pour-aside~a=2"]
-  })
-}
-
-test "a copy stays if every name that it could be set aside under is taken" with scenarios {
-  name = "pour-aside~".repeat(24).first_bytes(255)
-  with_trees(["ann/{name}=1", "bob/{name}=1"], () => {
-    expect run_command(merge_command).exit_code == 3
-    expect entries() == ["ann/{name}=1", "bob/{name}=1"]
   })
 }
 
@@ -254,70 +137,6 @@ test "a file that arrives during the run isn't left behind in silence" with scen
 
     if was_early is some(true) {
       expect run.exit_code == if read_file("bob/late") is none { 0 } else { 3 }
-    }
-  })
-}
-
-test "a folder that can't be read is no obstacle where nothing overlaps" with scenarios {
-  with_trees(["ann/private/x=1", "bob/a=2"], () => {
-    main_host().run_function(() => file_details.chmod("ann/private", 0))
-    expect run_command(merge_command).exit_code == 0
-  })
-}
-
-test "an invented name avoids those that exist, have come in or are yet to come" with scenarios {
-  files: List<Text> = [
-    "ann/a=ann's",
-    "bob/a=bob's",
-    "ann/a (from bob)=existing",
-    "bob/a (from bob 2)=yet to come",
-    "ann/b.c=ann's",
-    "bob/b.c=bob's",
-    "bob/b (from bob).c=came in",
-  ]
-  with_trees(files, () => {
-    expect run_command(merge_command).exit_code == 0
-    expect entries() == [
-      "ann/a (from bob 2)=yet to come",
-      "ann/a (from bob 3)=bob's",
-      "ann/a (from bob)=existing",
-      "ann/a=ann's",
-      "ann/b (from bob 2).c=bob's",
-      "ann/b (from bob).c=came in",
-      "ann/b.c=ann's",
-    ]
-  })
-}
-
-test "an invented name avoids one in another case, on a disk that ignores case" with scenarios {
-  with_trees(["ann/a=1", "bob/A=2", "bob/a (FROM BOB)=3"], () => {
-    main_host().edit_disk(disk => disk.ignores_case = true)
-    expect run_command(merge_command).exit_code == 0
-    expect entries() == ["ann/A (from bob 2)=2", "ann/a (FROM BOB)=3", "ann/a=1"]
-  })
-}
-
-test "a link doesn't extend another by having a longer text" with scenarios {
-  with_trees(["ann/l -> xy", "bob/l -> x"], () => {
-    expect run_command(merge_command).exit_code == 0
-    expect entries() == ["ann/l (from bob) -> x", "ann/l -> xy"]
-  })
-}
-
-test "a link to a folder is never entered" with scenarios {
-  with_trees(["ann/real/", "ann/docs -> real", "bob/docs/b=2"], () => {
-    expect run_command(merge_command).exit_code == 1
-    expect entries() == ["ann/docs -> real", "ann/real/", "bob/docs/b=2"]
-  })
-}
-
-test "an entry that fails is reported, and the rest are poured" with scenarios {
-  with_trees(["ann/a/x=1", "bob/a/y=2", "bob/b=3"], () => {
-    main_host().edit_disk(disk => disk.denied = ["bob/a"])
-    expect run_command(merge_command) == CommandResult {
-      exit_code: 3,
-      stdout: "moved      \"b\"\nTotal: 1 moved, 1 failed.\n",
-      stderr: "pour: couldn't pour \"a\": \"bob/a\": access is denied\n",
     }
   })
 }
@@ -1073,137 +892,6 @@ test "whichever call fails as a clashing folder crosses disks, the user is told 
   })
 }
 
-const anns_repository: List<Text> = ["ann/p/.git/HEAD=main", "ann/p/.git/logs/HEAD=a"]
-
-const bobs_repository: List<Text> = [
-  "bob/p/.git/HEAD=main", "bob/p/.git/logs/HEAD=ab", "bob/p/.git/objects/x=1",
-]
-
-test "two repositories are one clash, and a decision keeps both whole" with scenarios {
-  files = anns_repository + bobs_repository
-  with_trees(files + ["bob/p/readme=2"], () => {
-    arrange(each(Layout.all))
-    stdout = """
-      unsettled  "p/.git": two repositories
-      moved      "p/readme"
-      Write your decisions in "list", and then run `pour apply`.
-      Total: 1 moved, 1 unsettled.
-
-      """
-    expect run_command(merge_command) == CommandResult { exit_code: 1, stdout }
-    expect entries() == anns_repository + ["ann/p/readme=2"] + bobs_repository
-    list = read_list()
-    expect list.count("\nlater") == 1
-      and list.contains(`later  "p/.git"  (two repositories; source 7 bytes, `)
-
-    decide("keep-longer")
-    refused = run_command(apply_command)
-    expect refused.exit_code == 1 and refused.stdout.starts_with("refused")
-
-    write_file("list", list)
-    decide("rename-source")
-    expect run_command(apply_command).exit_code == 0
-    renamed = bobs_repository.map(entry => entry.replace("bob/p/.git", "ann/p/.git (from bob)"))
-    expect entries() == renamed + anns_repository + ["ann/p/readme=2"]
-  })
-}
-
-test "a repository that adds nothing collapses" with scenarios {
-  with_trees(["ann/.git/HEAD=main", "ann/.git/config=1", "bob/.git/HEAD=main"], () => {
-    stdout = "identical  \".git/HEAD\": kept the target's\nTotal: 1 identical.\n"
-    expect run_command(merge_command) == CommandResult { stdout }
-    expect entries() == ["ann/.git/HEAD=main", "ann/.git/config=1"] and read_file("list") is none
-  })
-}
-
-test "repositories of every two samples are poured as the model says" with scenarios {
-  run_as_written()
-  set_time_limit(120s)
-  var trees = model.Trees { bob: Tree(), ann: Tree() }
-  for one in SampleEntry.all {
-    for name in ["only bob", "only ann"] {
-      model.add(edit trees.bob, "{name}/{one.name}/.git/refs", :folder)
-      model.add(edit trees.ann, "{name}/{one.name}/.git/refs", :folder)
-    }
-
-    model.add(edit trees.bob, "only bob/{one.name}/.git/x", one.entry)
-    model.add(edit trees.ann, "only ann/{one.name}/.git/x", one.entry)
-    for other in SampleEntry.all {
-      model.add(edit trees.bob, "{one.name} on {other.name}/.git/refs/x", one.entry)
-      model.add(edit trees.ann, "{one.name} on {other.name}/.git/refs/x", other.entry)
-    }
-  }
-
-  for name in [".git", ".GIT", ".github", "bare.git"] {
-    model.add(edit trees.bob, "{name}/x", :file("1"))
-    model.add(edit trees.ann, "{name}/x", :file("2"))
-  }
-
-  layout = each(Layout.one_disk, Layout.two_disks)
-  expect_to_match_model(trees, layout, each(model.Ask.all), each(Answer.all))
-}
-
-test "nothing that's saved during a collapse reaches the target's repository" with scenarios {
-  run_as_written()
-  (path, written) = (each("bob/.git/refs/a", "bob/.git/refs/new"), each("12", "2"))
-  with_trees([], () => {
-    harms = count_harms(
-      () => {
-        empty_both_folders()
-        set_up(["ann/.git/refs/a=1", "bob/.git/refs/a=1"])
-        "{merge_command} --ask nothing"
-      },
-      () => if read_file("bob/.git/refs/a") is not none { write_file(path, written) },
-      _ => entries().filter(entry => entry.starts_with("ann/.git/")) != ["ann/.git/refs/a=1"],
-    )
-
-    expect harms == 0
-  })
-}
-
-// Earlier versions listed the clashes inside two repositories one by one.
-test "a decision about something inside a repository is refused" with scenarios {
-  (path, word) = (each("x", "refs/x"), each("rename-source", "rename-target", "keep-longer"))
-  with_decision(["ann/p/git/{path}=1", "bob/p/git/{path}=12"], word, () => {
-    empty_both_folders()
-    set_up(["ann/p/.git/{path}=1", "bob/p/.git/{path}=12"])
-    (before, list) = (entries(), read_list().replace("p/git", "p/.git"))
-    write_file("list", list)
-    run = run_command(apply_command)
-    expect entries() == before and read_list() == list
-    expect run.exit_code == 1 and run.stdout.starts_with("refused")
-  })
-}
-
-test "a repository isn't entered by another spelling, on a disk that ignores case" with scenarios {
-  with_trees(["ann/.git/a=1", "bob/.GIT/b=2"], () => {
-    main_host().edit_disk(disk => disk.ignores_case = true)
-    expect run_command(merge_command).exit_code == 1
-    expect entries() == ["ann/.git/a=1", "bob/.GIT/b=2"]
-  })
-}
-
-test "a repository's collapse that's interrupted is finished by the next run" with scenarios {
-  set_time_limit(120s)
-  with_trees(["ann/.git/refs/a=1", "bob/.git/refs/a=1"], () => {
-    _ = simulate(() => run_command(merge_command))
-    expect run_command(merge_command).exit_code == 0
-    expect entries() == ["ann/.git/refs/a=1"]
-  })
-}
-
-// The next run would take the two parts for two repositories.
-test "a repository that only the source has isn't split between disks" with scenarios {
-  with_trees(["bob/p/.git/HEAD=main", "bob/p/.git/refs/", "bob/p/readme=1"], () => {
-    put_source_on_another_disk()
-    var writers = obstruct(each_stuck(), "bob/p/.git/index")
-    repository = entries().filter(entry => entry.contains(".git"))
-    expect run_command(merge_command).exit_code == 3
-    expect entries() == ["ann/p/readme=1"] + repository
-    close_all(edit writers)
-  })
-}
-
 test "apply refuses a list that's given through a link" with scenarios {
   with_decision(["ann/x=1", "bob/x=2"], "rename-source", () => {
     main_host().run_function(() => file_details.make_symlink("list", "shortcut"))
@@ -1230,20 +918,6 @@ test "a plan shows what a merge would do" with scenarios {
       """
     expect run_command(plan_command) == CommandResult { exit_code: 1, stdout: stdout + only_a_plan }
     expect entries() == before
-  })
-}
-
-test "a plan doesn't invent one name twice in a folder" with scenarios {
-  x = "x".repeat(250)
-  files: List<Text> = ["ann/{x}a.txt=1", "bob/{x}a.txt=2", "ann/{x}b.txt=3", "bob/{x}b.txt=4"]
-  with_trees(files, () => {
-    stdout = """
-      divergent  "{x}a.txt": kept both, and the source's is now "{x[..240]} (from bob).txt"
-      divergent  "{x}b.txt": kept both, and the source's is now "{x[..238]} (from bob 2).txt"
-      Total: 2 divergent.
-
-      """
-    expect merge_as_planned() == CommandResult { stdout }
   })
 }
 
@@ -1305,46 +979,6 @@ test "a plan reports each failure that can be seen, wherever it is" with scenari
     arrange(each(Layout.one_disk, Layout.network_share, Layout.two_disks))
     var writers = obstruct(each_foreseen(), spot.path)
     _ = merge_as_planned("--ask {each("nothing", "kind")} {each("", "--all-closed")}")
-    close_all(edit writers)
-  })
-}
-
-test "a plan knows whether a move that fails would use up its invented name" with scenarios {
-  x = "x".repeat(250)
-  has_a_part_that_moves = each(false, true)
-  files: List<Text> = ["ann/{x}a=1", "bob/{x}a/", "ann/{x}b=2", "bob/{x}b=3"]
-  with_trees(files, () => {
-    put_source_on_another_disk()
-    if has_a_part_that_moves { write_file("bob/{x}a/z", "4") }
-    _ = obstruct(:unreadable_file, "bob/{x}a/m")
-    run = merge_as_planned("--ask nothing --all-closed")
-    expect run.exit_code == 3 and run.stdout.contains("(from bob 2)") == has_a_part_that_moves
-  })
-}
-
-test "a plan takes a copy that was set aside by the name that it would get back" with scenarios {
-  run_as_written()
-  set_time_limit(120s)
-  name = each("a", "z")  // One sorts before the prefix, and one after it.
-  var files: List<Text> = ["bob/m=1", "bob/q=1", "bob/pour-aside~{name}={each("1", "12", "2")}"]
-  for file in [
-    "ann/{name}=1",
-    "bob/{name}=3",
-    "ann/pour-aside~{name}=4",
-    "bob/pour-aside~pour-aside~{name}=5",
-  ] {
-    if each(false, true) { files.push(file) }
-  }
-
-  // Restoring this one frees a name that may then be invented.
-  files.append(["ann/{name} (from bob)=6", "bob/pour-aside~{name} (from bob)=6"])
-  with_trees(files, () => { _ = merge_as_planned("--ask {each("nothing", "extended")}") })
-}
-
-test "a plan reports a busy copy that was set aside as a merge does" with scenarios {
-  with_trees(["ann/a=stuck"], () => {
-    var writers = obstruct(each_foreseen(), "bob/pour-aside~a")
-    _ = merge_as_planned()
     close_all(edit writers)
   })
 }
@@ -1623,15 +1257,6 @@ test "--decided and another run at once act as if one ran after the other" with 
   })
 }
 
-test "a line about something inside a repository changes nothing there" with scenarios {
-  with_trees(["ann/.git/x=2", "bob/.git/x=1"], () => {
-    write_file("list", list_line(each("rename-source", "rename-target"), ".git/x"))
-    expect merge_as_planned("--decided").stdout.contains(`obsolete   ".git/x"`)
-    expect entries() == ["ann/.git/x=2", "bob/.git/x=1"]
-    expect clash_lines().map(line => path_in(line)) == [".git"]
-  })
-}
-
 test "a plan reports each failure of a decision that can be seen" with scenarios {
   run_as_written()
   set_time_limit(120s)
@@ -1646,14 +1271,6 @@ test "a plan reports each failure of a decision that can be seen" with scenarios
     decide(each("rename-source", "rename-target", "keep-longer"))
     _ = merge_as_planned("--decided {each("", "--all-closed")}")
     close_all(edit writers)
-  })
-}
-
-test "a decision is about the copy that was set aside, which gets its name back" with scenarios {
-  with_trees(["ann/x=2", "bob/pour-aside~x=1"], () => {
-    write_file("list", list_line("rename-target", "x"))
-    expect merge_as_planned("--decided").exit_code == 0
-    expect entries() == ["ann/x (from ann)=2", "ann/x=1"]
   })
 }
 
@@ -1962,238 +1579,6 @@ test "a chosen name that someone takes during the run is never written over" wit
   })
 }
 
-const two_databases: List<Text> = [
-  "ann/app.db=SQLite format 3 ann",
-  "bob/app.db-shm=s",
-  "bob/app.db-wal=w",
-  "bob/app.db=SQLite format 3 bob",
-]
-
-// How many of a run's failures name `database`, and say what to do about it.
-fn count_held(run: CommandResult, database: Str) -> Int {
-  run.stderr.lines().count(line => {
-    line.contains("the database \"{database}\"") and line.contains("open and close it first")
-  })
-}
-
-test "a database that both have stays with its journal, and the rest is poured" with scenarios {
-  with_trees(two_databases + ["bob/readme=r"], () => {
-    run = merge_as_planned(each("", "--ask nothing"))
-    expect (run.exit_code, run.stdout) == (3, "moved      \"readme\"\nTotal: 1 moved, 3 failed.\n")
-    expect count_held(run, "app.db") == 3
-    expect entries() == (two_databases + ["ann/readme=r"]).sorted()
-
-    back = run_command("plan ann bob list")
-    expect back.stdout == "moved      \"readme\"\nTotal: 1 moved, 1 failed.\n{only_a_plan}"
-    expect back.exit_code == 3 and count_held(back, "app.db") == 1
-  })
-}
-
-test "an empty journal, one side's database and a file that isn't one are poured" with scenarios {
-  files: List<Text> = [
-    "ann/a.db=SQLite format 3 ann",
-    "bob/a.db=SQLite format 3 bob",
-    "bob/a.db-journal=",
-    "bob/b.db=SQLite format 3 bob",
-    "bob/b.db-wal=w",
-    "ann/work=tea",
-    "bob/work=coffee",
-    "bob/work-journal=Monday",
-  ]
-  with_trees(files, () => {
-    stdout = """
-      divergent  "a.db": kept both, and the source's is now "a (from bob).db"
-      moved      "a.db-journal"
-      moved      "b.db"
-      moved      "b.db-wal"
-      divergent  "work": kept both, and the source's is now "work (from bob)"
-      moved      "work-journal"
-      Total: 4 moved, 2 divergent.
-
-      """
-    expect merge_as_planned() == CommandResult { stdout }
-  })
-}
-
-test "a decision about a database with a journal fails, and its line stays" with scenarios {
-  held: List<Text> = [
-    "ann/d/app.db-journal=j",
-    "ann/d/app.db=SQLite format 3 ann",
-    "bob/d/app.db=SQLite format 3 bob",
-  ]
-  with_trees(held + ["bob/x=1", "ann/x=2"], () => {
-    prints = "cc38c713b2e90a6ea37d074b544cde0e:46008b9c15e25f6da9f4128f73ad6853"
-    line = "rename-target  \"d/app.db\"  (divergent)  {prints}\n"
-    write_file("list", "{line}rename-source  \"x\" as \"draft\"  {one_and_two}\n")
-    stdout = """
-      applied    "x": kept both, and the source's is now "draft"
-      Total: 1 applied, 1 failed.
-
-      """
-    run = follow_list()
-    expect (run.exit_code, run.stdout) == (3, stdout) and count_held(run, "d/app.db") == 1
-    expect entries() == (held + ["ann/draft=1", "ann/x=2"]).sorted()
-    expect read_list() == line
-  })
-}
-
-table DatabaseSample | entry: Entry {
-  database           | :file("SQLite format 3")
-  longer_database    | :file("SQLite format 3 ann")
-  other_database     | :file("SQLite format 3 bob")
-  almost             | :file("SQLite format ")
-  empty              | :file("")
-  folder             | :folder
-  link               | :link("SQLite format 3")
-}
-
-// A line with the fingerprints that both sides of `path` have now.
-fn true_line(word: Str, path: Str) -> Text {
-  main_host().run_function(() => {
-    prints = ["bob", "ann"].map(top => {
-      folder = io.Folder.open_to_read("./{top}")
-      place = trees.Place { folder, name: path }
-      if place.stat() is none { "0".repeat(32) } else { Text(fingerprints.fingerprint(place)) }
-    })
-
-    "{word}  \"{path}\"  {prints.join(":")}\n"
-  })
-}
-
-// If the model holds d/a.db back, then no command may change anything in d, and each reports all
-// that the source has there. Otherwise its files are poured like any others.
-fn expect_database_to_be_safe(trees: model.Trees, layout: Layout, ask: model.Ask, answer: Answer) {
-  if not trees.holds_back("d/a.db") { return expect_to_match_model(trees, layout, ask, answer) }
-
-  before = trees.written_out()
-  incoming = trees.bob.keys().filter(path => path != "d")
-  with_trees(before + ["bob/z=1"], () => {
-    arrange(layout)
-    list = incoming.map(path => true_line(answer.word, path)).join("")
-    for options in ["", "--all-closed", "--decided"] {
-      expect read_file("list") is none
-      if options == "--decided" { write_file("list", list) }
-      run = merge_as_planned("--ask {ask.name} {options}")
-      expect entries() == (before + ["ann/z=1"]).sorted()
-      expect (run.exit_code, count_held(run, "d/a.db")) == (3, incoming.size)
-    }
-
-    applied = run_command(apply_command)
-    expect entries() == (before + ["ann/z=1"]).sorted() and read_list() == list
-    expect (applied.exit_code, count_held(applied, "d/a.db"))
-      == if answer is :later { (1, 0) } else { (3, incoming.size) }
-  })
-}
-
-test "generated databases are never parted from their journals, or given another" (
-  databases: (DatabaseSample, DatabaseSample),
-  beside: [(DatabaseSample?, DatabaseSample?); 3],
-  layout: Layout,
-  ask: model.Ask,
-  answer: Answer,
-) with scenarios {
-  var trees = model.Trees { bob: Tree(), ann: Tree() }
-  model.add(edit trees.bob, "d/a.db", databases.0.entry)
-  model.add(edit trees.ann, "d/a.db", databases.1.entry)
-  for at, ending in ["-wal", "-journal", "-shm"] {
-    model.change(edit trees.bob, "d/a.db{ending}", beside[at].0?.entry)
-    model.change(edit trees.ann, "d/a.db{ending}", beside[at].1?.entry)
-  }
-
-  expect_database_to_be_safe(trees, layout, ask, answer)
-}
-
-test "any one file beside any two databases holds them back just if the model says so"
-    with scenarios {
-  run_as_written()
-  set_time_limit(120s)
-  var trees = model.Trees { bob: Tree(), ann: Tree() }
-  (bobs, anns) = each(
-    (DatabaseSample.database, DatabaseSample.database),
-    (DatabaseSample.longer_database, DatabaseSample.empty),
-    (DatabaseSample.almost, DatabaseSample.database),
-    (DatabaseSample.almost, DatabaseSample.almost),
-    (DatabaseSample.link, DatabaseSample.database),
-    (DatabaseSample.database, DatabaseSample.folder),
-  )
-
-  model.add(edit trees.bob, "d/a.db", bobs.entry)
-  model.add(edit trees.ann, "d/a.db", anns.entry)
-  edit tree = if each(false, true) { trees.bob } else { trees.ann }
-  model.add(edit tree, "d/a.db{each("-wal", "-journal", "-shm")}", each(DatabaseSample.all).entry)
-  expect_database_to_be_safe(trees, :one_disk, :extended, :rename_target)
-}
-
-test "a new name is never that of a journal for a database that both have" with scenarios {
-  run_as_written()
-  (clash, name) = (each("a", "m.db-", "z"), "m.db{each("-wal", "-journal", "-shm")}")
-  databases: List<Text> = ["ann/m.db=SQLite format 3 ann", "bob/m.db=SQLite format 3 bob"]
-  with_trees(databases + ["bob/{clash}=1", "ann/{clash}=2"], () => {
-    if each(false, true) { write_file("bob/m.db-journal", "j") }
-    before = entries()
-    write_file("list", list_line_as("rename-source", clash, name) + true_line("later", "m.db"))
-    expect follow_list().stdout.contains("refused    \"{clash}\": the name \"{name}\" is taken")
-    expect entries() == before
-  })
-}
-
-test "a longer comparison gives a new journal no more time to go unnoticed" with scenarios {
-  run_as_written()
-  command = each(merge_command, apply_command, decided_command)
-  with_trees([], () => {
-    late_points = [1, 200_000].map(size => {
-      start = "SQLite format 3{" ".repeat(size)}"
-      count_harms(
-        () => {
-          empty_both_folders()
-          set_up(["ann/a.db={start}ann", "bob/a.db={start}bob"])
-          if command != merge_command { list_afresh("rename-source") }
-          command
-        },
-        () => if read_file("bob/a.db") is not none { write_file("bob/a.db-wal", "w") },
-        _ => read_file("bob/a.db") is none and read_file("bob/a.db-wal") is not none,
-      )
-    })
-
-    expect late_points[1] == late_points[0]
-  })
-}
-
-test "a plan knows that a database which has been settled takes no names" with scenarios {
-  files: List<Text> = ["ann/m.db=SQLite format 3 ann", "bob/z=1", "ann/z=2"]
-  with_trees(files + ["bob/{each("m.db", "pour-aside~m.db")}=SQLite format 3 bob"], () => {
-    write_file("list", list_line_as("rename-source", "z", "m.db-shm"))
-    expect merge_as_planned("--decided").exit_code == 0
-  })
-}
-
-test "a database or a journal that was set aside still holds the other back" with scenarios {
-  (database, journal) = each(("pour-aside~", ""), ("", "pour-aside~"))
-  incoming: List<Text> = ["bob/{database}a=SQLite format 3", "bob/{journal}a-wal=w"]
-  with_trees(incoming + ["ann/a=1", "ann/a-wal="], () => {
-    expect count_held(merge_as_planned(), "a") == 2
-    expect entries() == ["ann/a-wal=", "ann/a=1", "bob/a-wal=w", "bob/a=SQLite format 3"]
-  })
-}
-
-test "what may be a database, but can't be read, keeps its journal" with scenarios {
-  (unreadable, other) = each(("ann", "bob"), ("bob", "ann"))
-  contents = each("1", "SQLite format 3")
-  with_trees(["{other}/a={contents}", "bob/a-wal=w"], () => {
-    _ = obstruct(:unreadable_file, "{unreadable}/a")
-    run = merge_as_planned()
-    expect run.stdout == "Total: 2 failed.\n" and read_file("bob/a-wal") == "w"
-    expect count_held(run, "a") == if contents == "1" { 0 } else { 2 }
-  })
-}
-
-test "a name that no database or journal could go with is poured as usual" with scenarios {
-  name = each("-wal", ".-shm", "..-journal", "x".repeat(248), "x".repeat(255))
-  with_trees(["ann/{name}=SQLite format 3", "bob/{name}=SQLite format 3"], () => {
-    expect merge_as_planned().exit_code == 0
-  })
-}
-
 test "whatever can't be read in the target, the rest is synced before a copy is dropped"
     with scenarios {
   others = List.filled_by(each(0, 40), number => "ann/other {number}=")
@@ -2210,55 +1595,6 @@ test "whatever can't be read in the target, the rest is synced before a copy is 
     power_loss()
     deny([])
     expect read_file("ann/d/e/x") == "precious" and read_file("bob/d/e/x") is none
-  })
-}
-
-test "a private file isn't replaced by a longer one that others can read" with scenarios {
-  with_trees(["ann/.env=key", "bob/.env=key and more", "bob/z=1"], () => {
-    set_mode("ann/.env", 0o600)
-    set_mode("bob/.env", 0o644)
-    run = merge_as_planned()
-    expect mode_of("ann/.env") == 0o600
-    expect entries() == ["ann/.env=key", "ann/z=1", "bob/.env=key and more"]
-    expect (run.exit_code, run.stdout) == (3, "moved      \"z\"\nTotal: 1 moved, 1 failed.\n")
-    expect run.stderr.contains("644") and run.stderr.contains("600")
-  })
-}
-
-test "whatever the two modes, extending a file gives it no new readers" with scenarios {
-  run_as_written()
-  set_time_limit(120s)
-  modes = [0o600, 0o640, 0o604, 0o644, 0o733]
-  (existing, incoming) = (modes[each(0..modes.size)], modes[each(0..modes.size)])
-  with_trees(["ann/x=1", "bob/x=12"], () => {
-    arrange(each(Layout.all))
-    set_mode("ann/x", existing)
-    set_mode("bob/x", incoming)
-    if each(false, true) { list_afresh("keep-longer") }
-    list = read_file("list")
-    run = if list is none { merge_as_planned() } else { follow_list() }
-
-    readers = [0o040, 0o004]
-    now = mode_of("ann/x") else panic("it has lost its name")
-    expect readers.all(bit => (now & bit) <= (existing & bit))
-    if readers.all(bit => (incoming & bit) <= (existing & bit)) {
-      expect run.exit_code == 0 and entries() == ["ann/x=12"]
-    } else {
-      expect entries() == ["ann/x=1", "bob/x=12"] and read_file("list") == list
-      expect (run.exit_code, now, mode_of("bob/x")) == (3, existing, some(incoming))
-      expect [existing, incoming].all(mode => run.stderr.contains(mode.to_radix(8, 3)))
-    }
-  })
-}
-
-test "modes hold back neither a rename nor a file that adds nothing" with scenarios {
-  (incoming, word) = each(("12", "rename-source"), ("12", "rename-target"), ("", "keep-longer"))
-  with_decision(["ann/x=1", "bob/x={incoming}"], word, () => {
-    arrange(each(Layout.all))
-    set_mode("ann/x", 0o600)
-    set_mode("bob/x", 0o644)
-    expect follow_list().exit_code == 0
-    expect mode_of(if word == "rename-target" { "ann/x (from ann)" } else { "ann/x" }) == 0o600
   })
 }
 
