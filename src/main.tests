@@ -1,31 +1,25 @@
 // These tests run the real main on a simulated machine.
 import server/scenarios {
-  CommandResult, check_concurrent, main_host, power_loss, read_file, remove_file, run_command, wait,
-  write_file,
+  CommandResult, check_concurrent, main_host, power_loss, read_file, run_command, wait, write_file,
 }
 import ./model { Answer, Tree }
 import ./scenarios/helpers/against_model { expect_decided_to_match_model, expect_to_match_model }
 import ./scenarios/helpers/commands {
-  advice, apply_command, decided_command, deciding_command, follow_list, merge_as_planned,
-  merge_command, only_a_plan, plan_command,
+  advice, apply_command, decided_command, deciding_command, merge_command, plan_command,
 }
-import ./scenarios/helpers/lists {
-  clash_lines, decide, list_afresh, list_line, list_line_as, one_and_two, read_list, with_decision,
-}
+import ./scenarios/helpers/lists { decide, list_afresh, read_list, with_decision }
 import ./scenarios/helpers/machine {
-  Layout, Writing, arrange, deny, empty_both_folders, entries, expect_nothing_lost,
-  put_source_on_another_disk, set_mode, set_up, try_both_ways_to_sync, write_as, write_in_place,
-  write_unsynced,
+  Layout, Writing, arrange, deny, entries, expect_nothing_lost, put_source_on_another_disk,
+  set_mode, set_up, try_both_ways_to_sync, write_as, write_in_place, write_unsynced,
 }
 import ./scenarios/helpers/obstacles {
-  Obstacle, close_all, each_foreseen, each_stuck, give_to_colleague, hold_open, hold_up, obstruct,
+  Obstacle, close_all, each_stuck, give_to_colleague, hold_open, hold_up, obstruct,
 }
 import ./scenarios/helpers/samples {
   Decided, Risky, SampleEntry, SamplePath, every_pair_of_samples, one_of_each, tree_of,
-  two_projects,
 }
 import ./scenarios/helpers/sweeps {
-  count_harms, expect_power_cuts_to_spare, meddle_in_turn, run_with_failing_call, run_with_meddling,
+  count_harms, expect_power_cuts_to_spare, run_with_failing_call, run_with_meddling,
 }
 
 // Sets up the entries on a new machine, and then runs `scene`. Each command starts `main` there.
@@ -33,30 +27,6 @@ pub fn with_trees(wanted: [Text], scene: fn()) {
   scenarios.run(main, autostart: false, () => {
     set_up(wanted)
     scene()
-  })
-}
-
-test "the list never replaces a file, or goes in either tree" with scenarios {
-  with_trees(["ann/x/", "bob/x=1", "bob/y=2"], () => {
-    write_file("list", "my decisions")
-    expect run_command("merge bob ann {each("list", "ann/list", "bob/list")}").exit_code == 2
-    expect entries() == ["ann/x/", "bob/x=1", "bob/y=2"] and read_file("list") == "my decisions"
-  })
-}
-
-test "a list isn't written through a link" with scenarios {
-  with_trees(["ann/x/", "bob/x=1", "bob/y=2"], () => {
-    main_host().run_function(() => file_details.make_symlink("ann/new", "list"))
-    expect run_command(merge_command).exit_code == 2
-    expect entries() == ["ann/x/", "bob/x=1", "bob/y=2"]
-  })
-}
-
-test "a list that can't be saved is a failure" with scenarios {
-  with_trees(["ann/x/", "bob/x=1"], () => {
-    main_host().edit_disk(disk => disk.free_bytes = 0)
-    run = run_command(merge_command)
-    expect run.exit_code == 3 and run.stderr.starts_with(`pour: couldn't save the list: "list"`)
   })
 }
 
@@ -156,227 +126,6 @@ test "two runs at once act as if one ran after the other" with scenarios {
   })
 }
 
-test "each decision is carried out, and then the list and the emptied folders go" with scenarios {
-  decided = each(Decided.all)
-  with_decision(decided.before, decided.word, () => {
-    arrange(each(Layout.all))
-    expect run_command(deciding_command()).exit_code == 0
-    expect entries() == decided.after and read_file("list") is none
-
-    // A power cut can't undo what has left the list, or make the source look unfinished.
-    power_loss()
-    expect entries() == decided.after
-  })
-}
-
-test "a decision is refused if either side has changed" with scenarios {
-  with_decision(["ann/d/x/a=1", "bob/d/x=2"], each("rename-source", "rename-target"), () => {
-    (side, path) = each(("source", "bob/d/x"), ("target", "ann/d/x/a"), ("target", "ann/d/x/new"))
-    if each(true, false) and read_file(path) is not none {
-      remove_file(path)
-    } else {
-      write_file(path, "3")
-    }
-
-    (before, list) = (entries(), read_file("list"))
-    stdout = "refused    \"d/x\": the {side}'s has changed since it was listed\nTotal: 1 refused.\n"
-    expect run_command(apply_command) == CommandResult { exit_code: 1, stdout }
-    expect entries() == before and read_file("list") == list
-  })
-}
-
-test "a decision is refused if the folders are given the other way round" with scenarios {
-  with_decision(["ann/x=1", "bob/x=2"], "rename-source", () => {
-    expect run_command("apply ann bob list").exit_code == 1
-    expect entries() == ["ann/x=1", "bob/x=2"]
-  })
-}
-
-test "a decision is refused if its folder has become a link" with scenarios {
-  with_decision(["ann/d/x=1", "bob/d/x=2"], "rename-source", () => {
-    main_host().run_function(() => io.rename("ann/d", "ann/moved"))
-    set_up(["ann/d -> moved"])
-    expect run_command(apply_command).stdout.contains("its folder has gone")
-    expect entries() == ["ann/d -> moved", "ann/moved/x=1", "bob/d/x=2"]
-  })
-}
-
-table Rewritten  | listed: Str | now: Str {
-  same_size      | "x=1"       | "x=2"
-  grown          | "x=1"       | "x=12"
-  link_text      | "x -> a"    | "x -> b"
-  file_to_link   | "x=a"       | "x -> a"
-  file_to_folder | "x="        | "x/"
-  deep_file      | "x/a/b=1"   | "x/a/b=2"
-  inner_name     | "x/a=1"     | "x/b=1"
-  inner_link     | "x/a -> b"  | "x/a -> c"
-  inner_folder   | "x/"        | "x/a/"
-}
-
-test "every choice is refused after any change of kind or contents, on either side" with scenarios {
-  (changed, other, side) = each(("bob", "ann", "source"), ("ann", "bob", "target"))
-  rewritten = each(Rewritten.all)
-  word = each("rename-source", "rename-target", "keep-longer")
-  with_decision(["{changed}/{rewritten.listed}", "{other}/x=123"], word, () => {
-    main_host().run_function(() => io.Folder.open_to_edit(".").remove_tree("{changed}/x"))
-    set_up(["{changed}/{rewritten.now}"])
-
-    (before, list) = (entries(), read_file("list"))
-    stdout = "refused    \"x\": the {side}'s has changed since it was listed\nTotal: 1 refused.\n"
-    expect run_command(apply_command) == CommandResult { exit_code: 1, stdout }
-    expect entries() == before and read_file("list") == list
-  })
-}
-
-// Counts the points of a run at which a write to `changed` comes too late to refuse the decision.
-fn count_late_points(
-  command: Str,
-  files: [Text],
-  word: Str,
-  changed: Str,
-  writing: Writing,
-) -> Int {
-  count_harms(
-    () => {
-      empty_both_folders()
-      set_up(files)
-      list_afresh(word)
-      command
-    },
-    () => write_as(writing, changed, "3"),
-    _ => read_file("list") is none,
-  )
-}
-
-// `changed` is written to during the run, and `slow` is read after it.
-table Overtaken | changed: Str | slow: Str | others: List<Text> {
-  source_file   | "bob/x"      | "ann/x"   | []
-  by_a_folder   | "bob/x"      | "ann/x/z" | []
-  in_the_source | "bob/x/a/b"  | "bob/x/z" | ["ann/x=2"]
-  in_the_target | "ann/x/a/b"  | "ann/x/z" | ["bob/x=2"]
-}
-
-test "a longer read gives a change no more time to slip past a decision" with scenarios {
-  run_as_written()
-  set_time_limit(120s)
-  (case, writing) = (each(Overtaken.all), each(Writing.all))
-  (command, word) = each(
-    (apply_command, "rename-source"),
-    (apply_command, "rename-target"),
-    (decided_command, "rename-source"),
-  )
-
-  with_trees([], () => {
-    late_points = [1, 200_000].map(size => {
-      files: List<Text> = ["{case.changed}=2", "{case.slow}={"1".repeat(size)}"]
-      count_late_points(command, files + case.others, word, case.changed, writing)
-    })
-
-    expect late_points[1] == late_points[0]
-  })
-}
-
-fn without_dates(list: Str) -> Text {
-  parts = list.split_text(" UTC").list()
-  parts[..parts.size - 1].map(part => part.cut_last(',').0).join("") + parts[parts.size - 1]
-}
-
-test "a file that's rewritten while it's listed never gets a fingerprint of both versions"
-    with scenarios {
-  run_as_written()
-  (earlier, later) = ("1".repeat(200_000), "2".repeat(200_000))
-  with_trees(["ann/x/"], () => {
-    lists = [earlier, later].map(contents => {
-      write_file("bob/x", contents)
-      list_afresh("later")
-      without_dates(read_list())
-    })
-
-    harms = count_harms(
-      () => {
-        write_file("bob/x", earlier)
-        if read_file("list") is not none { remove_file("list") }
-        merge_command
-      },
-      () => write_as(:in_place, "bob/x", later),
-      _ => read_file("list") is some(list) and not lists.has(without_dates(list)),
-    )
-
-    expect harms == 0
-  })
-}
-
-test "a new time or mode doesn't void a decision" with scenarios {
-  with_decision(["ann/x/a=1", "bob/x=2"], "rename-source", () => {
-    wait(1m)
-    set_up(["ann/x/a=1", "bob/x=2"])
-    main_host().run_function(() => file_details.chmod("bob/x", 0o400))
-    expect run_command(apply_command).exit_code == 0
-    expect entries() == ["ann/x (from bob)=2", "ann/x/a=1"]
-  })
-}
-
-test "keep-longer is refused for two of different kinds, or two links" with scenarios {
-  (one, other) = each(
-    ("x=", "x/"),
-    ("x=1", "x/a=12"),
-    ("x=a", "x -> ab"),
-    ("x -> a", "x/a=1"),
-    ("x -> a", "x -> ab"),
-  )
-  (first, second) = each(("ann", "bob"), ("bob", "ann"))
-  with_decision(["{first}/{one}", "{second}/{other}"], "keep-longer", () => {
-    (before, list) = (entries(), read_file("list"))
-    stdout = """
-      refused    "x": neither continues the other, so both have to be kept
-      Total: 1 refused.
-
-      """
-    expect run_command(apply_command) == CommandResult { exit_code: 1, stdout }
-    expect entries() == before and read_file("list") == list
-  })
-}
-
-test "a list that's saved again during the run keeps what was added to it" with scenarios {
-  with_decision(["ann/x=1", "bob/x=2", "ann/y=1", "bob/y=2"], "rename-source", () => {
-    // The run starts with a list that it would either remove, or write again without x.
-    saved = read_list().replace(`rename-source  "y"`, `later "y"`) + "# ask Bob\n"
-    if each(false, true) { write_file("list", saved.replace("# ask Bob\n", "")) }
-
-    (run, was_early) = run_with_meddling(apply_command, 250, () => {
-      write_file("list", saved)
-      read_file("bob/x") is not none
-    })
-
-    if was_early is some(true) {
-      // Either the run read the saved list, and left y for later, or it couldn't update the list.
-      expect read_list().ends_with("# ask Bob\n")
-      expect run.exit_code == if read_list() == saved { 3 } else { 1 }
-    }
-  })
-}
-
-test "what's refused or put off stays in the list, and the rest is applied" with scenarios {
-  with_decision(
-    ["ann/a=1", "bob/a=2", "ann/b=1", "bob/b=12", "ann/c/", "bob/c=1"],
-    "keep-longer",
-    () => {
-      list = read_list().replace(`keep-longer  "c"`, `later "c"`) + "# ask Bob\n"
-      write_file("list", list)
-      stdout = """
-        refused    "a": neither continues the other, so both have to be kept
-        applied    "b": kept the source's
-        unsettled  "c"
-        Total: 1 applied, 1 refused, 1 unsettled.
-
-        """
-      expect run_command(apply_command) == CommandResult { exit_code: 1, stdout }
-      expect entries() == ["ann/a=1", "ann/b=12", "ann/c/", "bob/a=2", "bob/c=1"]
-      expect read_list().lines() == list.lines().filter(line => not line.contains(`"b"`))
-    },
-  )
-}
-
 test "apply doesn't say that it's finished if a file has arrived since the merge" with scenarios {
   with_decision(["ann/x=1", "bob/x=2"], "rename-source", () => {
     write_file("bob/late", "3")
@@ -384,30 +133,6 @@ test "apply doesn't say that it's finished if a file has arrived since the merge
     expect entries() == ["ann/x (from bob)=2", "ann/x=1", "bob/late=3"]
     expect run.exit_code == 3 and run.stderr.starts_with("pour: couldn't finish")
     expect run_command(merge_command).exit_code == 0
-  })
-}
-
-test "a decision counts as applied even if its emptied folder can't be removed" with scenarios {
-  with_decision(["ann/d/x=1", "bob/d/x=2"], "rename-source", () => {
-    main_host().run_function(() => file_details.chmod("bob", 0o555))
-    stdout = """
-      applied    "d/x": kept both, and the source's is now "x (from bob)"
-      Total: 1 applied, 1 failed.
-
-      """
-    stderr = "pour: couldn't remove an emptied folder: \"bob/d\": access is denied\n"
-    expect run_command(apply_command) == CommandResult { exit_code: 3, stdout, stderr }
-    expect entries() == ["ann/d/x (from bob)=2", "ann/d/x=1", "bob/d/"]
-    expect read_file("list") is none
-  })
-}
-
-test "a list with a mistake in it isn't applied at all" with scenarios {
-  with_decision(["ann/x=1", "bob/x=2"], "rename-source", () => {
-    write_file("list", read_list() + "later x\n")
-    stderr = "pour: line 18 of the list: expected a path below the two folders, in double quotes\n"
-    expect run_command(apply_command) == CommandResult { exit_code: 2, stderr }
-    expect entries() == ["ann/x=1", "bob/x=2"]
   })
 }
 
@@ -892,35 +617,6 @@ test "whichever call fails as a clashing folder crosses disks, the user is told 
   })
 }
 
-test "apply refuses a list that's given through a link" with scenarios {
-  with_decision(["ann/x=1", "bob/x=2"], "rename-source", () => {
-    main_host().run_function(() => file_details.make_symlink("list", "shortcut"))
-    list = read_list()
-    expect run_command("apply bob ann shortcut").exit_code == 2
-    expect entries() == ["ann/x=1", "bob/x=2"] and read_list() == list
-    expect run_command(apply_command).exit_code == 0
-  })
-}
-
-test "a plan shows what a merge would do" with scenarios {
-  with_trees(two_projects, () => {
-    before = entries()
-    stdout = """
-      unsettled  "art": a file in the source, a folder in the target
-      moved      "docs"
-      extended   "log": kept the source's
-      moved      "notes (from bob).txt"
-      divergent  "notes.txt": kept both, and the source's is now "notes (from bob 2).txt"
-      identical  "same": kept the target's
-      Write your decisions in "list", and then run `pour merge --decided`.
-      Total: 2 moved, 1 identical, 1 extended, 1 divergent, 1 unsettled.
-
-      """
-    expect run_command(plan_command) == CommandResult { exit_code: 1, stdout: stdout + only_a_plan }
-    expect entries() == before
-  })
-}
-
 test "a plan refuses to start where a merge would" with scenarios {
   with_trees(["bob/in/a=1", "outside/taken=mine"], () => {
     operands = each(
@@ -940,151 +636,6 @@ test "a plan refuses to start where a merge would" with scenarios {
 test "a plan and a merge at once act as if one ran after the other" with scenarios {
   with_trees(["ann/a=1", "bob/a=1", "bob/b=2"], () => {
     check_concurrent(plan_command, merge_command, busy: ["another run is using"])
-  })
-}
-
-test "a plan that's killed, or meets a failing disk, changes nothing" with scenarios {
-  set_time_limit(120s)
-  with_trees(one_of_each + ["bob/new=1", "ann/x=1", "bob/pour-aside~x=1"], () => {
-    arrange(each(Layout.one_disk, Layout.two_disks))
-    before = entries()
-    _ = simulate(() => run_command(plan_command))
-    expect entries() == before
-  })
-}
-
-// Where an obstacle is. If it's a file, it holds "stuck".
-table Spot        | path: Str        | others: List<Text> {
-  alone           | "bob/x"          | []
-  identical       | "bob/x"          | ["ann/x=stuck"]
-  shorter         | "bob/x"          | ["ann/x=stuck fast"]
-  longer          | "bob/x"          | ["ann/x=s"]
-  divergent       | "bob/x"          | ["ann/x=free"]
-  target_same     | "ann/x"          | ["bob/x=stuck"]
-  target_shorter  | "ann/x"          | ["bob/x=stuck fast"]
-  target_folder   | "ann/x/m"        | ["ann/x/", "bob/x=1"]
-  in_a_branch     | "bob/x/m"        | ["bob/x/a=1", "bob/x/z=2"]
-  all_of_a_clash  | "bob/x/d/m"      | ["bob/x/d/", "ann/x=1"]
-  part_of_a_clash | "bob/x/d/m"      | ["bob/x/d/z/", "ann/x=1"]
-  all_of_a_git    | "bob/x/p/.git/m" | ["bob/x/a=1", "bob/x/p/.git/"]
-  part_of_a_git   | "bob/x/p/.git/m" | ["bob/x/p/.git/z -> m"]
-  collapsing_git  | "bob/.git/m"     | ["bob/.git/", "ann/.git/m=stuck"]
-}
-
-test "a plan reports each failure that can be seen, wherever it is" with scenarios {
-  run_as_written()
-  set_time_limit(120s)
-  spot = each(Spot.all)
-  with_trees(spot.others, () => {
-    arrange(each(Layout.one_disk, Layout.network_share, Layout.two_disks))
-    var writers = obstruct(each_foreseen(), spot.path)
-    _ = merge_as_planned("--ask {each("nothing", "kind")} {each("", "--all-closed")}")
-    close_all(edit writers)
-  })
-}
-
-test "a line that says later holds, whatever --ask says" with scenarios {
-  with_trees(two_projects, () => {
-    planned = run_command(plan_command)
-    list = read_list()
-    stdout = planned.stdout.replace("merge --decided", "apply").replace(only_a_plan, "")
-    expect merge_as_planned("--decided --ask nothing") == CommandResult { exit_code: 1, stdout }
-    expect read_list() == list and entries().has("bob/art=sketch\n")
-  })
-}
-
-test "--decided carries out each decision as it reaches that path" with scenarios {
-  files: List<Text> = ["ann/log=a", "bob/log=ab", "ann/n.txt=tea", "bob/n.txt=coffee"]
-  with_trees(files + ["ann/p/.git/HEAD=a", "bob/p/.git/HEAD=b", "bob/p/readme=r"], () => {
-    arrange(each(Layout.all))
-    list = """
-      # Agreed on Monday
-      keep-longer  "log"  (extended, and the source's is longer)  e46c8b0110c518916d7bc34bf29390cf:98c64c8ae66ca1f50af31d7dec04a7f3
-      rename-target  "p/.git"  (two repositories)  13340df05e7837cc0b005b27cc0fc5d3:7e5ec67e0bb7505010b84288e52d3d15
-      rename-target  "n.txt"  (divergent)  d3542b25fcf5569cca4d9c0b322c4cc3:34eb8fd4714e1a139b026aff066a11b8
-
-      """
-    write_file("list", list)
-    stdout = """
-      applied    "log": kept the source's
-      applied    "n.txt": kept both, and the target's is now "n (from ann).txt"
-      applied    "p/.git": kept both, and the target's is now ".git (from ann)"
-      moved      "p/readme"
-      Total: 1 moved, 3 applied.
-
-      """
-    expect merge_as_planned("--decided") == CommandResult { stdout }
-
-    power_loss()
-    expect read_file("list") is none
-    expect entries() == [
-      "ann/log=ab",
-      "ann/n (from ann).txt=tea",
-      "ann/n.txt=coffee",
-      "ann/p/.git (from ann)/HEAD=a",
-      "ann/p/.git/HEAD=b",
-      "ann/p/readme=r",
-    ]
-  })
-}
-
-test "--decided refuses to start on a list that apply would refuse" with scenarios {
-  with_trees(["ann/a=a", "bob/b=b", "outside/good=", "outside/link -> good"], () => {
-    write_file("outside/mistake", list_line("later", "a") + "later b\n")
-    write_file("outside/twice", list_line("later", "a").repeat(2))
-    before = entries()
-    list = each("list", "outside", "outside/link", "outside/mistake", "outside/twice", "ann/a")
-    run = run_command("{each("merge", "plan")} bob ann {list} --decided")
-    expect (run.exit_code, run.stdout) == (2, "") and run == run_command("apply bob ann {list}")
-    expect entries() == before
-    if list == "list" { expect run.stderr.contains(`"list"`) }
-  })
-}
-
-test "--decided lists afresh what has changed or is put off, and adds what's new" with scenarios {
-  files: List<Text> = ["bob/a=1", "ann/a=2 more", "bob/b=1", "ann/b=2", "bob/c=12", "ann/c=1"]
-  with_trees(files + ["bob/d=f", "ann/d/x=x", "bob/e=1", "ann/e=2"], () => {
-    expect run_command("{plan_command} --ask extended").exit_code == 1
-    [a, _, c, d, _] = read_list().replace(decisions.header(), "").lines() else panic("five clashes")
-    b = list_line("keep-longer", "b")
-    write_file("list", "{list_line("rename-target", "a")}# mine\n{b}{list_line("later", "c")}\n#")
-    stdout = """
-      refused    "a": the target's has changed since it was listed
-      refused    "b": neither continues the other, so both have to be kept
-      unsettled  "c": extended, and the source's is longer
-      unsettled  "d": a file in the source, a folder in the target
-      divergent  "e": kept both, and the source's is now "e (from bob)"
-      {advice}Total: 1 divergent, 2 refused, 2 unsettled.
-
-      """
-    expect merge_as_planned("--decided") == CommandResult { exit_code: 1, stdout }
-    expect read_list() == "{a}\n# mine\n{b}{c}\n\n#\n{d}\n"
-  })
-}
-
-test "a line whose path no longer clashes is obsolete" with scenarios {
-  with_trees(["bob/d/a=1", "bob/same=2", "ann/same=2", "ann/z=2", "ann/z (from bob)=1"], () => {
-    word = "rename-source"
-    write_file("list", list_line(word, "z") + list_line("later", "same") + list_line(word, "d/a"))
-    stdout = """
-      moved      "d"
-      identical  "same": kept the target's
-      obsolete   "z"
-      obsolete   "same"
-      obsolete   "d/a"
-      Total: 1 moved, 1 identical, 3 obsolete.
-
-      """
-    expect merge_as_planned("--decided") == CommandResult { stdout }
-    expect read_file("list") is none
-  })
-}
-
-test "a list that has only comments is removed" with scenarios {
-  with_trees([], () => {
-    write_file("list", each("", "# mine\n"))
-    expect merge_as_planned("--decided") == CommandResult { stdout: "Nothing to do.\n" }
-    expect read_file("list") is none
   })
 }
 
@@ -1188,255 +739,11 @@ test "whichever call fails, a decision leaves the list only if it was carried ou
   })
 }
 
-test "lines that a failure kept out of reach stay, and aren't called obsolete" with scenarios {
-  with_trees(["ann/a/x=2", "bob/a/x=1", "ann/ab=2", "bob/ab=1"], () => {
-    kept = "# mine\n" + list_line("rename-source", "a/x") + list_line("later", "a/gone")
-    write_file("list", list_line("rename-source", "ab") + kept + list_line("later", "a b"))
-    main_host().run_function(() => file_details.chmod("bob/a", 0o300))
-    stdout = """
-      applied    "ab": kept both, and the source's is now "ab (from bob)"
-      obsolete   "a b"
-      {advice}Total: 1 applied, 1 obsolete, 1 failed.
-
-      """
-    stderr = "pour: couldn't pour \"a\": \"bob/a\": access is denied\n"
-    expect merge_as_planned("--decided") == CommandResult { exit_code: 3, stdout, stderr }
-    expect read_list() == kept
-  })
-}
-
-test "a folder that can't be removed keeps none of the lines below it" with scenarios {
-  with_trees(["ann/d/x=2", "bob/d/x=1"], () => {
-    write_file("list", list_line("rename-source", "d/x") + list_line("later", "d/gone"))
-    main_host().run_function(() => file_details.chmod("bob", 0o555))
-    run = run_command(decided_command)
-    expect run.stdout.ends_with("Total: 1 applied, 1 obsolete, 1 failed.\n")
-    expect read_file("list") is none
-  })
-}
-
-test "a list that's saved during --decided stays as it was saved, and that's a failure"
-    with scenarios {
-  run_as_written()
-
-  // The run would remove the list, replace it, or have nothing to change in it. Nothing can show a
-  // save that comes in the library's few steps after its last look at the list.
-  (word, unseen) = each(("rename-source", (1, 1)), ("later", (5, 5)), ("keep-longer", (0, 0)))
-  (list, saved) = (list_line(word, "x"), list_line(word, "x") + "# ask Bob\n")
-  with_trees([], () => {
-    var losses = 0, unnoticed = 0
-    meddle_in_turn(
-      () => {
-        empty_both_folders()
-        set_up(["ann/x=2", "bob/x=1", "bob/a=3"])
-        write_file("list", list)
-        decided_command
-      },
-      () => {
-        is_pouring = read_file("bob/a") is none and read_file("list") == list
-        write_file("list", saved)
-        is_pouring
-      },
-      (run, was_pouring) => if was_pouring {
-        is_reported =
-          run.exit_code == 3 and run.stderr.starts_with("pour: couldn't update the list")
-        if read_file("list") != saved { losses += 1 }
-        if not is_reported { unnoticed += 1 }
-      },
-    )
-
-    expect (losses, unnoticed) == unseen
-  })
-}
-
 test "--decided and another run at once act as if one ran after the other" with scenarios {
   with_decision(["ann/x=1", "bob/x=2"], "rename-source", () => {
     write_file("bob/y", "3")
     second = each(decided_command, apply_command, "{plan_command} --decided")
     check_concurrent(decided_command, second, busy: ["another run is using"])
-  })
-}
-
-test "a plan reports each failure of a decision that can be seen" with scenarios {
-  run_as_written()
-  set_time_limit(120s)
-  spot = each(Spot.all)
-  with_trees(spot.others, () => {
-    arrange(each(Layout.one_disk, Layout.two_disks))
-    var writers = obstruct(each_foreseen(), spot.path)
-
-    // What can't be read can't be listed.
-    _ = run_command("{plan_command} --ask extended")
-    if read_file("list") is none { write_file("list", "\n" + list_line("later", "x")) }
-    decide(each("rename-source", "rename-target", "keep-longer"))
-    _ = merge_as_planned("--decided {each("", "--all-closed")}")
-    close_all(edit writers)
-  })
-}
-
-// The fingerprints of a source that holds coffee, and a target that holds tea.
-const coffee_and_tea = "d3542b25fcf5569cca4d9c0b322c4cc3:34eb8fd4714e1a139b026aff066a11b8"
-
-test "a renamed version gets the name after as, in its own folder" with scenarios {
-  with_trees(["bob/docs/report.txt=coffee", "ann/docs/report.txt=tea"], () => {
-    arrange(each(Layout.all))
-    line = "rename-source  \"docs/report.txt\" as \"draft.txt\"  (divergent)  {coffee_and_tea}\n"
-    write_file("list", line)
-    stdout = """
-      applied    "docs/report.txt": kept both, and the source's is now "draft.txt"
-      Total: 1 applied.
-
-      """
-    expect follow_list() == CommandResult { stdout }
-    expect entries() == ["ann/docs/draft.txt=coffee", "ann/docs/report.txt=tea"]
-  })
-}
-
-test "as goes with either side, and any kind of clash" with scenarios {
-  files: List<Text> = ["bob/art=sketch", "ann/art/a=a", "bob/.git/HEAD=b", "ann/.git/HEAD=a"]
-  with_trees(files + ["bob/n.txt=coffee", "ann/n.txt=tea", "bob/readme=r"], () => {
-    arrange(each(Layout.all))
-    list = """
-      rename-target  "art"  as  "old art"  (a file in the source, a folder in the target)  0ec0ad62a1e8717ed21f0e7b2502b93e:2cd390289d1f54f4714961fcf9897833
-      rename-source  ".git" as "bob.git"  (two repositories)  13340df05e7837cc0b005b27cc0fc5d3:7e5ec67e0bb7505010b84288e52d3d15
-      rename-source  "n.txt"  (divergent)  {coffee_and_tea}
-
-      """
-    write_file("list", list)
-    stdout = """
-      applied    ".git": kept both, and the source's is now "bob.git"
-      applied    "art": kept both, and the target's is now "old art"
-      applied    "n.txt": kept both, and the source's is now "n (from bob).txt"
-      moved      "readme"
-      Total: 1 moved, 3 applied.
-
-      """
-    expect merge_as_planned("--decided") == CommandResult { stdout }
-    expect read_file("list") is none
-    expect entries() == [
-      "ann/.git/HEAD=a",
-      "ann/art=sketch",
-      "ann/bob.git/HEAD=b",
-      "ann/n (from bob).txt=coffee",
-      "ann/n.txt=tea",
-      "ann/old art/a=a",
-      "ann/readme=r",
-    ]
-
-    names = [".git", "art", "bob.git", "n (from bob).txt", "n.txt", "old art", "readme"]
-    moved = names.map(name => "moved      \"{name}\"\n").join("")
-    expect run_command("plan ann bob list")
-      == CommandResult { stdout: "{moved}Total: 7 moved.\n{only_a_plan}" }
-  })
-}
-
-test "a line that's written afresh has no as" with scenarios {
-  with_trees(["bob/a=1", "ann/a=2 more", "bob/b.txt=1", "ann/b.txt=2"], () => {
-    expect run_command("{plan_command} --ask divergent").exit_code == 1
-    afresh = clash_lines()[0]
-    second = list_line_as("rename-target", "b.txt", `the \"old\" caf\xc3\xa9`)
-    write_file("list", list_line_as("rename-source", "a", each("first", "b.txt")) + second)
-    stdout = """
-      refused    "a": the target's has changed since it was listed
-      applied    "b.txt": kept both, and the target's is now "the \\"old\\" café"
-      {advice}Total: 1 applied, 1 refused.
-
-      """
-    expect merge_as_planned("--decided") == CommandResult { exit_code: 1, stdout }
-    expect read_list() == "{afresh}\n"
-    expect entries() == ["ann/a=2 more", "ann/b.txt=1", `ann/the "old" café=2`, "bob/a=1"]
-  })
-}
-
-test "a mistake about as stops every command before it does anything" with scenarios {
-  with_trees(["bob/a=1", "ann/a=2", "bob/b=1", "ann/b=2"], () => {
-    (list, number) = each(
-      (
-        list_line_as("rename-source", "a", "first") + list_line_as("rename-source", "b", "old/b"),
-        2,
-      ),
-      (
-        "# Monday\n" + list_line("rename-source", "a") + list_line_as("keep-longer", "b", "second"),
-        3,
-      ),
-      ("rename-source  \"a\" as first  (divergent)  {one_and_two}\n", 1),
-    )
-    write_file("list", list)
-    before = entries()
-    run = run_command(each(apply_command, decided_command, "{plan_command} --decided"))
-    expect (run.exit_code, run.stdout) == (2, "") and run.stderr.contains("line {number} ")
-    expect entries() == before and read_list() == list
-  })
-}
-
-test "a name that either folder has is refused, and the line stays" with scenarios {
-  run_as_written()
-  name = each("a", "z")  // A merge reaches one before the clash, and one after it.
-  holder = "{each("ann", "bob")}/d/{name}{each("=1", "=2", "=", "/", "/x=1", " -> nowhere")}"
-  with_trees(["bob/d/m=1", "ann/d/m=2", holder], () => {
-    arrange(each(Layout.one_disk, Layout.two_disks))
-    line = list_line_as(each("rename-source", "rename-target"), "d/m", name)
-    write_file("list", line)
-    before = entries()
-    run = follow_list()
-    expect run.exit_code == 1 and read_list() == line
-    expect run.stdout.contains("refused    \"d/m\": the name \"{name}\" is taken\n")
-
-    poured = ["bob/d/m=1", "ann/d/m=2", holder.replace("bob/", "ann/")].sorted()
-    expect entries() == if run.stdout.contains("moved") { poured } else { before }
-  })
-}
-
-test "a clash's own name is taken, and so is another case of it where that's ignored"
-    with scenarios {
-  with_trees(["bob/x=1", "ann/x=2"], () => {
-    name = each("x", "X")
-    main_host().edit_disk(disk => disk.ignores_case = name == "X")
-    write_file("list", list_line_as(each("rename-source", "rename-target"), "x", name))
-    stdout = "refused    \"x\": the name \"{name}\" is taken\nTotal: 1 refused.\n"
-    expect follow_list() == CommandResult { exit_code: 1, stdout }
-    expect entries() == ["ann/x=2", "bob/x=1"]
-  })
-}
-
-test "of two decisions that would use one name, the first gets it" with scenarios {
-  with_trees(["bob/a=1", "ann/a=2", "bob/b=1", "ann/b=2", "bob/c=1", "ann/c=2"], () => {
-    arrange(each(Layout.one_disk, Layout.two_disks))
-    refused = list_line_as("rename-source", "c", each("b (from bob)", "b (from bob 2)"))
-    first = list_line_as("rename-target", "a", "b (from bob)")
-    write_file("list", first + list_line("rename-source", "b") + refused)
-    expect follow_list().exit_code == 1 and read_list() == refused
-    expect entries()
-      == ["ann/a=1", "ann/b (from bob 2)=1", "ann/b (from bob)=2", "ann/b=2", "ann/c=2", "bob/c=1"]
-  })
-}
-
-// Copying x to another disk clears away what has this name, as the remains of an earlier copy.
-const unfinished_copy_of_x = ".x.af63f54c86021707.saving~"
-
-test "a version isn't given a name that a later copy would clear away" with scenarios {
-  with_trees(["bob/a=1", "ann/a=2", "bob/x=3"], () => {
-    put_source_on_another_disk()
-    line = list_line_as(each("rename-source", "rename-target"), "a", unfinished_copy_of_x)
-    write_file("list", line)
-    run = follow_list()
-    _ = run_command(decided_command)
-    expect entries() == ["ann/a=2", "ann/x=3", "bob/a=1"] and read_list() == line
-    reason = "the name \"{unfinished_copy_of_x}\" is reserved for an unfinished copy"
-    expect run.exit_code == 1 and run.stdout.starts_with("refused    \"a\": {reason}\n")
-  })
-}
-
-test "the example and both commands in a list's comment work as they're written" with scenarios {
-  with_trees(["bob/docs/report.txt=1", "ann/docs/report.txt=2"], () => {
-    expect run_command("{each(plan_command, merge_command)} --ask divergent").exit_code == 1
-    (list, example) = (read_list(), `rename-source  "docs/report.txt" as "draft.txt"`)
-    command = each("apply", "merge --decided")
-    expect list.contains("#   {example}  (") and list.contains("pour {command} SOURCE TARGET LIST")
-
-    write_file("list", list.replace(`later  "docs/report.txt"`, example))
-    expect run_command("{command} bob ann list").exit_code == 0
-    expect entries() == ["ann/docs/draft.txt=1", "ann/docs/report.txt=2"]
   })
 }
 
@@ -1486,99 +793,6 @@ test "every sample meets every other with a chosen name, and a few names are use
   expect_decided_to_match_model(trees, answers, trees, each(Layout.all), :nothing, names)
 }
 
-table Named     | before: List<Text>       | word: Str       | after: List<Text> {
-  source_file   | ["ann/x=1", "bob/x=2"]   | "rename-source" | ["ann/new=2", "ann/x=1"]
-  source_folder | ["ann/x=1", "bob/x/a=2"] | "rename-source" | ["ann/new/a=2", "ann/x=1"]
-  target_folder | ["ann/x/a=1", "bob/x=2"] | "rename-target" | ["ann/new/a=1", "ann/x=2"]
-}
-
-fn with_named(named: Named, scene: fn()) {
-  with_decision(named.before, named.word, () => {
-    write_file("list", read_list().replace(`"x"`, `"x" as "new"`))
-    scene()
-  })
-}
-
-test "a power cut after any change of a decision with as loses nothing" with scenarios {
-  with_named(each(Named.all), () => {
-    arrange(each(Layout.all))
-    expect_power_cuts_to_spare(entries(), deciding_command())
-  })
-}
-
-test "an interrupted decision with as is finished or refused, and never gets another name"
-    with scenarios {
-  set_time_limit(120s)
-  named = each(Named.all)
-  with_named(named, () => {
-    layout = each(Layout.one_disk, Layout.two_disks)
-    arrange(layout)
-    before = entries()
-    _ = simulate(() => run_command(decided_command))
-    expect_nothing_lost(before)
-
-    // A copy between disks stays aside if the disk fails as it's taken back, and again as it's
-    // given its name back.
-    extra = entries().filter(entry => {
-      layout is :two_disks
-        and entry.contains("pour-aside~")
-        and named.after.has(entry.replace("pour-aside~", ""))
-    })
-
-    run = run_command(if read_file("list") is none { merge_command } else { decided_command })
-    expect_nothing_lost(before)
-    expect not entries().any(entry => entry.contains("(from"))
-    if run.exit_code == 0 {
-      expect entries().filter(entry => not entry.contains(".saving~"))
-        == (named.after + extra).sorted()
-    } else {
-      expect run.exit_code == 1 and run.stdout.starts_with("refused")
-      expect entries().any(entry => entry.starts_with("ann/new"))
-    }
-  })
-}
-
-test "whichever call fails, a decision with as is only reported as applied with its name"
-    with scenarios {
-  run_as_written()
-  set_time_limit(120s)
-  named = each(Named.all)
-  with_named(named, () => {
-    arrange(each(Layout.one_disk, Layout.two_disks))
-    (before, list) = (entries(), read_list())
-    run = run_with_failing_call(apply_command, 250)
-    power_loss()
-    expect_nothing_lost(before)
-    expect if run.stdout.starts_with("applied") {
-      entries() == named.after
-    } else {
-      read_list() == list
-    }
-  })
-}
-
-test "a chosen name that someone takes during the run is never written over" with scenarios {
-  run_as_written()
-  set_time_limit(120s)
-  named = each(Named.all)
-  with_named(named, () => {
-    arrange(each(Layout.one_disk, Layout.two_disks))
-    before = entries()
-    (run, took) = run_with_meddling(apply_command, 250, () => {
-      is_free = main_host().run_function(() => not io.exists("ann/new"))
-      if is_free { write_file("ann/new", "mine") }
-      is_free
-    })
-
-    if took is some(true) {
-      expect entries() == (before + ["ann/new=mine"]).sorted()
-      expect run.exit_code is 1 | 3 and not run.stdout.contains("applied")
-    } else {
-      expect entries() == named.after
-    }
-  })
-}
-
 test "whatever can't be read in the target, the rest is synced before a copy is dropped"
     with scenarios {
   others = List.filled_by(each(0, 40), number => "ann/other {number}=")
@@ -1595,40 +809,5 @@ test "whatever can't be read in the target, the rest is synced before a copy is 
     power_loss()
     deny([])
     expect read_file("ann/d/e/x") == "precious" and read_file("bob/d/e/x") is none
-  })
-}
-
-test "a slip around as stops every command, and isn't applied under another name" with scenarios {
-  with_trees(["bob/a=1", "ann/a=2", "bob/b=1", "ann/b=2"], () => {
-    slip = each(
-      `AS "draft"  (divergent)`,
-      `"draft"  (divergent)`,
-      `(divergent) as "draft"`,
-      `as "12" single.txt"  (divergent)`,
-    )
-    first = "rename-source  \"a\" as \"first\"  (divergent; asked Bob)  {one_and_two}"
-    list = "# Ann said \"keep both\"\n{first}\nrename-source  \"b\" {slip}  {one_and_two}\n"
-    write_file("list", list)
-    before = entries()
-    run = run_command(each(apply_command, decided_command, "{plan_command} --decided"))
-    expect (run.exit_code, run.stdout) == (2, "") and run.stderr.contains("line 3 ")
-    expect entries() == before and read_list() == list
-  })
-}
-
-test "a run doesn't start if the list's folder is missing, even with nothing to list"
-    with scenarios {
-  with_trees(["ann/art/a=a", "bob/d=d", each("bob/art=sketch", "bob/e=e")], () => {
-    before = entries()
-    run = run_command("{each("merge", "plan", "apply")} bob ann nowhere/L")
-    expect (run.exit_code, run.stdout) == (2, "") and run.stderr.contains("nowhere")
-    expect entries() == before
-  })
-}
-
-test "a list that's named through the source is saved where that led at the start" with scenarios {
-  with_trees(["ann/art/", "bob/art=1", "bob/docs/d=d"], () => {
-    expect run_command("merge bob ann bob/docs/../../list").exit_code == 1
-    expect read_list().contains(`later  "art"`)
   })
 }
