@@ -1,8 +1,8 @@
 // How a run starts and finishes. These tests run the real main on a simulated machine, and so do
 // those in scenarios/, which has a file for each other subject.
-import server/scenarios { check_concurrent, read_file, run_command, write_file }
+import server/scenarios { CommandResult, check_concurrent, read_file, run_command, write_file }
 import ./scenarios/helpers/commands { apply_command, decided_command, merge_command, plan_command }
-import ./scenarios/helpers/lists { with_decision }
+import ./scenarios/helpers/lists { list_line, with_decision }
 import ./scenarios/helpers/machine { entries, set_up }
 import ./scenarios/helpers/sweeps { run_with_meddling }
 
@@ -79,5 +79,18 @@ test "apply doesn't say that it's finished if a file has arrived since the merge
     expect entries() == ["ann/x (from bob)=2", "ann/x=1", "bob/late=3"]
     expect run.exit_code == 3 and run.stderr.starts_with("pour: couldn't finish")
     expect run_command(merge_command).exit_code == 0
+  })
+}
+
+test "apply counts a source that isn't empty as a failure, beside what it applied" with scenarios {
+  with_trees(["bob/d/x=1", "ann/d/x=2", "bob/late=3"], () => {
+    write_file("list", list_line("rename-target", "d/x"))
+    stdout = """
+      applied    "d/x": kept both, and the target's is now "x (from ann)"
+      Total: 1 applied, 1 failed.
+
+      """
+    stderr = "pour: couldn't finish: \"bob\": the folder isn't empty\n"
+    expect run_command(apply_command) == CommandResult { exit_code: 3, stdout, stderr }
   })
 }

@@ -127,6 +127,16 @@ test "a slip around as stops every command, and isn't applied under another name
   })
 }
 
+test "a remark may have brackets inside it, but as between two remarks is a mistake"
+    with scenarios {
+  with_trees(["bob/a=1", "ann/a=2", "bob/b=1", "ann/b=2"], () => {
+    first = "rename-source  \"a\"  (divergent (asked Bob))  {one_and_two}\n"
+    write_file("list", "{first}rename-source  \"b\"  (one) as name (two)  {one_and_two}\n")
+    run = run_command(apply_command)
+    expect (run.exit_code, run.stdout) == (2, "") and run.stderr.contains("line 2 ")
+  })
+}
+
 test "a name that either folder has is refused, and the line stays" with scenarios {
   run_as_written()
   name = each("a", "z")  // A merge reaches one before the clash, and one after it.
@@ -182,6 +192,23 @@ test "a version isn't given a name that a later copy would clear away" with scen
     expect entries() == ["ann/a=2", "ann/x=3", "bob/a=1"] and read_list() == line
     reason = "the name \"{unfinished_copy_of_x}\" is reserved for an unfinished copy"
     expect run.exit_code == 1 and run.stdout.starts_with("refused    \"a\": {reason}\n")
+  })
+}
+
+test "of the two kinds of reserved name, only an unfinished copy's is refused" with scenarios {
+  files: List<Text> = ["bob/a=1", "ann/a=2", "bob/b=1", "ann/b=2", "bob/c=1", "ann/c=2"]
+  with_trees(files + ["bob/new=3"], () => {
+    names = [("a", "new"), ("b", unfinished_copy_of_x), ("c", "pour-aside~z")]
+    lines = names.map(((path, name)) => list_line_as("rename-source", path, name))
+    write_file("list", lines.join(""))
+    stdout = """
+      refused    "a": the name "new" is taken
+      refused    "b": the name "{unfinished_copy_of_x}" is reserved for an unfinished copy
+      applied    "c": kept both, and the source's is now "pour-aside~z"
+      Total: 1 applied, 2 refused.
+
+      """
+    expect run_command(apply_command) == CommandResult { exit_code: 1, stdout }
   })
 }
 

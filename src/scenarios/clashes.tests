@@ -2,7 +2,7 @@
 import server/scenarios { CommandResult, main_host, read_file, run_command }
 import /src/decisions
 import /src/main { with_trees }
-import ./helpers/commands { merge_command }
+import ./helpers/commands { advice, merge_as_planned, merge_command }
 import ./helpers/machine { entries }
 import ./helpers/samples { one_of_each }
 
@@ -52,6 +52,35 @@ test "--ask chooses what's left to decide" with scenarios {
     expect entries().filter(entry => entry.starts_with("bob/")) == asking.left
     expect (code, read_file("list") is none)
       == if asking is :nothing { (0, true) } else { (1, false) }
+  })
+}
+
+test "--ask nothing settles every clash" with scenarios {
+  files: List<Text> = ["bob/.rc=1", "ann/.rc=2", "bob/x.tar.gz=1", "ann/x.tar.gz=2"]
+  with_trees(files + ["ann/art/a=a", "bob/art=sketch", "ann/e=", "bob/e=e"], () => {
+    stdout = """
+      divergent  ".rc": kept both, and the source's is now ".rc (from bob)"
+      unlike     "art": kept both, and the source's is now "art (from bob)"
+      extended   "e": kept the source's
+      divergent  "x.tar.gz": kept both, and the source's is now "x (from bob).tar.gz"
+      Total: 1 extended, 2 divergent, 1 unlike.
+
+      """
+    expect merge_as_planned("--ask nothing") == CommandResult { stdout }
+  })
+}
+
+test "--ask extended settles only what's identical" with scenarios {
+  files: List<Text> = ["ann/log=one two", "bob/log=one", "bob/n=1", "ann/n=2"]
+  with_trees(files + ["ann/same=s", "bob/same=s"], () => {
+    stdout = """
+      unsettled  "log": extended, and the target's is longer
+      unsettled  "n": divergent
+      identical  "same": kept the target's
+      {advice}Total: 1 identical, 2 unsettled.
+
+      """
+    expect merge_as_planned("--ask extended") == CommandResult { exit_code: 1, stdout }
   })
 }
 

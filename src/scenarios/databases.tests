@@ -21,6 +21,9 @@ const two_databases: List<Text> = [
   "bob/app.db=SQLite format 3 bob",
 ]
 
+// The fingerprints of those two databases.
+const database_prints = "cc38c713b2e90a6ea37d074b544cde0e:46008b9c15e25f6da9f4128f73ad6853"
+
 // How many of a run's failures name `database`, and say what to do about it.
 fn count_held(run: CommandResult, database: Str) -> Int {
   run.stderr.lines().count(line => {
@@ -74,8 +77,7 @@ test "a decision about a database with a journal fails, and its line stays" with
     "bob/d/app.db=SQLite format 3 bob",
   ]
   with_trees(held + ["bob/x=1", "ann/x=2"], () => {
-    prints = "cc38c713b2e90a6ea37d074b544cde0e:46008b9c15e25f6da9f4128f73ad6853"
-    line = "rename-target  \"d/app.db\"  (divergent)  {prints}\n"
+    line = "rename-target  \"d/app.db\"  (divergent)  {database_prints}\n"
     write_file("list", "{line}rename-source  \"x\" as \"draft\"  {one_and_two}\n")
     stdout = """
       applied    "x": kept both, and the source's is now "draft"
@@ -86,6 +88,14 @@ test "a decision about a database with a journal fails, and its line stays" with
     expect (run.exit_code, run.stdout) == (3, stdout) and count_held(run, "d/app.db") == 1
     expect entries() == (held + ["ann/draft=1", "ann/x=2"]).sorted()
     expect read_list() == line
+  })
+}
+
+test "apply calls a later line about a database with a journal unsettled" with scenarios {
+  with_trees(two_databases.filter(entry => not entry.contains("-shm")), () => {
+    write_file("list", "later  \"app.db\"  (divergent)  {database_prints}\n")
+    stdout = "unsettled  \"app.db\"\nTotal: 1 unsettled.\n"
+    expect run_command(apply_command) == CommandResult { exit_code: 1, stdout }
   })
 }
 

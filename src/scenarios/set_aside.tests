@@ -1,5 +1,5 @@
 // Copies that are set aside for their last comparison, and those that an interrupted run left so.
-import server/scenarios { run_command, write_file }
+import server/scenarios { CommandResult, run_command, write_file }
 import /src/main { with_trees }
 import ./helpers/commands { merge_as_planned, merge_command }
 import ./helpers/lists { list_line }
@@ -10,6 +10,20 @@ test "a copy that an interrupted run had set aside is picked up again" with scen
   with_trees(["ann/a=1", "bob/pour-aside~a=1", "bob/pour-aside~b=2"], () => {
     expect run_command(merge_command).exit_code == 0
     expect entries() == ["ann/a=1", "ann/pour-aside~b=2"]
+  })
+}
+
+test "a copy that gets its name back is reported under that name" with scenarios {
+  files: List<Text> = ["ann/.git/HEAD=main", "ann/.git/config=c", "bob/.git/HEAD=main"]
+  with_trees(files + ["ann/a=1", "bob/pour-aside~a=12", "bob/pour-aside~b=2"], () => {
+    stdout = """
+      identical  ".git/HEAD": kept the target's
+      extended   "a": kept the source's
+      moved      "pour-aside~b"
+      Total: 1 moved, 1 identical, 1 extended.
+
+      """
+    expect merge_as_planned() == CommandResult { stdout }
   })
 }
 
