@@ -127,7 +127,7 @@ pub fn apply_in(pair: Pair, name: Str, decision: Decision) -> Text {
 
   // An earlier version may have listed such a path.
   if pair.is_in_repository { fail Refusal.in_repository }
-  databases.refuse_if_held(pair, name, other => other)
+  databases.refuse_if_held(pair, name)
 
   (incoming, existing) = (pair.in_source(name), pair.in_target(name))
   seen = look_at(incoming, existing)

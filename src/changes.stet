@@ -9,6 +9,7 @@ import ./copying
 import ./failures { Failure, fail_with_first }
 import ./names
 import ./repositories
+import ./source_view { SourceView, as_on_disk }
 import ./trees { Pair, Place, Seen, look_at }
 
 // Whether the file `name` in `folder` has been synced, or for "", the folder's names.
@@ -323,17 +324,14 @@ pub fn restore_set_aside(pair: Pair) {
   }
 }
 
-// Returns the name that the source's entry had, if it was set aside.
-pub fn name_to_restore(pair: Pair, name: Str) -> Str? {
-  original = try name_before_aside(pair, name)
-  if pair.source.exists(original) { none } else { original }
-}
+// Returns the name that the source's entry had, if it was set aside and that name is still free.
+// Only files and links are set aside, and only for one that the target has.
+pub fn name_to_restore(pair: Pair, name: Str, source: SourceView = as_on_disk) -> Str? {
+  from name
 
-// The same, whether or not that name is free in the source. Only files and links are set aside.
-pub fn name_before_aside(pair: Pair, name: Str) -> Str? {
   original = try names.before_aside(name)
   if pair.in_source(name).stat()?.kind is not some(:file | :link) { return none }
-  if pair.target.exists(original) { original } else { none }
+  if pair.target.exists(original) and not source.has(pair, original) { original } else { none }
 }
 
 // Makes all that's in the target durable, since a spare copy may be removed on the strength of it.

@@ -1,10 +1,9 @@
 // Recognizes a SQLite database that both folders have. Its latest rows may be in a journal beside
 // it, and it takes whatever file has that name for its own.
-//
-// `on_disk` returns where the source has a name, or none if it has gone, as a plan has to ask.
 import io
 import ./failures { Failure }
 import ./quoting { quote }
+import ./source_view { SourceView, as_on_disk }
 import ./trees { Pair, Place }
 
 const header = "SQLite format 3"
@@ -12,15 +11,15 @@ const journal_endings: [Str] = ["-wal", "-journal"]
 const endings: [Str] = ["-wal", "-journal", "-shm"]
 
 // Fails if `name` is, or belongs to, a database that both have and that has a journal.
-pub fn refuse_if_held(pair: Pair, name: Str, on_disk: fn(Str) -> Text?) {
-  refuse_database(pair, name, on_disk)
-  if owner_of(name) is some(database) { refuse_database(pair, database, on_disk) }
+pub fn refuse_if_held(pair: Pair, name: Str, source: SourceView = as_on_disk) {
+  refuse_database(pair, name, source)
+  if owner_of(name) is some(database) { refuse_database(pair, database, source) }
 }
 
 // Whether a file that was given this name would belong to a database that both have.
-pub fn is_reserved(pair: Pair, name: Str, on_disk: fn(Str) -> Text?) -> Bool {
+pub fn is_reserved(pair: Pair, name: Str, source: SourceView = as_on_disk) -> Bool {
   database = owner_of(name) else return false
-  incoming = on_disk(database) else return false
+  incoming = source.find(pair, database) else return false
   are_files(pair, database, incoming) and is_either_a_database(pair, database, incoming)
 }
 
@@ -28,25 +27,25 @@ fn owner_of(name: Str) -> Str? {
   name.strip_suffix(try endings.first_where(ending => name.ends_with(ending)))
 }
 
-fn refuse_database(pair: Pair, name: Str, on_disk: fn(Str) -> Text?) {
-  incoming = on_disk(name) else return
+fn refuse_database(pair: Pair, name: Str, source: SourceView) {
+  incoming = source.find(pair, name) else return
   if are_files(pair, name, incoming)
-      and has_journal(pair, name, on_disk)
+      and has_journal(pair, name, source)
       and is_either_a_database(pair, name, incoming) {
     database = "the database {quote(pair.path_of(name))}"
     fail Failure { message: "both have {database}, and it has a journal: open and close it first" }
   }
 }
 
-fn are_files(pair: Pair, name: Str, incoming: Str) -> Bool {
-  file_size(pair.in_target(name)) is not none and file_size(pair.in_source(incoming)) is not none
+fn are_files(pair: Pair, name: Str, incoming: Place) -> Bool {
+  file_size(pair.in_target(name)) is not none and file_size(incoming) is not none
 }
 
-fn has_journal(pair: Pair, name: Str, on_disk: fn(Str) -> Text?) -> Bool {
+fn has_journal(pair: Pair, name: Str, source: SourceView) -> Bool {
   journal_endings.any(ending => {
     journal = "{name}{ending}"
     has_bytes(pair.in_target(journal))
-      or (on_disk(journal) is some(incoming) and has_bytes(pair.in_source(incoming)))
+      or (source.find(pair, journal) is some(incoming) and has_bytes(incoming))
   })
 }
 
@@ -60,8 +59,8 @@ fn file_size(place: Place) -> Int? {
 }
 
 // Fails if a side that can't be read might be one.
-fn is_either_a_database(pair: Pair, name: Str, incoming: Str) -> Bool {
-  is_incoming_one = has_header(pair.in_source(incoming)) catch e {
+fn is_either_a_database(pair: Pair, name: Str, incoming: Place) -> Bool {
+  is_incoming_one = has_header(incoming) catch e {
     if has_header(pair.in_target(name)) { return true }
     fail pair.source.error(name, e.reason)
   }

@@ -14,6 +14,7 @@ import ./report { Outcome, Report }
 import ./repositories
 import ./revision { Revision }
 import ./settle { Action, keeps_all, settle }
+import ./source_view { SourceView, as_on_disk }
 import ./trees { Pair, Place, Seen, look_at }
 
 // Which clashes are left for the user to decide. Each case includes those before it.
@@ -91,19 +92,14 @@ fn Merge.names_to_pour(edit self, pair: Pair) -> List<Text> {
   pair.source.list_names()
 }
 
-fn Merge.name_on_disk(self, pair: Pair, name: Str) -> Text {
-  if @plan is some(planned) { planned.name_on_disk(pair, name) } else { name }
-}
-
-fn Merge.find_in_source(self, pair: Pair, name: Str) -> Text? {
-  if @plan is some(planned) { planned.find_in_source(pair, name) } else { name }
+fn Merge.source(self) -> read SourceView {
+  if @plan is some(planned) { planned.source } else { as_on_disk }
 }
 
 fn Merge.pour_entry(edit self, pair: Pair, name: Str) {
-  databases.refuse_if_held(pair, name, other => @find_in_source(pair, other))
+  databases.refuse_if_held(pair, name, @source())
 
-  on_disk = @name_on_disk(pair, name)
-  (incoming, existing) = (pair.in_source(on_disk), pair.in_target(name))
+  (incoming, existing) = @source().sides(pair, name)
   in_the_way = existing.stat() else {
     if @plan is none { move_in(pair, name) } else { plan.move_in(pair, name) }
     return @report.add(:moved, pair.path_of(name))
@@ -115,7 +111,7 @@ fn Merge.pour_entry(edit self, pair: Pair, name: Str) {
     are_repositories = below.is_in_repository and not pair.is_in_repository
     if not are_repositories or repositories.adds_nothing(below) {
       @pour_folder(below)
-      if @plan is none { remove_emptied(incoming) }
+      if @plan is none { remove_emptied(pair.in_source(name)) }
       return
     }
   }
@@ -198,8 +194,7 @@ fn Merge.leave_unsettled(edit self, pair: Pair, name: Str, clash: Clash) {
 }
 
 fn Merge.list_afresh(edit self, pair: Pair, name: Str, clash: Clash) {
-  on_disk = @name_on_disk(pair, name)
-  (incoming, existing) = (pair.in_source(on_disk), pair.in_target(name))
+  (incoming, existing) = @source().sides(pair, name)
   decision = Decision {
     choice: :later,
     path: pair.path_of(name),

@@ -8,13 +8,13 @@ import ./decisions { Decision }
 import ./failures { Failure, fail_with_first }
 import ./names
 import ./settle { Action }
+import ./source_view { SourceView, as_on_disk }
 import ./trees { Pair, Place, Side }
 
 // What the merge would have done by now, as far as it bears on the paths that are still to come.
 pub type Plan {
-  given: Set<Text> = Set(),           // the paths that renamed versions would have got
-  restored: Map<Text, Text> = Map(),  // each path that a copy would get back, and its name for now
-  vacated: Set<Text> = Set(),         // the paths that they, or settled clashes, would have left
+  pub readonly source: SourceView = as_on_disk,
+  given: Set<Text> = Set(),  // the paths that renamed versions would have got
 }
 
 pub fn Plan.new() -> Plan { Plan {} }
@@ -24,10 +24,8 @@ pub fn Plan.new() -> Plan { Plan {} }
 pub fn Plan.restore_set_aside(edit self, pair: Pair) -> List<Text> {
   var listing = List<Text>()
   for name in pair.source.list_names() {
-    if changes.name_before_aside(pair, name) is some(original)
-        and not @is_in_source(pair, original) {
-      @restored[pair.path_of(original)] = name
-      @vacated.add(pair.path_of(name))
+    if changes.name_to_restore(pair, name, @source) is some(original) {
+      @source.note_renamed(pair, name, original)
       listing.push(original)
     } else {
       listing.push(name)
@@ -38,25 +36,10 @@ pub fn Plan.restore_set_aside(edit self, pair: Pair) -> List<Text> {
   listing
 }
 
-fn Plan.is_in_source(self, pair: Pair, name: Str) -> Bool {
-  @find_in_source(pair, name) is some(on_disk) and pair.source.exists(on_disk)
-}
-
-// Like `name_on_disk`, but returns none for a name that the source would have lost by now.
-pub fn Plan.find_in_source(self, pair: Pair, name: Str) -> Text? {
-  path = pair.path_of(name)
-  if @vacated.has(path) and not @restored.has(path) { none } else { @name_on_disk(pair, name) }
-}
-
-// Returns where the source has the entry that a merge would find at `name`.
-pub fn Plan.name_on_disk(self, pair: Pair, name: Str) -> Text {
-  @restored.get(pair.path_of(name)) else name
-}
-
 // Has a failure of the entry at `name` call it by that name, as the merge's would.
 pub fn Plan.reword(self, failure: Failure, pair: Pair, name: Str) -> Failure {
-  on_disk = @name_on_disk(pair, name)
-  message = failure.message.replace(pair.in_source(on_disk).quoted(), pair.in_source(name).quoted())
+  incoming = @source.find(pair, name) else return failure
+  message = failure.message.replace(incoming.quoted(), pair.in_source(name).quoted())
   Failure { ..failure, message }
 }
 
@@ -68,16 +51,14 @@ pub fn move_in(pair: Pair, name: Str) {
 
 // Follows `apply.apply_in`, outside a repository.
 pub fn Plan.apply_in(edit self, pair: Pair, name: Str, decision: Decision) -> Text {
-  on_disk = @name_on_disk(pair, name)
-  (incoming, existing) = (pair.in_source(on_disk), pair.in_target(name))
+  (incoming, existing) = @source.sides(pair, name)
   action = apply.judge(decision, incoming, existing, new_name => @is_taken(pair, new_name))
   @settle(pair, name, action)
 }
 
 // Follows `settle.settle`.
 pub fn Plan.settle(edit self, pair: Pair, name: Str, action: Action) -> Text {
-  on_disk = @name_on_disk(pair, name)
-  (incoming, existing) = (pair.in_source(on_disk), pair.in_target(name))
+  (incoming, existing) = @source.sides(pair, name)
   all_closed = pair.start.all_closed
   detail = match action {
     :drop_source => {
@@ -116,17 +97,16 @@ pub fn Plan.settle(edit self, pair: Pair, name: Str, action: Action) -> Text {
     }
   }
 
-  _ = @restored.swap_remove(pair.path_of(name))
-  @vacated.add(pair.path_of(name))
+  @source.note_gone(pair, name)
   detail
 }
 
 // Follows `Pair.is_taken`.
 fn Plan.is_taken(self, pair: Pair, name: Str) -> Bool {
-  @is_in_source(pair, name)
+  @source.has(pair, name)
     or pair.target.exists(name)
     or @given.has(pair.path_of(name))
-    or databases.is_reserved(pair, name, other => @find_in_source(pair, other))
+    or databases.is_reserved(pair, name, @source)
 }
 
 // Follows `Pair.invent_name`. Two long names can be cut to the same one.

@@ -99,7 +99,7 @@ pub fn settle(pair: Pair, name: Str, action: Action, seen: Seen) -> Text {
   }
 
   // A database may have been opened while its two sides were read.
-  databases.refuse_if_held(pair, name, other => other)
+  databases.refuse_if_held(pair, name)
 
   (incoming, existing) = (pair.in_source(name), pair.in_target(name))
   match action {

@@ -140,7 +140,7 @@ pub fn Pair.in_target(self, name: Str) -> Place { Place { folder: @target, name 
 // has is safe to give. Asking the disk, and not a listing, also covers one that ignores case.
 // A database also takes the names of its journals.
 pub fn Pair.is_taken(self, name: Str) -> Bool {
-  @source.exists(name) or @target.exists(name) or databases.is_reserved(self, name, other => other)
+  @source.exists(name) or @target.exists(name) or databases.is_reserved(self, name)
 }
 
 // Invents a name for one side's version of `name`.
