@@ -59,7 +59,7 @@ fn apply_and_report(top: Pair, decision: Decision, edit report: Report) -> Bool 
     task = "settle {quote(decision.path)}"
     match e {
       Refusal(refusal) => report.add(:refused, decision.path, refusal.reason())
-      io.Error(error) => report.add_error(task, error)
+      io.Error(error) => report.add_failure(task, Failure.of(error))
       Failure(failure) => report.add_failure(task, failure)
     }
 
@@ -68,7 +68,7 @@ fn apply_and_report(top: Pair, decision: Decision, edit report: Report) -> Bool 
 
   report.add(:applied, decision.path, detail)
   remove_emptied_folders(top, split_path(decision.path).0) catch e {
-    report.add_error("remove an emptied folder", e)
+    report.add_failure("remove an emptied folder", Failure.of(e))
   }
 
   true
@@ -133,7 +133,7 @@ pub fn apply_in(pair: Pair, name: Str, decision: Decision) -> Text {
   seen = look_at(incoming, existing)
   action = judge(decision, incoming, existing, new_name => pair.is_taken(new_name))
   detail = settle(pair, name, action, seen)
-  changes.sync(pair) catch e { fail Failure.from(() => fail e).noting(detail) }
+  changes.sync(pair) catch e { fail Failure.of(e).noting(detail) }
   detail
 }
 

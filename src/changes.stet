@@ -6,7 +6,7 @@ import system { raw_name_bytes }
 import unix { FileControl }
 import ./clashes
 import ./copying
-import ./failures { Failure, fail_with_first }
+import ./failures { Failure, attempt, attempt_each }
 import ./names
 import ./repositories
 import ./source_view { SourceView, as_on_disk }
@@ -76,10 +76,10 @@ fn carry(from: Place, to: Place, all_closed: Bool, whole: Bool = false) fails io
       // The two parts of a repository would clash in the next run.
       stays_whole = whole or from.name == names.git
       if stays_whole { refuse_if_stuck(from, all_closed) }
-      return carry_folder(from, to, all_closed) catch e {
+      return attempt(() => carry_folder(from, to, all_closed)) catch failure {
         (if from.stat() is not none { remove_if_empty(to) }) catch _ {}
-        if not stays_whole or not may_exist(to) { fail e }
-        fail noting_moved_part(Failure.from(() => fail e), to)
+        if not stays_whole or not may_exist(to) { fail failure }
+        fail noting_moved_part(failure, to)
       }
     }
     :file => {
@@ -115,14 +115,7 @@ pub fn refuse_if_stuck(place: Place, all_closed: Bool) fails io.Error | Failure 
   match place.existing().kind {
     :folder => {
       folder = place.folder.subfolder(place.name)
-      var failures = List<Failure>()
-      for name in folder.list_names() {
-        refuse_if_stuck(Place { folder, name }, all_closed) catch e {
-          failures.push(Failure.from(() => fail e))
-        }
-      }
-
-      fail_with_first(failures)
+      attempt_each(folder, name => refuse_if_stuck(Place { folder, name }, all_closed))
     }
     :file => refuse_if_being_written(place, all_closed)
     :link => {}
@@ -137,14 +130,10 @@ fn carry_folder(from: Place, to: Place, all_closed: Bool) fails io.Error | Failu
   modified = from.existing().modified
   original = from.folder.subfolder(from.name)
   made = copying.make_folder_like(original, to)
-  var failures = List<Failure>()
-  for name in original.list_names() {
-    carry(Place { folder: original, name }, Place { folder: made, name }, all_closed) catch e {
-      failures.push(Failure.from(() => fail e))
-    }
-  }
+  attempt_each(original, name => {
+    carry(Place { folder: original, name }, Place { folder: made, name }, all_closed)
+  })
 
-  fail_with_first(failures)
   copying.keep_time(made.handle, modified)
   remove_if_empty(from)
 }

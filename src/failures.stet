@@ -1,26 +1,29 @@
-// Why a path failed, where one of the system's errors can't say it.
+// Why a path failed. The library's calls fail with an `io.Error`, whose reason the code around them
+// can match. Whatever adds to a failure, collects it or reports it takes only a Failure.
 import io
 
 // `needs_all_closed` is whether a file stayed because Linux can't say if it has a writer.
 pub data Failure { message: Text, needs_all_closed: Bool = false }
 
-// Gives one type to either kind of failure. Pass one that was caught as `() => fail e`.
-pub fn Failure.from(caught: fn() -> Failure fails io.Error | Failure) -> Failure {
-  caught() catch e {
-    match e {
-      io.Error(error) => Failure { message: "{error}" }
-      Failure(failure) => failure
-    }
-  }
-}
+pub fn Failure.of(error: io.Error) -> Failure { Failure { message: "{error}" } }
 
 // Adds something that was done before the failure, and that the user has to know.
 pub fn Failure.noting(self, done: Str) -> Failure {
   Failure { ..self, message: "{@message}; {done}" }
 }
 
-// One failure stands for all of those in a folder.
-pub fn fail_with_first(failures: [Failure]) {
+// Does the work, and fails with a Failure in place of any `io.Error`.
+pub fn attempt<T>(work: fn() -> T fails io.Error | Failure) -> T fails Failure {
+  work() catch io.Error(error) { fail Failure.of(error) }
+}
+
+// Tries every entry of a folder, even after one has failed. The first failure stands for them all.
+pub fn attempt_each(folder: io.Folder, work: fn(Str) fails io.Error | Failure) {
+  var failures = List<Failure>()
+  for name in folder.list_names() {
+    attempt(() => work(name)) catch failure { failures.push(failure) }
+  }
+
   first = failures.first() else return
   fail Failure { ..first, needs_all_closed: failures.any(failure => failure.needs_all_closed) }
 }

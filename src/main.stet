@@ -15,6 +15,7 @@ import ./changes
 import ./clashes
 import ./copying
 import ./decisions { Line }
+import ./failures { Failure }
 import ./merge { Ask, Merge }
 import ./names { Labels }
 import ./plan { Plan }
@@ -187,7 +188,7 @@ fn run_merge(source: Path, target: Path, list: Path, options: MergeOptions, is_p
   merge.pour_all(trees.top)
   save_list(list_file, earlier, merge.revision.lines_left(), is_plan) catch e {
     task = if options.decided { "update the list" } else { "save the list" }
-    merge.report.add_error(task, list_file.reword(e))
+    merge.report.add_failure(task, Failure.of(list_file.reword(e)))
   }
 
   if is_plan { finish_plan(merge.report) } else { finish(edit merge.report, trees.top.source) }
@@ -221,7 +222,7 @@ fn run_apply(source: Path, target: Path, list: Path, options: ApplyOptions) -> u
   left = apply.apply_all(trees.top, earlier.lines, edit report)
   if left.size < earlier.lines.size {
     update_list(list_file.place, earlier, left) catch e {
-      report.add_error("update the list", list_file.reword(e))
+      report.add_failure("update the list", Failure.of(list_file.reword(e)))
     }
   }
 
@@ -291,7 +292,7 @@ fn update_list(list: Path, earlier: EarlierList, left: [Line]) {
 // the source for empty.
 fn finish(edit report: Report, source: io.Folder) -> u8 {
   if report.exit_code() == 0 {
-    fail_unless_empty(source) catch e { report.add_error("finish", e) }
+    fail_unless_empty(source) catch e { report.add_failure("finish", Failure.of(e)) }
   }
 
   report.finish()

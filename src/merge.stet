@@ -5,7 +5,7 @@ import ./changes
 import ./clashes { Clash }
 import ./databases
 import ./decisions { Decision }
-import ./failures { Failure }
+import ./failures { Failure, attempt }
 import ./fingerprints { fingerprint }
 import ./plan { Plan }
 import ./quoting { quote }
@@ -59,7 +59,7 @@ pub spec fn has_changed_nothing() -> Bool {
 pub fn Merge.pour_all(edit self, top: Pair) {
   @pour_folder(top) catch e {
     @revision.note_failed("")
-    @report.add_error("finish", e)
+    @report.add_failure("finish", Failure.of(e))
   }
 
   for path in @revision.obsolete_paths() { @report.add(:obsolete, path) }
@@ -73,7 +73,9 @@ fn Merge.pour_folder(edit self, pair: Pair) {
   for name in @names_to_pour(pair) {
     invariant if old @plan is not none { @plan is not none and has_changed_nothing() }
 
-    @pour_entry(pair, name) catch e { @add_failure("pour", pair, name, Failure.from(() => fail e)) }
+    attempt(() => @pour_entry(pair, name)) catch failure {
+      @add_failure("pour", pair, name, failure)
+    }
   }
 
   @revision.note_entered(pair.path)
@@ -164,7 +166,7 @@ fn Merge.follow(edit self, decision: Decision, pair: Pair, name: Str, clash: Cla
   detail = @carry_out(decision, pair, name) catch e {
     return match e {
       Refusal(refusal) => @refuse(refusal, pair, name, clash)
-      io.Error(error) => @add_failure("settle", pair, name, Failure.from(() => fail error))
+      io.Error(error) => @add_failure("settle", pair, name, Failure.of(error))
       Failure(failure) => @add_failure("settle", pair, name, failure)
     }
   }

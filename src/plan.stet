@@ -5,7 +5,7 @@ import ./apply
 import ./changes
 import ./databases
 import ./decisions { Decision }
-import ./failures { Failure, fail_with_first }
+import ./failures { Failure, attempt, attempt_each }
 import ./names
 import ./settle { Action }
 import ./source_view { SourceView, as_on_disk }
@@ -86,10 +86,10 @@ pub fn Plan.settle(edit self, pair: Pair, name: Str, action: Action) -> Text {
       if pair.is_on_two_disks() { changes.refuse_if_stuck(incoming, all_closed) }
       new_name = chosen else @invent_name(pair, name, :target, existing)
       var trial = Trial { all_closed }
-      trial.move(pair, incoming, name, whole: true) catch e {
-        if trial.arrivals == 0 { fail e }
+      attempt(() => trial.move(pair, incoming, name, whole: true)) catch failure {
+        if trial.arrivals == 0 { fail failure }
         @given.add(pair.path_of(new_name))
-        fail settle.noting_new_name(Failure.from(() => fail e), new_name)
+        fail settle.noting_new_name(failure, new_name)
       }
 
       @given.add(pair.path_of(new_name))
@@ -136,9 +136,9 @@ fn Trial.carry(edit self, from: Place, to: Place, whole: Bool = false) fails io.
       stays_whole = whole or from.name == names.git
       if stays_whole { changes.refuse_if_stuck(from, @all_closed) }
       earlier = @arrivals
-      @carry_folder(from, to) catch e {
-        if not stays_whole or @arrivals == earlier { fail e }
-        fail changes.noting_moved_part(Failure.from(() => fail e), to)
+      attempt(() => @carry_folder(from, to)) catch failure {
+        if not stays_whole or @arrivals == earlier { fail failure }
+        fail changes.noting_moved_part(failure, to)
       }
     }
     :file => {
@@ -153,13 +153,8 @@ fn Trial.carry(edit self, from: Place, to: Place, whole: Bool = false) fails io.
 
 fn Trial.carry_folder(edit self, from: Place, to: Place) fails io.Error | Failure {
   folder = from.folder.subfolder(from.name)
-  var failures = List<Failure>()
-  for name in folder.list_names() {
+  attempt_each(folder, name => {
     below = "{to.name}/{name}"
-    @carry(Place { folder, name }, Place { folder: to.folder, name: below }) catch e {
-      failures.push(Failure.from(() => fail e))
-    }
-  }
-
-  fail_with_first(failures)
+    @carry(Place { folder, name }, Place { folder: to.folder, name: below })
+  })
 }

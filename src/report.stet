@@ -30,10 +30,6 @@ pub fn Report.add(edit self, outcome: Outcome, path: Str, detail: Str = "") {
 }
 
 // `task` says what couldn't be done, as in "save the list".
-pub fn Report.add_error(edit self, task: Str, cause: io.Error) {
-  @add_failure(task, Failure { message: "{cause}" })
-}
-
 pub fn Report.add_failure(edit self, task: Str, failure: Failure) {
   @errors += 1
   if failure.needs_all_closed { @needs_all_closed = true }

@@ -4,7 +4,7 @@ import unix { FileControl }
 import ./changes
 import ./clashes { Clash }
 import ./databases
-import ./failures { Failure }
+import ./failures { Failure, attempt }
 import ./quoting { quote }
 import ./trees { Pair, Place, Seen, Side }
 
@@ -170,13 +170,14 @@ fn take_name(pair: Pair, name: Str, chosen: Text?) -> Text {
   new_name = chosen else pair.invent_name(name, :target)
   (existing, displaced) = (pair.in_target(name), pair.in_target(new_name))
   changes.move(existing, displaced, all_closed, whole: true)
-  changes.move(pair.in_source(name), existing, all_closed, whole: true) catch e {
+  incoming = pair.in_source(name)
+  attempt(() => changes.move(incoming, existing, all_closed, whole: true)) catch failure {
     // The name can't be given back if a part of the source's folder has it.
     changes.move(displaced, existing, all_closed) catch _ {
-      fail noting_new_name(Failure.from(() => fail e), new_name)
+      fail noting_new_name(failure, new_name)
     }
 
-    fail e
+    fail failure
   }
 
   new_name
