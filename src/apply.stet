@@ -1,6 +1,5 @@
 // The second run, which carries out the decisions in a list.
 import io
-import ./changes
 import ./clashes
 import ./databases
 import ./decisions { Decision, Line }
@@ -8,8 +7,10 @@ import ./failures { Failure }
 import ./fingerprints { Fingerprint, fingerprint }
 import ./names
 import ./quoting { quote }
+import ./removing
 import ./report { Report }
 import ./settle { Action, keeps_all, settle }
+import ./syncing
 import ./trees { Pair, Place, Side, look_at, split_path }
 
 // Why a decision isn't carried out.
@@ -133,7 +134,7 @@ pub fn apply_in(pair: Pair, name: Str, decision: Decision) -> Text {
   seen = look_at(incoming, existing)
   action = judge(decision, incoming, existing, new_name => pair.is_taken(new_name))
   detail = settle(pair, name, action, seen)
-  changes.sync(pair) catch e { fail Failure.of(e).noting(detail) }
+  syncing.sync_moves(pair) catch e { fail Failure.of(e).noting(detail) }
   detail
 }
 
@@ -199,7 +200,7 @@ fn action_for(decision: Decision, incoming: Place, existing: Place) -> Action? {
 fn remove_emptied_folders(top: Pair, deepest: Str) {
   var path = deepest
   while not path.is_empty() {
-    changes.remove_if_empty(top.in_source(path), durable: true)
+    removing.remove_if_empty(top.in_source(path), durable: true)
     path = split_path(path).0
   }
 }

@@ -4,8 +4,8 @@ import file_details
 import io
 import system { OpenFile, raw_name_bytes }
 import unix { FileControl }
-import ./changes
 import ./clashes
+import ./syncing
 import ./trees { Place }
 
 // The copy only gets its name once it's whole.
@@ -46,7 +46,7 @@ pub fn copy_link(from: Place, to: Place) {
   claim if succeeds {
     FileControl.any_link_in returned :done
       and (after FileControl.any_link_in(_, _, _) returned _ {
-        changes.has_synced(to.folder.name, "")
+        syncing.has_synced(to.folder.name, "")
       })
   }
 

@@ -11,18 +11,21 @@ import io
 import system
 import unix { FileControl, FileInfo }
 import ./apply
-import ./changes
 import ./clashes
 import ./copying
 import ./decisions { Line }
 import ./failures { Failure }
 import ./merge { Ask, Merge }
+import ./moving
 import ./names { Labels }
 import ./plan { Plan }
 import ./quoting { quote }
+import ./removing
 import ./report { Report }
+import ./restoring
 import ./revision { Revision }
 import ./settle
+import ./syncing
 import ./trees { Pair, Start, split_path }
 
 // None of these library calls can take content away or replace it. Of our own three functions, the
@@ -44,23 +47,23 @@ claim never uses files except [
   FileControl.any_link_in,
   file_details.copy_permissions,
   file_details.set_metadata,
-  changes.remove_if_covered,
+  removing.remove_if_covered,
   copying.copy_file,
   update_list,
 ]
 
 // Nothing is removed until the target has been synced.
-claim before changes.remove_if_covered(_, _) {
+claim before removing.remove_if_covered(_, _) {
   any open_trees(_, _, _) returned trees {
-    any changes.prepare(top, _) returned _ { top.target.name == trees.top.target.name }
+    any syncing.sync_target(top, _) returned _ { top.target.name == trees.top.target.name }
   }
 }
 
 // A file is only taken to be closed if the user said so, or if it's a copy that this run made.
-claim never uses changes.remove_if_covered except [changes.discard, changes.take_back]
-claim never uses changes.take_back except [changes.move]
+claim never uses removing.remove_if_covered except [removing.discard, removing.take_back]
+claim never uses removing.take_back except [moving.move]
 
-claim before changes.discard(_, _, all_closed) {
+claim before removing.discard(_, _, all_closed) {
   any cli.read<Command>(_, _, _, _, _) returned command { all_closed == has_all_closed(command) }
 }
 
@@ -74,8 +77,8 @@ claim before settle.settle(pair, name, action, _) {
 }
 
 // Inside two repositories, nothing is moved, and a clash is only settled by dropping the source's.
-claim never uses changes.move except [merge.move_in, settle.settle]
-claim never uses changes.swap except [settle.settle]
+claim never uses moving.move except [merge.move_in, settle.settle]
+claim never uses moving.swap except [settle.settle]
 
 claim before settle.settle(pair, _, action, _) {
   not pair.is_in_repository or action is :drop_source
@@ -156,7 +159,7 @@ fn run_merge(source: Path, target: Path, list: Path, options: MergeOptions, is_p
     FileInfo.open_parent,
     merge.move_in,
     settle.settle,
-    changes.restore_set_aside,
+    restoring.restore_set_aside,
     merge.remove_emptied,
     update_list,
     io.save_new,
@@ -176,7 +179,7 @@ fn run_merge(source: Path, target: Path, list: Path, options: MergeOptions, is_p
   }
 
   // This only syncs. A plan does it too, since a target that can't be synced stops a merge.
-  changes.prepare(trees.top, target)
+  syncing.sync_target(trees.top, target)
   if is_plan { trees.top = trees.top.only_to_read(source, target) }
 
   var merge = Merge {
@@ -217,7 +220,7 @@ fn run_apply(source: Path, target: Path, list: Path, options: ApplyOptions) -> u
   trees = open_trees(source, target, list, options.all_closed)
   list_file = locate_list(list)
   earlier = load_list(list)
-  changes.prepare(trees.top, target)
+  syncing.sync_target(trees.top, target)
   var report = Report()
   left = apply.apply_all(trees.top, earlier.lines, edit report)
   if left.size < earlier.lines.size {

@@ -1,20 +1,23 @@
 // Walks the folders that both trees have, to merge them or to plan that.
 import io
 import ./apply { Refusal, apply_in }
-import ./changes
 import ./clashes { Clash }
 import ./databases
 import ./decisions { Decision }
 import ./failures { Failure, attempt }
 import ./fingerprints { fingerprint }
+import ./moving
 import ./plan { Plan }
 import ./quoting { quote }
 import ./remarks { remark }
+import ./removing
 import ./report { Outcome, Report }
 import ./repositories
+import ./restoring
 import ./revision { Revision }
 import ./settle { Action, keeps_all, settle }
 import ./source_view { SourceView, as_on_disk }
+import ./syncing
 import ./trees { Pair, Place, Seen, look_at }
 
 // Which clashes are left for the user to decide. Each case includes those before it.
@@ -51,7 +54,7 @@ pub data Merge { ask: Ask, plan: Plan?, revision: Revision, report: Report = Rep
 pub spec fn has_changed_nothing() -> Bool {
   move_in never called
     and settle never called
-    and changes.restore_set_aside never called
+    and restoring.restore_set_aside never called
     and remove_emptied never called
 }
 
@@ -67,7 +70,7 @@ pub fn Merge.pour_all(edit self, top: Pair) {
 
 // Pours each entry of the source folder into the target. One that fails doesn't stop the rest.
 fn Merge.pour_folder(edit self, pair: Pair) {
-  claim before changes.discard(_, _, all_closed) { all_closed == pair.start.all_closed }
+  claim before removing.discard(_, _, all_closed) { all_closed == pair.start.all_closed }
   claim if old @plan is not none { @plan is not none and has_changed_nothing() }
 
   for name in @names_to_pour(pair) {
@@ -79,7 +82,7 @@ fn Merge.pour_folder(edit self, pair: Pair) {
   }
 
   @revision.note_entered(pair.path)
-  if @plan is none { changes.sync(pair) }
+  if @plan is none { syncing.sync_moves(pair) }
 }
 
 fn Merge.add_failure(edit self, verb: Str, pair: Pair, name: Str, take failure: Failure) {
@@ -90,7 +93,7 @@ fn Merge.add_failure(edit self, verb: Str, pair: Pair, name: Str, take failure: 
 
 fn Merge.names_to_pour(edit self, pair: Pair) -> List<Text> {
   if edit @plan is some(planned) { return planned.restore_set_aside(pair) }
-  changes.restore_set_aside(pair)
+  restoring.restore_set_aside(pair)
   pair.source.list_names()
 }
 
@@ -209,16 +212,16 @@ fn Merge.list_afresh(edit self, pair: Pair, name: Str, clash: Clash) {
 
 // Moves an entry that only the source has.
 fn move_in(pair: Pair, name: Str) {
-  claim before changes.move(_, to) {
+  claim before moving.move(_, to) {
     to.is_at(pair.target.name, name) and not pair.is_in_repository
   }
 
   refuse_in_repository(pair, name)
-  changes.move(pair.in_source(name), pair.in_target(name), pair.start.all_closed)
+  moving.move(pair.in_source(name), pair.in_target(name), pair.start.all_closed)
 }
 
 // This has its own name so that a claim can tell these removals from those that a move makes.
-fn remove_emptied(folder: Place) { changes.remove_if_empty(folder) }
+fn remove_emptied(folder: Place) { removing.remove_if_empty(folder) }
 
 // A repository is only entered if all of it is identical, so anything else has changed since then.
 fn refuse_in_repository(pair: Pair, name: Str) {

@@ -2,11 +2,13 @@
 // that the change would, or its failure.
 import io
 import ./apply
-import ./changes
+import ./checks
 import ./databases
 import ./decisions { Decision }
 import ./failures { Failure, attempt, attempt_each }
+import ./moving
 import ./names
+import ./restoring
 import ./settle { Action }
 import ./source_view { SourceView, as_on_disk }
 import ./trees { Pair, Place, Side }
@@ -19,12 +21,12 @@ pub type Plan {
 
 pub fn Plan.new() -> Plan { Plan {} }
 
-// Follows `changes.restore_set_aside`, and returns the names that the source folder would then
+// Follows `restoring.restore_set_aside`, and returns the names that the source folder would then
 // have.
 pub fn Plan.restore_set_aside(edit self, pair: Pair) -> List<Text> {
   var listing = List<Text>()
   for name in pair.source.list_names() {
-    if changes.name_to_restore(pair, name, @source) is some(original) {
+    if restoring.name_to_restore(pair, name, @source) is some(original) {
       @source.note_renamed(pair, name, original)
       listing.push(original)
     } else {
@@ -62,13 +64,13 @@ pub fn Plan.settle(edit self, pair: Pair, name: Str, action: Action) -> Text {
   all_closed = pair.start.all_closed
   detail = match action {
     :drop_source => {
-      changes.refuse_if_being_written(incoming, all_closed)
+      checks.refuse_if_being_written(incoming, all_closed)
       settle.kept_one(:target)
     }
     :drop_target => {
       settle.refuse_if_more_readable(incoming, existing)
-      changes.refuse_if_being_written(existing, all_closed)
-      if pair.is_on_two_disks() { changes.refuse_if_stuck(incoming, all_closed) }
+      checks.refuse_if_being_written(existing, all_closed)
+      if pair.is_on_two_disks() { checks.refuse_if_stuck(incoming, all_closed) }
       settle.kept_one(:source)
     }
     :rename_source(chosen) => {
@@ -83,7 +85,7 @@ pub fn Plan.settle(edit self, pair: Pair, name: Str, action: Action) -> Text {
       settle.kept_both(:source, new_name)
     }
     :rename_target(chosen) => {
-      if pair.is_on_two_disks() { changes.refuse_if_stuck(incoming, all_closed) }
+      if pair.is_on_two_disks() { checks.refuse_if_stuck(incoming, all_closed) }
       new_name = chosen else @invent_name(pair, name, :target, existing)
       var trial = Trial { all_closed }
       attempt(() => trial.move(pair, incoming, name, whole: true)) catch failure {
@@ -124,28 +126,28 @@ fn Plan.invent_name(self, pair: Pair, name: Str, side: Side, version: Place) -> 
 // stay there if the rest failed.
 type Trial { all_closed: Bool, arrivals: Int = 0 }
 
-// Follows `changes.move`, to `name` in the target. On one disk, nothing is read or removed.
+// Follows `moving.move`, to `name` in the target. On one disk, nothing is read or removed.
 fn Trial.move(edit self, pair: Pair, from: Place, name: Str, whole: Bool = false) {
   if pair.is_on_two_disks() { @carry(from, pair.in_target(name), whole) }
 }
 
-// Follows `changes.carry`.
+// Follows `moving.carry`.
 fn Trial.carry(edit self, from: Place, to: Place, whole: Bool = false) fails io.Error | Failure {
   match from.existing().kind {
     :folder => {
       stays_whole = whole or from.name == names.git
-      if stays_whole { changes.refuse_if_stuck(from, @all_closed) }
+      if stays_whole { checks.refuse_if_stuck(from, @all_closed) }
       earlier = @arrivals
       attempt(() => @carry_folder(from, to)) catch failure {
         if not stays_whole or @arrivals == earlier { fail failure }
-        fail changes.noting_moved_part(failure, to)
+        fail moving.noting_moved_part(failure, to)
       }
     }
     :file => {
-      changes.refuse_if_being_written(from, @all_closed)
+      checks.refuse_if_being_written(from, @all_closed)
       _ = from.folder.open(from.name)
     }
-    else => changes.refuse_if_stuck(from, @all_closed)
+    else => checks.refuse_if_stuck(from, @all_closed)
   }
 
   @arrivals += 1

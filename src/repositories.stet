@@ -1,14 +1,14 @@
 // Looks through .git folders, which break if two of them are mixed.
 import io
-import ./changes
 import ./clashes
 import ./names
+import ./restoring
 import ./trees { Pair, Place }
 
 // Whether all that's in the source folder is also in the target, identical and at the same path.
 pub fn adds_nothing(pair: Pair) -> Bool fails io.Error {
   for name in pair.source.list_names() {
-    original = changes.name_to_restore(pair, name) else name
+    original = restoring.name_to_restore(pair, name) else name
     (incoming, existing) = (pair.in_source(name), pair.in_target(original))
     in_the_way = existing.stat() else return false
     is_same = if in_the_way.kind is :folder and incoming.existing().kind is :folder {

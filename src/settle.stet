@@ -1,11 +1,14 @@
 // The ways to settle a clash. None of them loses any content.
 import file_details
 import unix { FileControl }
-import ./changes
+import ./checks
 import ./clashes { Clash }
 import ./databases
 import ./failures { Failure, attempt }
+import ./moving
 import ./quoting { quote }
+import ./removing
+import ./syncing
 import ./trees { Pair, Place, Seen, Side }
 
 // A renamed version gets the name that the user has chosen, or else an invented one.
@@ -32,7 +35,7 @@ pub spec fn keeps_all(action: Action, clash: Clash) -> Bool {
 }
 
 spec fn has_moved(folder: Str, name: Str, new_folder: Str, new_name: Str) -> Bool {
-  any changes.move(from, to) returned _ {
+  any moving.move(from, to) returned _ {
     from.is_at(folder, name) and to.is_at(new_folder, new_name)
   }
 }
@@ -54,7 +57,7 @@ spec fn adds_no_readers(source: Str, target: Str, name: Str) -> Bool {
 // Carries out the action, and returns what to tell the user. `seen` is from before it was chosen.
 pub fn settle(pair: Pair, name: Str, action: Action, seen: Seen) -> Text {
   // A version that can't keep its name gets the chosen one, or else one from `invent_name`.
-  claim before changes.move(_, to) {
+  claim before moving.move(_, to) {
     to.folder.name == pair.target.name
       and (to.name == name or match action.chosen_name() {
         some(chosen) => chosen == to.name
@@ -73,26 +76,26 @@ pub fn settle(pair: Pair, name: Str, action: Action, seen: Seen) -> Text {
 
   // Nothing moves on from there.
   claim if succeeds and action is :rename_source(_) | :rename_target(_) {
-    every changes.move(from, _) returned _ { from.name == name }
+    every moving.move(from, _) returned _ { from.name == name }
   }
 
-  claim before changes.discard(_, _, all_closed) { all_closed == pair.start.all_closed }
+  claim before removing.discard(_, _, all_closed) { all_closed == pair.start.all_closed }
 
   // However a longer file takes the target's name, it brings no new read permission with it.
-  claim before changes.swap(_, _) { adds_no_readers(pair.source.name, pair.target.name, name) }
-  claim before changes.move(_, _) {
+  claim before moving.swap(_, _) { adds_no_readers(pair.source.name, pair.target.name, name) }
+  claim before moving.move(_, _) {
     if action is :drop_target { adds_no_readers(pair.source.name, pair.target.name, name) }
   }
 
   // Dropping the source's brings nothing into the target.
-  claim if action is :drop_source { changes.move never called and changes.swap never called }
+  claim if action is :drop_source { moving.move never called and moving.swap never called }
 
   // The source's is dropped only for the target's of the same name, once that's known to be synced.
-  claim before changes.discard(spare, keeper) {
+  claim before removing.discard(spare, keeper) {
     if action is :drop_source {
       spare.is_at(pair.source.name, name)
         and keeper.is_at(pair.target.name, name)
-        and (any changes.sync_if_missed(synced_in, synced) returned _ {
+        and (any syncing.sync_if_missed(synced_in, synced) returned _ {
           synced_in.target.name == pair.target.name and synced == name
         })
     }
@@ -104,8 +107,8 @@ pub fn settle(pair: Pair, name: Str, action: Action, seen: Seen) -> Text {
   (incoming, existing) = (pair.in_source(name), pair.in_target(name))
   match action {
     :drop_source => {
-      changes.sync_if_missed(pair, name)
-      changes.discard(incoming, keeper: existing, all_closed: pair.start.all_closed)
+      syncing.sync_if_missed(pair, name)
+      removing.discard(incoming, keeper: existing, all_closed: pair.start.all_closed)
       kept_one(:target)
     }
     :drop_target => {
@@ -115,7 +118,7 @@ pub fn settle(pair: Pair, name: Str, action: Action, seen: Seen) -> Text {
     }
     :rename_source(chosen) => {
       new_name = chosen else pair.invent_name(name, :source)
-      changes.move(incoming, pair.in_target(new_name), pair.start.all_closed, whole: true)
+      moving.move(incoming, pair.in_target(new_name), pair.start.all_closed, whole: true)
       kept_both(:source, new_name)
     }
     :rename_target(chosen) => kept_both(:target, take_name(pair, name, chosen))
@@ -139,43 +142,41 @@ pub fn refuse_if_more_readable(incoming: Place, existing: Place) {
 }
 
 fn replace_shorter(pair: Pair, name: Str, seen: Seen) {
-  claim before changes.discard(_, _, all_closed) { all_closed == pair.start.all_closed }
+  claim before removing.discard(_, _, all_closed) { all_closed == pair.start.all_closed }
 
   // The longer file and its new name are on the disk before the shorter is dropped.
-  claim before changes.discard(_, _) {
-    changes.has_synced(pair.source.name, name)
+  claim before removing.discard(_, _) {
+    syncing.has_synced(pair.source.name, name)
       and (after FileControl.swap_in(_, _, _, _) returned :done {
-        changes.has_synced(pair.target.name, "")
+        syncing.has_synced(pair.target.name, "")
       })
-      and (after take_name(_, _, _) returned _ { changes.has_synced(pair.target.name, "") })
+      and (after take_name(_, _, _) returned _ { syncing.has_synced(pair.target.name, "") })
   }
 
   (incoming, existing) = (pair.in_source(name), pair.in_target(name))
   all_closed = pair.start.all_closed
-  if changes.swap(incoming, existing, seen, all_closed) {
-    return changes.discard(incoming, keeper: existing, all_closed: all_closed)
+  if moving.swap(incoming, existing, seen, all_closed) {
+    return removing.discard(incoming, keeper: existing, all_closed: all_closed)
   }
 
   invented = take_name(pair, name, chosen: none)
-  changes.sync(pair)
-  changes.discard(pair.in_target(invented), keeper: existing, all_closed: all_closed)
+  syncing.sync_moves(pair)
+  removing.discard(pair.in_target(invented), keeper: existing, all_closed: all_closed)
 }
 
 // Gives the name to the source's version, and returns the one that the target's version gets.
 fn take_name(pair: Pair, name: Str, chosen: Text?) -> Text {
   // The move would find this too, but only after the target's version had lost its name.
   all_closed = pair.start.all_closed
-  if pair.is_on_two_disks() { changes.refuse_if_stuck(pair.in_source(name), all_closed) }
+  if pair.is_on_two_disks() { checks.refuse_if_stuck(pair.in_source(name), all_closed) }
 
   new_name = chosen else pair.invent_name(name, :target)
   (existing, displaced) = (pair.in_target(name), pair.in_target(new_name))
-  changes.move(existing, displaced, all_closed, whole: true)
+  moving.move(existing, displaced, all_closed, whole: true)
   incoming = pair.in_source(name)
-  attempt(() => changes.move(incoming, existing, all_closed, whole: true)) catch failure {
+  attempt(() => moving.move(incoming, existing, all_closed, whole: true)) catch failure {
     // The name can't be given back if a part of the source's folder has it.
-    changes.move(displaced, existing, all_closed) catch _ {
-      fail noting_new_name(failure, new_name)
-    }
+    moving.move(displaced, existing, all_closed) catch _ { fail noting_new_name(failure, new_name) }
 
     fail failure
   }

@@ -3,16 +3,16 @@ import file_details
 import io
 import system
 import server/scenarios { main_host, power_loss, read_file, run_command, wait }
-import /src/changes
 import /src/main { with_trees }
 import /src/names { Labels }
-import /src/trees { Pair, Start }
+import /src/syncing
 import ./helpers/commands { deciding_command, merge_command, plan_command }
 import ./helpers/lists { list_afresh }
 import ./helpers/machine {
   Layout, arrange, deny, expect_nothing_lost, try_both_ways_to_sync, write_unsynced,
 }
 import ./helpers/sweeps { expect_power_cuts_to_spare, run_with_meddling }
+import /src/trees { Pair, Start }
 
 test "a duplicate isn't dropped for a file that hasn't reached the disk" with scenarios {
   with_trees(["bob/x=precious"], () => {
@@ -84,7 +84,7 @@ test "a file that looks a moment older than the run is synced all the same" with
     main_host().run_function(() => {
       (source, target) = (io.Folder.open_to_edit("bob"), io.Folder.open_to_edit("ann"))
       start = Start { time: Clock.now(), target_disk: file_details.metadata_of(target).device }
-      changes.sync_if_missed(Pair(source, target, start, Labels.of_paths("/bob", "/ann")), "x")
+      syncing.sync_if_missed(Pair(source, target, start, Labels.of_paths("/bob", "/ann")), "x")
     })
 
     power_loss()
