@@ -2,19 +2,18 @@
 // pour merge SOURCE TARGET LIST
 // pour apply SOURCE TARGET LIST
 //
-// Reads the command line, and opens and locks the two folders.
+// Reads the command line, opens and locks the two folders, and runs the command's steps in order.
 import cli
 import error
-import file_changes
 import file_details
 import io
-import system
 import unix { FileControl, FileInfo }
 import ./apply
 import ./clashes
 import ./copying
 import ./decisions { Line }
 import ./failures { Failure }
+import ./list_file { ListFile }
 import ./merge { Ask, Merge }
 import ./moving
 import ./names { Labels }
@@ -26,10 +25,10 @@ import ./restoring
 import ./revision { Revision }
 import ./settle
 import ./syncing
-import ./trees { Pair, Start, split_path }
+import ./trees { Pair, Start }
 
 // None of these library calls can take content away or replace it. Of our own three functions, the
-// first two have claims about what they do, and `update_list` is only given the list.
+// first two have claims about what they do, and `ListFile.update` is only about the list.
 claim never uses files except [
   files.read,
   io.Folder.open_to_edit,
@@ -49,7 +48,7 @@ claim never uses files except [
   file_details.set_metadata,
   removing.remove_if_covered,
   copying.copy_file,
-  update_list,
+  ListFile.update,
 ]
 
 // Nothing is removed until the target has been synced.
@@ -146,7 +145,13 @@ fn lock(folder: io.Folder) -> io.Lock {
 }
 
 // Fails only if it can't start, in which case nothing has changed.
-fn run_merge(source: Path, target: Path, list: Path, options: MergeOptions, is_plan: Bool) -> u8 {
+fn run_merge_or_plan(
+  source: Path,
+  target: Path,
+  list: Path,
+  options: MergeOptions,
+  is_plan: Bool,
+) -> u8 {
   // A plan only reads, locks and syncs. Without --decided, it may also save a new list.
   claim never uses files except [
     files.read,
@@ -161,22 +166,18 @@ fn run_merge(source: Path, target: Path, list: Path, options: MergeOptions, is_p
     settle.settle,
     restoring.restore_set_aside,
     merge.remove_emptied,
-    update_list,
+    ListFile.update,
     io.save_new,
   ]
 
   claim if is_plan {
     merge.has_changed_nothing()
-      and update_list never called
+      and ListFile.update never called
       and (not options.decided or io.save_new never called)
   }
 
   var trees = open_trees(source, target, list, options.all_closed)
-  list_file = locate_list(list)
-  earlier = if options.decided { load_list(list) } else { none }
-  if earlier is none and io.stat_no_follow(list) is not none {
-    fail error.other("{list.display()} exists: apply it, remove it or name another list")
-  }
+  list_file = if options.decided { ListFile.load(list) } else { ListFile.fresh(list) }
 
   // This only syncs. A plan does it too, since a target that can't be synced stops a merge.
   syncing.sync_target(trees.top, target)
@@ -185,25 +186,22 @@ fn run_merge(source: Path, target: Path, list: Path, options: MergeOptions, is_p
   var merge = Merge {
     ask: options.ask,
     plan: if is_plan { Plan() } else { none },
-    revision: Revision(earlier?.lines else []),
+    revision: Revision(list_file.lines),
   }
 
   merge.pour_all(trees.top)
-  save_list(list_file, earlier, merge.revision.lines_left(), is_plan) catch e {
+  leave_list(list_file, merge.revision.lines_left(), options.decided, is_plan) catch failure {
     task = if options.decided { "update the list" } else { "save the list" }
-    merge.report.add_failure(task, Failure.of(list_file.reword(e)))
+    merge.report.add_failure(task, failure)
   }
 
   if is_plan { finish_plan(merge.report) } else { finish(edit merge.report, trees.top.source) }
 }
 
 // Writes the list that a merge or a plan leaves, and says what to do if it has any clashes.
-fn save_list(list: ListFile, earlier: EarlierList?, left: [Line], is_plan: Bool) {
-  if earlier is some(found) and not is_plan { update_list(list.place, found, left) }
+fn leave_list(list: ListFile, left: [Line], decided: Bool, is_plan: Bool) {
+  if not (is_plan and decided) { list.save(left) }
   if not decisions.has_clashes(left) { return }
-  if earlier is none {
-    io.save_new(list.place, decisions.header() + decisions.text_of(left))
-  }
 
   next = if is_plan { "merge --decided" } else { "apply" }
   Console.print("Write your decisions in {quote(list.name)}, and then run `pour {next}`.")
@@ -218,77 +216,15 @@ fn finish_plan(report: Report) -> u8 {
 // Fails only if it can't start, in which case nothing has changed.
 fn run_apply(source: Path, target: Path, list: Path, options: ApplyOptions) -> u8 {
   trees = open_trees(source, target, list, options.all_closed)
-  list_file = locate_list(list)
-  earlier = load_list(list)
+  list_file = ListFile.load(list)
   syncing.sync_target(trees.top, target)
   var report = Report()
-  left = apply.apply_all(trees.top, earlier.lines, edit report)
-  if left.size < earlier.lines.size {
-    update_list(list_file.place, earlier, left) catch e {
-      report.add_failure("update the list", Failure.of(list_file.reword(e)))
-    }
+  left = apply.apply_all(trees.top, list_file.lines, edit report)
+  if left.size < list_file.lines.size {
+    list_file.save(left) catch failure { report.add_failure("update the list", failure) }
   }
 
   finish(edit report, trees.top.source)
-}
-
-// What the user called the list, and where that led when the run began. The way there may go
-// through a link or a folder that the run then moves.
-type ListFile { name: Text, place: Path }
-
-fn ListFile.reword(self, cause: io.Error) -> io.Error { io.Error { ..cause, path: @name } }
-
-fn locate_list(list: Path) -> ListFile {
-  name = list.display()
-  last_name = split_path(name).1
-  if last_name is "" | "." | ".." { fail error.other("LIST has to be a file, and not a folder") }
-
-  // The program's limits let it open the list's folder in this way alone.
-  folder = match FileInfo.open_parent(list, :read) {
-    :ok(handle) => handle
-    :failed(:missing) => fail error.other("the folder of {name} doesn't exist")
-    :failed(reason) => fail io.error(list, reason)
-  }
-
-  // Without /proc, or below a folder that the user can't enter, the only way there is theirs.
-  as_named = ListFile { name, place: list }
-  place = match FileInfo.real_path_of(folder) {
-    :ok(path) => system.any_path("{path}/{last_name}")
-    :failed(:unsupported) => return as_named
-    :failed(reason) => fail io.error(list, reason)
-  }
-
-  _ = io.stat_no_follow(place) catch e {
-    if e.reason is :denied { return as_named }
-    fail as_named.reword(e)
-  }
-
-  ListFile { name, place }
-}
-
-// The list as it was when the run began.
-type EarlierList { snapshot: file_changes.Snapshot, lines: List<Line> }
-
-fn load_list(list: Path) -> EarlierList {
-  if io.stat_no_follow(list) is some(stat) and stat.kind is not :file {
-    fail error.other("LIST has to be a plain file, and not a link, so that it can be updated")
-  }
-
-  snapshot = file_changes.snapshot(list)
-  bytes = snapshot.bytes else fail io.error(list, :missing)
-  lines = decisions.parse(bytes.utf8() else fail io.error(list, :not_utf8))
-  EarlierList { snapshot, lines }
-}
-
-// Leaves just these lines in the list, or removes it if they have no clash. It fails if the user
-// has saved the list again during the run.
-fn update_list(list: Path, earlier: EarlierList, left: [Line]) {
-  if not decisions.has_clashes(left) { return earlier.snapshot.remove_if_unchanged(list) }
-  if left != earlier.lines {
-    return earlier.snapshot.replace_if_unchanged(list, decisions.text_of(left))
-  }
-
-  if file_changes.snapshot(list).bytes != earlier.snapshot.bytes { fail io.error(list, :changed) }
 }
 
 // Someone may have added to the source, or a list may leave a clash out. The user mustn't then take
@@ -316,14 +252,14 @@ fn run(command: Command) -> u8 {
   }
 
   // A plan is only ever run as one.
-  claim before run_merge(_, _, _, _, is_plan) { is_plan == (command is :plan(_, _, _, _)) }
+  claim before run_merge_or_plan(_, _, _, _, is_plan) { is_plan == (command is :plan(_, _, _, _)) }
   claim before run_apply(_, _, _, _) { command is :apply(_, _, _, _) }
 
   match command {
     :plan(source, target, list, options) =>
-      run_merge(source.path(), target.path(), list.path(), options, is_plan: true)
+      run_merge_or_plan(source.path(), target.path(), list.path(), options, is_plan: true)
     :merge(source, target, list, options) =>
-      run_merge(source.path(), target.path(), list.path(), options, is_plan: false)
+      run_merge_or_plan(source.path(), target.path(), list.path(), options, is_plan: false)
     :apply(source, target, list, options) =>
       run_apply(source.path(), target.path(), list.path(), options)
   }
