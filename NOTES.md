@@ -33,7 +33,6 @@ These are the ones that neither SPEC.md nor README.md gives.
 - A second run on either folder is refused while one is going, and a plan counts as a run. Any run
   is refused on a disk without locks.
 - The source's folders go as they're emptied, except the top one.
-- What can't be read in the target also fails a path if it's a folder that has to be entered.
 
 ### Clashes
 - Of two identical files, or two merged folders, the target's mode, owner and times stay.
