@@ -10,6 +10,7 @@ pub const as_on_disk = SourceView { differences: Map() }
 
 // Returns where to look for the source's `name`, or none if it would have gone.
 pub fn SourceView.find(self, pair: Pair, name: Str) -> Place? {
+  if @differences.is_empty() { return pair.in_source(name) }  // This saves making the path.
   match @differences.get(pair.path_of(name)) {
     none => pair.in_source(name)
     some(some(name_on_disk)) => pair.in_source(name_on_disk)
