@@ -6,13 +6,13 @@ import server/scenarios { main_host, power_loss, read_file, run_command, wait }
 import /src/main { with_trees }
 import /src/names { Labels }
 import /src/syncing
+import /src/trees { Pair, Start }
 import ./helpers/commands { deciding_command, merge_command, plan_command }
 import ./helpers/lists { list_afresh }
 import ./helpers/machine {
   Layout, arrange, deny, expect_nothing_lost, try_both_ways_to_sync, write_unsynced,
 }
 import ./helpers/sweeps { expect_power_cuts_to_spare, run_with_meddling }
-import /src/trees { Pair, Start }
 
 test "a duplicate isn't dropped for a file that hasn't reached the disk" with scenarios {
   with_trees(["bob/x=precious"], () => {

@@ -4,15 +4,11 @@ import server/scenarios { CommandResult, main_host, read_file, remove_file, run_
 import ./machine { all_metadata }
 
 pub const plan_command = "plan bob ann list"
-
 pub const merge_command = "merge bob ann list"
-
 pub const decided_command = "merge bob ann list --decided"
-
 pub const apply_command = "apply bob ann list"
 
 pub const advice = "Write your decisions in \"list\", and then run `pour apply`.\n"
-
 pub const only_a_plan = "This is only a plan: neither folder has changed.\n"
 
 // Each of the commands that carry out decisions.
